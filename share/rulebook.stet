@@ -51,3 +51,62 @@ pub fn Rulebook.answer(self, values: [Int]) -> Str {
 
   if @deciding_rule(values) is some(at) { @rules[at].answer } else { @otherwise }
 }
+
+// The different answers, in the order that they first appear.
+pub fn Rulebook.answers(self) -> List<Answer> {
+  var found = List<Answer>()
+  for answer in @rules.map(rule => rule.answer) + [@otherwise] {
+    if not found.has(answer) { found.push(answer) }
+  }
+
+  found
+}
+
+// ## The allowed inputs
+
+pub fn Input.allows(self, value: Int) -> Bool { @low <= value <= @high }
+
+pub fn Input.value_count(self) -> Int { max(0, @high - @low + 1) }
+
+spec fn are_within(inputs: [Input], values: [Int]) -> Bool {
+  values.size == inputs.size
+    and every at in 0..values.size { inputs[at].low <= values[at] <= inputs[at].high }
+}
+
+pub fn Rulebook.allows(self, values: [Int]) -> Bool {
+  claim result == are_within(@inputs, values)
+
+  if values.size != @inputs.size { return false }
+  for at, input in @inputs {
+    if not input.allows(values[at]) { return false }
+  }
+
+  true
+}
+
+pub fn Rulebook.combination_count(self) -> Int {
+  var count = 1
+  for input in @inputs { count *= input.value_count() }
+  count
+}
+
+// Every allowed combination of values, in order. Only ask this of a rulebook that's small enough.
+pub fn Rulebook.combinations(self) -> List<Values> {
+  claim every values in result { @allows(values) }
+
+  var found: List<Values> = [[]]
+  for done, input in @inputs {
+    invariant every values in found { are_within(@inputs[..done], values) }
+
+    var longer = List<Values>()
+    for start in found {
+      invariant every values in longer { are_within(@inputs[..done + 1], values) }
+
+      for value in input.low..=input.high { longer.push(start + [value]) }
+    }
+
+    found = longer
+  }
+
+  found
+}

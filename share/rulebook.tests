@@ -17,3 +17,15 @@ test "if no rule matches, the last line answers" {
   parcels = Template.parcels.plan().rulebook
   expect parcels.answer([15, 5]) == "$19" and parcels.deciding_rule([15, 5]) is none
 }
+
+test "each answer is listed once" {
+  expect Template.cinema.plan().rulebook.answers() == ["No entry", "Free", "$6", "$8", "$9", "$13"]
+}
+
+test "the combinations are all the allowed values, once each" {
+  car_hire = Template.car_hire.plan().rulebook
+  all = car_hire.combinations()
+  expect car_hire.combination_count() == 63 * 13 * 4
+  expect all.size == 63 * 13 * 4 and Set.of(all).size == all.size
+  expect all[0] == [18, 0, 1] and all[1] == [18, 0, 2] and all[all.size - 1] == [80, 12, 4]
+}

@@ -13,6 +13,7 @@
 //     D  rule 2's zone is "2 or more"    weight 4 to 9, zone 2
 //     E  rule 2's zone is "4 or more"    weight 4 to 9, zone 3
 //     F  rule 2's zone is dropped        weight 4 to 9, zone 1 to 2
+import ./fault { Case }
 import ./plan { Plan }
 import ./rulebook { Condition, Input, Rule, Rulebook }
 
@@ -29,3 +30,7 @@ pub fn tiny_rulebook() -> Rulebook {
 
 // All six faults are planted, so a test knows which they are.
 pub fn tiny_plan() -> Plan { Plan { title: "Tiny post", rulebook: tiny_rulebook(), fault_count: 6 } }
+
+pub fn tiny_case(weight: Int, zone: Int, expected: Str, day: Int = 1) -> Case {
+  Case { values: [weight, zone], expected, day }
+}

@@ -1,4 +1,5 @@
 // All that a host decides about a round.
+import json { Json }
 import ./rulebook { Rulebook }
 
 pub const max_faults = 30
@@ -19,3 +20,6 @@ pub data Plan {
   cases_per_day: CasesPerDay = 3,
   days: Days = 7,
 }
+
+// The page gets the whole row, since its host writes all of it and its testers read all of it.
+pub Plan is Json

@@ -29,7 +29,9 @@ pub fn tiny_rulebook() -> Rulebook {
 }
 
 // All six faults are planted, so a test knows which they are.
-pub fn tiny_plan() -> Plan { Plan { title: "Tiny post", rulebook: tiny_rulebook(), fault_count: 6 } }
+pub fn tiny_plan() -> Plan {
+  Plan { title: "Tiny post", rulebook: tiny_rulebook(), fault_count: 6 }
+}
 
 pub fn tiny_case(weight: Int, zone: Int, expected: Str, day: Int = 1) -> Case {
   Case { values: [weight, zone], expected, day }

@@ -2,7 +2,10 @@
 // test the user themselves.
 import calls
 import server/backend { User }
+import server/private_rows { Private }
+import ../share/plan { Plan }
 import ./roles { Role }
+import ./state { State }
 
 pub fn may_host(user: User) -> Bool { user.role >= Role.host.rank() }
 
@@ -12,4 +15,20 @@ pub fn check_may_host(user: User) {
   if not may_host(user) {
     fail calls.forbidden("Only hosts can set a round. An admin can make you one.")
   }
+}
+
+// ## Drafts
+
+pub fn draft(db: State, user: User, id: Str) -> Plan {
+  check_may_host(user)
+  own(user, db.drafts.get((user.id, id)))
+    else fail calls.not_found("That draft has been opened or deleted, or isn't yours.")
+}
+
+// Returns none if the row is someone else's.
+fn own<T: Copy + Owned>(user: User, stored: Private<T>?) -> T? {
+  claim if result is not none { stored?.owner == user.id }
+
+  row = try stored
+  copy try row.read(private_rows.read_as(user.id))
 }

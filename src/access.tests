@@ -1,6 +1,9 @@
 import server/access_test { Customer }
 import server/scenarios { anonymous }
 import server/two_worlds
+import ../share/plan { Plan }
+import ../share/samples { tiny_plan }
+import ./drafts { drafted }
 import ./account { joined, signed_in }
 import ./main { play }
 import ./people { invited, new_host }
@@ -37,6 +40,7 @@ fn set_up_users(name: Str) -> Customer {
   (host, signed_out, admin) = (new_host(name), joined("old-{name}"), signed_in("admin"))
   expect signed_out.post("/_calls/sign_out", "").status() == 204
   (leaver, leaver_id) = invited("left-{name}", :admin)
+  _ = drafted(host, plan_named_after(name))
   Customer {
     people: [host],
     staff: [copy admin],
@@ -44,4 +48,11 @@ fn set_up_users(name: Str) -> Customer {
     refused: [(signed_out, "/_calls/account/me"), (joined("tester-{name}"), "/_calls/drafts/*")],
     leavers: [(leaver, admin.new_call(Server.people.set_disabled(leaver_id, true)))],
   }
+}
+
+// The test knows a leak by the name, so the plan has that in its title, and in a problem too.
+fn plan_named_after(name: Str) -> Plan {
+  var named = Plan { ..tiny_plan(), title: "{name}'s plan" }
+  for edit input in named.rulebook.inputs { input.name = name }
+  named
 }

@@ -1,9 +1,46 @@
 // A host's plans for rounds that haven't opened yet.
+import calls { Edit, Seen }
 import server/backend { Tx, User }
 import server/private_rows { Private }
+import ../share/plan { Plan }
+import ../share/problems { problems }
 import ../share/templates { Template }
 import ./access
+import ./planting
 import ./state { State }
+
+pub data SavedDraft { key id: Text, plan: Plan }
+
+// A draft can be opened if it has no problems. `possible_faults` is 0 until its rulebook has none.
+pub data Review { problems: List<Text>, possible_faults: Int }
+
+// Gives the newest first.
+export query mine(user: User, db: State) -> List<SavedDraft> {
+  access.check_may_host(user)
+  keys = db.drafts.all().under(user.id).reversed().keys()
+  keys.map(((_, id)) => SavedDraft { id, plan: access.draft(db, user, id) })
+}
+
+export query one(user: User, db: State, id: Text) -> SavedDraft {
+  SavedDraft { id, plan: access.draft(db, user, id) }
+}
+
+export query review(user: User, db: State, id: Text) -> Review {
+  review_plan(access.draft(db, user, id))
+}
+
+pub fn review_plan(plan: Plan) -> Review {
+  var found = problems(plan.rulebook)
+  if not found.is_empty() { return Review { problems: found, possible_faults: 0 } }
+
+  possible_faults = planting.possible_faults(plan.rulebook)
+  if possible_faults < plan.fault_count {
+    room = possible_faults.with_noun("different bug", "different bugs")
+    found.push("This rulebook only has room for {room}. Plant fewer, or add conditions.")
+  }
+
+  Review { problems: found, possible_faults }
+}
 
 // Returns the new draft's id.
 export mutation create(user: User, edit db: State, edit tx: Tx, template: Template) -> Text {
@@ -11,4 +48,25 @@ export mutation create(user: User, edit db: State, edit tx: Tx, template: Templa
   id = tx.new_id()
   db.drafts.insert((user.id, id), Private(user.id, template.plan()))
   id
+}
+
+// allow(mass-assignment): a draft's author decides every part of its plan.
+export mutation save(user: User, edit db: State, id: Text, change: Edit<Plan>) -> Plan {
+  plan = change.over(access.draft(db, user, id))
+  db.drafts.put((user.id, id), Private(user.id, plan))
+  plan
+}
+
+// allow(mass-assignment): the plan that was seen is only compared.
+export mutation delete(user: User, edit db: State, seen: Seen<SavedDraft>) {
+  _ = take_out(edit db, user, seen)
+}
+
+// Removes a draft and returns its plan, unless it has changed since the user saw it.
+pub fn take_out(edit db: State, user: User, seen: Seen<SavedDraft>) -> Plan {
+  id = seen.value.id
+  plan = access.draft(db, user, id)
+  seen.check_unchanged(SavedDraft { id, plan })
+  db.drafts.remove((user.id, id))
+  plan
 }

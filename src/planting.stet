@@ -27,6 +27,11 @@ pub fn plant(original: Rulebook, count: Size, seed: u64) -> List<Fault> {
   planted
 }
 
+// How many different faults a small rulebook has. That doesn't depend on the seed.
+pub fn possible_faults(original: Rulebook) -> Int {
+  plant(original, all_swaps(original).size, 0).size
+}
+
 spec fn are_all_different(original: Rulebook, faults: [Fault]) -> Bool {
   every later in 0..faults.size {
     every earlier in 0..later { differ(original, faults[earlier], faults[later]) }

@@ -5,6 +5,7 @@ import server/backend { User }
 import server/private_rows { Private }
 import ../share/plan { Plan }
 import ./roles { Role }
+import ./round { Round }
 import ./state { State }
 
 pub fn may_host(user: User) -> Bool { user.role >= Role.host.rank() }
@@ -32,3 +33,12 @@ fn own<T: Copy + Owned>(user: User, stored: Private<T>?) -> T? {
   row = try stored
   copy try row.read(private_rows.read_as(user.id))
 }
+
+// ## Rounds
+
+// Everyone who is signed in may see every round.
+pub fn find_round(db: State, number: Int) -> Round {
+  db.rounds.get(number) else fail calls.not_found("There's no such round.")
+}
+
+pub fn is_host_of(user: User, round: Round) -> Bool { round.host_id == user.id }

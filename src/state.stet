@@ -1,20 +1,34 @@
 // What the server saves, and the rules that it follows. Rows are held in memory, and each change is
 // synced to a log on disk before the reply is sent.
+part state_rules
+
 import server/members
 import server/private_rows { Private }
-import server/saved_state
+import server/saved_state { Tx }
 import server/store
+import ../share/fault { Fault }
 import ../share/plan { Plan }
 import ./roles { Role }
+import ./round { Round }
 
 // A form shows the message that follows each `where`.
 pub type UserName = Text
   where not it.is_blank() and it.char_count() <= 100, "Enter a name of up to 100 characters."
 
+pub data RoundIndexes { is_closed: store.Index<Bool> }
+
+pub RoundIndexes is store.Indexes<Int, Round> {
+  fn add_keys(edit self, _number: Int, round: Round) { @is_closed.add(round.closing is not none) }
+}
+
 pub type State {
   // By user id. Show these to others, and not email addresses.
   pub names: store.Table<Text, UserName> = store.Table(),
   pub drafts: store.Table<(Text, Text), Private<Plan>> = store.Table(),  // by author and id
+
+  // Both of these are by the round's number. Its faults belong to its host.
+  pub rounds: store.Table<Int, Round, store.InMemory, RoundIndexes> = store.Table(),
+  pub faults: store.Table<Int, Private<List<Fault>>> = store.Table(),
 }
 
 pub State is store.Tables
@@ -37,22 +51,27 @@ pub State is saved_state.Stored {
   keeps_jobs = true
   staff_role = Role.admin.rank()  // The lowest rank for an export that takes `Staff`.
 
-  // This runs after every change, whichever mutation, job or sign-up made it. If a rule is broken,
-  // nothing is saved. state.tests breaks each one on purpose.
-  fn rules(before: State, after: State, edit tx: saved_state.Tx) {
-    // A new table won't compile until it's listed here. Give it a rule, or write `name: _`.
-    State { names, drafts } = after
+  // This runs after every change, and if a rule is broken, nothing is saved. Each `proved require`
+  // has the prover show that no change can break its rules. state.tests breaks each on purpose.
+  fn rules(before: State, after: State, edit tx: Tx) {
+    // A new table won't compile until it's listed here, so that it isn't left without rules.
+    State { names: _, drafts: _, rounds: _, faults: _ } = after
 
-    only_own_name = names.all_changes(before.names, (member_id, _, _) => member_id == tx.user_id)
-    tx.guard_rule(
-      "only an admin can set someone else's name",
-      only_own_name or tx.role >= Role.admin.rank(),
-    )
+    tx.guard_rule("only an admin can set someone else's name", only_own_name(before, after, tx))
 
-    only_own_drafts = drafts.all_changes(before.drafts, (key, _, draft) => {
-      key.0 == tx.user_id and (draft is none or draft?.owner == tx.user_id)
-    })
+    kept_drafts = tx.keeps_rule("only its author edits a draft", only_own_drafts(before, after, tx))
+    proved require kept_drafts
 
-    tx.guard_rule("only its author can change a draft", only_own_drafts)
+    kept_opening = tx.keeps_rule("only a host opens a round", opened_by_host(before, after, tx))
+    proved require kept_opening
+
+    kept_rounds = tx.keeps_rule("a round only changes by closing", rounds_are_fixed(before, after))
+    proved require kept_rounds
+
+    kept_faults = tx.keeps_rule("a round's faults never change", faults_are_fixed(before, after))
+    proved require kept_faults
+
+    kept_real = tx.keeps_rule("every copy differs on some input", faults_are_real(before, after))
+    proved require kept_real
   }
 }

@@ -1,12 +1,23 @@
 // These tests break each rule in `State.rules` on purpose. The mutations never do, so nothing else
 // would notice if a rule were weakened or removed.
+import ../share/samples { tiny_plan, tiny_rulebook }
 import ../share/templates { Template }
+import ./planting { plant }
 
-// Hal has a draft.
+// Hal has a draft, and hosts round 1.
 fn sample_state() -> State {
   var sample = State {}
   sample.drafts.insert(("hal", "1"), Private("hal", Template.blank.plan()))
+  force_round(edit sample, 1, "hal", one_fault())
   sample
+}
+
+fn one_fault() -> Fault { copy plant(tiny_rulebook(), 1, 1)[0] }
+
+fn force_round(edit db: State, number: Int, host_id: Str, fault: Fault) {
+  faults: List<Fault> = [fault]
+  db.rounds.put(number, Round { host_id, plan: tiny_plan(), opened_at: Moment.epoch() })
+  db.faults.put(number, Private(host_id, faults))
 }
 
 // Returns whether the rules let `user_id` make this edit to the sample.
@@ -31,4 +42,34 @@ test "only its author can change a draft" {
   expect not is_allowed("hal", :host, db => db.drafts.put(key, Private("bo", plan)))
   expect not is_allowed("bo", :admin, db => db.drafts.put(key, Private(each("hal", "bo"), plan)))
   expect not is_allowed("bo", :admin, db => db.drafts.remove(key))
+}
+
+test "only a host opens a round, in their own name" {
+  expect is_allowed("ivy", :host, db => force_round(edit db, 2, "ivy", one_fault()))
+  expect not is_allowed("ivy", :host, db => force_round(edit db, 2, "hal", one_fault()))
+  expect not is_allowed("ann", db => force_round(edit db, 2, "ann", one_fault()))
+}
+
+test "an open round's plan and faults never change" {
+  expect not is_allowed("hal", :admin, db => {
+    _ = db.rounds.update(1, it => { it.plan.days = 9 })
+  })
+
+  expect not is_allowed("hal", :admin, db => db.rounds.remove(1))
+  expect not is_allowed("hal", :admin, db => db.faults.remove(1))
+  expect not is_allowed(
+    "hal",
+    :admin,
+    db => db.faults.put(1, Private("hal", plant(tiny_rulebook(), 2, 1))),
+  )
+}
+
+test "every faulty copy differs on some allowed input" {
+  unaltered = Fault { ..one_fault(), altered: tiny_rulebook() }
+  expect not is_allowed("hal", :host, db => force_round(edit db, 2, "hal", unaltered))
+
+  // This one only differs at a weight of 0, which isn't allowed.
+  var out_of_reach = Fault { rule: 0, input: 0, altered: tiny_rulebook(), witness: [0, 1] }
+  out_of_reach.altered.rules[0].conditions[0].low = 1
+  expect not is_allowed("hal", :host, db => force_round(edit db, 2, "hal", out_of_reach))
 }

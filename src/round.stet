@@ -1,0 +1,29 @@
+// A round, and where it has got to.
+import ../share/plan { Plan }
+import ./scoring { Score }
+
+// Everyone who is signed in may see all of this. Its faults and cases are kept apart.
+pub data Round { host_id: Text, plan: Plan, opened_at: Moment, closing: Closing? = none }
+
+pub data Closing { at: Moment, scores: List<Score> }
+
+// A round has `ended` if its days are up, but its host hasn't closed it yet.
+pub type Stage = open | ended | closed
+
+const day_length = 24h
+
+// Days count from 1, and each begins at the time of day that the round opened.
+pub fn Round.day_at(self, now: Moment) -> Int {
+  max(0, (now - @opened_at).ms()) / day_length.ms() + 1
+}
+
+pub fn Round.end_of_day(self, day: Int) -> Moment { @opened_at + day_length * day }
+
+pub fn Round.stage_at(self, now: Moment) -> Stage {
+  claim (result == :closed) == (@closing is not none)
+  claim (result == :open)
+    == (@closing is none and (now - @opened_at).ms() < @plan.days * 86_400_000)
+
+  if @closing is not none { return :closed }
+  if @day_at(now) <= @plan.days { :open } else { :ended }
+}

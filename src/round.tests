@@ -1,0 +1,20 @@
+import ../share/samples { tiny_plan }
+
+fn noon() -> Moment { Moment.epoch() + 12h }
+
+fn week_long() -> Round {
+  Round { host_id: "hal", plan: tiny_plan(), opened_at: noon() }
+}
+
+test "a day lasts 24 hours from the opening, and a clock that's set back gives the first" {
+  expect week_long().day_at(noon() + each(0s, 12h, 24h - 1ms, 0s - 48h)) == 1
+  expect week_long().day_at(noon() + 24h) == 2
+  expect week_long().end_of_day(2) == noon() + 48h
+}
+
+test "a round ends with its last day, but only its host closes it" {
+  expect week_long().stage_at(noon() + 168h - 1ms) == :open
+  expect week_long().stage_at(noon() + each(168h, 24h * 36_500)) == :ended
+  closed = Round { ..week_long(), closing: Closing { at: noon(), scores: [] } }
+  expect closed.stage_at(noon()) == :closed
+}

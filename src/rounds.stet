@@ -1,0 +1,67 @@
+// Opening rounds, and what everyone may see of them.
+import calls { Seen }
+import server/backend { After, Now, Tx, User }
+import server/private_rows { Private }
+import ../share/plan { Plan }
+import ./access
+import ./account
+import ./drafts { SavedDraft }
+import ./planting
+import ./round { Round, Stage }
+import ./state { State }
+
+// `ends_at` is when its last day ends, or once it's closed, when that was done.
+pub data Summary {
+  key number: Int,
+  plan: Plan,
+  host: Text,
+  is_mine: Bool,
+  stage: Stage,
+  day: Int,
+  ends_at: Moment,
+}
+
+export query one(user: User, db: State, now: Now, number: Int) -> Summary {
+  summarize(db, user, now, number)
+}
+
+// Gives the rounds that haven't been closed, newest first.
+export query current(user: User, db: State, now: Now) -> List<Summary> {
+  numbers = db.rounds.all_with_key(it => it.is_closed, false).reversed().keys()
+  numbers.map(number => summarize(db, user, now, number))
+}
+
+fn summarize(db: State, user: User, now: Moment, number: Int) -> Summary {
+  round = access.find_round(db, number)
+  Summary {
+    number,
+    plan: round.plan,
+    host: account.name_of(db, round.host_id),
+    is_mine: access.is_host_of(user, round),
+    stage: round.stage_at(now),
+    day: round.day_at(now),
+    ends_at: round.closing?.at else round.end_of_day(round.plan.days),
+  }
+}
+
+// Turns a draft into a round, and returns its number. A transaction can't draw a random number, so
+// this draws the seed, and Opening's `save` is the transaction.
+// allow(mass-assignment): the plan that was seen is only compared.
+export mutation open(_user: User, seen: Seen<SavedDraft>) -> After<Opening, Int> {
+  After(Opening { seen, seed: Random.bytes(8).load_le64(0) })
+}
+
+data Opening { seen: Seen<SavedDraft>, seed: u64 }
+
+Opening is backend.Change {
+  fn save(self, user: User, edit db: State, edit tx: Tx) -> Int {
+    plan = drafts.take_out(edit db, user, @seen)
+    if drafts.review_plan(plan).problems.first() is some(problem) { fail calls.invalid(problem) }
+
+    number = db.rounds.size() + 1  // Rounds are never removed.
+    faults = planting.plant(plan.rulebook, plan.fault_count, @seed)
+    db.faults.insert(number, Private(user.id, faults))
+    db.rounds.insert(number, Round { host_id: user.id, plan, opened_at: tx.now })
+    number
+  }
+}

@@ -1,0 +1,64 @@
+import server/scenarios { TestClient, anonymous }
+import ../share/samples { tiny_plan }
+import ./account { joined, signed_in }
+import ./drafts { drafted }
+import ./main { play }
+import ./people { invited, new_host }
+
+// Opens a round, and returns its number.
+pub fn opened(host: TestClient, plan: Plan) -> Int {
+  host.send(Server.rounds.open(Seen.of(drafted(host, plan))))
+}
+
+test "opening a draft makes a round that everyone who is signed in can see" with scenarios {
+  play(() => {
+    (hal, ann) = (new_host("hal"), joined("ann"))
+    expect opened(hal, tiny_plan()) == 1 and opened(hal, tiny_plan()) == 2
+    expect hal.send(Server.drafts.mine()).is_empty()
+    expect ann.send(Server.rounds.current()).map(it => it.number) == [2, 1]
+
+    shown = ann.send(Server.rounds.one(1))
+    expect shown.plan == tiny_plan() and shown.host == "hal" and not shown.is_mine
+    expect shown.stage == :open and shown.day == 1
+    expect ann.send(Server.rounds.one(3)) fails e and e.message == "There's no such round."
+    expect anonymous().send(Server.rounds.one(1)) fails e and e.kind is :signed_out
+  })
+}
+
+test "a draft that has a problem isn't opened, and isn't lost" with scenarios {
+  play(() => {
+    hal = new_host("hal")
+    var huge = tiny_plan()
+    for edit input in huge.rulebook.inputs { input.high = 9_999 }
+    expect opened(hal, huge) fails e and e.message.starts_with("The highest Weight")
+    expect opened(hal, Plan { ..tiny_plan(), fault_count: 7 }) fails e
+      and e.message.contains("room for 6")
+    expect hal.send(Server.drafts.mine()).size == 2
+  })
+}
+
+test "a draft is opened once, and only as its host last saw it" with scenarios {
+  play(() => {
+    hal = new_host("hal")
+    stale = drafted(hal, tiny_plan())
+    plan = hal.send(Server.drafts.save(stale.id, calls.Edit.of(stale.plan, Plan {
+      ..tiny_plan(),
+      days: 2,
+    })))
+
+    expect hal.send(Server.rounds.open(Seen.of(stale))) fails e and e.code == "changed_elsewhere"
+
+    opening = Server.rounds.open(Seen.of(SavedDraft { id: stale.id, plan }))
+    expect hal.send(opening) == 1
+    expect hal.send(opening) fails e and e.message.starts_with("That draft has been opened")
+  })
+}
+
+test "a host who has been demoted can't open their draft" with scenarios {
+  play(() => {
+    (hal, hal_id) = invited("hal", :host)
+    draft = drafted(hal, tiny_plan())
+    signed_in("admin").send(Server.people.set_role(hal_id, :tester))
+    expect hal.send(Server.rounds.open(Seen.of(draft))) fails e and e.kind is :forbidden
+  })
+}

@@ -1,0 +1,52 @@
+// The tests behind `State.rules`. Each compares the saved data before and after a change.
+part of state
+
+fn only_own_name(before: State, after: State, tx: Tx) -> Bool {
+  tx.role >= Role.admin.rank()
+    or after.names.all_changes(before.names, (id, _, _) => id == tx.user_id)
+}
+
+fn only_own_drafts(before: State, after: State, tx: Tx) -> Bool {
+  after.drafts.all_changes(before.drafts, (key, _, draft) => {
+    key.0 == tx.user_id and (draft is none or draft?.owner == tx.user_id)
+  })
+}
+
+// ## Rounds
+
+fn opened_by_host(before: State, after: State, tx: Tx) -> Bool {
+  after.rounds.all_new_values(
+    before.rounds,
+    round => round.host_id,
+    id => id == tx.user_id and tx.role >= Role.host.rank(),
+  )
+}
+
+fn rounds_are_fixed(before: State, after: State) -> Bool {
+  after.rounds.all_changes(before.rounds, (_, old_round, new_round) => {
+    was = old_round else return true
+    now = new_round else return false
+    was == now or was == Round { ..now, closing: none }
+  })
+}
+
+// ## Faults
+
+fn faults_are_fixed(before: State, after: State) -> Bool {
+  after.faults.all_changes(before.faults, (number, _, _) => not before.rounds.has(number))
+}
+
+fn faults_are_real(before: State, after: State) -> Bool {
+  after.faults.all_changes(before.faults, (number, _, row) => {
+    stored = row else return true
+    round = after.rounds.get(number) else return false
+    inside(stored).all(fault => fault.is_real(round.plan.rulebook))
+  })
+}
+
+// The claim in main.stet lets only `State.rules` reach this.
+fn inside<T>(stored: Private<T>) -> read T {
+  from stored
+
+  stored.read(private_rows.read_as(stored.owner)) else panic("its owner can read it")
+}

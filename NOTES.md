@@ -40,6 +40,6 @@ The screens call a faulty copy's fault a *bug*. The code calls it a *fault*, as 
 - A fault moves one boundary by 1, or drops one rule's whole condition on one input. They're drawn at random when the round opens.
 - A round's days are counted from the moment that it opens, so they're the same in every time zone. Unused cases don't carry over.
 - A wrong case still uses up one of the day's, and its tester is told the right answer.
-- A case is refused, and costs nothing, if its inputs aren't allowed, its answer isn't in the rulebook, or its tester has already got those inputs right.
+- A case is refused, and costs nothing, if its inputs aren't allowed, its answer isn't in the rulebook, or its tester has already sent it or got those inputs right.
 - A catch scores 10 points, and 5 more for each tester who missed that fault. A tester is anyone who sent a case in the round.
 - Equal scores share a place. The leaderboard adds up the closed rounds, and a first place counts as a win if it scored anything.

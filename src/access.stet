@@ -3,7 +3,9 @@
 import calls
 import server/backend { User }
 import server/private_rows { Private }
+import ../share/fault { Case }
 import ../share/plan { Plan }
+import ./feedback { Verdict }
 import ./roles { Role }
 import ./round { Round }
 import ./state { State }
@@ -42,3 +44,35 @@ pub fn find_round(db: State, number: Int) -> Round {
 }
 
 pub fn is_host_of(user: User, round: Round) -> Bool { round.host_id == user.id }
+
+pub fn round_to_play(db: State, user: User, number: Int) -> Round {
+  round = find_round(db, number)
+  if is_host_of(user, round) {
+    fail calls.forbidden("You're hosting this round, so you can't play in it.")
+  }
+
+  round
+}
+
+// It's no secret who is playing.
+pub fn tester_ids(db: State, number: Int) -> List<Text> {
+  db.entries.all().under(number).keys().map(key => copy key.1)
+}
+
+// ## Faults and cases
+
+pub fn own_cases(db: State, user: User, number: Int) -> List<Case> {
+  stored = db.entries.get((number, user.id)) else return []
+  own(user, stored) else panic("cases are saved under their owner's id")
+}
+
+// This reads the faults on a tester's behalf, but only to count those that their saved cases
+// expose. It takes no inputs to try, so every count has cost a case.
+pub fn own_verdicts(db: State, user: User, number: Int) -> List<Verdict> {
+  claim if succeeds { result.size == own_cases(db, user, number).size }
+
+  round = find_round(db, number)
+  stored = db.faults.get(number) else panic("opening a round plants its faults")
+  faults = stored.read(private_rows.read_as(round.host_id)) else panic("they belong to its host")
+  feedback.verdicts(round.plan.rulebook, faults, own_cases(db, user, number))
+}

@@ -6,6 +6,8 @@ import ../share/samples { tiny_plan }
 import ./drafts { drafted }
 import ./account { joined, signed_in }
 import ./main { play }
+import ./cases { tiny_round, try_case }
+import ./rounds { opened }
 import ./people { invited, new_host }
 
 // This fails if a user can see or change what's another's, or use what's only for admins. It finds
@@ -17,12 +19,13 @@ test "each route keeps users apart" with scenarios {
     :shared("/_calls/reset/*"),
     :shared("/_calls/rounds/one"),
     :shared("/_calls/rounds/current"),
+    // Anyone may play in any round.
+    :shared_input("POST /_calls/cases/send", "number"),
   ])
 }
 
 // The test above lets a `:shared` route send anything. This one plays a scene twice, changing only
-// a secret, and fails if any route then sends an outsider something different. Copy it for each
-// thing that your app hides, such as a private title or a bid.
+// a secret, and fails if any route then sends an outsider something different. So do those below.
 test "only an admin can tell what a tester's email address is" with scenarios {
   set_time_limit(5m)
   two_worlds.run(play, worlds => {
@@ -36,6 +39,21 @@ test "only an admin can tell what a tester's email address is" with scenarios {
   })
 }
 
+test "until a round closes, nobody but its host can tell what a tester sent" with scenarios {
+  set_time_limit(5m)
+  two_worlds.run(play, worlds => {
+    (_, ann, bo) = (tiny_round(), joined("ann"), joined("bo"))
+    _ = worlds.secretly_either(
+      owner: ann,
+      outsiders: [copy bo, signed_in("admin"), anonymous()],
+      () => ann.post_call(Server.cases.send(1, [4, 2], "Large")),
+      () => ann.post_call(Server.cases.send(1, [1, 1], "Far")),
+    )
+
+    try_case(bo, 4, 2, "Large")
+  })
+}
+
 // This is called for each of two users, on one server. If the test can't make an export work, it
 // prints a line to add here, and a release waits for that.
 fn set_up_users(name: Str) -> Customer {
@@ -43,6 +61,8 @@ fn set_up_users(name: Str) -> Customer {
   expect signed_out.post("/_calls/sign_out", "").status() == 204
   (leaver, leaver_id) = invited("left-{name}", :admin)
   _ = drafted(host, plan_named_after(name))
+  number = opened(admin, tiny_plan())
+  _ = host.send(Server.cases.send(number, [4, 2], "Large"))
   Customer {
     people: [host],
     staff: [copy admin],

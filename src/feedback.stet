@@ -1,15 +1,23 @@
 // What a tester learns while a round is open, which is only counts.
 import ../share/fault { Case, Fault }
-import ../share/rulebook { Rulebook }
+import ../share/rulebook { Rulebook, Values }
 import ./scoring { is_caught }
 
 // `exposed` is how many copies the case caught, and `fresh` is how many of those the tester hadn't
 // caught before.
-pub data Verdict { key number: Int, case: Case, right_answer: Text, exposed: Int, fresh: Int }
+pub data Verdict {
+  key number: Int,
+  day: Int,
+  values: Values,
+  expected: Text,
+  right_answer: Text,
+  exposed: Int,
+  fresh: Int,
+}
 
 pub fn verdicts(rulebook: Rulebook, faults: [Fault], cases: [Case]) -> List<Verdict> {
   claim every verdict in result {
-    if verdict.case.expected != rulebook.answer(verdict.case.values) {
+    if verdict.expected != rulebook.answer(verdict.values) {
       verdict.exposed == 0 and verdict.fresh == 0
     }
   }
@@ -21,8 +29,15 @@ pub fn verdicts(rulebook: Rulebook, faults: [Fault], cases: [Case]) -> List<Verd
       case.catches(rulebook, fault) and not is_caught(rulebook, fault, cases[..at])
     })
 
-    right_answer = rulebook.answer(case.values)
-    found.push(Verdict { number: at + 1, case, right_answer, exposed, fresh })
+    found.push(Verdict {
+      number: at + 1,
+      day: case.day,
+      values: case.values,
+      expected: case.expected,
+      right_answer: rulebook.answer(case.values),
+      exposed,
+      fresh,
+    })
   }
 
   found

@@ -16,6 +16,7 @@ pub data Summary {
   plan: Plan,
   host: Text,
   is_mine: Bool,
+  testers: List<Text>,
   stage: Stage,
   day: Int,
   ends_at: Moment,
@@ -38,6 +39,7 @@ fn summarize(db: State, user: User, now: Moment, number: Int) -> Summary {
     plan: round.plan,
     host: account.name_of(db, round.host_id),
     is_mine: access.is_host_of(user, round),
+    testers: access.tester_ids(db, number).map(id => account.name_of(db, id)).sorted(),
     stage: round.stage_at(now),
     day: round.day_at(now),
     ends_at: round.closing?.at else round.end_of_day(round.plan.days),

@@ -6,7 +6,7 @@ import server/members
 import server/private_rows { Private }
 import server/saved_state { Tx }
 import server/store
-import ../share/fault { Fault }
+import ../share/fault { Case, Fault }
 import ../share/plan { Plan }
 import ./roles { Role }
 import ./round { Round }
@@ -29,6 +29,9 @@ pub type State {
   // Both of these are by the round's number. Its faults belong to its host.
   pub rounds: store.Table<Int, Round, store.InMemory, RoundIndexes> = store.Table(),
   pub faults: store.Table<Int, Private<List<Fault>>> = store.Table(),
+
+  // Each tester's cases, by the round's number and their id.
+  pub entries: store.Table<(Int, Text), Private<List<Case>>> = store.Table(),
 }
 
 pub State is store.Tables
@@ -55,7 +58,7 @@ pub State is saved_state.Stored {
   // has the prover show that no change can break its rules. state.tests breaks each on purpose.
   fn rules(before: State, after: State, edit tx: Tx) {
     // A new table won't compile until it's listed here, so that it isn't left without rules.
-    State { names: _, drafts: _, rounds: _, faults: _ } = after
+    State { names: _, drafts: _, rounds: _, faults: _, entries: _ } = after
 
     tx.guard_rule("only an admin can set someone else's name", only_own_name(before, after, tx))
 
@@ -73,5 +76,15 @@ pub State is saved_state.Stored {
 
     kept_real = tx.keeps_rule("every copy differs on some input", faults_are_real(before, after))
     proved require kept_real
+
+    kept_cases =
+      tx.keeps_rule("testers only add their own cases", cases_are_added(before, after, tx))
+    proved require kept_cases
+
+    kept_host_out = tx.keeps_rule("nobody plays their own round", hosts_sit_out(before, after))
+    proved require kept_host_out
+
+    kept_limit = tx.keeps_rule("cases keep to the day's limit", within_limit(before, after, tx))
+    proved require kept_limit
   }
 }

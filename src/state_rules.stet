@@ -44,6 +44,40 @@ fn faults_are_real(before: State, after: State) -> Bool {
   })
 }
 
+// ## Cases
+
+// A change adds one case to the end of the user's own, and leaves the earlier ones as they were.
+fn cases_are_added(before: State, after: State, tx: Tx) -> Bool {
+  after.entries.all_changes(before.entries, (key, old_row, new_row) => {
+    stored = new_row else return false
+    cases = inside(stored)
+    earlier: List<Case> = if old_row is some(row) { inside(row) } else { [] }
+    key.1 == tx.user_id
+      and stored.owner == tx.user_id
+      and cases.size == earlier.size + 1
+      and cases[..earlier.size] == earlier
+  })
+}
+
+fn hosts_sit_out(before: State, after: State) -> Bool {
+  after.entries.all_changes(
+    before.entries,
+    (key, _, _) => after.rounds.get(key.0)?.host_id != key.1,
+  )
+}
+
+// The round is open, the newest case is dated today, and today doesn't have too many.
+fn within_limit(before: State, after: State, tx: Tx) -> Bool {
+  after.entries.all_changes(before.entries, (key, _, row) => {
+    stored = row else return true
+    round = before.rounds.get(key.0) else return false
+    cases = inside(stored)
+    round.stage_at(tx.now) == :open
+      and cases.last()?.day == round.day_at(tx.now)
+      and cases.count(case => case.day == round.day_at(tx.now)) <= round.plan.cases_per_day
+  })
+}
+
 // The claim in main.stet lets only `State.rules` reach this.
 fn inside<T>(stored: Private<T>) -> read T {
   from stored

@@ -1,0 +1,133 @@
+// The letters are the faults that share/samples.tests lists.
+import tasks
+import server/scenarios { TestClient, anonymous, kill, start, wait }
+import ../share/samples { tiny_plan }
+import ./account { joined }
+import ./main { play }
+import ./people { new_host }
+import ./rounds { opened }
+import ../share/plan { Plan }
+
+// Opens round 1 on the tiny rulebook, and returns its host.
+pub fn tiny_round() -> TestClient {
+  hal = new_host("hal")
+  expect opened(hal, tiny_plan()) == 1
+  hal
+}
+
+// Sends a case in round 1, and returns how many copies it exposed and how many of those were new.
+pub fn try_case(tester: TestClient, weight: Int, zone: Int, expected: Str) -> ignorable (Int, Int) {
+  verdict = tester.send(Server.cases.send(1, [weight, zone], expected))
+  (verdict.exposed, verdict.fresh)
+}
+
+fn progress(tester: TestClient) -> Progress { tester.send(Server.cases.mine(1)) }
+
+test "a tester learns how many copies each case exposed, and catches each once" with scenarios {
+  play(() => {
+    (_, ann, bo) = (tiny_round(), joined("ann"), joined("bo"))
+    expect try_case(ann, 9, 1, "Large") == (2, 2)  // C and F
+    expect try_case(ann, 4, 2, "Large") == (4, 2)  // B, C, D and F
+    expect try_case(bo, 4, 2, "Large") == (4, 4)
+    expect progress(ann).caught == 4 and progress(ann).cases_left == 1
+  })
+}
+
+test "a wrong answer catches nothing and costs a case, but can be corrected" with scenarios {
+  play(() => {
+    (_, ann) = (tiny_round(), joined("ann"))
+    expect try_case(ann, 4, 2, "Small") == (0, 0)
+    expect progress(ann).caught == 0 and progress(ann).cases_left == 2
+    expect try_case(ann, 4, 2, "Small") fails e and e.message.starts_with("You've already tried")
+    expect try_case(ann, 4, 2, "Large") == (4, 4)
+  })
+}
+
+test "a case that makes no sense is refused, and costs nothing" with scenarios {
+  play(() => {
+    (_, ann) = (tiny_round(), joined("ann"))
+    try_case(ann, 1, 1, "Small")
+    not_allowed: List<Values> = [[0, 1], [10, 1], [1, 4], [1], [], [1, 1, 1], [Int.max_value(), 1]]
+    for values in not_allowed {
+      expect ann.send(Server.cases.send(1, values, "Small")) fails e
+        and e.message == "Choose Weight from 1 to 9, and Zone from 1 to 3."
+    }
+
+    expect try_case(ann, 2, 1, "Huge") fails e and e.message.starts_with("Choose one of")
+    expect try_case(ann, 1, 1, "Far") fails e and e.message.starts_with("You've already tried")
+    expect ann.send(Server.cases.send(2, [1, 1], "Small")) fails e and e.kind is :not_found
+    expect progress(ann).cases_left == 2
+  })
+}
+
+test "each day brings three cases, and unused ones don't carry over" with scenarios {
+  play(() => {
+    (_, ann) = (tiny_round(), joined("ann"))
+    for weight in 1..=3 { try_case(ann, weight, 1, "Small") }
+    wait(23h + 58m)
+    expect try_case(ann, 4, 1, "Large") fails e and e.message == "You've used all of today's cases."
+    wait(2m)
+    try_case(ann, 4, 1, "Large")
+    wait(24h)
+    expect progress(ann).cases_left == 3
+    expect progress(ann).verdicts.map(verdict => verdict.day) == [1, 1, 1, 2]
+  })
+}
+
+test "no case is taken after the last day" with scenarios {
+  play(() => {
+    ann = joined("ann")
+    _ = opened(new_host("hal"), Plan { ..tiny_plan(), days: 1 })
+    expect progress(ann).more_at is none
+    wait(24h)
+    expect try_case(ann, 4, 2, "Large") fails e and e.message.contains("last day is over")
+    expect progress(ann).cases_left == 0
+  })
+}
+
+test "a host plays in other hosts' rounds, but not their own" with scenarios {
+  play(() => {
+    hal = tiny_round()
+    expect try_case(hal, 4, 2, "Large") fails e and e.message.starts_with("You're hosting")
+    expect try_case(new_host("ivy"), 4, 2, "Large") == (4, 4)
+    expect try_case(anonymous(), 4, 2, "Large") fails e and e.kind is :signed_out
+  })
+}
+
+test "two testers each send six cases at once, and three of each are taken" with scenarios {
+  set_time_limit(2m)
+  play(() => {
+    (_, testers) = (tiny_round(), [joined("ann"), joined("bo")])
+    simulate(only: [], () => {
+      replies = tasks.map_index(12, i => {
+        testers[i % 2].post_call(Server.cases.send(1, [4 + i / 2, 1], "Large"))
+      })
+
+      expect replies.count(reply => reply.status() == 200) == 6
+    })
+
+    for tester in testers { expect progress(tester).verdicts.size == 3 }
+  })
+}
+
+test "a case costs one, even if the server crashes and it's sent again" with scenarios {
+  set_time_limit(2m)
+  play(() => {
+    (_, ann) = (tiny_round(), joined("ann"))
+    same_call = ann.with_header("idempotency-key", "first-case")
+    _ = simulate(() => same_call.post_call(Server.cases.send(1, [4, 2], "Large")))
+    expect try_case(same_call, 4, 2, "Large") == (4, 4)
+    expect progress(ann).cases_left == 2
+  })
+}
+
+test "the faults and the cases outlast a restart" with scenarios {
+  play(() => {
+    (_, ann) = (tiny_round(), joined("ann"))
+    try_case(ann, 9, 1, "Large")
+    kill()
+    start([])
+    expect try_case(ann, 4, 2, "Large") == (4, 2)
+    expect progress(ann).cases_left == 1
+  })
+}

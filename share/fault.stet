@@ -1,12 +1,21 @@
 // A faulty copy of a rulebook, and the cases that catch one.
-import ./rulebook { Answer, Rulebook, Values }
+import json { Json }
+import ./rulebook { Answer, Condition, Rulebook, Values }
 
 // `altered` is the rulebook with one condition changed, which `rule` and `input` give the place of.
 // `witness` is the first combination that it answers differently.
 pub data Fault { rule: Size, input: Size, altered: Rulebook, witness: Values }
 
+// Whoever may see a fault gets all of it, and their page works out the explanation.
+pub Fault is Json
+
 // `day` is the day of the round that it was sent on, counting from 1.
 pub data Case { values: Values, expected: Answer, day: Int }
+
+// The condition at the fault's place, in the original or in the copy.
+pub fn Fault.condition_in(self, rulebook: Rulebook) -> Condition {
+  rulebook.rules[@rule].conditions[@input]
+}
 
 pub fn Fault.shows_at(self, original: Rulebook, values: [Int]) -> Bool {
   @altered.answer(values) != original.answer(values)

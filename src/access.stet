@@ -8,6 +8,7 @@ import ../share/plan { Plan }
 import ./feedback { Verdict }
 import ./roles { Role }
 import ./round { Round }
+import ./scoring { Contest, Entry }
 import ./state { State }
 
 pub fn may_host(user: User) -> Bool { user.role >= Role.host.rank() }
@@ -54,6 +55,23 @@ pub fn round_to_play(db: State, user: User, number: Int) -> Round {
   round
 }
 
+// An admin may be playing, so they can't stop a round while they're ahead. They can only finish one
+// that its host has left waiting.
+pub fn may_close(user: User, round: Round, now: Moment) -> Bool {
+  match round.stage_at(now) {
+    :open => is_host_of(user, round)
+    :ended => is_host_of(user, round) or is_admin(user)
+    :closed => false
+  }
+}
+
+pub fn round_to_close(db: State, user: User, number: Int, now: Moment) -> Round {
+  round = find_round(db, number)
+  if round.closing is not none { fail calls.invalid("This round is already closed.") }
+  if not may_close(user, round, now) { fail calls.forbidden("Only its host can close this round.") }
+  round
+}
+
 // It's no secret who is playing.
 pub fn tester_ids(db: State, number: Int) -> List<Text> {
   db.entries.all().under(number).keys().map(key => copy key.1)
@@ -72,7 +90,29 @@ pub fn own_verdicts(db: State, user: User, number: Int) -> List<Verdict> {
   claim if succeeds { result.size == own_cases(db, user, number).size }
 
   round = find_round(db, number)
-  stored = db.faults.get(number) else panic("opening a round plants its faults")
-  faults = stored.read(private_rows.read_as(round.host_id)) else panic("they belong to its host")
+  faults = unseal(db.faults.get(number))
   feedback.verdicts(round.plan.rulebook, faults, own_cases(db, user, number))
+}
+
+// The only way to get a round's faults, or another tester's cases.
+pub fn whole_contest(db: State, user: User, number: Int) -> Contest {
+  claim succeeds
+    == (db.rounds.row(number) is some(asked)
+      and (asked.closing is not none or asked.host_id == user.id))
+
+  round = find_round(db, number)
+  if round.closing is none and not is_host_of(user, round) {
+    fail calls.forbidden("The bugs and everyone's cases stay secret until the round closes.")
+  }
+
+  entries = tester_ids(db, number)
+    .map(id => Entry { tester_id: id, cases: unseal(db.entries.get((number, id))) })
+
+  Contest { rulebook: round.plan.rulebook, faults: unseal(db.faults.get(number)), entries }
+}
+
+// This reads anyone's row. The claim in main.stet lets only the two functions above reach it.
+fn unseal<T: Copy + Owned>(stored: Private<T>?) -> T {
+  row = stored else panic("a round has its faults, and a tester has their cases")
+  row.read(private_rows.read_as(row.owner)) else panic("its owner can read it")
 }

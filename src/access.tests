@@ -1,9 +1,11 @@
+import calls
 import server/access_test { Customer }
-import server/scenarios { anonymous }
+import server/scenarios { Reply, TestClient, anonymous, wait }
 import server/two_worlds
+import ../share/templates { Template }
 import ../share/plan { Plan }
 import ../share/samples { tiny_plan }
-import ./drafts { drafted }
+import ./drafts { SavedDraft, drafted }
 import ./account { joined, signed_in }
 import ./main { play }
 import ./cases { tiny_round, try_case }
@@ -21,6 +23,8 @@ test "each route keeps users apart" with scenarios {
     :shared("/_calls/rounds/current"),
     // Anyone may play in any round.
     :shared_input("POST /_calls/cases/send", "number"),
+    // A closed round's report is for everyone. The tests below cover an open one's.
+    :shared_input("POST /_calls/report/of_round", "number"),
   ])
 }
 
@@ -52,6 +56,35 @@ test "until a round closes, nobody but its host can tell what a tester sent" wit
 
     try_case(bo, 4, 2, "Large")
   })
+}
+
+test "a tester can't tell which faults were planted, except by spending a case" with scenarios {
+  set_time_limit(5m)
+  two_worlds.run(play, worlds => open_with_secret_seed(edit worlds), except: [
+    "POST /_calls/cases/send",
+  ])
+}
+
+// Both worlds get the same random numbers, so the first wastes a seed, and plants other faults.
+// Both then open the round at the same moment, since that's no secret.
+fn open_with_secret_seed(edit worlds: two_worlds.Worlds) {
+  (hal, ann, admin) = (new_host("hal"), joined("ann"), signed_in("admin"))
+  draft = drafted(hal, Template.parcels.plan())
+  moment = Clock.now() + 1m
+  _ = worlds.secretly_either(
+    owner: hal,
+    outsiders: [ann, admin, anonymous()],
+    () => {
+      _ = hal.post_call(Server.rounds.open(calls.Seen.of(SavedDraft { ..draft, id: "missing" })))
+      open_at(moment, hal, draft)
+    },
+    () => open_at(moment, hal, draft),
+  )
+}
+
+fn open_at(moment: Moment, host: TestClient, draft: SavedDraft) -> Reply {
+  wait(moment - Clock.now())
+  host.post_call(Server.rounds.open(calls.Seen.of(draft)))
 }
 
 // This is called for each of two users, on one server. If the test can't make an export work, it

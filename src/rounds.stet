@@ -1,4 +1,4 @@
-// Opening rounds, and what everyone may see of them.
+// Opening and closing rounds, and what everyone may see of them.
 import calls { Seen }
 import server/backend { After, Now, Tx, User }
 import server/private_rows { Private }
@@ -7,7 +7,7 @@ import ./access
 import ./account
 import ./drafts { SavedDraft }
 import ./planting
-import ./round { Round, Stage }
+import ./round { Closing, Round, Stage }
 import ./state { State }
 
 // `ends_at` is when its last day ends, or once it's closed, when that was done.
@@ -16,6 +16,7 @@ pub data Summary {
   plan: Plan,
   host: Text,
   is_mine: Bool,
+  may_close: Bool,
   testers: List<Text>,
   stage: Stage,
   day: Int,
@@ -39,6 +40,7 @@ fn summarize(db: State, user: User, now: Moment, number: Int) -> Summary {
     plan: round.plan,
     host: account.name_of(db, round.host_id),
     is_mine: access.is_host_of(user, round),
+    may_close: access.may_close(user, round, now),
     testers: access.tester_ids(db, number).map(id => account.name_of(db, id)).sorted(),
     stage: round.stage_at(now),
     day: round.day_at(now),
@@ -66,4 +68,13 @@ Opening is backend.Change {
     db.rounds.insert(number, Round { host_id: user.id, plan, opened_at: tx.now })
     number
   }
+}
+
+export mutation close(user: User, edit db: State, edit tx: Tx, number: Int) {
+  round = access.round_to_close(db, user, number, tx.now)
+
+  // An admin can't read the faults and cases until the round is closed, so it's scored after that.
+  db.rounds.put(number, Round { ..round, closing: Closing { at: tx.now, scores: [] } })
+  scores = access.whole_contest(db, user, number).scores()
+  db.rounds.put(number, Round { ..round, closing: Closing { at: tx.now, scores } })
 }

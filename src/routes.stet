@@ -6,6 +6,7 @@ import ./account_mail
 import ./cases
 import ./drafts
 import ./people
+import ./report
 import ./reset
 import ./rounds
 import ./state { database }
@@ -23,6 +24,7 @@ pub fn add(edit router: backend.Router) {
   cases.add_routes(edit router)
   drafts.add_routes(edit router)
   people.add_routes(edit router)
+  report.add_routes(edit router)
   reset.add_routes(edit router)
   rounds.add_routes(edit router)
   backend.add_sign_out(edit router, database)

@@ -15,6 +15,15 @@ pub fn is_caught(rulebook: Rulebook, fault: Fault, cases: [Case]) -> Bool {
   cases.any(case => case.catches(rulebook, fault))
 }
 
+pub fn Contest.catcher_ids(self, fault: Fault) -> List<Text> {
+  var ids = List<Text>()
+  for entry in @entries {
+    if is_caught(@rulebook, fault, entry.cases) { ids.push(entry.tester_id) }
+  }
+
+  ids
+}
+
 pub fn Contest.worth(self, fault: Fault) -> Int {
   catch_points(@entries.count(entry => not is_caught(@rulebook, fault, entry.cases)))
 }
@@ -22,22 +31,26 @@ pub fn Contest.worth(self, fault: Fault) -> Int {
 // A score for each entry, in their order.
 pub fn Contest.scores(self) -> List<Score> {
   claim result.size == @entries.size
-  claim every at, entry in @entries {
-    result[at].tester_id == entry.tester_id and result[at].points == @earned_by(entry.cases)
-  }
+  claim every at, entry in @entries { @is_fair(entry, result[at]) }
 
-  var scores = @entries.map(entry => Score { tester_id: entry.tester_id, caught: 0, points: 0 })
-  for fault in @faults {
-    worth = @worth(fault)
-    for at, entry in @entries {
-      if is_caught(@rulebook, fault, entry.cases) {
-        scores[at].caught += 1
-        scores[at].points += worth
-      }
+  worths = @faults.map(fault => @worth(fault))
+  @entries.map(entry => @score(entry, worths))
+}
+
+fn Contest.score(self, entry: Entry, worths: [Int]) -> Score {
+  proved require worths.size == @faults.size
+  proved require every at, fault in @faults { worths[at] == @rarity_points(fault) }
+  claim @is_fair(entry, result)
+
+  var caught = 0, total = 0
+  for at, fault in @faults {
+    if is_caught(@rulebook, fault, entry.cases) {
+      caught += 1
+      total += worths[at]
     }
   }
 
-  scores
+  Score { tester_id: entry.tester_id, caught, points: total }
 }
 
 // Equal points share a place, as in 1, 2, 2, 4.
@@ -52,14 +65,19 @@ spec fn Contest.exposes(self, cases: [Case], fault: Fault) -> Bool {
   }
 }
 
-// Each fault that the cases expose counts once: 10 points, and 5 for each tester who missed it.
-spec fn Contest.earned_by(self, cases: [Case]) -> Int {
-  @faults.sum(fault => @earned_for(cases, fault))
+spec fn Contest.rarity_points(self, fault: Fault) -> Int {
+  10 + 5 * @entries.count(entry => not @exposes(entry.cases, fault))
 }
 
-spec fn Contest.earned_for(self, cases: [Case], fault: Fault) -> Int {
-  misses = @entries.count(entry => not @exposes(entry.cases, fault))
-  if @exposes(cases, fault) { 10 + 5 * misses } else { 0 }
+// Each fault that the cases expose counts once.
+spec fn Contest.earned_by(self, cases: [Case]) -> Int {
+  @faults.sum(fault => if @exposes(cases, fault) { @rarity_points(fault) } else { 0 })
+}
+
+spec fn Contest.is_fair(self, entry: Entry, score: Score) -> Bool {
+  score.tester_id == entry.tester_id
+    and score.points == @earned_by(entry.cases)
+    and score.caught == @faults.count(fault => @exposes(entry.cases, fault))
 }
 
 pub proof fn wrong_case_earns_nothing(contest: Contest, cases: [Case], extra: Case) {

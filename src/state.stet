@@ -71,6 +71,9 @@ pub State is saved_state.Stored {
     kept_rounds = tx.keeps_rule("a round only changes by closing", rounds_are_fixed(before, after))
     proved require kept_rounds
 
+    kept_closing = tx.keeps_rule("a round is closed by its host", closed_by_host(before, after, tx))
+    proved require kept_closing
+
     kept_faults = tx.keeps_rule("a round's faults never change", faults_are_fixed(before, after))
     proved require kept_faults
 

@@ -1,14 +1,19 @@
 // These tests break each rule in `State.rules` on purpose. The mutations never do, so nothing else
 // would notice if a rule were weakened or removed.
-import ../share/samples { tiny_plan, tiny_rulebook }
+import ../share/samples { tiny_case, tiny_plan, tiny_rulebook }
 import ../share/templates { Template }
 import ./planting { plant }
+import ./round { Closing }
+import ./scoring { Score }
 
-// Hal has a draft, and hosts round 1.
+// Hal has a draft, and hosts round 1, in which Bo has sent all three of the first day's cases.
+// Round 9 is closed.
 fn sample_state() -> State {
   var sample = State {}
   sample.drafts.insert(("hal", "1"), Private("hal", Template.blank.plan()))
-  force_round(edit sample, 1, "hal", one_fault())
+  for number in [1, 9] { force_round(edit sample, number, "hal", one_fault()) }
+  force_cases(edit sample, 1, "bo", [1, 1, 1])
+  force_close(edit sample, 9, [])
   sample
 }
 
@@ -20,10 +25,21 @@ fn force_round(edit db: State, number: Int, host_id: Str, fault: Fault) {
   db.faults.put(number, Private(host_id, faults))
 }
 
+fn force_close(edit db: State, number: Int, scores: List<Score>) {
+  _ = db.rounds.update(number, round => { round.closing = Closing { at: Moment.epoch(), scores } })
+}
+
+// Replaces a tester's cases with one for each of these days.
+fn force_cases(edit db: State, number: Int, tester_id: Str, days: [Int], weight: Int = 1) {
+  cases = days.map(day => tiny_case(weight, 1, "Small", day))
+  db.entries.put((number, tester_id), Private(tester_id, cases))
+}
+
 // Returns whether the rules let `user_id` make this edit to the sample.
-fn is_allowed(user_id: Str, role: Role = :tester, make_edit: fn(edit State)) -> Bool {
+fn is_allowed(user_id: Str, role: Role = :tester, day: Int = 1, make_edit: fn(edit State)) -> Bool {
   before = sample_state()
-  var after = copy before, tx = saved_state.fake_tx(user_id, Moment.epoch(), role.rank())
+  now = Moment.epoch() + 24h * (day - 1)
+  var after = copy before, tx = saved_state.fake_tx(user_id, now, role.rank())
   make_edit(edit after)
   saved_state.run_rules(before, after, edit tx)
   tx.broken_rule is none
@@ -72,4 +88,36 @@ test "every faulty copy differs on some allowed input" {
   var out_of_reach = Fault { rule: 0, input: 0, altered: tiny_rulebook(), witness: [0, 1] }
   out_of_reach.altered.rules[0].conditions[0].low = 1
   expect not is_allowed("hal", :host, db => force_round(edit db, 2, "hal", out_of_reach))
+}
+
+test "a round is closed by its host, or by an admin once its days are up" {
+  expect is_allowed("hal", db => force_close(edit db, 1, []))
+  expect is_allowed("ivy", :admin, day: 8, db => force_close(edit db, 1, []))
+  expect not is_allowed("ivy", :admin, day: 7, db => force_close(edit db, 1, []))
+  expect not is_allowed("ivy", :host, day: 8, db => force_close(edit db, 1, []))
+}
+
+test "a closed round isn't scored again or reopened" {
+  score = Score { tester_id: "bo", caught: 1, points: 10 }
+  expect not is_allowed("hal", :admin, db => force_close(edit db, 9, [score]))
+  expect not is_allowed("hal", :admin, db => force_round(edit db, 9, "hal", one_fault()))
+}
+
+test "testers only add their own cases, and never change or remove one" {
+  expect is_allowed("ann", db => force_cases(edit db, 1, "ann", [1]))
+  expect not is_allowed("bo", :admin, db => force_cases(edit db, 1, "ann", [1]))
+  expect not is_allowed("bo", db => force_cases(edit db, 1, "bo", [1, 1]))
+  expect not is_allowed("bo", db => db.entries.remove((1, "bo")))
+  expect not is_allowed("bo", day: 2, db => force_cases(edit db, 1, "bo", [1, 1, 1, 2], weight: 3))
+}
+
+test "nobody plays their own round" {
+  expect not is_allowed("hal", :host, db => force_cases(edit db, 1, "hal", [1]))
+}
+
+test "cases keep to the day's limit, and stop when the round does" {
+  expect is_allowed("bo", day: 2, db => force_cases(edit db, 1, "bo", [1, 1, 1, 2]))
+  expect not is_allowed("bo", db => force_cases(edit db, 1, "bo", [1, 1, 1, each(1, 2)]))
+  expect not is_allowed("ann", day: 8, db => force_cases(edit db, 1, "ann", [8]))
+  expect not is_allowed("ann", db => force_cases(edit db, each(9, 5), "ann", [1]))
 }

@@ -30,6 +30,14 @@ fn rounds_are_fixed(before: State, after: State) -> Bool {
   })
 }
 
+// An admin may close it too, once its days are up.
+fn closed_by_host(before: State, after: State, tx: Tx) -> Bool {
+  after.rounds.all_old_rows(before.rounds, round => {
+    round.host_id == tx.user_id
+      or (tx.role >= Role.admin.rank() and round.stage_at(tx.now) == :ended)
+  })
+}
+
 // ## Faults
 
 fn faults_are_fixed(before: State, after: State) -> Bool {

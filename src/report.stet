@@ -1,0 +1,109 @@
+// All of a round's faults, cases and scores. Its host can follow this, and others get it at the
+// close.
+import server/backend { User }
+import ../share/fault { Case, Fault }
+import ../share/rulebook { Values }
+import ./access
+import ./account
+import ./scoring { Contest, Score }
+import ./state { State }
+
+pub data Report { standings: List<Standing>, faults: List<ShownFault>, cases: List<ShownCase> }
+
+pub data Standing { key id: Text, place: Int, name: Text, is_me: Bool, caught: Int, points: Int }
+
+// `worth` is what it scores for each of its catchers.
+pub data ShownFault {
+  key number: Int,
+  fault: Fault,
+  catchers: List<Text>,
+  is_caught_by_me: Bool,
+  worth: Int,
+}
+
+// `exposed` has the numbers of the faults that it caught.
+pub data ShownCase {
+  key id: Text,
+  tester: Text,
+  day: Int,
+  values: Values,
+  expected: Text,
+  is_right: Bool,
+  exposed: List<Int>,
+}
+
+export query of_round(user: User, db: State, number: Int) -> Report {
+  var contest = access.whole_contest(db, user, number)
+  contest.faults.sort_by(reading_order)
+  scores = access.find_round(db, number).closing?.scores else contest.scores()
+  Report {
+    standings: standings(db, user, scores),
+    faults: shown_faults(db, user, contest),
+    cases: shown_cases(db, contest),
+  }
+}
+
+// Gives the best first, and then goes by name.
+pub fn standings(db: State, user: User, scores: [Score]) -> List<Standing> {
+  everyones = scores.map(score => score.points)
+  rows = scores.map(score => Standing {
+    id: score.tester_id,
+    place: scoring.place(score.points, everyones),
+    name: account.name_of(db, score.tester_id),
+    is_me: score.tester_id == user.id,
+    caught: score.caught,
+    points: score.points,
+  })
+
+  rows.sorted_by(row => (row.place, row.name[..]))
+}
+
+// Faults are numbered down the rulebook, and those of one condition from low to high.
+fn reading_order(fault: Fault) -> (Int, Int, Int, Int) {
+  planted = fault.condition_in(fault.altered)
+  (fault.rule, fault.input, planted.low else Int.max_value(), planted.high else Int.max_value())
+}
+
+fn shown_faults(db: State, user: User, contest: Contest) -> List<ShownFault> {
+  var shown = List<ShownFault>()
+  for at, fault in contest.faults {
+    catchers = contest.catcher_ids(fault)
+    shown.push(ShownFault {
+      number: at + 1,
+      fault,
+      catchers: catchers.map(id => account.name_of(db, id)).sorted(),
+      is_caught_by_me: catchers.has(user.id),
+      worth: contest.worth(fault),
+    })
+  }
+
+  shown
+}
+
+fn shown_cases(db: State, contest: Contest) -> List<ShownCase> {
+  var shown = List<ShownCase>()
+  for entry in contest.entries {
+    for at, case in entry.cases {
+      shown.push(ShownCase {
+        id: "{entry.tester_id}/{at}",
+        tester: account.name_of(db, entry.tester_id),
+        day: case.day,
+        values: case.values,
+        expected: case.expected,
+        is_right: case.is_right(contest.rulebook),
+        exposed: numbers_caught_by(contest, case),
+      })
+    }
+  }
+
+  shown
+}
+
+fn numbers_caught_by(contest: Contest, case: Case) -> List<Int> {
+  var numbers = List<Int>()
+  for at, fault in contest.faults {
+    if case.catches(contest.rulebook, fault) { numbers.push(at + 1) }
+  }
+
+  numbers
+}

@@ -1,0 +1,89 @@
+// Faults 1 to 6 are A to F in share/samples.tests.
+import tasks
+import server/scenarios { TestClient, anonymous, wait }
+import ./account { joined, signed_in }
+import ./cases { tiny_round, try_case }
+import ./main { play }
+import ./people { new_host }
+import ./rounds
+
+// Plays round 1, leaves it open, and returns Hal, its host, and then Ann and Bo. Ann has B and D
+// alone and shares C and F with Bo, for 70 points to his 30. Cy has none, and A and E survive.
+pub fn played_round() -> (TestClient, TestClient, TestClient) {
+  (hal, bo, ann, cy) = (tiny_round(), joined("bo"), joined("ann"), joined("cy"))
+  try_case(ann, 4, 2, "Large")
+  try_case(ann, 5, 1, "Large")
+  try_case(bo, 9, 1, "Large")
+  try_case(cy, 9, 3, "Large")  // This would have caught C and E, with the right answer.
+  (hal, ann, bo)
+}
+
+fn report_for(reader: TestClient) -> Report { reader.send(Server.report.of_round(1)) }
+
+test "closing a round shows everyone its scores, faults and cases" with scenarios {
+  play(() => {
+    (hal, _, bo) = played_round()
+    hal.send(Server.rounds.close(1))
+    shown = report_for(bo)
+    expect shown.standings.map(it => "{it.place} {it.name} {it.caught} {it.points}")
+      == ["1 ann 4 70", "2 bo 2 30", "3 cy 0 0"]
+    expect shown.faults.map(it => it.catchers.join("+"))
+      == ["", "ann", "ann+bo", "ann", "", "ann+bo"]
+    expect shown.faults.filter(it => it.is_caught_by_me).map(it => it.number) == [3, 6]
+    expect shown.cases.map(it => "{it.tester} {it.exposed.size}").sorted()
+      == ["ann 2", "ann 4", "bo 2", "cy 0"]
+    expect report_for(anonymous()) fails e and e.kind is :signed_out
+  })
+}
+
+test "only its host gets the report of a round that's open, or has only ended" with scenarios {
+  play(() => {
+    (hal, ann, _) = played_round()
+    others = [ann, new_host("ivy"), signed_in("admin")]
+    wait(each(0h, 169h))
+    expect report_for(hal).faults.size == 6
+    for other in others {
+      expect report_for(other) fails e and e.message.contains("stay secret")
+    }
+  })
+}
+
+test "only its host closes a round, or an admin once its days are up" with scenarios {
+  play(() => {
+    (_, ann, ivy, admin) = (tiny_round(), joined("ann"), new_host("ivy"), signed_in("admin"))
+    closing = Server.rounds.close(1)
+    expect admin.send(closing) fails e and e.kind is :forbidden
+    wait(168h)
+    for other in [ann, ivy] { expect other.send(closing) fails e and e.kind is :forbidden }
+    admin.send(closing)
+    expect report_for(admin).standings.is_empty()
+  })
+}
+
+test "a closed round takes no cases, and isn't closed again" with scenarios {
+  play(() => {
+    (hal, ann, _) = played_round()
+    hal.send(Server.rounds.close(1))
+    expect try_case(ann, 3, 1, "Small") fails e and e.message.contains("has been closed")
+    expect hal.send(Server.rounds.close(1)) fails e and e.message == "This round is already closed."
+    expect ann.send(Server.rounds.current()).is_empty()
+  })
+}
+
+test "a case that races the close either scores or is refused" with scenarios {
+  set_time_limit(2m)
+  play(() => {
+    (hal, ann) = (tiny_round(), joined("ann"))
+    closer = each(0, 1)
+    simulate(only: [], () => {
+      replies = tasks.map_index(2, i => if i == closer {
+        hal.post_call(Server.rounds.close(1))
+      } else {
+        ann.post_call(Server.cases.send(1, [4, 2], "Large"))
+      })
+
+      points = report_for(ann).standings.sum(it => it.points)
+      expect points == if replies[1 - closer].status() == 200 { 40 } else { 0 }
+    })
+  })
+}

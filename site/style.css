@@ -1,10 +1,41 @@
 @import "stet/look";
 
-/* The build works out the page's colors from this one. `stet doc PAGE-PARTS.look` has the other settings, and the classes. */
+/* The build works out the page's colors from this one. A view's own styles are beside it, in src/. */
 @palette { color: #2f6b3a; gray: warm }
 
-.short-form { max-width: 30rem }
+:root {
+  --font-heading: "Iowan Old Style", "Palatino Linotype", Palatino, Georgia, serif;
+  --radius: 10px;
+}
+
+h1 { font-size: 2rem }
+h2 { font-size: 1.25rem }
+h1, h2, h3, .story { overflow-wrap: anywhere }
+
+.brand { color: var(--primary-text); font-family: var(--font-heading); font-size: 1.125rem }
+.eyebrow { color: var(--primary-text); font-size: 0.75rem; font-weight: 600; letter-spacing: 0.06em; text-transform: uppercase }
+.story { max-width: 44rem; white-space: pre-line }
 .person { display: inline-flex; align-items: center; gap: 0.5rem; color: inherit; text-decoration: none }
+.short-form { max-width: 30rem }
+.problems { display: block }
+.problems ul { margin-block: 0.25rem 0 }
+
+/* Two columns, which stack on a narrow screen. */
+.halves { display: grid; grid-template-columns: repeat(auto-fit, minmax(min(27rem, 100%), 1fr)); gap: 2rem 2.5rem; align-items: start }
+.halves > *, .halves section { display: grid; grid-template-columns: minmax(0, 1fr); gap: 0.75rem }
+.halves > div { gap: 2rem }
+
+.tiles { display: grid; grid-template-columns: repeat(auto-fit, minmax(min(14rem, 100%), 1fr)); gap: 1rem }
+.tile { display: grid; align-content: start; justify-content: start; gap: 0.25rem; padding: 1rem; border: 1px solid var(--border); border-radius: var(--radius); text-align: start }
+button.tile:hover { border-color: var(--ring); background: var(--selected) }
+
+/* Whatever stands for one of a rulebook's answers sets --hue. */
+.answer, .patch {
+  background: light-dark(oklch(0.91 0.065 var(--hue)), oklch(0.38 0.07 var(--hue)));
+  color: light-dark(oklch(0.33 0.08 var(--hue)), oklch(0.94 0.04 var(--hue)));
+}
+
+.answer { display: inline-block; padding: 0.05rem 0.55rem; border-radius: 6px; font-weight: 600 }
 
 .sign-in { width: 100%; max-width: 24rem; margin-inline: auto }
 .signed-out { visibility: hidden }

@@ -4,7 +4,9 @@ import calls { CallError }
 import site
 import ./layout { Layout }
 import ./account_screen
+import ./draft_screen
 import ./home_screen
+import ./hosting_screen
 import ./people_screen
 import ./reset_screens
 import ./sign_in { SignInForm }

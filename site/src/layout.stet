@@ -2,6 +2,7 @@
 import avatar { Avatar }
 import icons { Icon }
 import router
+import widgets/dialog
 import ../../src/account
 import ./sign_in { SignInAgain }
 
@@ -23,7 +24,6 @@ pub view VisitorLayout(children: view()) in Layout { <main class="flow narrow">c
 // Goes around the screens that need an account.
 pub view Shell(children: view()) in Layout {
   live me = await Server.account.me()
-  live area = router.segments().first() else "rounds"
 
   task live { await Server.follow_changes() }
 
@@ -31,15 +31,12 @@ pub view Shell(children: view()) in Layout {
     <header>
       <a class="brand" href="/"><Icon name={icons.bug}/>"Planted Bugs"</a>
       <nav>
-        <a href="/" aria-current={if @area == "rounds" { "page" }}>
-          <Icon name={icons.crosshair}/>
-          "Rounds"
-        </a>
+        <NavLink href="/" area="rounds"><Icon name={icons.crosshair}/>"Rounds"</NavLink>
+        if @me.may_host {
+          <NavLink href="/drafts" area="drafts"><Icon name={icons.sprout}/>"Hosting"</NavLink>
+        }
         if @me.is_admin {
-          <a href="/people" aria-current={if @area == "people" { "page" }}>
-            <Icon name={icons.users}/>
-            "People"
-          </a>
+          <NavLink href="/people" area="people"><Icon name={icons.users}/>"People"</NavLink>
         }
       </nav>
       <div class="row">
@@ -52,8 +49,23 @@ pub view Shell(children: view()) in Layout {
     </header>
     <main class="flow">children()</main>
   </div>
+  <dialog.ConfirmDialog/>
+}
+
+// `area` is the first part of the addresses at which the link is the current one.
+view NavLink(area: Str, children: view(), ...a) {
+  live is_current = (router.segments().first() else "rounds") == area
+
+  <a aria-current={if @is_current { "page" }} ...>
+    children()
+  </a>
 }
 
 // An input and its label. If what's typed is refused, Stet puts the reason after the label, inside
 // the div.
 pub view Field(label: Str, ...input) {<div><label>{label} <input .../></label></div>}
+
+// One figure in a `<dl class="stats">`, with a note below it.
+pub view Stat(label: Str, figure: Str, children: view()) {
+  <div><dt>{label}</dt><dd>{figure}</dd><dd>children()</dd></div>
+}

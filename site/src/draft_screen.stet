@@ -1,0 +1,84 @@
+// A draft as it was saved, where its host looks it over and opens the round.
+import calls
+import icons { Icon }
+import router
+import widgets/dialog
+import ../../src/drafts
+import ../../src/rounds
+import ./layout { Shell, Stat }
+import ./rulebook_table { RulebookTable }
+
+view DraftScreen(id: Text) at "/drafts/{id}" in Shell {
+  live draft = await Server.drafts.one(id)
+  live review = await Server.drafts.review(id)
+  live plan = @draft.plan
+
+  <title>"Draft: {@plan.title}"</title>
+  <header>
+    <hgroup>
+      <p class="eyebrow">"Draft"</p>
+      <h1>{@plan.title}</h1>
+      <p class="story">{@plan.story}</p>
+    </hgroup>
+    <DraftButtons draft={@draft} is_ready={@review.problems.is_empty()}/>
+  </header>
+  <Problems problems={@review.problems}/>
+  <dl class="stats">
+    <Stat label="Bugs to plant" figure="{@plan.fault_count}">
+      if @review.possible_faults > 0 { "drawn from {@review.possible_faults} possible" }
+    </Stat>
+    <Stat label="Days" figure="{@plan.days}">"from when you open it"</Stat>
+    <Stat label="Cases a day" figure="{@plan.cases_per_day}">
+      "{@plan.cases_per_day * @plan.days} in all for each tester"
+    </Stat>
+  </dl>
+  <div class="halves">
+    <section>
+      <h2>"The rulebook"</h2>
+      <RulebookTable rulebook={@plan.rulebook}/>
+    </section>
+  </div>
+}
+
+pub view Problems(problems: [Text]) {
+  if not problems.is_empty() {
+    <div class="alert warning problems">
+      <strong>"Mend this before the round opens"</strong>
+      <ul>
+        for i, problem in problems key i { <li>{problem}</li> }
+      </ul>
+    </div>
+  }
+}
+
+view DraftButtons(draft: drafts.SavedDraft, is_ready: Bool) {
+  live decision = calls.deciding_on(draft)
+
+  <div class="row">
+    <button
+      class="ghost"
+      on.click={
+        if await dialog.confirm("Delete this draft?", accept: "Delete it", is_destructive: true) {
+          await Server.drafts.delete(@decision.seen)
+          router.replace("/drafts")
+        }
+      }
+    >
+      "Delete"
+    </button>
+    <button
+      class="primary"
+      disabled={not is_ready}
+      on.click={
+        detail = "Its first day starts now, and the rulebook can't be changed afterward."
+        if await dialog.confirm("Plant the bugs and open the round?", detail, accept: "Open it") {
+          _ = await Server.rounds.open(@decision.seen)
+          router.replace("/")
+        }
+      }
+    >
+      <Icon name={icons.sprout}/>
+      "Open the round"
+    </button>
+  </div>
+}

@@ -1,0 +1,39 @@
+// A rulebook's parts, and other figures, in words.
+import ../../share/rulebook { Condition, Rulebook }
+
+pub fn condition_text(condition: Condition) -> Text {
+  match (condition.low, condition.high) {
+    (none, none) => "any"
+    (some(low), none) => "{low} or more"
+    (none, some(high)) => "up to {high}"
+    (some(low), some(high)) => range_text(low, high)
+  }
+}
+
+pub fn range_text(low: Int, high: Int) -> Text {
+  if low == high { "{low}" } else { "{low} to {high}" }
+}
+
+// As in "Weight 4, Zone 2".
+pub fn values_text(rulebook: Rulebook, values: [Int]) -> Text {
+  List.filled_by(values.size, at => "{rulebook.inputs[at].name} {values[at]}").join(", ")
+}
+
+pub fn bugs(count: Int) -> Text { count.with_noun("bug", "bugs") }
+
+pub fn ordinal(place: Int) -> Text {
+  suffix: Str = match place % 10 {
+    _ if 11 <= place % 100 <= 13 => "th"
+    1 => "st"
+    2 => "nd"
+    3 => "rd"
+    else => "th"
+  }
+
+  "{place}{suffix}"
+}
+
+expect [1, 2, 3, 4, 11, 13, 21, 112].map(ordinal).join(" ")
+  == "1st 2nd 3rd 4th 11th 13th 21st 112th"
+
+expect condition_text(Condition { low: 5, high: 5 }) == "5"

@@ -9,7 +9,9 @@
 }
 
 h1 { font-size: 2rem }
-h2 { font-size: 1.25rem }
+h2 { font-family: var(--font-heading); font-size: 1.375rem }
+.flow > section { border-top: 0 }
+.stats { margin-bottom: 1.25rem }
 h1, h2, h3, .story { overflow-wrap: anywhere }
 
 .brand { color: var(--primary-text); font-family: var(--font-heading); font-size: 1.125rem }

@@ -3,9 +3,11 @@ import calls
 import icons { Icon }
 import router
 import widgets/dialog
+import ../../share/problems { is_small }
 import ../../src/drafts
 import ../../src/rounds
 import ./layout { Shell, Stat }
+import ./maps { AnswerMap }
 import ./rulebook_table { RulebookTable }
 
 view DraftScreen(id: Text) at "/drafts/{id}" in Shell {
@@ -37,6 +39,13 @@ view DraftScreen(id: Text) at "/drafts/{id}" in Shell {
       <h2>"The rulebook"</h2>
       <RulebookTable rulebook={@plan.rulebook}/>
     </section>
+    if is_small(@plan.rulebook) {
+      <section>
+        <h2>"Where each answer is given"</h2>
+        <AnswerMap rulebook={@plan.rulebook}/>
+        <p class="muted">"Testers don't get these colors until the round closes."</p>
+      </section>
+    }
   </div>
 }
 

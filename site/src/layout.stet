@@ -3,6 +3,7 @@ import avatar { Avatar }
 import icons { Icon }
 import router
 import widgets/dialog
+import widgets/tooltips
 import ../../src/account
 import ./sign_in { SignInAgain }
 
@@ -50,6 +51,7 @@ pub view Shell(children: view()) in Layout {
     <main class="flow">children()</main>
   </div>
   <dialog.ConfirmDialog/>
+  <tooltips.Tooltips/>
 }
 
 // `area` is the first part of the addresses at which the link is the current one.

@@ -69,3 +69,15 @@ test "a tester isn't offered hosting, and is told why at its address" with scena
     expect tab.is_visible("Only hosts can set a round. An admin can make you one.")
   })
 }
+
+test "a draft's map shows where each answer is given" with scenarios, test_tabs {
+  play(() => {
+    hal = new_host("hal")
+    tab = hal.open_tab("/drafts/{drafted(hal, tiny_plan()).id}")
+    expect tab.texts(css(".patch")) == ["Small", "Large", "Far"]
+    large = css(".patch", text: "Large")
+    expect tab.attribute(large, "data-tip") == "Weight 4 to 9, Zone 1 to 2: Large"
+    style = tab.attribute(large, "style") else ""
+    expect style.contains("grid-area: 1 / 4 / span 2 / span 6")
+  })
+}

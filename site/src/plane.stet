@@ -1,0 +1,96 @@
+// Lays a rulebook's allowed inputs out as a grid. The input with the most values runs across, the
+// next runs down, and a third is held at one value.
+import ../../share/rulebook { Input, Rulebook, Values }
+
+// `order` has the inputs' positions: across, down and held, for as many as there are.
+pub data Plane { inputs: List<Input>, order: List<Int>, held_value: Int }
+
+// Columns and rows count from 0.
+pub data Square { column: Int, row: Int }
+
+// A rectangle of squares that share a label.
+pub data Patch { corner: Square, width: Int = 1, height: Int = 1, label: Text }
+
+// The plane that these values lie in. If there are none, a held input is at its lowest.
+pub fn Plane.through(rulebook: Rulebook, values: [Int]) -> Plane {
+  inputs = rulebook.inputs
+  order = List.filled_by(inputs.size, at => Int(at)).sorted_by(at => -inputs[at].value_count())
+  held_value = if order.get(2) is some(at) { values.get(at) else inputs[at].low } else { 0 }
+  Plane { inputs, order, held_value }
+}
+
+pub fn Plane.holding(self, value: Int) -> Plane {
+  input = @held() else return self
+  Plane { ..self, held_value: value.clamp(input.low, input.high) }
+}
+
+pub fn Plane.across(self) -> Input { @inputs[@order[0]] }
+pub fn Plane.down(self) -> Input? { @inputs[try @order.get(1)] }
+pub fn Plane.held(self) -> Input? { @inputs[try @order.get(2)] }
+pub fn Plane.columns(self) -> Int { @across().value_count() }
+pub fn Plane.rows(self) -> Int { @down()?.value_count() else 1 }
+
+pub fn Plane.values_at(self, square: Square) -> Values {
+  var values = @inputs.map(input => Int(input.low))
+  values[@order[0]] += square.column
+  if @order.get(1) is some(at) { values[at] += square.row }
+  if @order.get(2) is some(at) { values[at] = @held_value }
+  values
+}
+
+// Returns none if the values aren't in this plane.
+pub fn Plane.square_of(self, values: [Int]) -> Square? {
+  if @order.get(2) is some(at) and values[at] != @held_value { return none }
+  row = if @order.get(1) is some(at) { values[at] - @inputs[at].low } else { 0 }
+  Square { column: values[@order[0]] - @across().low, row }
+}
+
+// Covers the squares that have a label with rectangles, so that a map has few elements to draw.
+pub fn Plane.patches(self, label_of: fn(Values) -> Text?) -> List<Patch> {
+  var found = List<Patch>()
+  for row in 0..@rows() {
+    labels = List.filled_by(@columns(), column => label_of(@values_at(Square { column, row })))
+    for run in runs(labels, row) {
+      if found.find_where(above => above.is_continued_by(run)) is some(at) {
+        found[at].height += 1
+      } else {
+        found.push(run)
+      }
+    }
+  }
+
+  found
+}
+
+fn runs(labels: [Text?], row: Int) -> List<Patch> {
+  var found = List<Patch>()
+  for column, entry in labels {
+    label = entry else continue
+    if column > 0 and labels[column - 1] == entry {
+      found[found.size - 1].width += 1
+    } else {
+      found.push(Patch { corner: Square { column, row }, label })
+    }
+  }
+
+  found
+}
+
+fn Patch.is_continued_by(self, run: Patch) -> Bool {
+  run.corner == Square { ..@corner, row: @corner.row + @height }
+    and run.width == @width
+    and run.label == @label
+}
+
+pub fn Patch.far_corner(self) -> Square {
+  Square { column: @corner.column + @width - 1, row: @corner.row + @height - 1 }
+}
+
+// The values to number along an axis: round ones, and the lowest if there's room for it.
+pub fn ticks(input: Input) -> List<Int> {
+  step = [1, 2, 5].first_where(it => input.value_count() <= it * 14) else 10
+  values = List.filled_by(input.value_count(), offset => input.low + offset)
+  values.filter(value => {
+    value.floor_mod(step) == 0 or (value == input.low and value.floor_mod(step) * 2 < step)
+  })
+}

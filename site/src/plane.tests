@@ -1,0 +1,37 @@
+import ../../share/samples { tiny_rulebook }
+import ../../share/templates { Template }
+
+test "the input with the most values runs across" {
+  var book = tiny_rulebook()
+  book.inputs[1].high = 20
+  flat = Plane.through(book, [])
+  expect flat.across().name == "Zone" and (flat.columns(), flat.rows()) == (20, 9)
+  expect flat.values_at(Square { column: 5, row: 2 }) == [3, 6]
+  expect flat.square_of([3, 6]) == Square { column: 5, row: 2 }
+}
+
+test "a third input is held at one value" {
+  flat = Plane.through(Template.car_hire.plan().rulebook, [30, 5, 3])
+  expect flat.square_of([30, 5, 3]) == Square { column: 12, row: 5 }
+  expect flat.square_of([30, 5, 2]) is none
+  expect flat.holding(99).values_at(Square { column: 0, row: 0 }) == [18, 0, 4]
+}
+
+test "the patches cover each square once, with its own label" {
+  book = each(Template.parcels, Template.cinema, Template.car_hire, Template.blank).plan().rulebook
+  flat = Plane.through(book, [])
+  var covered = Set<(Int, Int)>()
+  for patch in flat.patches(values => some(Text(book.answer(values)))) {
+    for row in patch.corner.row..=patch.far_corner().row {
+      for column in patch.corner.column..=patch.far_corner().column {
+        expect covered.add((column, row))
+        expect book.answer(flat.values_at(Square { column, row })) == patch.label
+      }
+    }
+  }
+
+  expect covered.size == flat.columns() * flat.rows()
+}
+
+expect ticks(Input { name: "x", low: 1, high: 30 }) == [1, 5, 10, 15, 20, 25, 30]
+expect ticks(Input { name: "x", low: -1, high: 2 }) == [-1, 0, 1, 2]

@@ -10,7 +10,7 @@
 
 h1 { font-size: 2rem }
 h2 { font-family: var(--font-heading); font-size: 1.375rem }
-.flow > section { border-top: 0 }
+.flow section { border-top: 0 }
 .stats { margin-bottom: 1.25rem }
 h1, h2, h3, .story { overflow-wrap: anywhere }
 
@@ -25,7 +25,11 @@ h1, h2, h3, .story { overflow-wrap: anywhere }
 /* Two columns, which stack on a narrow screen. */
 .halves { display: grid; grid-template-columns: repeat(auto-fit, minmax(min(27rem, 100%), 1fr)); gap: 2rem 2.5rem; align-items: start }
 .halves > *, .halves section { display: grid; grid-template-columns: minmax(0, 1fr); gap: 0.75rem }
+.halves section > * { margin-block: 0 }
 .halves > div { gap: 2rem }
+
+.side-by-side { display: grid; grid-auto-columns: minmax(0, 1fr); grid-auto-flow: column; gap: 0.75rem }
+.editor { max-width: none; gap: 2rem }
 
 .tiles { display: grid; grid-template-columns: repeat(auto-fit, minmax(min(14rem, 100%), 1fr)); gap: 1rem }
 .tile { display: grid; align-content: start; justify-content: start; gap: 0.25rem; padding: 1rem; border: 1px solid var(--border); border-radius: var(--radius); text-align: start }

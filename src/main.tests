@@ -1,9 +1,6 @@
-// Scenes run the real main on a simulated network, disk and clock. Those that use the page are in scenes/.
+// Scenes run the real main on a simulated network, disk and clock. Those that use the page are in
+// scenes/.
 import server/scenarios
-
-// These are imported so that `stet eval` has them.
-import ./account { joined, signed_in }
-import ./people { new_host }
 
 // Starts the server and runs a scene. Put any settings that the server needs here, as in "LIMIT=5".
 pub fn play(scene: fn()) {

@@ -5,6 +5,7 @@ import site
 import ./layout { Layout }
 import ./account_screen
 import ./draft_screen
+import ./editor_screen
 import ./home_screen
 import ./hosting_screen
 import ./people_screen

@@ -75,6 +75,7 @@ view DraftButtons(draft: drafts.SavedDraft, is_ready: Bool) {
     >
       "Delete"
     </button>
+    <a class="button" href="/drafts/{draft.id}/edit"><Icon name={icons.pencil}/>"Edit"</a>
     <button
       class="primary"
       disabled={not is_ready}

@@ -16,11 +16,14 @@ pub fn range_text(low: Int, high: Int) -> Text {
 
 // As in "Weight 4 to 9, Zone 2".
 pub fn ranges_text(rulebook: Rulebook, lows: [Int], highs: [Int]) -> Text {
-  parts = List.filled_by(lows.size, at => "{rulebook.inputs[at].name} {range_text(lows[at], highs[at])}")
+  parts =
+    List.filled_by(lows.size, at => "{rulebook.inputs[at].name} {range_text(lows[at], highs[at])}")
   parts.join(", ")
 }
 
-pub fn values_text(rulebook: Rulebook, values: [Int]) -> Text { ranges_text(rulebook, values, values) }
+pub fn values_text(rulebook: Rulebook, values: [Int]) -> Text {
+  ranges_text(rulebook, values, values)
+}
 
 pub fn bugs(count: Int) -> Text { count.with_noun("bug", "bugs") }
 

@@ -1,0 +1,82 @@
+import test_tabs { BrowserTab, css }
+import server/scenarios
+import ../../share/samples { tiny_plan }
+import ../drafts { drafted }
+import ../main { play }
+import ../people { new_host }
+import ./reading { rows }
+
+fn editing_tiny() -> BrowserTab {
+  hal = new_host("hal")
+  tab = hal.open_tab("/drafts/{drafted(hal, tiny_plan()).id}")
+  tab.click("Edit")
+  tab
+}
+
+test "a host writes a rulebook from scratch" with scenarios, test_tabs {
+  play(() => {
+    tab = new_host("hal").open_tab("/drafts")
+    tab.click("Start From scratch")
+    tab.click("Edit")
+    tab.type("Title", "Exam board")
+    tab.click("Add an input")
+    tab.type("Input 2", "Tries")
+    tab.type("Highest of input 2", "3")
+    tab.click("Add a rule")
+    tab.type("Rule 2: Score from", "7")
+    tab.type("Rule 2: Tries up to", "2")
+    tab.type("Rule 2: Answer", "Resit")
+    expect tab.texts(css(".patch")).has("Resit")
+    tab.click("Save and review")
+    expect tab.texts(css("h1")) == ["Exam board"]
+    expect rows(tab, ".rulebook") == [
+      "1 | 10 or more | any | Pass",
+      "2 | 7 or more | up to 2 | Resit",
+      "Else | any | any | Fail",
+    ]
+  })
+}
+
+test "removing an input removes its own conditions" with scenarios, test_tabs {
+  play(() => {
+    tab = editing_tiny()
+    tab.click("Remove input 1")
+    tab.click("Remove it")
+    expect tab.is_visible("Rule 2 never applies, since the rules above it match first.")
+    tab.click("Remove rule 1")
+    tab.click("Save and review")
+    expect rows(tab, ".rulebook") == ["1 | 3 or more | Far", "Else | any | Large"]
+  })
+}
+
+test "a host puts the rules in another order" with scenarios, test_tabs {
+  play(() => {
+    tab = editing_tiny()
+    tab.press_in("Move rule 1", "space")
+    tab.press("down")
+    tab.press("space")
+    tab.click("Save and review")
+    expect rows(tab, ".rulebook")[..2] == ["1 | any | 3 or more | Far", "2 | up to 3 | any | Small"]
+  })
+}
+
+test "a mistake is explained at its field, and nothing is saved" with scenarios, test_tabs {
+  play(() => {
+    tab = editing_tiny()
+    tab.type("Title", "Changed")
+    tab.type("Days", "30")
+    tab.click("Save and review")
+    expect tab.is_visible("A round lasts from 1 to 14 days.") and tab.value("Title") == "Changed"
+    tab.click("Cancel")
+    expect tab.texts(css("h1")) == ["Tiny post"]
+  })
+}
+
+test "a range that's too long gets a warning in place of the map" with scenarios, test_tabs {
+  play(() => {
+    tab = editing_tiny()
+    tab.type("Highest of input 1", each("9999", "0"))
+    expect tab.is_visible("The highest Weight has to be 1 to 100 above the lowest.")
+    expect tab.count(css(".map")) == 0
+  })
+}

@@ -10,6 +10,7 @@ import ./home_screen
 import ./hosting_screen
 import ./people_screen
 import ./reset_screens
+import ./round_screen
 import ./sign_in { SignInForm }
 
 // The page's settings, which an ordinary app leaves as they are.

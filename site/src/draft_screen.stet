@@ -82,8 +82,8 @@ view DraftButtons(draft: drafts.SavedDraft, is_ready: Bool) {
       on.click={
         detail = "Its first day starts now, and the rulebook can't be changed afterward."
         if await dialog.confirm("Plant the bugs and open the round?", detail, accept: "Open it") {
-          _ = await Server.rounds.open(@decision.seen)
-          router.replace("/")
+          number = await Server.rounds.open(@decision.seen)
+          router.replace("/rounds/{number}")
         }
       }
     >

@@ -33,3 +33,12 @@
 }
 
 .patch { display: grid; place-content: center; overflow: hidden; box-shadow: inset 0 0 0 1px var(--card); font-weight: 600; line-height: 1.1; text-align: center }
+
+/* Pins differ in shape and fill as well as in color. */
+.pin-spot { z-index: 1; display: flex; align-items: center; justify-content: center; pointer-events: none }
+.pin { flex: none; width: 0.7rem; height: 0.7rem; border: 2px solid var(--muted-foreground); border-radius: 50%; background: var(--card); pointer-events: auto }
+.pin.hit { border-color: var(--success); background: var(--success); box-shadow: 0 0 0 1px var(--card) }
+.pin.wrong { border-color: var(--warning-mark); border-radius: 1px; background: var(--warning-mark); box-shadow: 0 0 0 1px var(--card); rotate: 45deg; scale: 0.85 }
+
+.pin-key { display: flex; flex-wrap: wrap; gap: 0.25rem 1rem; color: var(--muted-foreground); font-size: 0.75rem }
+.pin-key > span { display: flex; align-items: center; gap: 0.35rem }

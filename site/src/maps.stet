@@ -73,6 +73,7 @@ pub view MapFrame(flat: Plane, label: Str, on.hold: Int, children: view()) {
 
 pub view Area(patch: Patch, children: view(), ...div) {
   <div
+    role="presentation"
     style.grid-area="{patch.corner.row + 1} / {patch.corner.column + 1} / span {patch.height} / span {patch.width}"
     ...
   >
@@ -82,4 +83,21 @@ pub view Area(patch: Patch, children: view(), ...div) {
 
 pub view Spot(square: Square, children: view(), ...div) {
   <div style.grid-area="{square.row + 1} / {square.column + 1}" ...>children()</div>
+}
+
+// Marks a case on a map.
+pub view Pin(square: Square, is_right: Bool, is_hit: Bool, tip: Str) {
+  <Spot class="pin-spot" square={square}>
+    <span class="pin" class.hit={is_hit} class.wrong={not is_right} data-tip={tip}></span>
+  </Spot>
+}
+
+// Says what the pins mean.
+pub view PinKey(hit: Str, miss: Str, children: view()) {
+  <div class="pin-key">
+    <span><span class="pin hit"></span>{hit}</span>
+    <span><span class="pin"></span>{miss}</span>
+    <span><span class="pin wrong"></span>"Wrong answer"</span>
+    <span>children()</span>
+  </div>
 }

@@ -45,6 +45,15 @@ pub fn Plane.square_of(self, values: [Int]) -> Square? {
   Square { column: values[@order[0]] - @across().low, row }
 }
 
+// The square at these fractions of the plane's width and height.
+pub fn Plane.square_at(self, x: F64, y: F64) -> Square {
+  Square { column: step_at(x, @columns()), row: step_at(y, @rows()) }
+}
+
+fn step_at(fraction: F64, steps: Int) -> Int {
+  (fraction * F64(steps)).floor().to_int_clamped(0, steps - 1)
+}
+
 // Covers the squares that have a label with rectangles, so that a map has few elements to draw.
 pub fn Plane.patches(self, label_of: fn(Values) -> Text?) -> List<Patch> {
   var found = List<Patch>()

@@ -10,6 +10,12 @@ test "the input with the most values runs across" {
   expect flat.square_of([3, 6]) == Square { column: 5, row: 2 }
 }
 
+test "a point is in the square that it falls on, even at the far edge" {
+  flat = Plane.through(tiny_rulebook(), [])
+  expect flat.square_at(0.1, 0.34) == Square { column: 0, row: 1 }
+  expect flat.square_at(1.0, 1.0) == Square { column: 8, row: 2 }
+}
+
 test "a third input is held at one value" {
   flat = Plane.through(Template.car_hire.plan().rulebook, [30, 5, 3])
   expect flat.square_of([30, 5, 3]) == Square { column: 12, row: 5 }

@@ -25,6 +25,11 @@ pub fn values_text(rulebook: Rulebook, values: [Int]) -> Text {
   ranges_text(rulebook, values, values)
 }
 
+// Names the line of a rulebook that gives the answer for these values.
+pub fn deciding_line(rulebook: Rulebook, values: [Int]) -> Text {
+  if rulebook.deciding_rule(values) is some(at) { "rule {at + 1}" } else { "the last line" }
+}
+
 pub fn bugs(count: Int) -> Text { count.with_noun("bug", "bugs") }
 
 pub fn ordinal(place: Int) -> Text {

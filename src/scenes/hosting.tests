@@ -48,7 +48,7 @@ test "a host opens one round, even if the reply is lost" with scenarios, test_ta
     tab.click("Open it")
     scenarios.wait(40s)
     expect hal.send(Server.rounds.current()).size == 1
-    expect tab.address() == "/"
+    expect tab.address() == "/rounds/1"
   })
 }
 

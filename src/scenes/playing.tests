@@ -1,0 +1,121 @@
+import test_tabs { BrowserTab, css }
+import server/scenarios { wait }
+import ../account { joined }
+import ../cases { tiny_round, try_case }
+import ../main { play }
+import ./reading { rows, stats }
+
+fn send_case(tab: BrowserTab, weight: Int, zone: Int, answer: Str) {
+  tab.type("Weight", "{weight}")
+  tab.type("Zone", "{zone}")
+  tab.click(css(".choices label", text: answer))
+  tab.click("Send this case")
+}
+
+fn verdict(tab: BrowserTab) -> Text { tab.texts(css(".verdict")).join("") }
+
+test "a tester spends a day's cases, and reads what each exposed" with scenarios, test_tabs {
+  play(() => {
+    (_, tab) = (tiny_round(), joined("ann").open_tab("/rounds/1"))
+    try_case(joined("bo"), 3, 1, "Small")
+    expect tab.is_visible("You haven't sent a case yet.")
+
+    send_case(tab, 9, 1, "Large")
+    expect verdict(tab) == "Caught! It exposed 2 copies, and you have 2 new bugs."
+    send_case(tab, 4, 3, "Large")
+    expect verdict(tab) == "Wrong answer, so it caught nothing. By rule 2, it's “Far”."
+    send_case(tab, 4, 1, "Large")
+    expect verdict(tab) == "Caught! It exposed 3 copies, and you have 1 new bug."
+
+    expect tab.is_disabled("No cases left today")
+    expect stats(tab) == [
+      "Bugs you've caught | 3 of 6 | ",
+      "Cases left today | 0 | 3 new cases in 23 hours",
+      "Testers | 2 | ann and bo",
+    ]
+    expect rows(tab, ".my-cases") == [
+      "3 | 1 | 4 | 1 | Large | 3 | 1",
+      "2 | 1 | 4 | 3 | Large (wrong) | 0 | 0",
+      "1 | 1 | 9 | 1 | Large | 2 | 2",
+    ]
+    expect tab.count(css(".tally > span")) == 6 and tab.count(css(".tally .caught")) == 3
+    expect tab.count(css(".squares .pin.hit")) == 2
+    expect tab.attribute(css(".squares .pin.wrong"), "data-tip") == "Weight 4, Zone 3: exposed 0"
+  })
+}
+
+test "a tester is told when a right answer finds nothing new" with scenarios, test_tabs {
+  play(() => {
+    (_, tab) = (tiny_round(), joined("ann").open_tab("/rounds/1"))
+    send_case(tab, 1, 1, "Small")
+    expect verdict(tab) == "Right answer, but every copy gives it too."
+    send_case(tab, 3, 1, "Small")
+    send_case(tab, 3, 2, "Small")
+    expect verdict(tab) == "It exposed 1 copy, which you'd already caught."
+  })
+}
+
+test "a slip in the form is explained, and costs nothing" with scenarios, test_tabs {
+  play(() => {
+    (_, tab) = (tiny_round(), joined("ann").open_tab("/rounds/1"))
+    send_case(tab, 1, 1, "Small")
+    tab.click("Send this case")
+    expect tab.is_visible("Choose the answer that you expect.")
+    send_case(tab, 1, 1, "Small")
+    expect tab.is_visible("You've already tried that, so it hasn't cost you a case.")
+    send_case(tab, 10, 1, "Large")
+    expect tab.is_visible("Choose Weight from 1 to 9, and Zone from 1 to 3.")
+    expect stats(tab)[1].starts_with("Cases left today | 2 |")
+  })
+}
+
+test "a case costs one and gets its verdict, whatever the network does" with scenarios, test_tabs {
+  play(() => {
+    (_, tab) = (tiny_round(), joined("ann").open_tab("/rounds/1"))
+    tab.set_network(each(:lost_request(1), :lost_reply(1), :repeat(5s)))
+    send_case(tab, 4, 2, "Large")
+    wait(45s)
+    expect verdict(tab) == "Caught! It exposed 4 copies, and you have 4 new bugs."
+    expect rows(tab, ".my-cases").size == 1
+  })
+}
+
+test "a case is refused if another device has just spent the last one" with scenarios, test_tabs {
+  play(() => {
+    (_, ann) = (tiny_round(), joined("ann"))
+    tab = ann.open_tab("/rounds/1")
+    tab.set_network(:late_request(2s))
+    send_case(tab, 4, 2, "Large")
+    for zone in 1..=3 { try_case(ann, 1, zone, "Small") }
+    wait(10s)
+    expect tab.is_visible("You've used all of today's cases.")
+  })
+}
+
+test "a screen that's left open gets the next day's cases, and sees the round end"
+    with scenarios, test_tabs {
+  play(() => {
+    (_, ann) = (tiny_round(), joined("ann"))
+    wait(144h - 1m)
+    for zone in 1..=3 { try_case(ann, 1, zone, "Small") }
+    tab = ann.open_tab("/rounds/1")
+    expect tab.is_disabled("No cases left today")
+    wait(70s)
+    expect stats(tab)[1] == "Cases left today | 3 | There are no more days"
+    expect tab.texts(css(".stage")) == ["Day 7 of 7 · ends Mar 8, 9:00 AM"]
+
+    tab.hide()
+    wait(24h)
+    tab.show()
+    wait(5s)
+    expect tab.is_visible("Waiting to be closed") and not tab.is_visible("Send this case")
+  })
+}
+
+test "a click on the map fills in that square's inputs" with scenarios, test_tabs {
+  play(() => {
+    (_, tab) = (tiny_round(), joined("ann").open_tab("/rounds/1"))
+    tab.click(css(".target"))  // This clicks its middle.
+    expect tab.value("Weight") == "5" and tab.value("Zone") == "2"
+  })
+}

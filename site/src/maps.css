@@ -13,7 +13,7 @@
 .across-name { grid-area: across-name; justify-self: center; font-weight: 600 }
 
 .squares, .across-ticks { display: grid; grid-template-columns: repeat(var(--columns), minmax(0, 1fr)) }
-.squares, .down-ticks { display: grid; grid-template-rows: repeat(var(--rows), minmax(0, 1fr)); height: min(var(--rows) * 2.5rem, 19rem) }
+.squares, .down-ticks { display: grid; grid-template-rows: repeat(var(--rows), minmax(0, 1fr)); height: min(var(--rows) * 2.5rem, var(--map-height, 19rem)) }
 .down-ticks { grid-area: down }
 .across-ticks { grid-area: across }
 .down-ticks span { display: flex; align-items: center; justify-content: end }

@@ -1,11 +1,13 @@
 // One round.
 import locale
+import widgets/dialog
 import ../../src/cases
 import ../../src/rounds { Summary }
 import ./layout { Shell }
 import ./playing { Playing }
+import ./results { Part, Results }
 
-view RoundScreen(number: Int) at "/rounds/{number}" in Shell {
+view RoundScreen(number: Int, edit show: Part = :bugs) at "/rounds/{number}" in Shell {
   live round = await Server.rounds.one(number)
   live progress = await Server.cases.mine(number)
 
@@ -18,9 +20,29 @@ view RoundScreen(number: Int) at "/rounds/{number}" in Shell {
     </hgroup>
     <div class="row">
       <StageBadge round={@round}/>
+      if @round.may_close { <CloseButton round={@round}/> }
     </div>
   </header>
-  <Playing round={@round} progress={@progress}/>
+  if @round.stage == :closed or @round.is_mine {
+    <Results round={@round} part={edit @show}/>
+  } else {
+    <Playing round={@round} progress={@progress}/>
+  }
+}
+
+view CloseButton(round: Summary) {
+  fn close() {
+    var detail = "No more cases will be taken, and everyone will see the bugs and the scores."
+    if round.stage == :open and round.day < round.plan.days {
+      detail.add(" It's only day {round.day} of {round.plan.days}.")
+    }
+
+    if await dialog.confirm("Close this round for good?", detail, accept: "Close it") {
+      await Server.rounds.close(round.number)
+    }
+  }
+
+  <button class="primary" on.click={await close()}>"Close the round"</button>
 }
 
 pub view StageBadge(round: Summary) {

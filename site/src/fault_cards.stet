@@ -1,0 +1,111 @@
+// A round's faults. The survivors are explained in full, and the others when they're unfolded.
+import locale
+import ../../share/rulebook { Rulebook }
+import ../../src/report { Report, ShownCase, ShownFault }
+import ./explanation { Attempt }
+import ./maps { AnswerPatches, Area, MapFrame, Pin, PinKey, extent_text }
+import ./plane { Plane }
+import ./wording
+
+pub view FaultCards(rulebook: Rulebook, whole: Report, is_final: Bool) {
+  live survivors = whole.faults.filter(shown => shown.catchers.is_empty())
+  live caught =
+    whole.faults.filter(shown => not shown.catchers.is_empty()).sorted_by(shown => -shown.worth)
+
+  <h2>
+    if is_final { "The ones that got away" } else { "Still at large" }
+  </h2>
+  if @survivors.is_empty() { <p class="empty">"Every bug was caught."</p> }
+  for shown in @survivors {
+    <article class="survivor card">
+      <Explained rulebook={rulebook} shown={shown} cases={whole.cases}>
+        <span class="badge danger">"Bug {shown.number}"</span>
+        <h3>{explanation.what_changed(rulebook, shown.fault)}</h3>
+      </Explained>
+    </article>
+  }
+
+  <h2>"Caught, rarest first"</h2>
+  if @caught.is_empty() { <p class="empty">"No bug was caught."</p> }
+  <div>
+    for shown in @caught {
+      <CaughtFault rulebook={rulebook} shown={shown} whole={whole}/>
+    }
+  </div>
+}
+
+// A map takes a while to work out, so it's only drawn once it's asked for.
+view CaughtFault(rulebook: Rulebook, shown: ShownFault, whole: Report) {
+  var is_open = false
+
+  <article class="catch">
+    <div class="summary">
+      <span class="badge">"Bug {shown.number}"</span>
+      <div>
+        <button class="link" aria-expanded={@is_open} on.click={@is_open = not @is_open}>
+          {explanation.what_changed(rulebook, shown.fault)}
+        </button>
+      </div>
+      if shown.is_caught_by_me { <span class="badge success">"You caught it"</span> }
+      <span class="muted">
+        "{shown.catchers.size} of {whole.standings.size.with_noun("tester", "testers")}"
+      </span>
+      <b>"{shown.worth} points"</b>
+    </div>
+    if @is_open {
+      <Explained rulebook={rulebook} shown={shown} cases={whole.cases}>
+        <p>"Caught by {locale.list(shown.catchers)}."</p>
+      </Explained>
+    }
+  </article>
+}
+
+view Explained(rulebook: Rulebook, shown: ShownFault, cases: [ShownCase], children: view()) {
+  live attempts = cases.map(case => Attempt { tester: case.tester, values: case.values })
+
+  <div class="explained">
+    <div class="words">
+      children()
+      <p>{explanation.where_it_shows(rulebook, shown.fault)}</p>
+      <p>{explanation.example(rulebook, shown.fault)}</p>
+      if shown.catchers.is_empty()
+          and explanation.closest_miss(rulebook, shown.fault, @attempts) is some(miss) {
+        <p class="muted">{miss}</p>
+      }
+    </div>
+    <div><FaultMap rulebook={rulebook} shown={shown} cases={cases}/></div>
+  </div>
+}
+
+// Shows where the copy goes wrong, over the right answers and under everyone's cases.
+view FaultMap(rulebook: Rulebook, shown: ShownFault, cases: [ShownCase]) {
+  var flat = Plane.through(rulebook, shown.fault.witness)
+  live faulty = @flat.patches(values => if shown.fault.shows_at(rulebook, values) {
+    some(Text(shown.fault.altered.answer(values)))
+  } else {
+    none
+  })
+
+  <MapFrame flat={@flat} label="Map of bug {shown.number}" on.hold={@flat = @flat.holding(value)}>
+    <AnswerPatches rulebook={rulebook} flat={@flat}/>
+    for i, patch in @faulty key i {
+      <Area
+        class="faulty"
+        patch={patch}
+        data-tip="{extent_text(rulebook, @flat, patch)}: this copy says {patch.label}"
+      />
+    }
+    for case in cases {
+      square = @flat.square_of(case.values) else continue
+      <Pin
+        square={square}
+        is_right={case.is_right}
+        is_hit={case.exposed.has(shown.number)}
+        tip="{case.tester}: {wording.values_text(rulebook, case.values)}"
+      />
+    }
+  </MapFrame>
+  <PinKey hit="Caught it" miss="Missed it">
+    <span class="faulty swatch"></span>"The bug shows here"
+  </PinKey>
+}

@@ -1,0 +1,77 @@
+// All of a round, as everyone sees it once it's closed, and as its host sees it before then.
+import widgets/tabs
+import ../../src/report { Report }
+import ../../src/rounds { Summary }
+import ./fault_cards { FaultCards }
+import ./layout { Stat }
+import ./maps { AnswerMap }
+import ./playing { BugTally, roll_call }
+import ./rulebook_table { RulebookTable }
+import ./wording
+
+pub table Part | label: Str {
+  bugs         | "Bugs"
+  rulebook     | "Rulebook"
+}
+
+pub view Results(round: Summary, edit part: Part) {
+  live loaded = Server.report.of_round(round.number)
+
+  if round.stage != :closed {
+    <p class="alert">
+      "Only you can see the bugs, the cases and the scores until you close the round."
+    </p>
+  }
+  if @loaded is some(whole) {
+    <Headlines whole={whole} is_final={round.stage == :closed}/>
+    <tabs.Tabs
+      id="results"
+      aria-label="Results"
+      items={Part.all}
+      selected={@part}
+      on.select={@part = value}
+    >
+      view label(item) { {item.label} }
+    </tabs.Tabs>
+    <tabs.Panel id="results" class="stack">
+      rulebook = round.plan.rulebook
+      match @part {
+        :bugs => <FaultCards rulebook={rulebook} whole={whole} is_final={round.stage == :closed}/>
+        :rulebook => <div class="halves">
+          <section><RulebookTable rulebook={rulebook}/></section>
+          <AnswerMap rulebook={rulebook}/>
+        </div>
+      }
+    </tabs.Panel>
+  } else {
+    <p class="empty" aria-busy="true">"Counting the catches…"</p>
+  }
+}
+
+view Headlines(whole: Report, is_final: Bool) {
+  live caught = whole.faults.count(shown => not shown.catchers.is_empty())
+  live leaders = whole.standings.filter(row => row.place == 1 and row.points > 0)
+
+  <dl class="stats">
+    <Stat
+      label={if is_final { "Won by" } else { "In the lead" }}
+      figure={
+        if @leaders.is_empty() { "Nobody" } else { roll_call(@leaders.map(row => copy row.name)) }
+      }
+    >
+      if @leaders.first() is some(leader) { "with {leader.points} points" }
+    </Stat>
+    <Stat label="Bugs caught by anyone" figure="{@caught} of {whole.faults.size}">
+      <BugTally caught={@caught} planted={whole.faults.size}/>
+    </Stat>
+    if whole.standings.first_where(row => row.is_me) is some(me) {
+      <Stat label="You came" figure="{wording.ordinal(me.place)} of {whole.standings.size}">
+        "with {me.points} points, from {wording.bugs(me.caught)}"
+      </Stat>
+    } else {
+      <Stat label="Testers" figure="{whole.standings.size}">
+        "who sent {whole.cases.size.with_noun("case", "cases")}"
+      </Stat>
+    }
+  </dl>
+}

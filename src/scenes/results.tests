@@ -1,0 +1,88 @@
+// `played_round` says who caught what.
+import test_tabs { BrowserTab, css }
+import server/scenarios { wait }
+import ../account { joined, signed_in }
+import ../cases { tiny_round }
+import ../main { play }
+import ../report { played_round }
+import ../rounds
+import ./reading { rows, stats }
+
+fn bos_results() -> BrowserTab {
+  (hal, _, bo) = played_round()
+  hal.send(Server.rounds.close(1))
+  bo.open_tab("/rounds/1")
+}
+
+test "a tester's screen turns to the results when the host closes" with scenarios, test_tabs {
+  play(() => {
+    (hal, _, bo) = played_round()
+    (host, tester) = (hal.open_tab("/rounds/1"), bo.open_tab("/rounds/1"))
+    expect stats(host) == [
+      "In the lead | ann | with 70 points",
+      "Bugs caught by anyone | 4 of 6 | ",
+      "Testers | 3 | who sent 4 cases",
+    ]
+    expect not host.is_visible("Send this case")
+    expect not tester.is_visible("Close the round") and tester.count(css(".survivor")) == 0
+
+    host.click("Close the round")
+    expect host.has_text(css("dialog"), "It's only day 1 of 7.")
+    host.click("Close it")
+    wait(5s)
+    expect stats(tester) == [
+      "Won by | ann | with 70 points",
+      "Bugs caught by anyone | 4 of 6 | ",
+      "You came | 2nd of 3 | with 30 points, from 2 bugs",
+    ]
+    expect not host.is_visible("Close the round")
+  })
+}
+
+test "each survivor is explained, and marked on a map" with scenarios, test_tabs {
+  play(() => {
+    tab = bos_results()
+    expect tab.texts(css(".survivor h3")) == [
+      "Rule 1 has Weight “up to 2” instead of “up to 3”",
+      "Rule 2 has Zone “4 or more” instead of “3 or more”",
+    ]
+    expect tab.texts(css(".survivor + .survivor .words p")) == [
+      "It shows on 6 of the 27 possible inputs, within Weight 4 to 9, Zone 3.",
+      "At Weight 4, Zone 3, the rulebook answers “Far” by rule 2, but this copy answers “Large” by the last line.",
+      "cy tried Weight 9, Zone 3, which would have caught it, but expected the wrong answer.",
+    ]
+    expect tab.attribute(css(".survivor + .survivor .squares .faulty"), "data-tip")
+      == "Weight 4 to 9, Zone 3: this copy says Large"
+    expect tab.count(css(".survivor .squares .pin")) == 8
+    expect tab.count(css(".survivor .squares .pin.hit")) == 0
+  })
+}
+
+test "the caught bugs are listed rarest first, with their points" with scenarios, test_tabs {
+  play(() => {
+    tab = bos_results()
+    expect tab.texts(css(".summary > span, .summary > b")).join(", ")
+      == "Bug 2, 1 of 3 testers, 20 points, Bug 4, 1 of 3 testers, 20 points, "
+        + "Bug 3, You caught it, 2 of 3 testers, 15 points, "
+        + "Bug 6, You caught it, 2 of 3 testers, 15 points"
+
+    tab.click("Rule 1 ignores Weight, which should be “up to 3”")
+    expect tab.is_visible("Caught by ann and bo.")
+    expect tab.count(css(".catch .squares .pin.hit")) == 3
+    tab.click("Rulebook")
+    expect rows(tab, ".rulebook")[0] == "1 | up to 3 | any | Small"
+  })
+}
+
+test "an admin closes a forgotten round that nobody played" with scenarios, test_tabs {
+  play(() => {
+    _ = tiny_round()
+    wait(200h)
+    expect not joined("ann").open_tab("/rounds/1").is_visible("Close the round")
+    tab = signed_in("admin").open_tab("/rounds/1")
+    tab.click("Close the round")
+    tab.click("Close it")
+    expect stats(tab)[0] == "Won by | Nobody | " and tab.count(css(".survivor")) == 6
+    expect tab.is_visible("No bug was caught.")
+  })
+}

@@ -1,5 +1,6 @@
 // All of a round's faults, cases and scores. Its host can follow this, and others get it at the
 // close.
+import fields
 import server/backend { User }
 import ../share/fault { Case, Fault }
 import ../share/rulebook { Values }
@@ -31,6 +32,10 @@ pub data ShownCase {
   is_right: Bool,
   exposed: List<Int>,
 }
+
+// The page shows these in tables.
+pub Standing is fields.Fields
+pub ShownCase is fields.Fields
 
 export query of_round(user: User, db: State, number: Int) -> Report {
   var contest = access.whole_contest(db, user, number)

@@ -6,11 +6,14 @@ import ./fault_cards { FaultCards }
 import ./layout { Stat }
 import ./maps { AnswerMap }
 import ./playing { BugTally, roll_call }
+import ./result_tables { CasesTable, StandingsTable }
 import ./rulebook_table { RulebookTable }
 import ./wording
 
 pub table Part | label: Str {
   bugs         | "Bugs"
+  standings    | "Standings"
+  cases        | "Cases"
   rulebook     | "Rulebook"
 }
 
@@ -37,6 +40,8 @@ pub view Results(round: Summary, edit part: Part) {
       rulebook = round.plan.rulebook
       match @part {
         :bugs => <FaultCards rulebook={rulebook} whole={whole} is_final={round.stage == :closed}/>
+        :standings => <StandingsTable standings={whole.standings}/>
+        :cases => <CasesTable rulebook={rulebook} cases={whole.cases}/>
         :rulebook => <div class="halves">
           <section><RulebookTable rulebook={rulebook}/></section>
           <AnswerMap rulebook={rulebook}/>

@@ -6,7 +6,7 @@ import ../cases { tiny_round }
 import ../main { play }
 import ../report { played_round }
 import ../rounds
-import ./reading { rows, stats }
+import ./reading { figures, rows, stats }
 
 fn bos_results() -> BrowserTab {
   (hal, _, bo) = played_round()
@@ -71,6 +71,22 @@ test "the caught bugs are listed rarest first, with their points" with scenarios
     expect tab.count(css(".catch .squares .pin.hit")) == 3
     tab.click("Rulebook")
     expect rows(tab, ".rulebook")[0] == "1 | up to 3 | any | Small"
+  })
+}
+
+test "the standings and everyone's cases are listed" with scenarios, test_tabs {
+  play(() => {
+    tab = bos_results()
+    tab.click("Standings")
+    expect tab.texts(css(".standings .name")) == ["ann", "bo", "cy"]
+    expect figures(tab, ".standings") == ["1 | 4 | 70", "2 | 2 | 30", "3 | 0 | 0"]
+    tab.click("Cases")
+    expect rows(tab, ".all-cases") == [
+      "ann | 1 | 4 | 2 | Large | #2, #3, #4, #6",
+      "ann | 1 | 5 | 1 | Large | #3, #6",
+      "bo | 1 | 9 | 1 | Large | #3, #6",
+      "cy | 1 | 9 | 3 | Large (wrong) | None",
+    ]
   })
 }
 

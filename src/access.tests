@@ -21,6 +21,7 @@ test "each route keeps users apart" with scenarios {
     :shared("/_calls/reset/*"),
     :shared("/_calls/rounds/one"),
     :shared("/_calls/rounds/current"),
+    :shared("/_calls/history/*"),
     // Anyone may play in any round.
     :shared_input("POST /_calls/cases/send", "number"),
     // A closed round's report is for everyone. The tests below cover an open one's.

@@ -11,7 +11,16 @@ import ./state { State }
 
 pub data Report { standings: List<Standing>, faults: List<ShownFault>, cases: List<ShownCase> }
 
-pub data Standing { key id: Text, place: Int, name: Text, is_me: Bool, caught: Int, points: Int }
+// Nobody wins a round in which nothing was caught.
+pub data Standing {
+  key id: Text,
+  place: Int,
+  name: Text,
+  is_me: Bool,
+  is_winner: Bool,
+  caught: Int,
+  points: Int,
+}
 
 // `worth` is what it scores for each of its catchers.
 pub data ShownFault {
@@ -56,6 +65,7 @@ pub fn standings(db: State, user: User, scores: [Score]) -> List<Standing> {
     place: scoring.place(score.points, everyones),
     name: account.name_of(db, score.tester_id),
     is_me: score.tester_id == user.id,
+    is_winner: score.points > 0 and score.points == everyones.max(),
     caught: score.caught,
     points: score.points,
   })

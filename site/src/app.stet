@@ -8,6 +8,7 @@ import ./draft_screen
 import ./editor_screen
 import ./home_screen
 import ./hosting_screen
+import ./leaderboard_screen
 import ./people_screen
 import ./reset_screens
 import ./round_screen

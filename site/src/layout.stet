@@ -33,6 +33,9 @@ pub view Shell(children: view()) in Layout {
       <a class="brand" href="/"><Icon name={icons.bug}/>"Planted Bugs"</a>
       <nav>
         <NavLink href="/" area="rounds"><Icon name={icons.crosshair}/>"Rounds"</NavLink>
+        <NavLink href="/leaderboard" area="leaderboard">
+          <Icon name={icons.trophy}/>"Leaderboard"
+        </NavLink>
         if @me.may_host {
           <NavLink href="/drafts" area="drafts"><Icon name={icons.sprout}/>"Hosting"</NavLink>
         }

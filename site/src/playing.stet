@@ -1,6 +1,5 @@
 // What a tester has in front of them until the round closes.
 import icons { Icon }
-import locale
 import widgets/relative_time { RelativeTime }
 import ../../src/cases { Progress }
 import ../../src/rounds { Summary }
@@ -8,6 +7,7 @@ import ./case_form { CaseForm }
 import ./layout { Stat }
 import ./my_cases { MyCases }
 import ./rulebook_table { RulebookTable }
+import ./wording
 
 pub view Playing(round: Summary, progress: Progress) {
   <dl class="stats">
@@ -21,7 +21,13 @@ pub view Playing(round: Summary, progress: Progress) {
         "There are no more days"
       }
     </Stat>
-    <Stat label="Testers" figure="{round.testers.size}">{roll_call(round.testers)}</Stat>
+    <Stat label="Testers" figure="{round.testers.size}">
+      if round.testers.is_empty() {
+        "Nobody has sent a case"
+      } else {
+        {wording.roll_call(round.testers)}
+      }
+    </Stat>
   </dl>
   <div class="halves">
     <section>
@@ -53,12 +59,4 @@ pub view BugTally(caught: Int, planted: Int) {
       <span class.caught={i < caught}><Icon name={icons.bug}/></span>
     }
   </span>
-}
-
-const max_names = 4
-
-pub fn roll_call(names: [Text]) -> Text {
-  if names.is_empty() { return "Nobody has sent a case" }
-  if names.size <= max_names { return locale.list(names) }
-  locale.list(names[..max_names - 1] + [Text("{names.size - max_names + 1} others")])
 }

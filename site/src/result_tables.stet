@@ -1,11 +1,11 @@
 // The tables of a round's standings and of everyone's cases.
 import avatar { Avatar }
 import extra/data_table { DataTable }
-import ../../share/points { points_per_catch, points_per_miss }
 import ../../share/rulebook { Rulebook }
 import ../../src/report { ShownCase, Standing }
 import ./my_cases { Expected }
 import ./rulebook_table { input_columns }
+import ./wording
 
 pub view StandingsTable(standings: List<Standing>) {
   live columns = [
@@ -31,10 +31,8 @@ pub view StandingsTable(standings: List<Standing>) {
     }
   </data_table.Table>
   if @table.page_count > 1 { <data_table.Footer table={@table}/> }
-  <p class="muted">{scoring_text}</p>
+  <p class="muted">{wording.scoring_text}</p>
 }
-
-pub const scoring_text = "A catch scores {points_per_catch} points, and {points_per_miss} more for each tester who missed that bug."
 
 pub view Tester(name: Str, is_me: Bool) {
   <span class="person">

@@ -5,7 +5,7 @@ import ../../src/rounds { Summary }
 import ./fault_cards { FaultCards }
 import ./layout { Stat }
 import ./maps { AnswerMap }
-import ./playing { BugTally, roll_call }
+import ./playing { BugTally }
 import ./result_tables { CasesTable, StandingsTable }
 import ./rulebook_table { RulebookTable }
 import ./wording
@@ -55,14 +55,12 @@ pub view Results(round: Summary, edit part: Part) {
 
 view Headlines(whole: Report, is_final: Bool) {
   live caught = whole.faults.count(shown => not shown.catchers.is_empty())
-  live leaders = whole.standings.filter(row => row.place == 1 and row.points > 0)
+  live leaders = whole.standings.filter(row => row.is_winner)
 
   <dl class="stats">
     <Stat
       label={if is_final { "Won by" } else { "In the lead" }}
-      figure={
-        if @leaders.is_empty() { "Nobody" } else { roll_call(@leaders.map(row => copy row.name)) }
-      }
+      figure={wording.roll_call(@leaders.map(row => copy row.name))}
     >
       if @leaders.first() is some(leader) { "with {leader.points} points" }
     </Stat>

@@ -1,4 +1,6 @@
 // A rulebook's parts, and other figures, in words.
+import locale
+import ../../share/points { points_per_catch, points_per_miss }
 import ../../share/rulebook { Condition, Rulebook }
 
 pub fn condition_text(condition: Condition) -> Text {
@@ -31,6 +33,17 @@ pub fn deciding_line(rulebook: Rulebook, values: [Int]) -> Text {
 }
 
 pub fn bugs(count: Int) -> Text { count.with_noun("bug", "bugs") }
+
+pub const scoring_text = "A catch scores {points_per_catch} points, and {points_per_miss} more for each tester who missed that bug."
+
+const max_names = 4
+
+// As in "Ann, Bo, Cy, and 5 others".
+pub fn roll_call(names: [Text]) -> Text {
+  if names.is_empty() { return "Nobody" }
+  if names.size <= max_names { return locale.list(names) }
+  locale.list(names[..max_names - 1] + [Text("{names.size - max_names + 1} others")])
+}
 
 pub fn ordinal(place: Int) -> Text {
   suffix: Str = match place % 10 {

@@ -1,0 +1,41 @@
+// Everyone's totals over the rounds that have closed.
+import extra/data_table
+import ../../src/history
+import ./layout { Shell }
+import ./result_tables { Tester }
+
+view LeaderboardScreen() at "/leaderboard" in Shell {
+  live leaders = await Server.history.leaderboard()
+  live columns = [
+    data_table.column("place", "Place", width: 80),
+    data_table.column("name", "Tester", cell_class: "card-top"),
+    data_table.column("rounds", "Rounds"),
+    data_table.column("wins", "Wins"),
+    data_table.column("caught", "Bugs caught"),
+    data_table.column("points", "Points"),
+  ]
+  live table = data_table.table(@leaders, leader => leader.id, @columns)
+
+  <title>"Leaderboard"</title>
+  <header>
+    <hgroup>
+      <h1>"Leaderboard"</h1>
+      <p>"A round's points are added here when it closes."</p>
+    </hgroup>
+  </header>
+  <data_table.Table
+    table={@table}
+    label="Leaderboard"
+    class="leaders"
+    empty="Nobody has finished a round yet."
+  >
+    view cell(leader, field) {
+      if field == "name" {
+        <Tester name={leader.name} is_me={leader.is_me}/>
+      } else {
+        {@table.cell_text(leader, field)}
+      }
+    }
+  </data_table.Table>
+  if @table.page_count > 1 { <data_table.Footer table={@table}/> }
+}

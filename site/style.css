@@ -26,7 +26,7 @@ h1, h2, h3, .story { overflow-wrap: anywhere }
 .halves { display: grid; grid-template-columns: repeat(auto-fit, minmax(min(27rem, 100%), 1fr)); gap: 2rem 2.5rem; align-items: start }
 .halves > *, .halves section { display: grid; grid-template-columns: minmax(0, 1fr); gap: 0.75rem }
 .halves section > * { margin-block: 0 }
-.halves > div { gap: 2rem }
+.halves > div:not(.card) { gap: 2rem }
 
 .side-by-side { display: grid; grid-auto-columns: minmax(0, 1fr); grid-auto-flow: column; gap: 0.75rem }
 .editor { max-width: none; gap: 2rem }

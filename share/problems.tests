@@ -15,7 +15,7 @@ test "no template has a problem" {
 test "an input's range is short, and has at least two values" {
   expect problems_after(book => book.inputs[0].high = 101).is_empty()
   expect problems_after(book => book.inputs[0].high = each(0, 1, 102, 9_999))
-    == ["The highest Weight (kg) has to be 1 to 100 above the lowest."]
+    == ["The highest Weight has to be 1 to 100 above the lowest."]
 }
 
 test "there are at most 5,000 combinations" {

@@ -21,13 +21,10 @@ pub fn Template.plan(self) -> Plan {
 fn parcels() -> Plan {
   Plan {
     title: "Parcel post",
-    story: "The depot has new software for its shipping charges. Find what's wrong with it before the customers do.",
+    story: "The depot has new software for its shipping charges, which go by weight in kilos and by zone. Find what's wrong with it before the customers do.",
     fault_count: 16,
     rulebook: Rulebook {
-      inputs: [
-        Input { name: "Weight (kg)", low: 1, high: 30 },
-        Input { name: "Zone", low: 1, high: 5 },
-      ],
+      inputs: [Input { name: "Weight", low: 1, high: 30 }, Input { name: "Zone", low: 1, high: 5 }],
       rules: [
         rule(1, [at_most(2), at_most(2)], "$4"),
         rule(2, [at_most(2), anything], "$7"),

@@ -12,12 +12,13 @@ h1 { font-size: 2rem }
 h2 { font-family: var(--font-heading); font-size: 1.375rem }
 .flow section { border-top: 0 }
 .stats { margin-bottom: 1.25rem }
-h1, h2, h3, .story { overflow-wrap: anywhere }
+h1, h2, h3, .story, .name, .stats dd { overflow-wrap: anywhere }
 
 .brand { color: var(--primary-text); font-family: var(--font-heading); font-size: 1.125rem }
 .eyebrow { color: var(--primary-text); font-size: 0.75rem; font-weight: 600; letter-spacing: 0.06em; text-transform: uppercase }
 .story { max-width: 44rem; white-space: pre-line }
 .person { display: inline-flex; align-items: center; gap: 0.5rem; color: inherit; text-decoration: none }
+.flow > .alert { max-width: none; margin-bottom: 1rem }
 .short-form { max-width: 30rem }
 .problems { display: block }
 .problems ul { margin-block: 0.25rem 0 }
@@ -34,6 +35,13 @@ h1, h2, h3, .story { overflow-wrap: anywhere }
 .tiles { display: grid; grid-template-columns: repeat(auto-fit, minmax(min(14rem, 100%), 1fr)); gap: 1rem }
 .tile { display: grid; align-content: start; justify-content: start; gap: 0.25rem; padding: 1rem; border: 1px solid var(--border); border-radius: var(--radius); text-align: start }
 button.tile:hover { border-color: var(--ring); background: var(--selected) }
+
+/* These tables are read across and down at once, so on a phone they shrink and stay tables. */
+.rulebook :is(th, td), .rulebook th *, .compact .name { white-space: normal }
+@media (max-width: 40rem) {
+  .compact :is(th, td) { padding-inline: 0.25rem; font-size: 0.8125rem }
+  .compact .avatar, .leaders tr > :is(:nth-child(3), :nth-child(4)) { display: none }
+}
 
 /* Whatever stands for one of a rulebook's answers sets --hue. */
 .answer, .patch {

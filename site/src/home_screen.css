@@ -3,3 +3,5 @@
 .about, .standing { display: grid; justify-items: start; gap: 0.6rem }
 .about { flex: 3 1 20rem; min-width: 0 }
 .standing { flex: 1 1 18rem }
+.about > *, .standing > * { margin-block: 0 }
+.round :global(.stage) { background: var(--card); box-shadow: 0 0 0 1px var(--border) }

@@ -7,11 +7,11 @@ import ./result_tables { Tester }
 view LeaderboardScreen() at "/leaderboard" in Shell {
   live leaders = await Server.history.leaderboard()
   live columns = [
-    data_table.column("place", "Place", width: 80),
-    data_table.column("name", "Tester", cell_class: "card-top"),
+    data_table.column("place", "Place", width: 64),
+    data_table.column("name", "Tester"),
     data_table.column("rounds", "Rounds"),
     data_table.column("wins", "Wins"),
-    data_table.column("caught", "Bugs caught"),
+    data_table.column("caught", "Bugs"),
     data_table.column("points", "Points"),
   ]
   live table = data_table.table(@leaders, leader => leader.id, @columns)
@@ -26,7 +26,8 @@ view LeaderboardScreen() at "/leaderboard" in Shell {
   <data_table.Table
     table={@table}
     label="Leaderboard"
-    class="leaders"
+    class="leaders compact"
+    cards={false}
     empty="Nobody has finished a round yet."
   >
     view cell(leader, field) {

@@ -34,17 +34,18 @@ pub view PickerMap(rulebook: Rulebook, verdicts: [Verdict], chosen: Values?, on.
       on.click={on.pick(
         @flat.values_at(@flat.square_at(event.x / event.width, event.y / event.height))
       )}
-    />
-    if @chosen_square is some(square) { <Spot class="chosen" square={square}/> }
-    for verdict in verdicts {
-      square = @flat.square_of(verdict.values) else continue
-      <Pin
-        square={square}
-        is_right={verdict.expected == verdict.right_answer}
-        is_hit={verdict.exposed > 0}
-        tip="{wording.values_text(rulebook, verdict.values)}: exposed {verdict.exposed}"
-      />
-    }
+    >
+      if @chosen_square is some(square) { <Spot class="chosen" square={square}/> }
+      for verdict in verdicts {
+        square = @flat.square_of(verdict.values) else continue
+        <Pin
+          square={square}
+          is_right={verdict.expected == verdict.right_answer}
+          is_hit={verdict.exposed > 0}
+          tip="{wording.values_text(rulebook, verdict.values)}: exposed {verdict.exposed}"
+        />
+      }
+    </Area>
   </MapFrame>
-  <PinKey hit="Exposed a bug" miss="Exposed none">"Click a square to try it"</PinKey>
+  <PinKey hit="Exposed a bug" miss="Exposed none">"Click a square to choose it"</PinKey>
 }

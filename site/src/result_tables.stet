@@ -9,8 +9,8 @@ import ./wording
 
 pub view StandingsTable(standings: List<Standing>) {
   live columns = [
-    data_table.column("place", "Place", width: 80),
-    data_table.column("name", "Tester", cell_class: "card-top"),
+    data_table.column("place", "Place", width: 64),
+    data_table.column("name", "Tester"),
     data_table.column("caught", "Bugs caught"),
     data_table.column("points", "Points"),
   ]
@@ -19,7 +19,8 @@ pub view StandingsTable(standings: List<Standing>) {
   <data_table.Table
     table={@table}
     label="Standings"
-    class="standings"
+    class="standings compact"
+    cards={false}
     empty="Nobody has sent a case."
   >
     view cell(row, field) {

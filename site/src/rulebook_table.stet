@@ -15,7 +15,7 @@ pub view RulebookTable(rulebook: Rulebook) {
     + [data_table.column("answer", "Answer", sortable: false)]
   live table = data_table.table(lines(rulebook), line => line.number, @columns)
 
-  <data_table.Table table={@table} label="Rulebook" class="rulebook" cards={false}>
+  <data_table.Table table={@table} label="Rulebook" class="rulebook compact" cards={false}>
     view cell(line, field) {
       if field == "answer" {
         <AnswerChip rulebook={rulebook} answer={line.answer}/>

@@ -1,4 +1,4 @@
-.halves { align-items: center; margin-block: 6vh }
+.halves { align-items: center; margin-block: 10vh 6vh }
 .pitch { gap: 1rem }
 h1 { font-size: clamp(2.25rem, 6vw, 3.75rem); line-height: 1.05 }
 .muted { font-size: 1.125rem }

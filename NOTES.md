@@ -43,3 +43,4 @@ The screens call a faulty copy's fault a *bug*. The code calls it a *fault*, as 
 - A case is refused, and costs nothing, if its inputs aren't allowed, its answer isn't in the rulebook, or its tester has already sent it or got those inputs right.
 - A catch scores 10 points, and 5 more for each tester who missed that fault. A tester is anyone who sent a case in the round.
 - Equal scores share a place. The leaderboard adds up the closed rounds, and a first place counts as a win if it scored anything.
+- People can change the name that others see, and two people may have the same one.

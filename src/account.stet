@@ -1,5 +1,5 @@
 // Joining, signing in, and a user's own account.
-import calls
+import calls { Edit }
 import server/backend { Password, Session, User }
 import ../share/joining { anyone_may_join }
 import ./access
@@ -10,14 +10,20 @@ pub type UserName = state.UserName
 
 pub fn name_of(db: State, user_id: Str) -> Text { db.names.get(user_id) else "" }
 
-pub data Me { name: Text, may_host: Bool, is_admin: Bool }
+fn own_name(db: State, user: User) -> UserName {
+  db.names.get(user.id) else panic("every account is given a name")
+}
+
+pub data Me { name: UserName, may_host: Bool, is_admin: Bool }
 
 export query me(user: User, db: State) -> Me {
-  Me {
-    name: name_of(db, user.id),
-    may_host: access.may_host(user),
-    is_admin: access.is_admin(user),
-  }
+  Me { name: own_name(db, user), may_host: access.may_host(user), is_admin: access.is_admin(user) }
+}
+
+export mutation rename(user: User, edit db: State, name: Edit<UserName>) -> UserName {
+  new_name = name.over(own_name(db, user))
+  db.names.put(user.id, new_name)
+  new_name
 }
 
 // The page calls this twice: the first call mails a code, and the second brings it. Without that, a

@@ -62,6 +62,17 @@ pub view RuleFields(edit rulebook: Draft<Rulebook>) {
   live ids = @rulebook.rules.map(rule => rule.id.value() else panic("each rule is given an id"))
   live names = @rulebook.inputs.map(input => Text(input.name.text()))
 
+  // If another tab saves more or fewer inputs, a rule that's only been added here has to follow.
+  task keep_in_step {
+    restart on @names
+
+    count = @names.size
+    for edit rule in @rulebook.rules {
+      while rule.conditions.size < count { rule.conditions.push(Draft.of(Condition {})) }
+      while rule.conditions.size > count { _ = rule.conditions.pop() }
+    }
+  }
+
   fn add_rule() {
     var rule = Draft<Rule>.blank()
     rule.id.set(Random.below(1 << 50))
@@ -110,7 +121,8 @@ pub view RuleFields(edit rulebook: Draft<Rulebook>) {
 view RuleRow(edit rule: Draft<Rule>, number: Int, names: [Text], on.remove) {
   <b class="rule-number">"{number}"</b>
   <div class="rule-row">
-    for i, name in names key i {
+    for i, _ in @rule.conditions key i {
+      name = names.get(i) else continue
       <fieldset class="limits">
         <legend>{name}</legend>
         <div>

@@ -80,3 +80,24 @@ test "a range that's too long gets a warning in place of the map" with scenarios
     expect tab.count(css(".map")) == 0
   })
 }
+
+test "a rule that's added in one tab gets a condition for an input that's added in another"
+    with scenarios, test_tabs {
+  play(() => {
+    hal = new_host("hal")
+    address = "/drafts/{drafted(hal, tiny_plan()).id}/edit"
+    (laptop, phone) = (hal.open_tab(address), hal.open_tab(address, browser: "phone"))
+    phone.click("Add a rule")
+    phone.type("Rule 3: Weight from", "9")
+    phone.type("Rule 3: Answer", "Heavy")
+    laptop.click("Add an input")
+    laptop.click("Save and review")
+    scenarios.wait(5s)
+
+    // The first press is stopped, to point out the other tab's change.
+    phone.click("Save and review")
+    phone.click("Save and review")
+    expect phone.is_visible("Open the round")
+    expect rows(phone, ".rulebook")[2] == "3 | 9 or more | any | any | Heavy"
+  })
+}

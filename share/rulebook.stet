@@ -34,6 +34,12 @@ pub fn Condition.is_met_by(self, value: Int) -> Bool {
 }
 
 pub fn Rule.matches(self, values: [Int]) -> Bool {
+  claim result == every at, condition in @conditions {
+    at < values.size
+      and (if condition.low is some(low) { values[at] >= low })
+      and (if condition.high is some(high) { values[at] <= high })
+  }
+
   for at, condition in @conditions {
     if not (values.get(at) is some(value) and condition.is_met_by(value)) { return false }
   }
@@ -48,6 +54,13 @@ pub fn Rulebook.deciding_rule(self, values: [Int]) -> Size? {
 
 pub fn Rulebook.answer(self, values: [Int]) -> Str {
   from self
+  claim every at, rule in @rules {
+    if rule.matches(values) and every above in 0..at { not @rules[above].matches(values) } {
+      result == rule.answer
+    }
+  }
+
+  claim if every rule in @rules { not rule.matches(values) } { result == @otherwise }
 
   if @deciding_rule(values) is some(at) { @rules[at].answer } else { @otherwise }
 }

@@ -14,6 +14,9 @@ const day_length = 24h
 
 // Days count from 1, and each begins at the time of day that the round opened.
 pub fn Round.day_at(self, now: Moment) -> Int {
+  claim result >= 1 and (now - @opened_at).ms() < result * 86_400_000
+  claim result == 1 or (now - @opened_at).ms() >= (result - 1) * 86_400_000
+
   max(0, (now - @opened_at).ms()) / day_length.ms() + 1
 }
 

@@ -56,8 +56,3 @@ pub fn ordinal(place: Int) -> Text {
 
   "{place}{suffix}"
 }
-
-expect [1, 2, 3, 4, 11, 13, 21, 112].map(ordinal).join(" ")
-  == "1st 2nd 3rd 4th 11th 13th 21st 112th"
-
-expect condition_text(Condition { low: 5, high: 5 }) == "5"

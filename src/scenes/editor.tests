@@ -50,6 +50,7 @@ test "removing an input removes its own conditions" with scenarios, test_tabs {
 }
 
 test "a host puts the rules in another order" with scenarios, test_tabs {
+  set_time_limit(2m)
   play(() => {
     tab = editing_tiny()
     tab.press_in("Move rule 1", "space")

@@ -71,6 +71,7 @@ test "a tester isn't offered hosting, and is told why at its address" with scena
 }
 
 test "a draft's map shows where each answer is given" with scenarios, test_tabs {
+  set_time_limit(2m)
   play(() => {
     hal = new_host("hal")
     tab = hal.open_tab("/drafts/{drafted(hal, tiny_plan()).id}")

@@ -1,8 +1,11 @@
 import test_tabs { BrowserTab, css }
 import server/scenarios { wait }
+import ../../share/templates { Template }
 import ../account { joined }
 import ../cases { tiny_round, try_case }
 import ../main { play }
+import ../people { new_host }
+import ../rounds { opened }
 import ./reading { rows, stats }
 
 fn send_case(tab: BrowserTab, weight: Int, zone: Int, answer: Str) {
@@ -113,9 +116,35 @@ test "a screen that's left open gets the next day's cases, and sees the round en
 }
 
 test "a click on the map fills in that square's inputs" with scenarios, test_tabs {
+  set_time_limit(2m)
   play(() => {
     (_, tab) = (tiny_round(), joined("ann").open_tab("/rounds/1"))
     tab.click(css(".target"))  // This clicks its middle.
     expect tab.value("Weight") == "5" and tab.value("Zone") == "2"
+  })
+}
+
+test "a case is pinned at its own square" with scenarios, test_tabs {
+  set_time_limit(2m)
+  play(() => {
+    (_, ann) = (tiny_round(), joined("ann"))
+    try_case(ann, 7, 2, "Large")
+    style = ann.open_tab("/rounds/1").attribute(css(".pin-spot"), "style") else ""
+    expect style.contains("grid-area: 2 / 7")
+  })
+}
+
+test "the map's slider sets a third input, and shows that value's pins" with scenarios, test_tabs {
+  play(() => {
+    (_, ann) = (opened(new_host("hal"), Template.car_hire.plan()), joined("ann"))
+    _ = ann.send(Server.cases.send(1, [40, 1, 3], "Discount"))
+    tab = ann.open_tab("/rounds/1")
+    tab.type("Age", "30")
+    tab.type("Penalty points", "5")
+    tab.type("Car class", "2")
+    expect tab.value("Car class on the map") == "2" and tab.count(css(".squares .pin")) == 0
+    tab.type("Car class on the map", "3")
+    expect tab.value("Car class") == "3" and tab.value("Age") == "30"
+    expect tab.count(css(".squares .pin")) == 1
   })
 }

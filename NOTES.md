@@ -44,3 +44,4 @@ The screens call a faulty copy's fault a *bug*. The code calls it a *fault*, as 
 - A catch scores 10 points, and 5 more for each tester who missed that fault. A tester is anyone who sent a case in the round.
 - Equal scores share a place. The leaderboard adds up the closed rounds, and a first place counts as a win if it scored anything.
 - People can change the name that others see, and two people may have the same one.
+- Someone who stops being a host loses the use of their drafts, but still follows and closes the rounds that they opened.

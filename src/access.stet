@@ -1,4 +1,4 @@
-// Who may see and do what. Queries and mutations get their rows from these functions, and don't
+// Who may see and do what. Queries and mutations get private rows from these functions, and don't
 // test the user themselves.
 import calls
 import server/backend { User }

@@ -2,15 +2,15 @@ import calls
 import server/access_test { Customer }
 import server/scenarios { Reply, TestClient, anonymous, wait }
 import server/two_worlds
-import ../share/templates { Template }
 import ../share/plan { Plan }
 import ../share/samples { tiny_plan }
-import ./drafts { SavedDraft, drafted }
+import ../share/templates { Template }
 import ./account { joined, signed_in }
-import ./main { play }
 import ./cases { tiny_round, try_case }
-import ./rounds { opened }
+import ./drafts { SavedDraft, drafted }
+import ./main { play }
 import ./people { invited, new_host }
+import ./rounds { opened }
 
 // This fails if a user can see or change what's another's, or use what's only for admins. It finds
 // each export by itself. Whatever the app is meant to share is listed here.

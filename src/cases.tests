@@ -1,12 +1,12 @@
 // The letters are the faults that share/samples.tests lists.
 import tasks
 import server/scenarios { TestClient, anonymous, kill, start, wait }
+import ../share/plan { Plan }
 import ../share/samples { tiny_plan }
 import ./account { joined }
 import ./main { play }
 import ./people { new_host }
 import ./rounds { opened }
-import ../share/plan { Plan }
 
 // Opens round 1 on the tiny rulebook, and returns its host.
 pub fn tiny_round() -> TestClient {

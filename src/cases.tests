@@ -74,6 +74,34 @@ test "each day brings three cases, and unused ones don't carry over" with scenar
   })
 }
 
+test "a bug that was caught on an earlier day isn't new again" with scenarios {
+  play(() => {
+    (_, ann) = (tiny_round(), joined("ann"))
+    expect try_case(ann, 9, 1, "Large") == (2, 2)  // C and F
+    wait(24h)
+    expect try_case(ann, 3, 1, "Small") == (1, 1)  // A
+    wait(120h)
+    expect try_case(ann, 4, 2, "Large") == (4, 2)  // B, C, D and F
+    expect progress(ann).caught == 5
+  })
+}
+
+test "a repeat of an earlier day's case is refused, and costs nothing" with scenarios {
+  play(() => {
+    (_, ann) = (tiny_round(), joined("ann"))
+    try_case(ann, 1, 1, "Small")
+    try_case(ann, 4, 2, "Far")
+    wait(each(24h, 144h))
+    for (weight, zone, expected) in [(1, 1, "Small"), (1, 1, "Far"), (4, 2, "Far")] {
+      expect try_case(ann, weight, zone, expected) fails e
+        and e.message.starts_with("You've already tried")
+    }
+
+    expect progress(ann).cases_left == 3
+    expect try_case(ann, 4, 2, "Large") == (4, 4)
+  })
+}
+
 test "no case is taken after the last day" with scenarios {
   play(() => {
     ann = joined("ann")

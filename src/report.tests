@@ -36,6 +36,24 @@ test "closing a round shows everyone its scores, faults and cases" with scenario
   })
 }
 
+test "a catch scores on any day of the week, and the report dates each case" with scenarios {
+  play(() => {
+    (hal, ann, bo) = (tiny_round(), joined("ann"), joined("bo"))
+    try_case(ann, 9, 1, "Large")  // C and F
+    wait(48h)
+    try_case(ann, 3, 1, "Small")  // A
+    wait(96h)
+    try_case(bo, 9, 3, "Far")  // C and E. Until now, he wasn't playing.
+    wait(each(0h, 48h))
+    hal.send(Server.rounds.close(1))
+
+    shown = report_for(bo)
+    expect shown.standings.map(it => "{it.name} {it.caught} {it.points}") == ["ann 3 40", "bo 2 25"]
+    expect shown.cases.map(it => "{it.tester} on {it.day}").sorted()
+      == ["ann on 1", "ann on 3", "bo on 7"]
+  })
+}
+
 test "only its host gets the report of a round that's open, or has only ended" with scenarios {
   play(() => {
     (hal, ann, _) = played_round()

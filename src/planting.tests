@@ -29,6 +29,23 @@ test "the seed decides which faults are planted, and any of them can be" {
   expect firsts.size == 6
 }
 
+test "each of the seed's 64 bits changes which faults are planted" {
+  plan = Template.parcels.plan()
+  seeds = List.filled_by(64, bit => u64(1) << bit) + [0]
+  sets = Set.of(seeds.map(seed => name_of_set(plant(plan.rulebook, plan.fault_count, seed))))
+  expect sets.size == 65
+}
+
+// This is the same for the same faults, whatever their order.
+pub fn name_of_set(faults: [Fault]) -> Text {
+  names = faults.map(fault => {
+    condition = fault.condition_in(fault.altered)
+    "{fault.rule} {fault.input} {condition.low else -1} {condition.high else -1}"
+  })
+
+  names.sorted().join(", ")
+}
+
 type End = Int where 0 <= it <= 4
 data DrawnRule { first: (End?, End?), second: (End?, End?), answer: End }
 

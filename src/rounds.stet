@@ -52,6 +52,9 @@ fn summarize(db: State, user: User, now: Moment, number: Int) -> Summary {
 // this draws the seed, and Opening's `save` is the transaction.
 // allow(mass-assignment): the plan that was seen is only compared.
 export mutation open(_user: User, seen: Seen<SavedDraft>) -> After<Opening, Int> {
+  // With `save`'s claim, this says that all 64 random bits reach the planting.
+  claim succeeds and any Random.bytes(_) returned drawn { result.value.seed == drawn.load_le64(0) }
+
   After(Opening { seen, seed: Random.bytes(8).load_le64(0) })
 }
 
@@ -59,6 +62,12 @@ data Opening { seen: Seen<SavedDraft>, seed: u64 }
 
 Opening is backend.Change {
   fn save(self, user: User, edit db: State, edit tx: Tx) -> Int {
+    claim if succeeds {
+      db.rounds.row(result) is some(opened)
+        and db.saved_faults(result)
+          == planting.plant(opened.plan.rulebook, opened.plan.fault_count, @seed)
+    }
+
     plan = drafts.take_out(edit db, user, @seen)
     if drafts.review_plan(plan).problems.first() is some(problem) { fail calls.invalid(problem) }
 

@@ -1,9 +1,12 @@
 import server/scenarios { TestClient, anonymous }
 import ../share/samples { tiny_plan }
+import ../share/templates { Template }
 import ./account { joined, signed_in }
 import ./drafts { drafted }
 import ./main { play }
 import ./people { invited, new_host }
+import ./planting { name_of_set }
+import ./report
 
 // Opens a round, and returns its number.
 pub fn opened(host: TestClient, plan: Plan) -> Int {
@@ -22,6 +25,20 @@ test "opening a draft makes a round that everyone who is signed in can see" with
     expect shown.stage == :open and shown.day == 1
     expect ann.send(Server.rounds.one(3)) fails e and e.message == "There's no such round."
     expect anonymous().send(Server.rounds.one(1)) fails e and e.kind is :signed_out
+  })
+}
+
+// If a rulebook had only a few sets of faults, a tester could list them.
+test "a rulebook gets other faults each time that it's opened" with scenarios {
+  set_time_limit(2m)
+  play(() => {
+    hal = new_host("hal")
+    var sets = Set<Text>()
+    for _ in 0..40 {
+      shown = hal.send(Server.report.of_round(opened(hal, Template.parcels.plan())))
+      expect shown.faults.size == Template.parcels.plan().fault_count
+      expect sets.add(name_of_set(shown.faults.map(it => copy it.fault)))
+    }
   })
 }
 

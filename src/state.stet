@@ -91,3 +91,9 @@ pub State is saved_state.Stored {
     proved require kept_limit
   }
 }
+
+// ## What's in the private rows, for claims
+
+pub spec fn State.saved_faults(self, number: Int) -> List<Fault> {
+  if @faults.row(number) is some(stored) { inside(stored) } else { [] }
+}

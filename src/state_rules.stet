@@ -86,7 +86,7 @@ fn within_limit(before: State, after: State, tx: Tx) -> Bool {
   })
 }
 
-// The claim in main.stet lets only `State.rules` reach this.
+// Claims may use this. Of the code that runs, main.stet lets only `State.rules` reach it.
 fn inside<T>(stored: Private<T>) -> read T {
   from stored
 

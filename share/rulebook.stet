@@ -67,6 +67,10 @@ pub fn Rulebook.answer(self, values: [Int]) -> Str {
 
 // The different answers, in the order that they first appear.
 pub fn Rulebook.answers(self) -> List<Answer> {
+  claim every answer: Answer {
+    result.has(answer) == (answer == @otherwise or any rule in @rules { rule.answer == answer })
+  }
+
   var found = List<Answer>()
   for answer in @rules.map(rule => rule.answer) + [@otherwise] {
     if not found.has(answer) { found.push(answer) }

@@ -87,7 +87,7 @@ pub fn own_cases(db: State, user: User, number: Int) -> List<Case> {
 // This reads the faults on a tester's behalf, but only to count those that their saved cases
 // expose. It takes no inputs to try, so every count has cost a case.
 pub fn own_verdicts(db: State, user: User, number: Int) -> List<Verdict> {
-  claim if succeeds { result.size == own_cases(db, user, number).size }
+  claim if succeeds { result.size == db.saved_cases(number, user.id).size }
 
   round = find_round(db, number)
   faults = unseal(db.faults.get(number))

@@ -13,6 +13,19 @@ import ./state { State }
 pub data Progress { verdicts: List<Verdict>, caught: Int, cases_left: Int, more_at: Moment? }
 
 export query mine(user: User, db: State, now: Now, number: Int) -> Progress {
+  spec faults = db.saved_faults(number)
+  spec sent = db.saved_cases(number, user.id)
+  claim succeeds == (db.rounds.row(number) is not none)
+  claim if succeeds and db.rounds.row(number) is some(asked) {
+    feedback.are_truthful(result.verdicts, asked.plan.rulebook, faults, sent)
+      and result.caught == feedback.caught_count(asked.plan.rulebook, faults, sent)
+  }
+
+  // They're told that they have a case left just when `send` would give them a turn.
+  claim if succeeds and db.rounds.row(number) is some(asked) {
+    (result.cases_left > 0) == (asked.host_id != user.id and has_turn(asked, sent, now))
+  }
+
   round = access.find_round(db, number)
   verdicts = access.own_verdicts(db, user, number)
   today = round.day_at(now)
@@ -34,6 +47,21 @@ export mutation send(
   values: Values,
   expected: Answer,
 ) -> Verdict {
+  // The saved data's rules would hold if every case were refused, so this says just when one isn't.
+  spec earlier = (old db).saved_cases(number, user.id)
+  claim succeeds
+    == ((old db).rounds.row(number) is some(asked)
+      and asked.host_id != user.id
+      and has_turn(asked, earlier, old tx.now)
+      and is_worth_a_turn(asked.plan.rulebook, earlier, values, expected))
+
+  // The case is saved as it was sent, and the reply is the truth about it.
+  claim if succeeds and (old db).rounds.row(number) is some(asked) {
+    case = Case { values, expected, day: asked.day_at(old tx.now) }
+    db.saved_cases(number, user.id) == earlier + [case]
+      and result.is_truthful(asked.plan.rulebook, (old db).saved_faults(number), earlier, case)
+  }
+
   round = access.round_to_play(db, user, number)
   var cases = access.own_cases(db, user, number)
   check_has_turn(round, cases, tx.now)
@@ -44,12 +72,8 @@ export mutation send(
   access.own_verdicts(db, user, number).last() else panic("a case has just been saved")
 }
 
-// The saved data's rules would hold if every case were refused, so these two claim exactly when one
-// is accepted.
 fn check_has_turn(round: Round, earlier: [Case], now: Moment) {
-  claim succeeds
-    == (round.stage_at(now) == :open
-      and earlier.count(case => case.day == round.day_at(now)) < round.plan.cases_per_day)
+  claim succeeds == has_turn(round, earlier, now)
 
   match round.stage_at(now) {
     :closed => fail calls.invalid("This round has been closed, so that case wasn't counted.")
@@ -64,10 +88,7 @@ fn check_has_turn(round: Round, earlier: [Case], now: Moment) {
 
 // This never looks at the faults, so a refusal can't be used to probe them for free.
 fn check_case(rulebook: Rulebook, earlier: [Case], values: Values, expected: Answer) {
-  claim succeeds
-    == (rulebook.allows(values) and rulebook.answers().has(expected) and every case in earlier {
-      if case.values == values { case.expected != expected and not case.is_right(rulebook) }
-    })
+  claim succeeds == is_worth_a_turn(rulebook, earlier, values, expected)
 
   if not rulebook.allows(values) {
     ranges = rulebook.inputs.map(input => "{input.name} from {input.low} to {input.high}")
@@ -80,5 +101,25 @@ fn check_case(rulebook: Rulebook, earlier: [Case], values: Values, expected: Ans
 
   if earlier.any(it => it.values == values and (it.expected == expected or it.is_right(rulebook))) {
     fail calls.invalid("You've already tried that, so it hasn't cost you a case.")
+  }
+}
+
+// ## When a case is taken
+
+spec fn has_turn(round: Round, earlier: [Case], now: Moment) -> Bool {
+  round.stage_at(now) == :open
+    and earlier.count(case => case.day == round.day_at(now)) < round.plan.cases_per_day
+}
+
+spec fn is_worth_a_turn(
+  rulebook: Rulebook,
+  earlier: [Case],
+  values: Values,
+  expected: Answer,
+) -> Bool {
+  rulebook.allows(values) and rulebook.answers().has(expected) and every case in earlier {
+    if case.values == values {
+      case.expected != expected and case.expected != rulebook.answer(values)
+    }
   }
 }

@@ -16,6 +16,11 @@ pub data Verdict {
 }
 
 pub fn verdicts(rulebook: Rulebook, faults: [Fault], cases: [Case]) -> List<Verdict> {
+  claim are_truthful(result, rulebook, faults, cases)
+
+  // However the cases are spread over the days, each fault that's caught is called new just once.
+  claim result.sum(verdict => verdict.fresh) == caught_count(rulebook, faults, cases)
+
   claim every verdict in result {
     if verdict.expected != rulebook.answer(verdict.values) {
       verdict.exposed == 0 and verdict.fresh == 0
@@ -24,21 +29,77 @@ pub fn verdicts(rulebook: Rulebook, faults: [Fault], cases: [Case]) -> List<Verd
 
   var found = List<Verdict>()
   for at, case in cases {
-    exposed = faults.count(fault => case.catches(rulebook, fault))
-    fresh = faults.count(fault => {
-      case.catches(rulebook, fault) and not is_caught(rulebook, fault, cases[..at])
-    })
+    invariant found.sum(verdict => verdict.fresh) == caught_count(rulebook, faults, cases[..at])
 
-    found.push(Verdict {
-      number: at + 1,
-      day: case.day,
-      values: case.values,
-      expected: case.expected,
-      right_answer: rulebook.answer(case.values),
-      exposed,
-      fresh,
-    })
+    proof fresh_ones_add_up(rulebook, faults, cases, at)
+
+    found.push(verdict_on(rulebook, faults, cases[..at], case))
   }
 
   found
+}
+
+fn verdict_on(rulebook: Rulebook, faults: [Fault], earlier: [Case], case: Case) -> Verdict {
+  claim result.is_truthful(rulebook, faults, earlier, case)
+
+  Verdict {
+    number: earlier.size + 1,
+    day: case.day,
+    values: case.values,
+    expected: case.expected,
+    right_answer: rulebook.answer(case.values),
+    exposed: faults.count(fault => case.catches(rulebook, fault)),
+    fresh: faults.count(fault => {
+      case.catches(rulebook, fault) and not is_caught(rulebook, fault, earlier)
+    }),
+  }
+}
+
+// ## What's proved of the verdicts
+
+pub spec fn are_truthful(
+  told: [Verdict],
+  rulebook: Rulebook,
+  faults: [Fault],
+  cases: [Case],
+) -> Bool {
+  told.size == cases.size
+    and every at, case in cases { told[at].is_truthful(rulebook, faults, cases[..at], case) }
+}
+
+pub spec fn Verdict.is_truthful(
+  self,
+  rulebook: Rulebook,
+  faults: [Fault],
+  earlier: [Case],
+  case: Case,
+) -> Bool {
+  @number == earlier.size + 1
+    and @day == case.day
+    and @values == case.values
+    and @expected == case.expected
+    and @right_answer == rulebook.answer(case.values)
+    and @exposed == faults.count(fault => case.catches(rulebook, fault))
+    and @fresh == fresh_count(rulebook, faults, earlier, case)
+}
+
+spec fn fresh_count(rulebook: Rulebook, faults: [Fault], earlier: [Case], case: Case) -> Int {
+  faults.count(fault => {
+    case.catches(rulebook, fault) and not any other in earlier { other.catches(rulebook, fault) }
+  })
+}
+
+pub spec fn caught_count(rulebook: Rulebook, faults: [Fault], cases: [Case]) -> Int {
+  faults.count(fault => any case in cases { case.catches(rulebook, fault) })
+}
+
+proof fn fresh_ones_add_up(rulebook: Rulebook, faults: [Fault], cases: [Case], at: Size) {
+  require at < cases.size
+  claim caught_count(rulebook, faults, cases[..at + 1])
+    == caught_count(rulebook, faults, cases[..at])
+      + fresh_count(rulebook, faults, cases[..at], cases[at])
+
+  if faults.size > 0 {
+    fresh_ones_add_up(rulebook, faults[..faults.size - 1], cases, at)
+  }
 }

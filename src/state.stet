@@ -97,3 +97,7 @@ pub State is saved_state.Stored {
 pub spec fn State.saved_faults(self, number: Int) -> List<Fault> {
   if @faults.row(number) is some(stored) { inside(stored) } else { [] }
 }
+
+pub spec fn State.saved_cases(self, number: Int, tester_id: Str) -> List<Case> {
+  if @entries.row((number, tester_id)) is some(stored) { inside(stored) } else { [] }
+}

@@ -100,6 +100,8 @@ pub fn whole_contest(db: State, user: User, number: Int) -> Contest {
     == (db.rounds.row(number) is some(asked)
       and (asked.closing is not none or asked.host_id == user.id))
 
+  claim if succeeds { db.has_contest(number, result) }
+
   round = find_round(db, number)
   if round.closing is none and not is_host_of(user, round) {
     fail calls.forbidden("The bugs and everyone's cases stay secret until the round closes.")

@@ -7,6 +7,7 @@ import ./access
 import ./account
 import ./drafts { SavedDraft }
 import ./planting
+import ./roles { Role }
 import ./round { Closing, Round, Stage }
 import ./state { State }
 
@@ -80,6 +81,16 @@ Opening is backend.Change {
 }
 
 export mutation close(user: User, edit db: State, edit tx: Tx, number: Int) {
+  claim succeeds
+    == ((old db).rounds.row(number) is some(asked)
+      and asked.closing is none
+      and (asked.host_id == user.id
+        or (user.role >= Role.admin.rank() and asked.stage_at(old tx.now) == :ended)))
+
+  claim if succeeds {
+    db.rounds.row(number) is some(closed) and closed.closing is not none
+  }
+
   round = access.round_to_close(db, user, number, tx.now)
 
   // An admin can't read the faults and cases until the round is closed, so it's scored after that.

@@ -30,8 +30,7 @@ pub fn Contest.worth(self, fault: Fault) -> Int {
 
 // A score for each entry, in their order.
 pub fn Contest.scores(self) -> List<Score> {
-  claim result.size == @entries.size
-  claim every at, entry in @entries { @is_fair(entry, result[at]) }
+  claim @are_fair(result)
 
   worths = @faults.map(fault => @worth(fault))
   @entries.map(entry => @score(entry, worths))
@@ -78,6 +77,10 @@ spec fn Contest.is_fair(self, entry: Entry, score: Score) -> Bool {
   score.tester_id == entry.tester_id
     and score.points == @earned_by(entry.cases)
     and score.caught == @faults.count(fault => @exposes(entry.cases, fault))
+}
+
+pub spec fn Contest.are_fair(self, scores: [Score]) -> Bool {
+  scores.size == @entries.size and every at, entry in @entries { @is_fair(entry, scores[at]) }
 }
 
 pub proof fn wrong_case_earns_nothing(contest: Contest, cases: [Case], extra: Case) {

@@ -10,6 +10,7 @@ import ../share/fault { Case, Fault }
 import ../share/plan { Plan }
 import ./roles { Role }
 import ./round { Round }
+import ./scoring { Contest }
 
 // A form shows the message that follows each `where`.
 pub type UserName = Text
@@ -89,6 +90,11 @@ pub State is saved_state.Stored {
 
     kept_limit = tx.keeps_rule("cases keep to the day's limit", within_limit(before, after, tx))
     proved require kept_limit
+
+    // This is only proved, since checking it would score the round a second time.
+    if not tx.skips_proof {
+      proved require scores_are_earned(before, after)
+    }
   }
 }
 
@@ -100,4 +106,17 @@ pub spec fn State.saved_faults(self, number: Int) -> List<Fault> {
 
 pub spec fn State.saved_cases(self, number: Int, tester_id: Str) -> List<Case> {
   if @entries.row((number, tester_id)) is some(stored) { inside(stored) } else { [] }
+}
+
+// Whether `contest` is all of that round: its faults, and each tester once, with all their cases.
+pub spec fn State.has_contest(self, number: Int, contest: Contest) -> Bool {
+  entries = contest.entries
+  @rounds.row(number) is some(round)
+    and contest.rulebook == round.plan.rulebook
+    and contest.faults == @saved_faults(number)
+    and (every entry in entries { entry.cases == @saved_cases(number, entry.tester_id) })
+    and (every id: Text {
+      (@entries.row((number, id)) is not none) == any entry in entries { entry.tester_id == id }
+    })
+    and entries.all_distinct(entry => entry.tester_id)
 }

@@ -38,6 +38,18 @@ fn closed_by_host(before: State, after: State, tx: Tx) -> Bool {
   })
 }
 
+// A round is closed with the scores that its saved cases earn against its saved faults.
+spec fn scores_are_earned(before: State, after: State) -> Bool {
+  every number: Int {
+    if before.rounds.row(number)?.closing is none
+        and after.rounds.row(number)?.closing is some(closing) {
+      any contest: Contest {
+        after.has_contest(number, contest) and contest.are_fair(closing.scores)
+      }
+    }
+  }
+}
+
 // ## Faults
 
 fn faults_are_fixed(before: State, after: State) -> Bool {

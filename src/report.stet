@@ -47,6 +47,14 @@ pub Standing is fields.Fields
 pub ShownCase is fields.Fields
 
 export query of_round(user: User, db: State, number: Int) -> Report {
+  claim if succeeds and db.rounds.row(number)?.closing is some(closing) {
+    are_ranked(closing.scores, result.standings)
+  }
+
+  claim if succeeds {
+    every id: Text { are_listed(db, id, db.saved_cases(number, id), result.cases) }
+  }
+
   var contest = access.whole_contest(db, user, number)
   contest.faults.sort_by(reading_order)
   scores = access.find_round(db, number).closing?.scores else contest.scores()
@@ -59,6 +67,8 @@ export query of_round(user: User, db: State, number: Int) -> Report {
 
 // Gives the best first, and then goes by name.
 pub fn standings(db: State, user: User, scores: [Score]) -> List<Standing> {
+  claim are_ranked(scores, result)
+
   everyones = scores.map(score => score.points)
   rows = scores.map(score => Standing {
     id: score.tester_id,
@@ -96,6 +106,9 @@ fn shown_faults(db: State, user: User, contest: Contest) -> List<ShownFault> {
 }
 
 fn shown_cases(db: State, contest: Contest) -> List<ShownCase> {
+  claim result.size == contest.entries.sum(entry => entry.cases.size)
+  claim every entry in contest.entries { are_listed(db, entry.tester_id, entry.cases, result) }
+
   var shown = List<ShownCase>()
   for entry in contest.entries {
     for at, case in entry.cases {
@@ -121,4 +134,30 @@ fn numbers_caught_by(contest: Contest, case: Case) -> List<Int> {
   }
 
   numbers
+}
+
+// ## What's proved of a report
+
+spec fn are_ranked(scores: [Score], rows: [Standing]) -> Bool {
+  rows.size == scores.size and every score in scores {
+    any row in rows {
+      row.id == score.tester_id
+        and row.points == score.points
+        and row.caught == score.caught
+        and row.place == 1 + scores.count(other => other.points > score.points)
+        and row.is_winner
+          == (score.points > 0 and every other in scores { other.points <= score.points })
+    }
+  }
+}
+
+spec fn are_listed(db: State, tester_id: Str, cases: [Case], rows: [ShownCase]) -> Bool {
+  every case in cases {
+    any row in rows {
+      row.tester == (db.names.row(tester_id) else "")
+        and row.day == case.day
+        and row.values == case.values
+        and row.expected == case.expected
+    }
+  }
 }

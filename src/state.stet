@@ -8,6 +8,7 @@ import server/saved_state { Tx }
 import server/store
 import ../share/fault { Case, Fault }
 import ../share/plan { Plan }
+import ./planting
 import ./roles { Role }
 import ./round { Round }
 import ./scoring { Contest }
@@ -81,6 +82,11 @@ pub State is saved_state.Stored {
     kept_real = tx.keeps_rule("every copy differs on some input", faults_are_real(before, after))
     proved require kept_real
 
+    tx.guard_rule(
+      "a round has as many faults as its plan says",
+      faults_are_all_there(before, after),
+    )
+
     kept_cases =
       tx.keeps_rule("testers only add their own cases", cases_are_added(before, after, tx))
     proved require kept_cases
@@ -91,9 +97,10 @@ pub State is saved_state.Stored {
     kept_limit = tx.keeps_rule("cases keep to the day's limit", within_limit(before, after, tx))
     proved require kept_limit
 
-    // This is only proved, since checking it would score the round a second time.
+    // These are only proved, since checking them would do the scoring and the planting again.
     if not tx.skips_proof {
       proved require scores_are_earned(before, after)
+      proved require faults_are_different_slips(before, after)
     }
   }
 }

@@ -21,7 +21,8 @@ fn one_fault() -> Fault { copy plant(tiny_rulebook(), 1, 1)[0] }
 
 fn force_round(edit db: State, number: Int, host_id: Str, fault: Fault) {
   faults: List<Fault> = [fault]
-  db.rounds.put(number, Round { host_id, plan: tiny_plan(), opened_at: Moment.epoch() })
+  plan = Plan { ..tiny_plan(), fault_count: 1 }
+  db.rounds.put(number, Round { host_id, plan, opened_at: Moment.epoch() })
   db.faults.put(number, Private(host_id, faults))
 }
 
@@ -88,6 +89,18 @@ test "every faulty copy differs on some allowed input" {
   var out_of_reach = Fault { rule: 0, input: 0, altered: tiny_rulebook(), witness: [0, 1] }
   out_of_reach.altered.rules[0].conditions[0].low = 1
   expect not is_allowed("hal", :host, db => force_round(edit db, 2, "hal", out_of_reach))
+}
+
+test "a round is opened with as many faults as its plan says" {
+  expect not is_allowed("hal", :host, db => {
+    force_round(edit db, 2, "hal", one_fault())
+    db.faults.put(2, Private("hal", plant(tiny_rulebook(), each(0, 2), 1)))
+  })
+
+  expect not is_allowed("hal", :host, db => {
+    force_round(edit db, 2, "hal", one_fault())
+    db.faults.remove(2)
+  })
 }
 
 test "a round is closed by its host, or by an admin once its days are up" {

@@ -64,6 +64,24 @@ fn faults_are_real(before: State, after: State) -> Bool {
   })
 }
 
+fn faults_are_all_there(before: State, after: State) -> Bool {
+  after.rounds.all_changes(before.rounds, (number, old_round, new_round) => {
+    if old_round is not none { return true }
+    stored = after.faults.get(number) else return false
+    inside(stored).size == new_round?.plan.fault_count
+  })
+}
+
+spec fn faults_are_different_slips(before: State, after: State) -> Bool {
+  every number: Int {
+    if before.rounds.row(number) is none and after.rounds.row(number) is some(round) {
+      faults = after.saved_faults(number)
+      planting.are_all_different(round.plan.rulebook, faults)
+        and every fault in faults { planting.has_one_slip(round.plan.rulebook, fault) }
+    }
+  }
+}
+
 // ## Cases
 
 // A change adds one case to the end of the user's own, and leaves the earlier ones as they were.

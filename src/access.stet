@@ -74,7 +74,12 @@ pub fn round_to_close(db: State, user: User, number: Int, now: Moment) -> Round 
 
 // It's no secret who is playing.
 pub fn tester_ids(db: State, number: Int) -> List<Text> {
-  db.entries.all().under(number).keys().map(key => copy key.1)
+  claim identical(result[..], db.saved_tester_ids(number))
+
+  ids = db.entries.all().under(number).keys().map(key => copy key.1)
+  prove every id: Text { ids.has(id) == (db.entries.row((number, id)) is not none) }
+  proof same_members_sorted(ids, db.saved_tester_ids(number), (a, b) => a < b)
+  ids
 }
 
 // ## Faults and cases

@@ -44,6 +44,21 @@ test "only an admin can tell what a tester's email address is" with scenarios {
   })
 }
 
+test "only its author can tell what's in a draft" with scenarios {
+  set_time_limit(5m)
+  two_worlds.run(play, worlds => {
+    (hal, admin) = (new_host("hal"), signed_in("admin"))
+    _ = worlds.secretly_either(
+      owner: hal,
+      outsiders: [copy admin],
+      () => hal.post_call(Server.drafts.create(:blank)),
+      () => hal.post_call(Server.drafts.create(:parcels)),
+    )
+
+    _ = drafted(admin, tiny_plan())
+  })
+}
+
 test "until a round closes, nobody but its host can tell what a tester sent" with scenarios {
   set_time_limit(5m)
   two_worlds.run(play, worlds => {

@@ -83,7 +83,7 @@ pub spec fn Verdict.is_truthful(
     and @fresh == fresh_count(rulebook, faults, earlier, case)
 }
 
-spec fn fresh_count(rulebook: Rulebook, faults: [Fault], earlier: [Case], case: Case) -> Int {
+pub spec fn fresh_count(rulebook: Rulebook, faults: [Fault], earlier: [Case], case: Case) -> Int {
   faults.count(fault => {
     case.catches(rulebook, fault) and not any other in earlier { other.catches(rulebook, fault) }
   })

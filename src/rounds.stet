@@ -2,6 +2,7 @@
 import calls { Seen }
 import server/backend { After, Now, Tx, User }
 import server/private_rows { Private }
+import server/store
 import ../share/plan { Plan }
 import ./access
 import ./account
@@ -25,17 +26,18 @@ pub data Summary {
 }
 
 export query one(user: User, db: State, now: Now, number: Int) -> Summary {
-  summarize(db, user, now, number)
+  summarize(db, user, now, number, access.find_round(db, number))
 }
 
 // Gives the rounds that haven't been closed, newest first.
 export query current(user: User, db: State, now: Now) -> List<Summary> {
-  numbers = db.rounds.all_with_key(it => it.is_closed, false).reversed().keys()
-  numbers.map(number => summarize(db, user, now, number))
+  rows = db.rounds.all_with_key(it => it.is_closed, false).reversed().to_list()
+  rows.map(((number, round)) => summarize(db, user, now, number, round))
 }
 
-fn summarize(db: State, user: User, now: Moment, number: Int) -> Summary {
-  round = access.find_round(db, number)
+fn summarize(db: State, user: User, now: Moment, number: Int, round: Round) -> Summary {
+  claim identical(result.testers[..], sorted_names(db.names, db.saved_tester_ids(number)))
+
   Summary {
     number,
     plan: round.plan,
@@ -47,6 +49,11 @@ fn summarize(db: State, user: User, now: Moment, number: Int) -> Summary {
     day: round.day_at(now),
     ends_at: round.closing?.at else round.end_of_day(round.plan.days),
   }
+}
+
+spec fn sorted_names(names: store.Table<Text, state.UserName>, ids: [Text]) -> [Text] {
+  opaque
+  ids.map(id => Text(names.row(id) else "")).sorted()
 }
 
 // Turns a draft into a round, and returns its number. A transaction can't draw a random number, so

@@ -115,6 +115,15 @@ pub spec fn State.saved_cases(self, number: Int, tester_id: Str) -> List<Case> {
   if @entries.row((number, tester_id)) is some(stored) { inside(stored) } else { [] }
 }
 
+pub spec fn State.saved_tester_ids(self, number: Int) -> [Text] {
+  opaque
+
+  claim every id: Text { result.has(id) == (@entries.row((number, id)) is not none) }
+  claim result.strictly_sorted((a, b) => a < b)
+
+  @entries.entries().filter(((key, _)) => key.0 == number).map(((key, _)) => key.1)
+}
+
 // Whether `contest` is all of that round: its faults, and each tester once, with all their cases.
 pub spec fn State.has_contest(self, number: Int, contest: Contest) -> Bool {
   entries = contest.entries

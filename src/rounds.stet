@@ -76,6 +76,14 @@ Opening is backend.Change {
           == planting.plant(opened.plan.rulebook, opened.plan.fault_count, @seed)
     }
 
+    // Nothing that others can read is made from the seed.
+    claim if succeeds {
+      result == (old db).rounds.size() + 1
+        and db.rounds.row(result)
+          == Round { host_id: user.id, plan: @seen.value.plan, opened_at: old tx.now }
+        and identical(db.names, (old db).names)
+    }
+
     plan = drafts.take_out(edit db, user, @seen)
     if drafts.review_plan(plan).problems.first() is some(problem) { fail calls.invalid(problem) }
 

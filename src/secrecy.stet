@@ -2,7 +2,10 @@
 // that differ only in what's hidden from the caller, and shows that the replies, or the refusals,
 // are the same. Nothing runs this code. Add a proof for each new export that takes `db`.
 import server/backend { Now, Tx, User }
+import server/private_rows { Private }
 import ./access
+import ../share/fault { Case, Fault }
+import ../share/rulebook { Answer, Values }
 import ./account
 import ./cases
 import ./drafts
@@ -171,4 +174,88 @@ proof fn same_testers(a: State, b: State, user: User, number: Int) {
       (first, second) => first < second,
     )
   }
+}
+
+// ## Mutations
+
+// A refusal costs nothing, so it mustn't tell anything. A verdict tells only that case's counts.
+pub fn cases_send(
+  edit a: State,
+  edit b: State,
+  user: User,
+  edit tx: Tx,
+  number: Int,
+  values: Values,
+  expected: Answer,
+) -> ProofOnly<Bool> fails nothing {
+  claim result
+
+  spec were_alike = look_alike(a, b, user)
+  from_a = outcome(() => cases.send(user, edit a, edit tx, number, values, expected))
+  from_b = outcome(() => cases.send(user, edit b, edit tx, number, values, expected))
+  is_refused = from_a is :refused(_) or from_b is :refused(_)
+  proof_only(
+    if were_alike and (is_refused or give_same_counts(a, b, number, user)) {
+      identical(from_a, from_b)
+    }
+  )
+}
+
+pub fn rounds_close(
+  edit a: State,
+  edit b: State,
+  user: User,
+  edit tx: Tx,
+  number: Int,
+) -> ProofOnly<Bool> fails nothing {
+  claim result
+
+  spec were_alike = look_alike(a, b, user)
+  from_a = outcome(() => rounds.close(user, edit a, edit tx, number))
+  from_b = outcome(() => rounds.close(user, edit b, edit tx, number))
+  proof_only(if were_alike { identical(from_a, from_b) })
+}
+
+// Whichever case a tester sends, nothing of it is saved where someone else could see it.
+pub fn sending_leaves_no_trace(
+  edit a: State,
+  edit b: State,
+  user: User,
+  tester: User,
+  edit tx: Tx,
+  number: Int,
+  first: Case,
+  second: Case,
+) -> ProofOnly<Bool> fails nothing {
+  claim result
+
+  spec is_outsider =
+    look_alike(a, b, user) and user.id != tester.id and not is_revealed(a, number, user)
+  _ = cases.send(tester, edit a, edit tx, number, first.values, first.expected) catch _ {
+    return proof_only(true)
+  }
+
+  _ = cases.send(tester, edit b, edit tx, number, second.values, second.expected) catch _ {
+    return proof_only(true)
+  }
+
+  proof_only(if is_outsider { look_alike(a, b, user) })
+}
+
+// Until someone has spent a case in a round, any faults at all look alike to them.
+pub fn faults_begin_hidden(
+  edit db: State,
+  user: User,
+  number: Int,
+  other_faults: Private<List<Fault>>,
+) -> ProofOnly<Bool> fails nothing {
+  claim result
+
+  spec before = db
+  db.faults.put(number, other_faults)
+  proof_only(
+    if not is_revealed(db, number, user) and db.saved_cases(number, user.id).is_empty() {
+      look_alike(before, db, user)
+    }
+  )
 }

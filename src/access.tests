@@ -11,6 +11,7 @@ import ./drafts { SavedDraft, drafted }
 import ./main { play }
 import ./people { invited, new_host }
 import ./rounds { opened }
+import ./report
 
 // This fails if a user can see or change what's another's, or use what's only for admins. It finds
 // each export by itself. Whatever the app is meant to share is listed here.
@@ -24,8 +25,6 @@ test "each route keeps users apart" with scenarios {
     :shared("/_calls/history/*"),
     // Anyone may play in any round.
     :shared_input("POST /_calls/cases/send", "number"),
-    // A closed round's report is for everyone. The tests below cover an open one's.
-    :shared_input("POST /_calls/report/of_round", "number"),
   ])
 }
 
@@ -109,14 +108,19 @@ fn set_up_users(name: Str) -> Customer {
   (host, signed_out, admin) = (new_host(name), joined("old-{name}"), signed_in("admin"))
   expect signed_out.post("/_calls/sign_out", "").status() == 204
   (leaver, leaver_id) = invited("left-{name}", :admin)
-  _ = drafted(host, plan_named_after(name))
+  _ = host.send(Server.drafts.one(drafted(host, plan_named_after(name)).id))
+
+  // They host a round, whose report is only for them, and play in one of the admin's.
+  (tester, hosted) = (joined("tester-{name}"), opened(host, tiny_plan()))
+  _ = tester.send(Server.cases.send(hosted, [3, 1], "Small"))
+  _ = host.send(Server.report.of_round(hosted))
   number = opened(admin, tiny_plan())
   _ = host.send(Server.cases.send(number, [4, 2], "Large"))
   Customer {
     people: [host],
     staff: [copy admin],
     staff_only: ["/_calls/people/*"],
-    refused: [(signed_out, "/_calls/account/me"), (joined("tester-{name}"), "/_calls/drafts/*")],
+    refused: [(signed_out, "/_calls/account/me"), (tester, "/_calls/drafts/*")],
     leavers: [(leaver, admin.new_call(Server.people.set_disabled(leaver_id, true)))],
   }
 }

@@ -9,7 +9,7 @@ import ./account { joined, signed_in }
 import ./cases { tiny_round, try_case }
 import ./drafts { SavedDraft, drafted }
 import ./main { play }
-import ./people { invited, new_host }
+import ./people { id_of, invited, new_host }
 import ./rounds { opened }
 import ./report
 
@@ -75,20 +75,93 @@ test "until a round closes, nobody but its host can tell what a tester sent" wit
 
 test "a tester can't tell which faults were planted, except by spending a case" with scenarios {
   set_time_limit(5m)
-  two_worlds.run(play, worlds => open_with_secret_seed(edit worlds), except: [
-    "POST /_calls/cases/send",
-  ])
+  two_worlds.run(
+    play,
+    worlds => {
+      (hal, ann, admin) = (new_host("hal"), joined("ann"), signed_in("admin"))
+      open_with_secret_seed(edit worlds, hal, Template.parcels.plan(), [ann, admin, anonymous()])
+    },
+    except: ["POST /_calls/cases/send"],
+  )
+}
+
+// An admin may close a round once its days are up, which is meant to tell.
+const closing: Str = "POST /_calls/rounds/close"
+
+test "a case is still secret on day 5 and day 9, beside a closed round" with scenarios {
+  set_time_limit(10m)
+  day = each(5, 9)
+  telling: List<Str> = if day > 7 { [closing] } else { [] }
+  two_worlds.run(play, worlds => keep_case_until(edit worlds, day), except: telling)
+}
+
+fn keep_case_until(edit worlds: two_worlds.Worlds, day: Int) {
+  (hal, ann, admin) = (tiny_round(), joined("ann"), admin_with_examples())
+  try_case(ann, 3, 1, "Small")
+  wait(48h)
+  _ = worlds.secretly_either(
+    owner: ann,
+    outsiders: [copy admin],
+    () => ann.post_call(Server.cases.send(1, [4, 2], "Large")),
+    () => ann.post_call(Server.cases.send(1, [1, 1], "Far")),
+  )
+
+  // The outsider plays in this round, and hosts another that Ann plays in.
+  try_case(admin, 4, 2, "Large")
+  play_and_close(hal, ann, tiny_plan())
+  _ = ann.send(Server.cases.send(opened(admin, tiny_plan()), [9, 3], "Far"))
+  wait(24h * (day - 3))
+  expect admin.send(Server.rounds.one(1)).day == day
+}
+
+test "the faults are still secret on day 5 and day 9, beside a closed round" with scenarios {
+  set_time_limit(10m)
+  day = each(5, 9)
+  telling: Str = if day > 7 { closing } else { "POST /_calls/cases/send" }
+  two_worlds.run(play, worlds => keep_faults_until(edit worlds, day), except: [telling])
+}
+
+fn keep_faults_until(edit worlds: two_worlds.Worlds, day: Int) {
+  (hal, admin) = (new_host("hal"), admin_with_examples())
+  plan = Plan { ..tiny_plan(), fault_count: 3 }
+  open_with_secret_seed(edit worlds, hal, plan, [copy admin])
+
+  // Neither a wrong answer nor a refusal tells anything.
+  try_case(admin, 4, 2, "Small")
+  expect try_case(admin, 4, 2, "Small") fails e and e.kind is :invalid
+  play_and_close(hal, admin, plan)
+  wait(24h * (day - 1))
+  expect admin.send(Server.rounds.one(1)).day == day
+}
+
+// In a long scene, two_worlds needs an example of these calls. The last one ends the session.
+fn admin_with_examples() -> TestClient {
+  admin = signed_in("admin")
+  admin.send(Server.people.invite("Cy", "cy@example.com", :tester))
+  admin.send(Server.people.withdraw(id_of(admin, "cy")))
+  admin.send(Server.account.change_password("a-password", "a-password"))
+  signed_in("admin")
+}
+
+fn play_and_close(host: TestClient, tester: TestClient, plan: Plan) {
+  number = opened(host, plan)
+  _ = tester.send(Server.cases.send(number, [4, 2], "Large"))
+  host.send(Server.rounds.close(number))
 }
 
 // Both worlds get the same random numbers, so the first wastes a seed, and plants other faults.
 // Both then open the round at the same moment, since that's no secret.
-fn open_with_secret_seed(edit worlds: two_worlds.Worlds) {
-  (hal, ann, admin) = (new_host("hal"), joined("ann"), signed_in("admin"))
-  draft = drafted(hal, Template.parcels.plan())
+fn open_with_secret_seed(
+  edit worlds: two_worlds.Worlds,
+  hal: TestClient,
+  plan: Plan,
+  outsiders: [TestClient],
+) {
+  draft = drafted(hal, plan)
   moment = Clock.now() + 1m
   _ = worlds.secretly_either(
     owner: hal,
-    outsiders: [ann, admin, anonymous()],
+    outsiders: outsiders,
     () => {
       _ = hal.post_call(Server.rounds.open(calls.Seen.of(SavedDraft { ..draft, id: "missing" })))
       open_at(moment, hal, draft)

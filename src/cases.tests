@@ -1,6 +1,6 @@
 // The letters are the faults that share/samples.tests lists.
 import tasks
-import server/scenarios { TestClient, anonymous, kill, start, wait }
+import server/scenarios { TestClient, anonymous, kill, set_disk_fault, start, wait }
 import ../share/plan { Plan }
 import ../share/samples { tiny_plan }
 import ./account { joined }
@@ -126,8 +126,13 @@ test "two testers each send six cases at once, and three of each are taken" with
   set_time_limit(2m)
   play(() => {
     (_, testers) = (tiny_round(), [joined("ann"), joined("bo")])
+
+    // With a gap, later cases arrive while earlier ones are being saved. Each gets its own orders.
+    gap = 1ms * each(0..12)
+    if gap > 0ms { set_disk_fault(:slow(20ms)) }
     simulate(only: [], () => {
       replies = tasks.map_index(12, i => {
+        wait(gap * i)
         testers[i % 2].post_call(Server.cases.send(1, [4 + i / 2, 1], "Large"))
       })
 

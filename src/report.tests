@@ -1,5 +1,4 @@
 // Faults 1 to 6 are A to F in share/samples.tests.
-import tasks
 import server/scenarios { TestClient, anonymous, wait }
 import ./account { joined, signed_in }
 import ./cases { tiny_round, try_case }
@@ -85,23 +84,5 @@ test "a closed round takes no cases, and isn't closed again" with scenarios {
     expect try_case(ann, 3, 1, "Small") fails e and e.message.contains("has been closed")
     expect hal.send(Server.rounds.close(1)) fails e and e.message == "This round is already closed."
     expect ann.send(Server.rounds.current()).is_empty()
-  })
-}
-
-test "a case that races the close either scores or is refused" with scenarios {
-  set_time_limit(2m)
-  play(() => {
-    (hal, ann) = (tiny_round(), joined("ann"))
-    closer = each(0, 1)
-    simulate(only: [], () => {
-      replies = tasks.map_index(2, i => if i == closer {
-        hal.post_call(Server.rounds.close(1))
-      } else {
-        ann.post_call(Server.cases.send(1, [4, 2], "Large"))
-      })
-
-      points = report_for(ann).standings.sum(it => it.points)
-      expect points == if replies[1 - closer].status() == 200 { 40 } else { 0 }
-    })
   })
 }

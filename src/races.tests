@@ -1,0 +1,76 @@
+// Calls that overlap. Even the shortest scene gets only about a dozen orders from `simulate`, so
+// these also choose who starts when, and each choice gets its own dozen.
+import calls
+import tasks
+import server/scenarios { Reply, TestClient, set_disk_fault, wait }
+import ../share/plan { Plan }
+import ../share/samples { tiny_plan }
+import ./account { joined, signed_in }
+import ./cases
+import ./drafts { drafted }
+import ./main { play }
+import ./report
+import ./rounds { opened }
+
+// Returns the host and the tester of round 1, which allows one case a day.
+fn quick_round() -> (TestClient, TestClient) {
+  host = signed_in("admin")
+  _ = opened(host, Plan { ..tiny_plan(), cases_per_day: 1 })
+  (host, joined("ann"))
+}
+
+// Either call may start first, and the other may come before, during or after its save.
+fn race(first: concurrent fn() -> Reply, second: concurrent fn() -> Reply) -> (Int, Int) {
+  lead = each(-30, -20, -10, -5, -1, 0, 1, 5, 10, 20, 30)
+  if each(false, true) { set_disk_fault(:slow(20ms)) }
+  simulate(only: [], () => {
+    tasks.all(() => status_after(-lead, first), () => status_after(lead, second))
+  })
+}
+
+fn status_after(delay_ms: Int, call: fn() -> Reply) -> Int {
+  if delay_ms > 0 { wait(1ms * delay_ms) }
+  call().status()
+}
+
+test "of two cases that race for the day's last turn, just one is taken" with scenarios {
+  set_time_limit(2m)
+  play(() => {
+    (_, ann) = quick_round()
+    statuses = race(
+      () => ann.post_call(Server.cases.send(1, [4, 2], "Large")),
+      () => ann.post_call(Server.cases.send(1, [3, 1], "Small")),
+    )
+
+    expect statuses is (200, 400) | (400, 200)
+    progress = ann.send(Server.cases.mine(1))
+    expect progress.verdicts.size == 1 and progress.caught == if statuses.0 == 200 { 4 } else { 1 }
+  })
+}
+
+test "a case that races the close is saved and scored, or neither" with scenarios {
+  set_time_limit(2m)
+  play(() => {
+    (host, ann) = quick_round()
+    (sent, closed) = race(
+      () => ann.post_call(Server.cases.send(1, [4, 2], "Large")),
+      () => host.post_call(Server.rounds.close(1)),
+    )
+
+    shown = ann.send(Server.report.of_round(1))
+    points = shown.standings.sum(it => it.points)
+    expect closed == 200
+    expect (sent, shown.cases.size, points) is (200, 1, 40) | (400, 0, 0)
+  })
+}
+
+test "a draft that's opened from two tabs at once makes one round" with scenarios {
+  set_time_limit(2m)
+  play(() => {
+    host = signed_in("admin")
+    opening = Server.rounds.open(calls.Seen.of(drafted(host, tiny_plan())))
+    expect race(() => host.post_call(opening), () => host.post_call(opening)) is (200, 404)
+      | (404, 200)
+    expect host.send(Server.rounds.current()).size == 1
+  })
+}

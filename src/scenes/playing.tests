@@ -47,6 +47,27 @@ test "a tester spends a day's cases, and reads what each exposed" with scenarios
   })
 }
 
+test "the screens date each case, and count a bug once all week" with scenarios, test_tabs {
+  play(() => {
+    (hal, ann) = (tiny_round(), joined("ann"))
+    try_case(ann, 9, 1, "Large")
+    wait(96h)
+    tab = ann.open_tab("/rounds/1")
+    send_case(tab, 4, 1, "Large")
+    expect verdict(tab) == "Caught! It exposed 3 copies, and you have 1 new bug."
+    expect stats(tab)[0] == "Bugs you've caught | 3 of 6 | "
+    expect rows(tab, ".my-cases")
+      == ["2 | 5 | 4 | 1 | Large | 3 | 1", "1 | 1 | 9 | 1 | Large | 2 | 2"]
+
+    hal.send(Server.rounds.close(1))
+    wait(5s)
+    expect stats(tab)[0] == "Won by | ann | with 30 points"
+    tab.click("Cases")
+    expect rows(tab, ".all-cases")
+      == ["ann | 1 | 9 | 1 | Large | #3, #6", "ann | 5 | 4 | 1 | Large | #2, #3, #6"]
+  })
+}
+
 test "a tester is told when a right answer finds nothing new" with scenarios, test_tabs {
   play(() => {
     (_, tab) = (tiny_round(), joined("ann").open_tab("/rounds/1"))

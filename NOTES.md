@@ -11,6 +11,8 @@ The screens call a faulty copy's fault a *bug*. The code calls it a *fault*, as 
   sets of cases. For a contest with prizes, turn that off in share/joining.stet, and invite people.
 - **Does "weekly" mean a fixed timetable?** Not here. A round lasts seven days unless its host says
   otherwise, and several can be open at once.
+- **May a host plant every fault that a rulebook has room for?** Today they may, and the blank template
+  does. Nothing is then left to chance, so a tester can work out all the faults from the rulebook.
 
 ## Rules that always hold
 1. Every faulty copy differs from the original on some allowed input.
@@ -25,6 +27,8 @@ The screens call a faulty copy's fault a *bug*. The code calls it a *fault*, as 
 10. Once a round is open, its rulebook and its faults never change. Once it's closed, nor do its scores.
 11. Only a host opens a round, and only its own host closes it. An admin may too, once its days are up.
 12. Only its author sees or changes a draft.
+13. A round is scored on all of its cases, whichever day they were sent.
+14. A round has as many faults as its plan says.
 
 | Who | May see | May do |
 |-|-|-|
@@ -40,7 +44,7 @@ The screens call a faulty copy's fault a *bug*. The code calls it a *fault*, as 
 - A fault moves one boundary by 1, or drops one rule's whole condition on one input. They're drawn at random when the round opens.
 - A round's days are counted from the moment that it opens, so they're the same in every time zone. Unused cases don't carry over.
 - A wrong case still uses up one of the day's, and its tester is told the right answer.
-- A case is refused, and costs nothing, if its inputs aren't allowed, its answer isn't in the rulebook, or its tester has already sent it or got those inputs right.
+- A case is refused, and costs nothing, if its inputs aren't allowed, its answer isn't in the rulebook, or its tester has already sent it or got those inputs right, on any day.
 - A catch scores 10 points, and 5 more for each tester who missed that fault. A tester is anyone who sent a case in the round.
 - Equal scores share a place. The leaderboard adds up the closed rounds, and a first place counts as a win if it scored anything.
 - People can change the name that others see, and two people may have the same one.

@@ -16,25 +16,42 @@ Open http://127.0.0.1:8080, sign in, and go to Hosting, which has rulebooks to s
 ## What's proved
 
 For every change that the server can make to its data (src/state.stet):
-- Every faulty copy that's saved differs from its round's rulebook on some allowed input.
+- Every faulty copy that's saved differs from its round's rulebook, and from each other copy, on some allowed input. It has one boundary moved by 1 or one condition dropped, and no other slip.
+- A round is closed with the scores that its saved cases earn against its saved faults, whichever days they were sent on. Each tester has one score, which counts each fault that they caught once, at 10 points and 5 more for each tester who missed it. A case with the wrong expected answer catches nothing.
 - An opened round's rulebook and faults never change, and nor does anything in a closed round.
 - Only a host opens a round. Only its own host closes it, or an admin once its days are up.
 - Testers only add cases in their own name, and never change or remove one. They do so within the day's limit, while the round is open, and never in a round that they host.
 - Only its author changes a draft.
 
-For the functions that decide:
+For the calls that the page makes:
 - A rulebook answers by its first rule that matches, or else by its last line.
-- No two copies that are planted together give the same answers on every allowed input. That there are as many as the host asked for, each with just one slip, is only tested.
-- A case with the wrong expected answer exposes nothing and earns nothing. The counts that a tester is told for a right one are only tested.
-- A score counts each fault that its tester caught once, at 10 points and 5 more for each tester who missed it. Gathering a round's cases to be scored, saving the scores and ranking them are only tested.
-- The function that hands out a round's faults and everyone's cases does so just if the round is closed or its host is asking. Those tables are private, and the compiler checks that only the four functions listed in src/main.stet look inside them.
+- A case is taken just if the round is open and someone else's, its tester has one left that day, its inputs and answer are in the rulebook, and on no day have they sent it or got those inputs right. It's saved as it was sent.
+- A tester is told the true number of copies that each case exposed, and how many of those they hadn't caught on any day. Their total counts each fault once.
+- Whoever may close a round isn't refused.
+- A closed round's report has each saved score, with its place and whether it won. A report lists every saved case with its tester and its day.
+- A round's faults are planted from a seed of 64 bits, which is drawn at random as it opens. That the planting makes use of every bit is only tested.
 
-The proofs take the word of Stet's store for how it saves rows.
+For secrecy (src/secrecy.stet), until a round closes, and for everyone but its host:
+- No reply or refusal depends on what other testers sent, or on how many cases. Who is playing is no secret.
+- None depends on the faults, beyond the two counts for each case that the caller has spent.
+- That covers sending a case, closing a round, and every query but the admin's list of people. A new export isn't covered until it's added to that file.
+- Sending a case saves nothing of it where they could see it.
+- Asking for a draft or its review tells nothing of anyone else's.
+
+The faults, cases and drafts are also private tables, and the compiler checks that only the four functions listed in src/main.stet look inside them.
+
+The proofs take the word of Stet's libraries for how rows are saved and who is signed in. They say nothing of a call that panics, of how long a reply takes, or of rows that another release saved.
+
+## What's checked as it runs
+
+A change is refused if a new round doesn't have as many faults as its plan says, or if anyone but an admin sets another person's name. Neither is proved.
 
 ## What's only tested
 
-- That no other reply gives a secret away. src/access.tests plays a round with two different cases, and with two different sets of faults, and compares all that the other people are sent. It doesn't compare how long a reply takes.
-- Races, lost replies, crashes and restarts, the problems that keep a draft from opening, the leaderboard and accounts.
+- That the other calls give no secret away. src/access.tests plays a round with two different cases, and with two different sets of faults, and compares all that an outsider is sent. It does so on the first day, and beside a closed round on the fifth day and once the days are up. It compares two different drafts too.
+- Who the report says caught each fault, what it says each is worth, and which it says each case exposed. Also the host's standings before the close, the earlier rounds and the leaderboard. src/season.tests compares all those with a plain model, over 128 generated seasons of overlapping rounds.
+- Races, in over a hundred timings and orders each, and lost replies, crashes and restarts.
+- The problems that keep a draft from opening, that a sound one does open, and accounts.
 - The whole page, including its explanations and maps. The scenes in src/scenes/ read its figures back.
 - The largest rulebook, which test/largest_round.py plays on the built server against a model in Python. No test has more than a handful of testers.
 

@@ -1,9 +1,9 @@
 // Proves that no reply gives a secret away. Each proof makes one call on two sets of saved data
 // that differ only in what's hidden from the caller, and shows that the replies, or the refusals,
-// are the same. Nothing runs this code. Add a proof for each new export that takes `db`.
+// are the same. Nothing runs this code. Add a proof for each new query, and for each new
+// mutation that reads the faults or the cases.
 import server/backend { Now, Tx, User }
 import server/private_rows { Private }
-import ./access
 import ../share/fault { Case, Fault }
 import ../share/rulebook { Answer, Values }
 import ./account

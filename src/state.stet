@@ -57,7 +57,7 @@ pub State is saved_state.Stored {
   staff_role = Role.admin.rank()  // The lowest rank for an export that takes `Staff`.
 
   // This runs after every change, and if a rule is broken, nothing is saved. Each `proved require`
-  // has the prover show that no change can break its rules. state.tests breaks each on purpose.
+  // has the prover show that no change can break its rules. state.tests breaks those that run.
   fn rules(before: State, after: State, edit tx: Tx) {
     // A new table won't compile until it's listed here, so that it isn't left without rules.
     State { names: _, drafts: _, rounds: _, faults: _, entries: _ } = after

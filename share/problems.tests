@@ -36,6 +36,14 @@ test "names and answers can't differ only by capitals or spaces" {
     == ["The answer “refused” is written in two ways. Check its capitals and spaces."]
 }
 
+test "an answer that was pasted with a no-break or zero-width space isn't a second answer" {
+  pasted = each("No\u{a0}entry", "No entry\u{200b}")
+  expect problems_after(book => {
+    book.rules[0].answer = "No entry"
+    book.otherwise = pasted
+  }) == ["The answer “No entry” is written in two ways. Check its capitals and spaces."]
+}
+
 test "a condition runs upward, within its input's range" {
   wrong = each(
     Condition { low: 0 },

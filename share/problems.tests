@@ -44,6 +44,64 @@ test "an answer that was pasted with a no-break or zero-width space isn't a seco
   }) == ["The answer “No entry” is written in two ways. Check its capitals and spaces."]
 }
 
+table Space | text: Str {
+  plain     | " "
+  tab       | "\t"
+  no_break  | "\u{a0}"
+  thin      | "\u{2009}"
+  narrow    | "\u{202f}"
+  wide      | "\u{3000}"
+}
+
+table Unseen    | text: Str {
+  nothing       | ""
+  soft_hyphen   | "\u{ad}"
+  zero_width    | "\u{200b}"
+  left_to_right | "\u{200e}"
+  word_joiner   | "\u{2060}"
+  emoji_style   | "\u{fe0f}"
+  byte_order    | "\u{feff}"
+}
+
+// How one character of a text is written.
+data Disguise { is_capital: Bool, is_decomposed: Bool, space: Space, after: Unseen }
+
+// Writes a text in another way that a person would read as the same words.
+fn disguised(text: Str, disguises: [Disguise]) -> Text {
+  var written = "", at = 0
+  for character in text.chars {
+    var piece = "{character}"
+    if disguises.get(at) is some(disguise) {
+      if character == ' ' { piece = disguise.space.text }
+      if disguise.is_capital { piece = unicode.upper(piece) }
+      if disguise.is_decomposed { piece = unicode.nfd(piece) }
+      piece.add(disguise.after.text)
+    }
+
+    written.add(piece)
+    at += 1
+  }
+
+  written
+}
+
+test "two names or answers are a problem just if they read the same" (disguises: List<Disguise>) {
+  words = each("à la carte", "a la carte", "à lacarte", "à la cart")
+  other = disguised(words, disguises)
+  with_names = problems_after(book => {
+    book.inputs[0].name = "à la carte"
+    book.inputs[1].name = other
+  })
+
+  with_answers = problems_after(book => {
+    book.rules[0].answer = "à la carte"
+    book.otherwise = other
+  })
+
+  expect with_names.is_empty() == (words != "à la carte")
+  expect with_answers.is_empty() == (words != "à la carte" or other == words)
+}
+
 test "a condition runs upward, within its input's range" {
   wrong = each(
     Condition { low: 0 },

@@ -49,11 +49,17 @@ fn spelling_problems(rulebook: Rulebook) -> List<Text> {
 fn repeats(texts: [Text]) -> List<Text> {
   var seen = Set<Text>(), repeated = List<Text>()
   for text in texts {
-    shown = text.words().list().join(" ")
+    shown = as_read(text)
     if not seen.add(unicode.name_key(shown)) { repeated.push(shown) }
   }
 
   repeated
+}
+
+// Pasted text may have other kinds of space, and characters that aren't drawn.
+fn as_read(text: Str) -> Text {
+  drawn = unicode.split_where(text, unicode.is_default_ignorable).join("")
+  unicode.words(drawn).join(" ")
 }
 
 fn condition_problems(rulebook: Rulebook) -> List<Text> {

@@ -102,3 +102,15 @@ test "a rule that's added in one tab gets a condition for an input that's added 
     expect rows(phone, ".rulebook")[2] == "3 | 9 or more | any | any | Heavy"
   })
 }
+
+test "a rule that's been typed is still there after a reload" with scenarios, test_tabs {
+  play(() => {
+    tab = editing_tiny()
+    tab.click("Add a rule")
+    tab.type("Rule 3: Weight from", "9")
+    tab.type("Rule 3: Answer", "Heavy")
+    tab.reload()
+    tab.click("Save and review")
+    expect rows(tab, ".rulebook")[2] == "3 | 9 or more | any | Heavy"
+  })
+}

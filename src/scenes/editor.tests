@@ -114,3 +114,66 @@ test "a rule that's been typed is still there after a reload" with scenarios, te
     expect rows(tab, ".rulebook")[2] == "3 | 9 or more | any | Heavy"
   })
 }
+
+type Change = retype | add_rule | remove_rule | add_input | remove_input
+type Absence = reload | back | link
+
+fn make(tab: BrowserTab, change: Change) {
+  match change {
+    :retype => tab.type("Rule 2: Zone from", "2")
+    :add_rule => {
+      tab.click("Add a rule")
+      tab.type("Rule 3: Weight from", "2")
+      tab.type("Rule 3: Zone up to", "1")
+      tab.type("Rule 3: Answer", "Near")
+    }
+    :remove_rule => tab.click("Remove rule 1")
+    :add_input => {
+      tab.click("Add an input")
+      tab.type("Input 3", "Size")
+      tab.type("Rule 1: Size from", "4")
+    }
+    :remove_input => {
+      tab.click("Remove input 1")
+      tab.click("Remove it")
+    }
+  }
+}
+
+test "every kind of change outlasts every way of leaving the editor" with scenarios, test_tabs {
+  set_time_limit(2m)
+  play(() => {
+    tab = editing_tiny()
+    tab.type("Title", "Half done")
+    make(tab, Change.all[each(0..Change.all.size)])
+    before = tab.screen()
+    match Absence.all[each(0..Absence.all.size)] {
+      :reload => tab.reload()
+      :back => {
+        tab.click("Leaderboard")
+        tab.back()
+      }
+      :link => {
+        tab.click("Hosting")
+        tab.click("Tiny post")
+        tab.click("Edit")
+      }
+    }
+
+    expect fields(tab.screen()) == fields(before)
+  })
+}
+
+// A screen's text has each field as <label: "value">.
+fn fields(screen: Str) -> List<Str> { screen.lines().filter(line => line.has('<')) }
+
+test "Cancel discards a change for good" with scenarios, test_tabs {
+  play(() => {
+    tab = editing_tiny()
+    before = tab.screen()
+    make(tab, :add_rule)
+    tab.click("Cancel")
+    tab.click("Edit")
+    expect tab.screen() == before
+  })
+}

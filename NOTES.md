@@ -41,6 +41,7 @@ The screens call a faulty copy's fault a *bug*. The code calls it a *fault*, as 
 - A rulebook has 1 to 3 inputs and up to 12 rules. The first rule that matches gives the answer, and a last line gives it if none does.
 - An input's highest value is 1 to 100 above its lowest, and together the inputs allow at most 5,000 combinations.
 - A draft can be saved with problems, such as a rule that can never apply, but can't be opened until they're mended.
+- Unsaved changes to a draft stay on the host's device, even through a sign-out, until they press Save or Cancel.
 - It's a problem if two inputs' names, or two answers, differ only in capitals, in their spacing or in characters that aren't drawn.
 - A fault moves one boundary by 1, or drops one rule's whole condition on one input. They're drawn at random when the round opens.
 - A round's days are counted from the moment that it opens, so they're the same in every time zone. Unused cases don't carry over.

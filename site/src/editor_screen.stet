@@ -1,4 +1,5 @@
 // The form in which a host writes a draft.
+import drafts as unsaved
 import editing { Draft }
 import router
 import ../../share/plan { Plan }
@@ -34,8 +35,17 @@ view EditorScreen(id: Text) at "/drafts/{id}/edit" in Shell {
     </div>
     <RuleFields rulebook={edit @draft.rulebook}/>
     if @draft.rulebook.value() is some(typed) { <Problems problems={problems(typed)}/> }
+    <unsaved.Autosave name="plan"/>
     <footer>
-      <button type="button" on.click={router.push("/drafts/{id}")}>"Cancel"</button>
+      <button
+        type="button"
+        on.click={
+          form.reset()
+          router.push("/drafts/{id}")
+        }
+      >
+        "Cancel"
+      </button>
       <button class="primary">"Save and review"</button>
     </footer>
   </form>

@@ -1,3 +1,4 @@
+import calls
 import test_tabs { BrowserTab, css }
 import server/scenarios
 import ../../share/samples { tiny_plan }
@@ -175,5 +176,19 @@ test "Cancel discards a change for good" with scenarios, test_tabs {
     tab.click("Cancel")
     tab.click("Edit")
     expect tab.screen() == before
+  })
+}
+
+test "what was typed can still be read if the draft is deleted elsewhere"
+    with scenarios, test_tabs {
+  play(() => {
+    hal = new_host("hal")
+    draft = drafted(hal, tiny_plan())
+    tab = hal.open_tab("/drafts/{draft.id}/edit")
+    tab.type("Story", "A long tale")
+    hal.send(Server.drafts.delete(calls.Seen.of(draft)))
+    scenarios.wait(5s)
+    tab.reload()
+    expect tab.screen().contains("A long tale")
   })
 }

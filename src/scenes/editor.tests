@@ -1,7 +1,9 @@
 import calls
 import test_tabs { BrowserTab, css }
 import server/scenarios
+import ../../share/plan { Plan }
 import ../../share/samples { tiny_plan }
+import ../../share/templates { Template }
 import ../drafts { drafted }
 import ../main { play }
 import ../people { new_host }
@@ -86,9 +88,7 @@ test "a range that's too long gets a warning in place of the map" with scenarios
 test "a rule that's added in one tab gets a condition for an input that's added in another"
     with scenarios, test_tabs {
   play(() => {
-    hal = new_host("hal")
-    address = "/drafts/{drafted(hal, tiny_plan()).id}/edit"
-    (laptop, phone) = (hal.open_tab(address), hal.open_tab(address, browser: "phone"))
+    (laptop, phone) = editing_twice(tiny_plan())
     phone.click("Add a rule")
     phone.type("Rule 3: Weight from", "9")
     phone.type("Rule 3: Answer", "Heavy")
@@ -190,5 +190,39 @@ test "what was typed can still be read if the draft is deleted elsewhere"
     scenarios.wait(5s)
     tab.reload()
     expect tab.screen().contains("A long tale")
+  })
+}
+
+// Returns two tabs that are editing one draft.
+fn editing_twice(plan: Plan) -> (BrowserTab, BrowserTab) {
+  hal = new_host("hal")
+  address = "/drafts/{drafted(hal, plan).id}/edit"
+  (hal.open_tab(address), hal.open_tab(address, browser: "phone"))
+}
+
+test "a new rule keeps its own limit for Zone when another tab removes Weight"
+    with scenarios, test_tabs {
+  play(() => {
+    (laptop, phone) = editing_twice(tiny_plan())
+    make(phone, :add_rule)
+    make(laptop, :remove_input)
+    laptop.click("Save and review")
+    scenarios.wait(5s)
+    phone.click("Save and review")
+    phone.click("Save and review")
+    expect rows(phone, ".rulebook")[2] == "3 | up to 1 | Near"
+  })
+}
+
+test "the input that's removed is the one that was chosen, even if it has moved since"
+    with scenarios, test_tabs {
+  play(() => {
+    (laptop, phone) = editing_twice(Template.car_hire.plan())
+    phone.click("Remove input 2")
+    make(laptop, :remove_input)
+    laptop.click("Save and review")
+    scenarios.wait(5s)
+    phone.click("Remove it")
+    expect phone.value("Input 1") == "Car class"
   })
 }

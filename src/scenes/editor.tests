@@ -116,7 +116,8 @@ test "a rule that's been typed is still there after a reload" with scenarios, te
   })
 }
 
-type Change = retype | add_rule | remove_rule | add_input | remove_input
+// The removals are last, since they change the numbers in the labels.
+type Change = retype | add_rule | add_input | remove_rule | remove_input
 type Absence = reload | back | link
 
 fn make(tab: BrowserTab, change: Change) {
@@ -224,5 +225,32 @@ test "the input that's removed is the one that was chosen, even if it has moved 
     scenarios.wait(5s)
     phone.click("Remove it")
     expect phone.value("Input 1") == "Car class"
+  })
+}
+
+test "any two changes in two tabs save what they would in one" with scenarios, test_tabs {
+  set_time_limit(5m)
+  play(() => {
+    hal = new_host("hal")
+    later = each(1..Change.all.size)
+    changes = [Change.all[each(0..later)], Change.all[later]]
+    alone = hal.open_tab("/drafts/{drafted(hal, tiny_plan()).id}/edit")
+    for change in changes { make(alone, change) }
+    alone.click("Save and review")
+
+    address = "/drafts/{drafted(hal, tiny_plan()).id}/edit"
+    (laptop, phone) = (hal.open_tab(address), hal.open_tab(address, browser: "phone"))
+    first_saved = each(0, 1)
+    make(laptop, changes[first_saved])
+    make(phone, changes[1 - first_saved])
+    laptop.click("Save and review")
+    scenarios.wait(5s)
+    phone.click("Save and review")
+
+    // It asks about a rule that both changes touch. One that was removed is to stay removed.
+    choice = if changes[first_saved] == :remove_rule { "Use theirs" } else { "Keep mine" }
+    if phone.is_visible(choice) { phone.click(choice) }
+    phone.click("Save and review")
+    expect rows(phone, ".rulebook") == rows(alone, ".rulebook")
   })
 }

@@ -16,7 +16,8 @@ pub type Answer = Text
 // A value for each of a rulebook's inputs, in their order.
 pub type Values = List<Int>
 
-pub data Input { name: InputName, low: Number, high: Number }
+// Its id only tells it from the others while it's edited. If that's none, its position is its id.
+pub data Input { name: InputName, low: Number, high: Number, id: Int? = none }
 
 // What a rule asks of one input. Both ends are included, and one that's none sets no limit.
 pub data Condition { low: Number? = none, high: Number? = none }

@@ -4,6 +4,7 @@ import server/backend { Tx, User }
 import server/private_rows { Private }
 import ../share/plan { Plan }
 import ../share/problems { problems }
+import ../share/sheet { Sheet }
 import ../share/templates { Template }
 import ./access
 import ./planting
@@ -51,10 +52,10 @@ export mutation create(user: User, edit db: State, edit tx: Tx, template: Templa
 }
 
 // allow(mass-assignment): a draft's author decides every part of its plan.
-export mutation save(user: User, edit db: State, id: Text, change: Edit<Plan>) -> Plan {
-  plan = change.over(access.draft(db, user, id))
+export mutation save(user: User, edit db: State, id: Text, change: Edit<Sheet>) -> Sheet {
+  plan = change.over(Sheet.of(access.draft(db, user, id))).plan()
   db.drafts.put((user.id, id), Private(user.id, plan))
-  plan
+  Sheet.of(plan)
 }
 
 // allow(mass-assignment): the plan that was seen is only compared.

@@ -16,9 +16,11 @@ test "only a host can start a draft" with scenarios {
 // Saves a plan as a new draft.
 pub fn drafted(host: TestClient, plan: Plan) -> SavedDraft {
   id = host.send(Server.drafts.create(:blank))
-  saved = host.send(Server.drafts.save(id, Edit.of(Template.blank.plan(), plan)))
-  SavedDraft { id, plan: saved }
+  saved = host.send(Server.drafts.save(id, edit_of(Template.blank.plan(), plan)))
+  SavedDraft { id, plan: saved.plan() }
 }
+
+pub fn edit_of(was: Plan, now: Plan) -> Edit<Sheet> { Edit.of(Sheet.of(was), Sheet.of(now)) }
 
 test "a host's drafts are listed newest first, until they're deleted" with scenarios {
   play(() => {
@@ -38,7 +40,7 @@ fn titles(host: TestClient) -> List<Text> {
 test "nobody else can read, change or delete a draft, not even an admin" with scenarios {
   play(() => {
     draft = drafted(new_host("hal"), tiny_plan())
-    change = Edit.of(draft.plan, Template.cinema.plan())
+    change = edit_of(draft.plan, Template.cinema.plan())
     for other in [new_host("ivy"), signed_in("admin")] {
       expect titles(other).is_empty()
       expect other.send(Server.drafts.one(draft.id)) fails e and e.kind is :not_found
@@ -53,8 +55,8 @@ test "a screen that's out of date can't overwrite or delete a draft" with scenar
   play(() => {
     hal = new_host("hal")
     stale = drafted(hal, tiny_plan())
-    _ = hal.send(Server.drafts.save(stale.id, Edit.of(stale.plan, Template.cinema.plan())))
-    overwriting = Server.drafts.save(stale.id, Edit.of(stale.plan, Template.parcels.plan()))
+    _ = hal.send(Server.drafts.save(stale.id, edit_of(stale.plan, Template.cinema.plan())))
+    overwriting = Server.drafts.save(stale.id, edit_of(stale.plan, Template.parcels.plan()))
     expect hal.send(overwriting) fails e and e.code == "changed_elsewhere"
     expect hal.send(Server.drafts.delete(Seen.of(stale))) fails e and e.code == "changed_elsewhere"
     expect titles(hal) == ["Cinema tickets"]

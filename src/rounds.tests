@@ -2,7 +2,7 @@ import server/scenarios { TestClient, anonymous }
 import ../share/samples { tiny_plan }
 import ../share/templates { Template }
 import ./account { joined, signed_in }
-import ./drafts { drafted }
+import ./drafts { drafted, edit_of }
 import ./main { play }
 import ./people { invited, new_host }
 import ./planting { name_of_set }
@@ -58,11 +58,8 @@ test "a draft is opened once, and only as its host last saw it" with scenarios {
   play(() => {
     hal = new_host("hal")
     stale = drafted(hal, tiny_plan())
-    plan = hal.send(Server.drafts.save(stale.id, calls.Edit.of(stale.plan, Plan {
-      ..tiny_plan(),
-      days: 2,
-    })))
-
+    plan = Plan { ..tiny_plan(), days: 2 }
+    _ = hal.send(Server.drafts.save(stale.id, edit_of(stale.plan, plan)))
     expect hal.send(Server.rounds.open(Seen.of(stale))) fails e and e.code == "changed_elsewhere"
 
     opening = Server.rounds.open(Seen.of(SavedDraft { id: stale.id, plan }))

@@ -64,10 +64,23 @@ def invite(admin, log, number):
     return tester
 
 
+def sheet_of(plan):
+    """The plan in the shape that the editor sends."""
+    sheet = dict(plan)
+    book = sheet.pop("rulebook")
+    columns = [dict(column, id=at) for at, column in enumerate(book["inputs"])]
+    rows = []
+    for rule in book["rules"]:
+        conditions = enumerate(rule["conditions"])
+        cells = [dict(row_id=rule["id"], column_id=at, condition=it) for at, it in conditions]
+        rows.append(dict(id=rule["id"], cells=cells, answer=rule["answer"]))
+    return dict(sheet, grid=dict(columns=columns, rows=rows, otherwise=book["otherwise"]))
+
+
 def open_round(host):
     draft_id = host.call("drafts/create", template="blank")
     blank = host.call("drafts/one", id=draft_id)["plan"]
-    host.call("drafts/save", id=draft_id, change={"was": blank, "now": PLAN})
+    host.call("drafts/save", id=draft_id, change={"was": sheet_of(blank), "now": sheet_of(PLAN)})
     return host.call("rounds/open", seen={"id": draft_id, "plan": PLAN})
 
 

@@ -2,9 +2,9 @@
 import drafts as unsaved
 import editing { Draft }
 import router
-import ../../share/plan { Plan }
 import ../../share/problems { is_small, problems }
 import ../../share/rulebook { Rulebook }
+import ../../share/sheet { Sheet }
 import ../../src/drafts
 import ./draft_screen { Problems }
 import ./layout { Field, Shell }
@@ -13,7 +13,8 @@ import ./rulebook_fields { InputFields, RuleFields }
 
 view EditorScreen(id: Text) at "/drafts/{id}/edit" in Shell {
   live saved = await Server.drafts.one(id)
-  var draft = Draft.of(@saved.plan)
+  var draft = Draft.of(Sheet.of(@saved.plan))
+  live rulebook = @draft.grid.value().map(grid => grid.rulebook())
 
   <title>"Edit {@saved.plan.title}"</title>
   <h1>"Edit a draft"</h1>
@@ -28,13 +29,13 @@ view EditorScreen(id: Text) at "/drafts/{id}/edit" in Shell {
   >
     <div class="halves">
       <div>
-        <RoundFields plan={edit @draft}/>
-        <InputFields rulebook={edit @draft.rulebook}/>
+        <RoundFields sheet={edit @draft}/>
+        <InputFields grid={edit @draft.grid}/>
       </div>
-      <Preview rulebook={@draft.rulebook.value()}/>
+      <Preview rulebook={@rulebook}/>
     </div>
-    <RuleFields rulebook={edit @draft.rulebook}/>
-    if @draft.rulebook.value() is some(typed) { <Problems problems={problems(typed)}/> }
+    <RuleFields grid={edit @draft.grid}/>
+    if @rulebook is some(typed) { <Problems problems={problems(typed)}/> }
     <unsaved.Autosave name="plan"/>
     <footer>
       <button
@@ -51,15 +52,15 @@ view EditorScreen(id: Text) at "/drafts/{id}/edit" in Shell {
   </form>
 }
 
-view RoundFields(edit plan: Draft<Plan>) {
+view RoundFields(edit sheet: Draft<Sheet>) {
   <section>
     <h2>"The round"</h2>
-    <Field label="Title" value={edit @plan.title} required/>
-    <div><label>"Story" <textarea value={edit @plan.story}></textarea></label></div>
+    <Field label="Title" value={edit @sheet.title} required/>
+    <div><label>"Story" <textarea value={edit @sheet.story}></textarea></label></div>
     <div class="side-by-side">
-      <Field label="Bugs to plant" type="number" value={edit @plan.fault_count} required/>
-      <Field label="Days" type="number" value={edit @plan.days} required/>
-      <Field label="Cases a day" type="number" value={edit @plan.cases_per_day} required/>
+      <Field label="Bugs to plant" type="number" value={edit @sheet.fault_count} required/>
+      <Field label="Days" type="number" value={edit @sheet.days} required/>
+      <Field label="Cases a day" type="number" value={edit @sheet.cases_per_day} required/>
     </div>
   </section>
 }

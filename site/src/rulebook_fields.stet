@@ -3,52 +3,56 @@ import editing { Draft }
 import icons { Icon }
 import extra/sortable { Sortable }
 import widgets/dialog
-import ../../share/rulebook { Condition, Input, Rule, Rulebook, max_inputs, max_rules }
+import ../../share/rulebook { max_inputs, max_rules }
+import ../../share/sheet { Cell, Column, Grid, Row }
 import ./layout { Field }
 
-// Adding or removing an input does the same to each rule's conditions, so that they stay in step.
-pub view InputFields(edit rulebook: Draft<Rulebook>) {
+fn new_id() -> Int { Random.below(1 << 50) }
+
+fn id_in(part: Draft<Int>) -> Int {
+  part.value() else panic("each row and column is given an id")
+}
+
+pub view InputFields(edit grid: Draft<Grid>) {
   fn add_input() {
-    @rulebook.inputs.push(Draft.of(Input { name: "New input", low: 1, high: 5 }))
-    for edit rule in @rulebook.rules { rule.conditions.push(Draft.of(Condition {})) }
+    @grid.columns.push(Draft.of(Column { id: new_id(), name: "New input", low: 1, high: 5 }))
   }
 
-  action remove_input(at: Int) {
+  action remove_input(id: Int) {
     skip if running
 
     detail = "Its conditions go from every rule too."
     if not await dialog.confirm("Remove this input?", detail, accept: "Remove it") { return }
-    _ = @rulebook.inputs.remove(at)
-    for edit rule in @rulebook.rules { _ = rule.conditions.remove(at) }
+    @grid.columns.retain(column => id_in(column.id) != id)
   }
 
   <section>
     <h2>"Inputs"</h2>
-    for i, _ in @rulebook.inputs key i {
+    for i, column in @grid.columns {
       <div class="input-row">
-        <Field label="Input {i + 1}" value={edit @rulebook.inputs[i].name} required/>
+        <Field label="Input {i + 1}" value={edit @grid.columns[i].name} required/>
         <Field
           label="Lowest"
           aria-label="Lowest of input {i + 1}"
           type="number"
-          value={edit @rulebook.inputs[i].low}
+          value={edit @grid.columns[i].low}
           required
         />
         <Field
           label="Highest"
           aria-label="Highest of input {i + 1}"
           type="number"
-          value={edit @rulebook.inputs[i].high}
+          value={edit @grid.columns[i].high}
           required
         />
         <RemoveButton
           aria-label="Remove input {i + 1}"
-          disabled={@rulebook.inputs.size == 1}
-          on.click={remove_input(i)}
+          disabled={@grid.columns.size == 1}
+          on.click={remove_input(id_in(column.id))}
         />
       </div>
     }
-    if @rulebook.inputs.size < max_inputs {
+    if @grid.columns.size < max_inputs {
       <div>
         <button type="button" on.click={add_input()}>
           <Icon name={icons.plus}/>"Add an input"
@@ -58,31 +62,32 @@ pub view InputFields(edit rulebook: Draft<Rulebook>) {
   </section>
 }
 
-pub view RuleFields(edit rulebook: Draft<Rulebook>) {
-  live ids = @rulebook.rules.map(rule => rule.id.value() else panic("each rule is given an id"))
-  live names = @rulebook.inputs.map(input => Text(input.name.text()))
+data Heading { key id: Int, name: Text }
 
-  // If another tab saves more or fewer inputs, a rule that's only been added here has to follow.
+pub view RuleFields(edit grid: Draft<Grid>) {
+  live ids = @grid.rows.map(rule => id_in(rule.id))
+  live headings =
+    @grid.columns.map(column => Heading { id: id_in(column.id), name: column.name.text() })
+
+  // Gives each rule a cell for each input, whichever tab added them.
   task keep_in_step {
-    restart on @names
+    restart on @grid
 
-    count = @names.size
-    for edit rule in @rulebook.rules {
-      while rule.conditions.size < count { rule.conditions.push(Draft.of(Condition {})) }
-      while rule.conditions.size > count { _ = rule.conditions.pop() }
+    column_ids = @headings.map(heading => heading.id)
+    for edit rule in @grid.rows {
+      // A removed input's cell stays in case a merge brings it back, unless it would stop the form.
+      rule.cells.retain(cell => column_ids.has(id_in(cell.column_id)) or cell.value() is not none)
+      for column_id in column_ids {
+        if find_cell(rule, column_id) is none {
+          rule.cells.push(Draft.of(Cell { row_id: id_in(rule.id), column_id }))
+        }
+      }
     }
   }
 
-  fn add_rule() {
-    var rule = Draft<Rule>.blank()
-    rule.id.set(Random.below(1 << 50))
-    rule.conditions.set(@names.map(_ => Condition {}))
-    @rulebook.rules.push(rule)
-  }
-
   fn move_rule(move: sortable.Move<Int>) {
-    rule = @rulebook.rules.remove(move.from.index)
-    @rulebook.rules.insert(move.to.index, rule)
+    rule = @grid.rows.remove(move.from.index)
+    @grid.rows.insert(move.to.index, rule)
   }
 
   <section class="stack">
@@ -101,45 +106,53 @@ pub view RuleFields(edit rulebook: Draft<Rulebook>) {
       view row(id) {
         at = @ids.find(id) else return
         <RuleRow
-          rule={edit @rulebook.rules[at]}
+          rule={edit @grid.rows[at]}
           number={at + 1}
-          names={@names}
-          on.remove={@rulebook.rules.retain(rule => rule.id.value() != id)}
+          headings={@headings}
+          on.remove={@grid.rows.retain(rule => id_in(rule.id) != id)}
         />
       }
     </Sortable>
     <div class="last-line">
-      <button type="button" disabled={@ids.size >= max_rules} on.click={add_rule()}>
+      <button
+        type="button"
+        disabled={@ids.size >= max_rules}
+        on.click={@grid.rows.add().id.set(new_id())}
+      >
         <Icon name={icons.plus}/>
         "Add a rule"
       </button>
-      <Field label="Answer if no rule matches" value={edit @rulebook.otherwise} required/>
+      <Field label="Answer if no rule matches" value={edit @grid.otherwise} required/>
     </div>
   </section>
 }
 
-view RuleRow(edit rule: Draft<Rule>, number: Int, names: [Text], on.remove) {
+fn find_cell(rule: Draft<Row>, column_id: Int) -> Size? {
+  rule.cells.find_where(cell => id_in(cell.column_id) == column_id)
+}
+
+view RuleRow(edit rule: Draft<Row>, number: Int, headings: [Heading], on.remove) {
   <b class="rule-number">"{number}"</b>
   <div class="rule-row">
-    for i, _ in @rule.conditions key i {
-      name = names.get(i) else continue
+    for heading in headings {
+      i = find_cell(@rule, heading.id) else continue
       <fieldset class="limits">
-        <legend>{name}</legend>
+        <legend>{heading.name}</legend>
         <div>
           <input
             type="number"
-            aria-label="Rule {number}: {name} from"
+            aria-label="Rule {number}: {heading.name} from"
             placeholder="any"
-            value={edit @rule.conditions[i].low}
+            value={edit @rule.cells[i].condition.low}
           />
         </div>
         <span class="muted">"to"</span>
         <div>
           <input
             type="number"
-            aria-label="Rule {number}: {name} up to"
+            aria-label="Rule {number}: {heading.name} up to"
             placeholder="any"
-            value={edit @rule.conditions[i].high}
+            value={edit @rule.cells[i].condition.high}
           />
         </div>
       </fieldset>

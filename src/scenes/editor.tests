@@ -254,3 +254,75 @@ test "any two changes in two tabs save what they would in one" with scenarios, t
     expect rows(phone, ".rulebook") == rows(alone, ".rulebook")
   })
 }
+
+test "a rule that's taken from another tab has fields for an input that's added here"
+    with scenarios, test_tabs {
+  play(() => {
+    (laptop, phone) = editing_twice(tiny_plan())
+    make(phone, :add_input)
+    make(laptop, :add_rule)
+    laptop.click("Save and review")
+    scenarios.wait(5s)
+    phone.click("Save and review")
+    phone.click("Use theirs")
+    phone.type("Rule 3: Size from", "2")
+    phone.click("Save and review")
+    expect rows(phone, ".rulebook")[2] == "3 | 2 or more | up to 1 | 2 or more | Near"
+  })
+}
+
+test "a third input's range can be upside down while it's being typed" with scenarios, test_tabs {
+  play(() => {
+    tab = editing_tiny()
+    make(tab, :add_input)
+    tab.type("Highest of input 3", "0")
+    tab.type("Highest of input 3", "5")
+    expect tab.count(css(".map")) == 1
+  })
+}
+
+test "a rule that was left unsaved keeps its limits when an input is removed meanwhile"
+    with scenarios, test_tabs {
+  play(() => {
+    (laptop, phone) = editing_twice(tiny_plan())
+    make(phone, :add_rule)
+    phone.click("Leaderboard")
+    make(laptop, :remove_input)
+    laptop.click("Save and review")
+    phone.back()
+    phone.reload()
+    scenarios.wait(5s)
+    phone.click("Save and review")
+    if phone.address().ends_with("edit") { phone.click("Save and review") }
+    expect rows(phone, ".rulebook")[2] == "3 | up to 1 | Near"
+  })
+}
+
+test "a limit that's been retyped goes with its input, if another tab removes that"
+    with scenarios, test_tabs {
+  play(() => {
+    (laptop, phone) = editing_twice(tiny_plan())
+    phone.type("Rule 1: Weight up to", each("5", "99999"))
+    make(laptop, :remove_input)
+    laptop.click("Save and review")
+    scenarios.wait(5s)
+    phone.click("Save and review")
+    if phone.is_visible("Keep mine") { phone.click("Keep mine") }
+    phone.click("Save and review")
+    expect rows(phone, ".rulebook")[0] == "1 | any | Small"
+  })
+}
+
+test "an input that's brought back has its limits" with scenarios, test_tabs {
+  play(() => {
+    (laptop, phone) = editing_twice(tiny_plan())
+    make(phone, :remove_input)
+    laptop.type("Input 1", "Mass")
+    laptop.click("Save and review")
+    scenarios.wait(5s)
+    phone.click("Save and review")
+    phone.click("Use theirs")
+    phone.click("Save and review")
+    expect rows(phone, ".rulebook")[0] == "1 | up to 3 | any | Small"
+  })
+}

@@ -2,7 +2,7 @@
 import test_tabs { BrowserTab, css }
 import server/scenarios { wait }
 import ../account { joined, signed_in }
-import ../cases { tiny_round }
+import ../cases { tiny_round, try_case }
 import ../main { play }
 import ../report { played_round }
 import ../rounds
@@ -71,6 +71,18 @@ test "the caught bugs are listed rarest first, with their points" with scenarios
     expect tab.count(css(".catch .squares .pin.hit")) == 3
     tab.click("Rulebook")
     expect rows(tab, ".rulebook")[0] == "1 | up to 3 | any | Small"
+  })
+}
+
+test "a catch on a map isn't covered by a wrong answer at its square" with scenarios, test_tabs {
+  play(() => {
+    (hal, ann, bo) = (tiny_round(), joined("ann"), joined("bo"))
+    try_case(ann, 3, 1, "Small")
+    try_case(bo, 3, 1, "Large")
+    tab = hal.open_tab("/rounds/1")
+    tab.click("Rule 1 has Weight “up to 2” instead of “up to 3”")
+    expect tab.count(css(".catch .squares .pin.hit")) == 1
+    expect tab.count(css(".catch .squares .pin.wrong")) == 0
   })
 }
 

@@ -86,6 +86,28 @@ test "a catch on a map isn't covered by a wrong answer at its square" with scena
   })
 }
 
+test "a square has one pin, for whoever did best there" with scenarios, test_tabs {
+  set_time_limit(2m)
+  play(() => {
+    hal = tiny_round()
+    var right = List<Text>(), wrong = List<Text>()
+    for name in ["ann", "bo"] {
+      tester = joined(name)
+      answers = each("Small", "Large", "Large Far", "Far Small")
+      for answer in answers.words() { try_case(tester, 3, 1, answer) }
+      if answers.ends_with("Small") { right.push(name) } else { wrong.push(name) }
+    }
+
+    // Nothing at that square catches the last bug.
+    tab = hal.open_tab("/rounds/1")
+    pin = ".survivor:last-of-type .squares .pin"
+    expect tab.count(css(pin)) == 1
+    expect tab.count(css("{pin}.wrong")) == if right.is_empty() { 1 } else { 0 }
+    best = if right.is_empty() { wrong } else { right }
+    expect tab.attribute(css(pin), "data-tip") == "{best.join(" and ")}: Weight 3, Zone 1"
+  })
+}
+
 test "the standings and everyone's cases are listed" with scenarios, test_tabs {
   play(() => {
     tab = bos_results()

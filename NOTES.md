@@ -48,6 +48,7 @@ The screens call a faulty copy's fault a *bug*. The code calls it a *fault*, as 
 - A wrong case still uses up one of the day's, and its tester is told the right answer.
 - A case is refused, and costs nothing, if its inputs aren't allowed, its answer isn't in the rulebook, or its tester has already sent it or got those inputs right, on any day.
 - A catch scores 10 points, and 5 more for each tester who missed that fault. A tester is anyone who sent a case in the round.
+- A square on a bug's map has one pin, for the testers who did best there. The table of cases has everyone's.
 - Equal scores share a place. The leaderboard adds up the closed rounds, and a first place counts as a win if it scored anything.
 - People can change the name that others see, and two people may have the same one.
 - Someone who stops being a host loses the use of their drafts, but still follows and closes the rounds that they opened.

@@ -1,6 +1,6 @@
 // A round's faults. The survivors are explained in full, and the others when they're unfolded.
 import locale
-import ../../share/rulebook { Rulebook }
+import ../../share/rulebook { Rulebook, Values }
 import ../../src/report { Report, ShownCase, ShownFault }
 import ./explanation { Attempt }
 import ./maps { AnswerPatches, Area, MapFrame, Pin, PinKey, extent_text }
@@ -80,6 +80,7 @@ view Explained(rulebook: Rulebook, shown: ShownFault, cases: [ShownCase], childr
 // Shows where the copy goes wrong, over the right answers and under everyone's cases.
 view FaultMap(rulebook: Rulebook, shown: ShownFault, cases: [ShownCase]) {
   var flat = Plane.through(rulebook, shown.fault.witness)
+  live best_tries = best_at_each_square(cases, shown.number)
   live faulty = @flat.patches(values => if shown.fault.shows_at(rulebook, values) {
     some(Text(shown.fault.altered.answer(values)))
   } else {
@@ -95,17 +96,34 @@ view FaultMap(rulebook: Rulebook, shown: ShownFault, cases: [ShownCase]) {
         data-tip="{extent_text(rulebook, @flat, patch)}: this copy says {patch.label}"
       />
     }
-    for case in cases {
-      square = @flat.square_of(case.values) else continue
+    for values, best in @best_tries {
+      square = @flat.square_of(values) else continue
       <Pin
         square={square}
-        is_right={case.is_right}
-        is_hit={case.exposed.has(shown.number)}
-        tip="{case.tester}: {wording.values_text(rulebook, case.values)}"
+        is_right={best.is_right}
+        is_hit={best.is_hit}
+        tip="{wording.roll_call(best.testers.sorted())}: {wording.values_text(rulebook, values)}"
       />
     }
   </MapFrame>
   <PinKey hit="Caught it" miss="Missed it">
     <span class="faulty swatch"></span>"The bug shows here"
   </PinKey>
+}
+
+data BestTry { is_right: Bool, is_hit: Bool, testers: List<Text> = [] }
+
+// A square has room for one pin, so a right answer there takes the place of the wrong ones.
+fn best_at_each_square(cases: [ShownCase], fault_number: Int) -> Map<Values, BestTry> {
+  var found = Map<Values, BestTry>()
+  for case in cases {
+    tried = BestTry { is_right: case.is_right, is_hit: case.exposed.has(fault_number) }
+    edit best = found.get_or_insert(case.values, tried)
+    if tried.is_right and not best.is_right { best = tried }
+    if tried.is_right == best.is_right and not best.testers.has(case.tester) {
+      best.testers.push(case.tester)
+    }
+  }
+
+  found
 }

@@ -47,6 +47,28 @@ pub Standing is fields.Fields
 pub ShownCase is fields.Fields
 
 export query of_round(user: User, db: State, number: Int) -> Report {
+  claim succeeds
+    == (db.rounds.row(number) is some(asked)
+      and (asked.closing is not none or asked.host_id == user.id))
+
+  // It has all the round's faults, and those with no catchers are just the ones that survived.
+  spec planted = db.saved_faults(number)
+  claim if succeeds {
+    result.faults.size == planted.size and every fault in planted {
+      any shown in result.faults { shown.fault == fault }
+    }
+  }
+
+  claim if succeeds and db.rounds.row(number) is some(asked) {
+    every shown in result.faults {
+      shown.catchers.is_empty() == every id: Text {
+        every case in db.saved_cases(number, id) {
+          not case.catches(asked.plan.rulebook, shown.fault)
+        }
+      }
+    }
+  }
+
   claim if succeeds and db.rounds.row(number)?.closing is some(closing) {
     are_ranked(closing.scores, result.standings)
   }
@@ -90,6 +112,11 @@ fn reading_order(fault: Fault) -> (Int, Int, Int, Int) {
 }
 
 fn shown_faults(db: State, user: User, contest: Contest) -> List<ShownFault> {
+  claim result.size == contest.faults.size
+  claim every at, fault in contest.faults {
+    result[at].fault == fault and result[at].catchers.is_empty() == contest.is_survivor(fault)
+  }
+
   var shown = List<ShownFault>()
   for at, fault in contest.faults {
     catchers = contest.catcher_ids(fault)

@@ -16,6 +16,8 @@ pub fn is_caught(rulebook: Rulebook, fault: Fault, cases: [Case]) -> Bool {
 }
 
 pub fn Contest.catcher_ids(self, fault: Fault) -> List<Text> {
+  claim result.is_empty() == @is_survivor(fault)
+
   var ids = List<Text>()
   for entry in @entries {
     if is_caught(@rulebook, fault, entry.cases) { ids.push(entry.tester_id) }
@@ -62,6 +64,10 @@ spec fn Contest.exposes(self, cases: [Case], fault: Fault) -> Bool {
     @rulebook.answer(case.values) == case.expected
       and fault.altered.answer(case.values) != case.expected
   }
+}
+
+pub spec fn Contest.is_survivor(self, fault: Fault) -> Bool {
+  every entry in @entries { not @exposes(entry.cases, fault) }
 }
 
 spec fn Contest.rarity_points(self, fault: Fault) -> Int {

@@ -27,6 +27,7 @@ For the calls that the page makes:
 - A rulebook answers by its first rule that matches, or else by its last line.
 - A case is taken just if the round is open and someone else's, its tester has one left that day, its inputs and answer are in the rulebook, and on no day have they sent it or got those inputs right. It's saved as it was sent.
 - A tester is told the true number of copies that each case exposed, and how many of those they hadn't caught on any day. Their total counts each fault once.
+- A tester is told just how many of the day's cases they have left.
 - Whoever may close a round isn't refused.
 - A report is refused just if there's no such round, or it's someone else's and hasn't closed. It has all the round's faults, and those that it shows as survivors are just the ones that no saved case catches.
 - A closed round's report has each saved score, with its place and whether it won. A report lists every saved case with its tester and its day.

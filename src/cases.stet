@@ -26,6 +26,11 @@ export query mine(user: User, db: State, now: Now, number: Int) -> Progress {
     (result.cases_left > 0) == (asked.host_id != user.id and has_turn(asked, sent, now))
   }
 
+  claim if succeeds and result.cases_left > 0 and db.rounds.row(number) is some(asked) {
+    result.cases_left + sent.count(case => case.day == asked.day_at(now))
+      == asked.plan.cases_per_day
+  }
+
   round = access.find_round(db, number)
   verdicts = access.own_verdicts(db, user, number)
   today = round.day_at(now)

@@ -36,11 +36,11 @@ For the calls that the page makes:
 For secrecy (src/secrecy.stet), until a round closes, and for everyone but its host:
 - No reply or refusal depends on what other testers sent, or on how many cases. Who is playing is no secret.
 - None depends on the faults, beyond the two counts for each case that the caller has spent.
-- That covers sending a case, closing a round, and every query but the admin's list of people. A new export isn't covered until it's added to that file.
+- That covers sending a case, closing a round, and every query but the admin's list of people.
 - Sending a case saves nothing of it where they could see it.
 - Asking for a draft or its review tells nothing of anyone else's.
 
-The faults, cases and drafts are also private tables, and the compiler checks that only the four functions listed in src/main.stet look inside them.
+The faults, cases and drafts are also private tables, and the compiler checks that only the four functions listed in src/main.stet look inside them. It also checks that a reply can only get the faults, or others' cases, by way of four exports that the proof covers. A new export still needs a proof of its own, since it could call one of those and then undo the save.
 
 The proofs take the word of Stet's libraries for how rows are saved and who is signed in. They say nothing of a call that panics, of how long a reply takes, or of rows that another release saved.
 

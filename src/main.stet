@@ -13,7 +13,10 @@ import server/http
 import server/private_rows
 import server/saved_state
 import ./access
+import ./cases
 import ./people
+import ./report
+import ./rounds
 import ./routes
 import ./secrecy  // so that its proofs are checked
 import ./state { database }
@@ -25,6 +28,10 @@ claim never uses private_rows.read_as except [
   access.whole_contest,
   state.State.rules,
 ]
+
+// Only these exports reach the faults or others' cases. Each has a proof in secrecy.stet.
+claim never uses access.own_verdicts except [cases.mine, cases.send]
+claim never uses access.whole_contest except [report.of_round, rounds.close]
 
 fn main() {
   system.private_file_modes()  // so that this machine's other users can't read what it saves

@@ -103,3 +103,32 @@ test "a copy only has one boundary moved by 1, or one condition dropped" (drawn:
     expect mended == original
   }
 }
+
+// A draft's review counts the faults with one seed, and its round plants them with another.
+test "every seed has room for all the faults that there are" (drawn: List<DrawnRule>, seed: u64) {
+  original = drawn_rulebook(drawn)
+  var behaviors = Set.of([written_out(original)])
+  for row, rule in original.rules {
+    for column, written in rule.conditions {
+      for condition in near_misses(written) {
+        var altered = copy original
+        altered.rules[row].conditions[column] = condition
+        _ = behaviors.add(written_out(altered))
+      }
+    }
+  }
+
+  room = behaviors.size - 1
+  expect possible_faults(original) == room
+  for count in [room / 2, room] { expect plant(original, count, seed).size == count }
+}
+
+fn near_misses(written: Condition) -> List<Condition> {
+  var found: List<Condition> = [Condition {}]
+  for end in -1..=5 {
+    if ((written.low else 9) - end).abs() == 1 { found.push(Condition { ..written, low: end }) }
+    if ((written.high else 9) - end).abs() == 1 { found.push(Condition { ..written, high: end }) }
+  }
+
+  found.filter(it => (it.low else -9) <= (it.high else 9))
+}

@@ -3,16 +3,26 @@
 The screens call a faulty copy's fault a *bug*. The code calls it a *fault*, as the spec does.
 
 ## Open questions
+The first three let someone win unfairly while every rule below holds, so settle them before a release.
+- **Should anyone be able to join?** Today they can, and one mailbox gives any number of accounts, as
+  ann+1@ and ann+2@. Each gets its own cases to scout with. Each also counts as a tester who missed
+  the faults, so three that catch nothing can change who wins. To invite people instead, turn joining
+  off in share/joining.stet.
+- **May the host see the faults of an open round?** Today they do, with everyone's cases and scores,
+  and can't play in it. But they can tell a friend, close it while that friend leads, and open as many
+  rounds as they like, which all count on the leaderboard. Demoting them leaves them their open rounds,
+  and nobody can cancel one. The other way is to hide the faults from hosts too, close a round only once
+  its days are up, and let an admin void one.
+- **May a round be easy enough to solve from its rulebook?** Today it may. A tester can list every fault
+  that could have been planted, and 13, 15 or 17 of their 21 cases catch them all in the three full
+  templates, so careful testers tie. The blank one plants all three that it has room for, so nothing
+  is secret. The other way is fewer cases in the templates, and refusing a plan that plants every fault.
 - **Do testers see the original rulebook?** The spec hides only the faults and the cases, so they do.
   The game is to choose inputs well, and to work out the answer without a slip.
-- **May the host see the faults of an open round?** Yes, with everyone's cases, since that helps them
-  decide when to close it. In return they can't play in it.
-- **Should anyone be able to join?** Today they can, so one person with two email addresses gets two
-  sets of cases. For a contest with prizes, turn that off in share/joining.stet, and invite people.
 - **Does "weekly" mean a fixed timetable?** Not here. A round lasts seven days unless its host says
   otherwise, and several can be open at once.
-- **May a host plant every fault that a rulebook has room for?** Today they may, and the blank template
-  does. Nothing is then left to chance, so a tester can work out all the faults from the rulebook.
+- **Must names differ?** Not today, so anyone can appear in the results as a rival, or as "Admin".
+- **May an admin play?** Today they may, though they can disable a rival partway through a round.
 
 ## Rules that always hold
 1. Every faulty copy differs from the original on some allowed input.
@@ -29,6 +39,7 @@ The screens call a faulty copy's fault a *bug*. The code calls it a *fault*, as 
 12. Only its author sees or changes a draft.
 13. A round is scored on all of its cases, whichever day they were sent.
 14. A round has as many faults as its plan says.
+15. However two tabs' edits of a draft are merged, no condition moves to another input.
 
 | Who | May see | May do |
 |-|-|-|
@@ -50,5 +61,5 @@ The screens call a faulty copy's fault a *bug*. The code calls it a *fault*, as 
 - A catch scores 10 points, and 5 more for each tester who missed that fault. A tester is anyone who sent a case in the round.
 - A square on a bug's map has one pin, for the testers who did best there. The table of cases has everyone's.
 - Equal scores share a place. The leaderboard adds up the closed rounds, and a first place counts as a win if it scored anything.
-- People can change the name that others see, and two people may have the same one.
+- People can change the name that others see.
 - Someone who stops being a host loses the use of their drafts, but still follows and closes the rounds that they opened.

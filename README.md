@@ -25,6 +25,7 @@ For every change that the server can make to its data (src/state.stet):
 
 For the calls that the page makes:
 - A rulebook answers by its first rule that matches, or else by its last line.
+- When a draft is saved, each condition goes to the input whose id it was sent with. That the editor sends the right ids is only tested.
 - A case is taken just if the round is open and someone else's, its tester has one left that day, its inputs and answer are in the rulebook, and on no day have they sent it or got those inputs right. It's saved as it was sent.
 - A tester is told the true number of copies that each case exposed, and how many of those they hadn't caught on any day. Their total counts each fault once.
 - A tester is told just how many of the day's cases they have left.
@@ -46,7 +47,7 @@ The proofs take the word of Stet's libraries for how rows are saved and who is s
 
 ## What's checked as it runs
 
-A change is refused if a new round doesn't have as many faults as its plan says, or if anyone but an admin sets another person's name. Neither is proved.
+A change is refused if a new round doesn't have as many faults as its plan says, or if anyone but an admin sets another person's name. Neither is proved. The first is tested on generated rulebooks and seeds.
 
 ## What's only tested
 
@@ -54,8 +55,8 @@ A change is refused if a new round doesn't have as many faults as its plan says,
 - Who the report says caught each fault, what it says each is worth, and which it says each case exposed. Also the host's standings before the close, the earlier rounds and the leaderboard. src/season.tests compares all those with a plain model, over 128 generated seasons of overlapping rounds.
 - Races, in over a hundred timings and orders each, and lost replies, crashes and restarts.
 - The problems that keep a draft from opening, that a sound one does open, and accounts.
-- The whole page, including its explanations and maps. The scenes in src/scenes/ read its figures back.
-- The largest rulebook, which test/largest_round.py plays on the built server against a model in Python. No test has more than a handful of testers.
+- The whole page, including its explanations and maps. The scenes in src/scenes/ read its figures back. They also leave the editor with unsaved changes, and edit one draft in two tabs.
+- The largest rulebook, which test/largest_round.py plays on the built server against a model in Python. No test has more than a handful of testers. Measured by hand, the report of a round with 1,000 testers and 10,000 cases took 0.2 s and was under 2 MB. It's sent whole, so both grow with the cases.
 
 ## Reading the code
 

@@ -3,26 +3,8 @@
 The screens call a faulty copy's fault a *bug*. The code calls it a *fault*, as the spec does.
 
 ## Open questions
-The first three let someone win unfairly while every rule below holds, so settle them before a release.
-- **Should anyone be able to join?** Today they can, and one mailbox gives any number of accounts, as
-  ann+1@ and ann+2@. Each gets its own cases to scout with. Each also counts as a tester who missed
-  the faults, so three that catch nothing can change who wins. To invite people instead, turn joining
-  off in share/joining.stet.
-- **May the host see the faults of an open round?** Today they do, with everyone's cases and scores,
-  and can't play in it. But they can tell a friend, close it while that friend leads, and open as many
-  rounds as they like, which all count on the leaderboard. Demoting them leaves them their open rounds,
-  and nobody can cancel one. The other way is to hide the faults from hosts too, close a round only once
-  its days are up, and let an admin void one.
-- **May a round be easy enough to solve from its rulebook?** Today it may. A tester can list every fault
-  that could have been planted, and 13, 15 or 17 of their 21 cases catch them all in the three full
-  templates, so careful testers tie. The blank one plants all three that it has room for, so nothing
-  is secret. The other way is fewer cases in the templates, and refusing a plan that plants every fault.
-- **Do testers see the original rulebook?** The spec hides only the faults and the cases, so they do.
-  The game is to choose inputs well, and to work out the answer without a slip.
-- **Does "weekly" mean a fixed timetable?** Not here. A round lasts seven days unless its host says
-  otherwise, and several can be open at once.
-- **Must names differ?** Not today, so anyone can appear in the results as a rival, or as "Admin".
-- **May an admin play?** Today they may, though they can disable a rival partway through a round.
+- **May one of two old accounts whose names are alike respell theirs?** Not here. Each can keep
+  their name exactly as it is, or take a free one. Otherwise "ann" could become a perfect copy of "Ann".
 
 ## Rules that always hold
 1. Every faulty copy differs from the original on some allowed input.
@@ -40,18 +22,27 @@ The first three let someone win unfairly while every rule below holds, so settle
 13. A round is scored on all of its cases, whichever day they were sent.
 14. A round has as many faults as its plan says.
 15. However two tabs' edits of a draft are merged, no condition moves to another input.
+16. A tester learns about an open round's faults only by spending a case.
+17. The leaderboard adds up exactly the closed rounds that aren't void.
+18. Only a closed round is void. Voiding and restoring never change its faults, cases or scores.
+19. Only an admin voids a round, restores one, or changes who may join.
+20. While joining is by invitation only, nobody makes their own account.
+21. No change makes two accounts' names alike, even if both ask at once.
 
 | Who | May see | May do |
 |-|-|-|
-| A visitor | The welcome screen | Join, and sign in |
+| A visitor | The welcome screen, and whether anyone can join | Sign in, and join unless that's by invitation only |
 | A tester | Each round's rulebook, who is playing, their own cases and what those exposed, all of a closed round, and the leaderboard | Send cases |
 | A host | The same, their own drafts, and the faults and cases of their own rounds | Also write drafts, and open and close their own rounds. In other rounds they're a tester |
-| An admin | What a host does, and everyone's email address. They see no more of an open round than a tester | Also invite people, give roles, disable accounts, and close a round whose days are up |
+| An admin | What a host does, and everyone's email address. They see no more of an open round than a tester | Also invite people, give roles, disable accounts, choose who may join, close a round whose days are up, and void or restore a closed one |
 
 ## Other rules
+- Testers see the original rulebook. There's no timetable, and several rounds can be open at once.
 - A rulebook has 1 to 3 inputs and up to 12 rules. The first rule that matches gives the answer, and a last line gives it if none does.
 - An input's highest value is 1 to 100 above its lowest, and together the inputs allow at most 5,000 combinations.
 - A draft can be saved with problems, such as a rule that can never apply, but can't be opened until they're mended.
+- A new draft starts at 2 cases a day for 5 days, whatever its template.
+- A draft that plants every fault that it has room for gets a warning, since testers can work them all out. It can still be opened.
 - Unsaved changes to a draft stay on the host's device, even through a sign-out, until they press Save or Cancel.
 - It's a problem if two inputs' names, or two answers, differ only in capitals, in their spacing or in characters that aren't drawn.
 - A fault moves one boundary by 1, or drops one rule's whole condition on one input. They're drawn at random when the round opens.
@@ -60,6 +51,14 @@ The first three let someone win unfairly while every rule below holds, so settle
 - A case is refused, and costs nothing, if its inputs aren't allowed, its answer isn't in the rulebook, or its tester has already sent it or got those inputs right, on any day.
 - A catch scores 10 points, and 5 more for each tester who missed that fault. A tester is anyone who sent a case in the round.
 - A square on a bug's map has one pin, for the testers who did best there. The table of cases has everyone's.
-- Equal scores share a place. The leaderboard adds up the closed rounds, and a first place counts as a win if it scored anything.
-- People can change the name that others see.
+- Equal scores share a place. On the leaderboard, a first place counts as a win if it scored anything, and someone with only void rounds isn't listed.
+- The results of a round that was closed before its days were up say so, as in "Closed early, on day 2 of 5". That includes its last day.
+- Voiding takes a reason of up to 200 characters, which can't be only spaces or characters that aren't drawn. It's refused for a round that isn't closed or is already void, and restoring is refused for one that isn't void.
+- A void round's results stay readable, under the reason and the current name of the admin who voided it. The earlier rounds say "Void" in place of its winners. Restoring it leaves no notice.
+- People can change the name that others see. Joining, inviting and renaming refuse a name that another account has, even a disabled or invited one, with "That name is taken." Names are compared as a rulebook's answers are.
+- Accounts whose names were already alike keep them. Withdrawing an invitation frees its name and its mailbox.
+- An admin who is added at start-up gets the first free name of "Admin", "Admin 2", and so on.
+- An address can't join if it differs from another account's only in capitals or by a tag, which is the part from its first + up to the @. Disabled and invited accounts count. An admin may still invite such an address.
+- Someone who is joining hears that a name or a mailbox is taken only once they've entered the right code.
+- A site starts with "Anyone can join". Under "Invitation only", visitors are told to ask for an invitation, no code is mailed, and a code that was mailed earlier is refused.
 - Someone who stops being a host loses the use of their drafts, but still follows and closes the rounds that they opened.

@@ -9,6 +9,11 @@ limits src/main.stet
   may edit ($DATA or data) including $MORE_DATA
   nobody may use saved_state.Tx.skip_proof  // so that no route is left out of the rules' proofs
 
+  // These exports tell about the faults, so only a request may call them. Code that did could pass
+  // on what it learned, and then undo the case or the close that paid for it.
+  nobody may use src/cases.send, src/cases.mine, src/report.of_round, src/rounds.close
+  nobody may use saved_state.Tx.rollback, saved_state.Tx.dry_run  // These reply without saving.
+
 // The sites that the page may load from or send to. It checks each address against this as it runs (stet doc NEEDS, Pages).
 limits site
   may connect to self

@@ -1,6 +1,6 @@
 import calls
 import server/access_test { Customer }
-import server/scenarios { Reply, TestClient, anonymous, wait }
+import server/scenarios { Reply, TestClient, anonymous, served_routes, wait }
 import server/two_worlds
 import ../share/plan { Plan }
 import ../share/samples { tiny_plan }
@@ -83,6 +83,27 @@ test "a tester can't tell which faults were planted, except by spending a case" 
     },
     except: ["POST /_calls/cases/send"],
   )
+}
+
+// two_worlds can't make up a case that the rulebook allows, so this takes some to every export.
+test "no other export tells a tester what a case would catch" with scenarios {
+  set_time_limit(5m)
+  two_worlds.run(play, worlds => offer_cases_everywhere(edit worlds), except: [
+    "POST /_calls/cases/send",
+  ])
+}
+
+fn offer_cases_everywhere(edit worlds: two_worlds.Worlds) {
+  (hal, ann) = (new_host("hal"), joined("ann"))
+  open_with_secret_seed(edit worlds, hal, Plan { ..tiny_plan(), fault_count: 1 }, [copy ann])
+  for (method, path) in served_routes() {
+    if method != "POST" or path is "/_calls/cases/send" | "/_calls/sign_out" { continue }
+    for (values, expected) in [
+      ("3,1", "Small"), ("9,1", "Large"), ("9,2", "Large"), ("9,3", "Far"),
+    ] {
+      _ = ann.post(path, "\{\"number\":1,\"values\":[{values}],\"expected\":\"{expected}\"}")
+    }
+  }
 }
 
 // An admin may close a round once its days are up, which is meant to tell.

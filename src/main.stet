@@ -18,7 +18,6 @@ import ./people
 import ./report
 import ./rounds
 import ./routes
-import ./secrecy  // so that its proofs are checked
 import ./state { database }
 
 // Only these functions can look inside a private row.
@@ -29,7 +28,8 @@ claim never uses private_rows.read_as except [
   state.State.rules,
 ]
 
-// Only these exports reach the faults or others' cases. Each has a proof in secrecy.stet.
+// Only these exports reach the faults or others' cases. Each has a proof in secrecy.stet, and
+// package.stet keeps the rest of the server from calling them.
 claim never uses access.own_verdicts except [cases.mine, cases.send]
 claim never uses access.whole_contest except [report.of_round, rounds.close]
 

@@ -2,6 +2,8 @@
 // that differ only in what's hidden from the caller, and shows that the replies, or the refusals,
 // are the same. Nothing runs this code. Add a proof for each new query, and for each new
 // mutation that reads the faults or the cases.
+//
+// The server doesn't import this file, since package.stet forbids it some of these calls.
 import server/backend { Now, Tx, User }
 import server/private_rows { Private }
 import ../share/fault { Case, Fault }

@@ -10,12 +10,15 @@ pub table Template | title: Str       | summary: Str {
 }
 
 pub fn Template.plan(self) -> Plan {
-  match self {
+  written = match self {
     :parcels => parcels()
     :cinema => cinema()
     :car_hire => car_hire()
     :blank => blank()
   }
+
+  // It takes more than these ten cases to cover every fault that a full template has room for.
+  Plan { ..written, cases_per_day: 2, days: 5 }
 }
 
 fn parcels() -> Plan {

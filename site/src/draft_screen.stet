@@ -25,6 +25,11 @@ view DraftScreen(id: Text) at "/drafts/{id}" in Shell {
     <DraftButtons draft={@draft} is_ready={@review.problems.is_empty()}/>
   </header>
   <Problems problems={@review.problems}/>
+  if @plan.fault_count == @review.possible_faults {
+    <p class="alert warning">
+      "This draft plants every bug that it has room for, so testers can work them all out from the rulebook. Plant fewer, or add conditions, to keep them guessing."
+    </p>
+  }
   <dl class="stats">
     <Stat label="Bugs to plant" figure="{@plan.fault_count}">
       if @review.possible_faults > 0 { "drawn from {@review.possible_faults} possible" }

@@ -2,6 +2,7 @@ import test_tabs { css }
 import server/scenarios
 import ../../share/plan { Plan }
 import ../../share/samples { tiny_plan }
+import ../../share/templates { Template }
 import ../account { joined }
 import ../drafts { drafted }
 import ../main { play }
@@ -58,6 +59,36 @@ test "a draft's problems are listed, and keep it from opening" with scenarios, t
     tab = hal.open_tab("/drafts/{drafted(hal, Plan { ..tiny_plan(), fault_count: 7 }).id}")
     expect tab.has_text(css(".problems li"), "only has room for 6 different bugs")
     expect tab.is_disabled("Open the round")
+  })
+}
+
+test "a new draft has 2 cases a day for 5 days, and only the blank one a warning"
+    with scenarios, test_tabs {
+  play(() => {
+    (title, bugs) =
+      each(("Parcel post", 16), ("Cinema tickets", 18), ("Car hire desk", 24), ("From scratch", 3))
+    tab = new_host("hal").open_tab("/drafts")
+    tab.click("Start {title}")
+    expect stats(tab)[0].starts_with("Bugs to plant | {bugs} | ")
+    expect stats(tab)[1..]
+      == ["Days | 5 | from when you open it", "Cases a day | 2 | 10 in all for each tester"]
+    expect tab.count(css(".alert.warning")) == if title == "From scratch" { 1 } else { 0 }
+  })
+}
+
+test "a draft that plants every bug has a warning, and still opens" with scenarios, test_tabs {
+  play(() => {
+    (hal, fault_count) = (new_host("hal"), each(2, 3, 4))
+    tab = hal.open_tab("/drafts/{drafted(hal, Plan { ..Template.blank.plan(), fault_count }).id}")
+    expect tab.screen().contains("testers can work them all out from the rulebook")
+      == (fault_count == 3)
+    if fault_count == 4 {
+      expect tab.is_disabled("Open the round")
+    } else {
+      tab.click("Open the round")
+      tab.click("Open it")
+      expect tab.address() == "/rounds/1"
+    }
   })
 }
 

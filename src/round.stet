@@ -30,3 +30,12 @@ pub fn Round.stage_at(self, now: Moment) -> Stage {
   if @closing is not none { return :closed }
   if @day_at(now) <= @plan.days { :open } else { :ended }
 }
+
+// The day that it was closed on, if that was before its days were up.
+pub fn Round.closed_early_on(self) -> Int? {
+  claim (result is not none)
+    == (@closing is some(closed) and (closed.at - @opened_at).ms() < @plan.days * 86_400_000)
+
+  day = @day_at(try @closing?.at)
+  if day <= @plan.days { day } else { none }
+}

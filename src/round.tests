@@ -18,3 +18,16 @@ test "a round ends with its last day, but only its host closes it" {
   closed = Round { ..week_long(), closing: Closing { at: noon(), scores: [] } }
   expect closed.stage_at(noon()) == :closed
 }
+
+fn five_days_closed_after(time: Duration) -> Round {
+  closing = Closing { at: noon() + time, scores: [] }
+  Round { ..week_long(), plan: Plan { ..tiny_plan(), days: 5 }, closing }
+}
+
+test "a round is closed early until the moment that its days are up" {
+  expect five_days_closed_after(0s).closed_early_on() == 1
+  expect five_days_closed_after(30h).closed_early_on() == 2
+  expect five_days_closed_after(120h - 1ms).closed_early_on() == 5
+  expect five_days_closed_after(each(120h, 121h, 24h * 36_500)).closed_early_on() is none
+  expect week_long().closed_early_on() is none
+}

@@ -23,6 +23,7 @@ pub data Summary {
   stage: Stage,
   day: Int,
   ends_at: Moment,
+  closed_early_on: Int?,
 }
 
 export query one(user: User, db: State, now: Now, number: Int) -> Summary {
@@ -48,6 +49,7 @@ fn summarize(db: State, user: User, now: Moment, number: Int, round: Round) -> S
     stage: round.stage_at(now),
     day: round.day_at(now),
     ends_at: round.closing?.at else round.end_of_day(round.plan.days),
+    closed_early_on: round.closed_early_on(),
   }
 }
 

@@ -177,6 +177,12 @@ fn Season.compare_summary(self, number: Int, person: Person) {
   expect told.day == round.day(@hour) and told.testers == names(round.testers())
   expect told.may_close == round.may_close(person, @hour)
   expect hour_of(told.ends_at) == (round.closed else (round.opened + 7 * 24))
+  expect told.closed_early_on
+    == if round.closed is some(hour) and hour < round.opened + 7 * 24 {
+      some(round.day(hour))
+    } else {
+      none
+    }
 }
 
 fn Season.compare_progress(self, number: Int, person: Person) {

@@ -25,6 +25,9 @@ pub view Results(round: Summary, edit part: Part) {
       "Only you can see the bugs, the cases and the scores until you close the round."
     </p>
   }
+  if round.closed_early_on is some(day) {
+    <p class="alert">"Closed early, on day {day} of {round.plan.days}"</p>
+  }
   if @loaded is some(whole) {
     <Headlines whole={whole} is_final={round.stage == :closed}/>
     <tabs.Tabs

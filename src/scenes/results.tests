@@ -1,11 +1,12 @@
 // `played_round` says who caught what.
 import test_tabs { BrowserTab, css }
 import server/scenarios { wait }
+import ../../share/templates { Template }
 import ../account { joined, signed_in }
 import ../cases { tiny_round, try_case }
 import ../main { play }
 import ../report { played_round }
-import ../rounds
+import ../rounds { opened }
 import ./reading { figures, rows, stats }
 
 fn bos_results() -> BrowserTab {
@@ -134,5 +135,18 @@ test "an admin closes a forgotten round that nobody played" with scenarios, test
     tab.click("Close it")
     expect stats(tab)[0] == "Won by | Nobody | " and tab.count(css(".survivor")) == 6
     expect tab.is_visible("No bug was caught.")
+  })
+}
+
+test "the results say if a round was closed before its days were up" with scenarios, test_tabs {
+  play(() => {
+    (host, open_for) = (signed_in("admin"), each(30h, 120h))
+    _ = opened(host, Template.blank.plan())
+    wait(open_for)
+    host.send(Server.rounds.close(1))
+    wait(200h)
+    tab = joined("ann").open_tab("/rounds/1")
+    expect tab.texts(css(".alert")).join("")
+      == if open_for == 30h { "Closed early, on day 2 of 5" } else { "" }
   })
 }

@@ -53,7 +53,7 @@ The screens call a faulty copy's fault a *bug*. The code calls it a *fault*, as 
 - A square on a bug's map has one pin, for the testers who did best there. The table of cases has everyone's.
 - Equal scores share a place. On the leaderboard, a first place counts as a win if it scored anything, and someone with only void rounds isn't listed.
 - The results of a round that was closed before its days were up say so, as in "Closed early, on day 2 of 5". That includes its last day.
-- Voiding takes a reason of up to 200 characters, which can't be only spaces or characters that aren't drawn. It's refused for a round that isn't closed or is already void, and restoring is refused for one that isn't void.
+- Voiding takes a reason of up to 200 characters that isn't blank. It's refused for a round that isn't closed or is already void, and restoring is refused for one that isn't void.
 - A void round's results stay readable, under the reason and the current name of the admin who voided it. The earlier rounds say "Void" in place of its winners. Restoring it leaves no notice.
 - People can change the name that others see. Joining, inviting and renaming refuse a name that another account has, even a disabled or invited one, with "That name is taken." Names are compared as a rulebook's answers are.
 - Accounts whose names were already alike keep them. Withdrawing an invitation frees its name and its mailbox.

@@ -72,6 +72,10 @@ pub fn round_to_close(db: State, user: User, number: Int, now: Moment) -> Round 
   round
 }
 
+pub fn may_void_or_restore(user: User, round: Round) -> Bool {
+  is_admin(user) and round.closing is not none
+}
+
 // It's no secret who is playing.
 pub fn tester_ids(db: State, number: Int) -> List<Text> {
   claim identical(result[..], db.saved_tester_ids(number))

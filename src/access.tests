@@ -12,6 +12,7 @@ import ./main { play }
 import ./people { id_of, invited, new_host }
 import ./rounds { opened }
 import ./report
+import ./voiding
 
 // This fails if a user can see or change what's another's, or use what's only for admins. It finds
 // each export by itself. Whatever the app is meant to share is listed here.
@@ -40,7 +41,14 @@ test "only an admin can tell what a tester's email address is" with scenarios {
       () => admin.post_call(Server.people.invite("Ann", "ann@example.com", :tester)),
       () => admin.post_call(Server.people.invite("Ann", "amy@example.com", :tester)),
     )
+
+    try_restoring([bo, anonymous()])
   })
+}
+
+// two_worlds needs an example of this call from each outsider, since it only works on a void round.
+fn try_restoring(outsiders: [TestClient]) {
+  for outsider in outsiders { _ = outsider.post_call(Server.voiding.restore(1)) }
 }
 
 test "only its author can tell what's in a draft" with scenarios {
@@ -61,15 +69,16 @@ test "only its author can tell what's in a draft" with scenarios {
 test "until a round closes, nobody but its host can tell what a tester sent" with scenarios {
   set_time_limit(5m)
   two_worlds.run(play, worlds => {
-    (_, ann, bo) = (tiny_round(), joined("ann"), joined("bo"))
+    (_, ann, bo, admin) = (tiny_round(), joined("ann"), joined("bo"), signed_in("admin"))
     _ = worlds.secretly_either(
       owner: ann,
-      outsiders: [copy bo, signed_in("admin"), anonymous()],
+      outsiders: [copy bo, copy admin, anonymous()],
       () => ann.post_call(Server.cases.send(1, [4, 2], "Large")),
       () => ann.post_call(Server.cases.send(1, [1, 1], "Far")),
     )
 
     try_case(bo, 4, 2, "Large")
+    try_restoring([bo, admin, anonymous()])
   })
 }
 
@@ -80,6 +89,7 @@ test "a tester can't tell which faults were planted, except by spending a case" 
     worlds => {
       (hal, ann, admin) = (new_host("hal"), joined("ann"), signed_in("admin"))
       open_with_secret_seed(edit worlds, hal, Template.parcels.plan(), [ann, admin, anonymous()])
+      try_restoring([ann, admin, anonymous()])
     },
     except: ["POST /_calls/cases/send"],
   )
@@ -213,7 +223,7 @@ fn set_up_users(name: Str) -> Customer {
   Customer {
     people: [host],
     staff: [copy admin],
-    staff_only: ["/_calls/people/*"],
+    staff_only: ["/_calls/people/*", "/_calls/voiding/*"],
     refused: [(signed_out, "/_calls/account/me"), (tester, "/_calls/drafts/*")],
     leavers: [(leaver, admin.new_call(Server.people.set_disabled(leaver_id, true)))],
   }

@@ -1,4 +1,4 @@
-// The rounds that have closed, and the leaderboard that adds them up.
+// The rounds that have closed, and the leaderboard that adds up those that aren't void.
 import fields
 import server/backend { User }
 import ./access
@@ -8,11 +8,13 @@ import ./round { Closing }
 import ./scoring
 import ./state { State }
 
+// A void round has no winners.
 pub data PastRound {
   key number: Int,
   title: Text,
   closed_at: Moment,
   testers: Int,
+  is_void: Bool,
   winners: List<Text>,
   my_place: Int?,
 }
@@ -36,12 +38,14 @@ pub Leader is fields.Fields
 export query past_rounds(user: User, db: State) -> List<PastRound> {
   closings(db).map(((number, closing)) => {
     standings = report.standings(db, user, closing.scores)
+    is_void = db.voidings.has(number)
     PastRound {
       number,
       title: access.find_round(db, number).plan.title,
       closed_at: closing.at,
       testers: standings.size,
-      winners: standings.filter(row => row.is_winner).map(row => copy row.name),
+      is_void,
+      winners: standings.filter(row => row.is_winner and not is_void).map(row => copy row.name),
       my_place: standings.first_where(row => row.is_me)?.place,
     }
   })
@@ -50,7 +54,8 @@ export query past_rounds(user: User, db: State) -> List<PastRound> {
 // Gives the best first, and then goes by name.
 export query leaderboard(user: User, db: State) -> List<Leader> {
   var totals = Map<Text, Leader>()
-  for (_, closing) in closings(db) {
+  for (number, closing) in closings(db) {
+    if db.voidings.has(number) { continue }
     for row in report.standings(db, user, closing.scores) {
       edit total =
         totals.get_or_insert(row.id, Leader { id: row.id, name: row.name, is_me: row.is_me })

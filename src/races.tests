@@ -11,6 +11,7 @@ import ./drafts { drafted }
 import ./main { play }
 import ./report
 import ./rounds { opened }
+import ./voiding
 
 // Returns the host and the tester of round 1, which allows one case a day.
 fn quick_round() -> (TestClient, TestClient) {
@@ -72,5 +73,21 @@ test "a draft that's opened from two tabs at once makes one round" with scenario
     expect race(() => host.post_call(opening), () => host.post_call(opening)) is (200, 404)
       | (404, 200)
     expect host.send(Server.rounds.current()).size == 1
+  })
+}
+
+test "of two voidings that race, one is refused, and the other's reason is kept" with scenarios {
+  set_time_limit(2m)
+  play(() => {
+    (admin, _) = quick_round()
+    admin.send(Server.rounds.close(1))
+    statuses = race(
+      () => admin.post_call(Server.voiding.void(1, "First")),
+      () => admin.post_call(Server.voiding.void(1, "Second")),
+    )
+
+    expect statuses is (200, 400) | (400, 200)
+    reason = admin.send(Server.rounds.one(1)).void_notice?.reason else ""
+    expect reason == if statuses.0 == 200 { "First" } else { "Second" }
   })
 }

@@ -24,7 +24,11 @@ pub data Summary {
   day: Int,
   ends_at: Moment,
   closed_early_on: Int?,
+  void_notice: VoidNotice?,
+  may_void_or_restore: Bool,
 }
+
+pub data VoidNotice { admin: Text, reason: Text }
 
 export query one(user: User, db: State, now: Now, number: Int) -> Summary {
   summarize(db, user, now, number, access.find_round(db, number))
@@ -50,6 +54,10 @@ fn summarize(db: State, user: User, now: Moment, number: Int, round: Round) -> S
     day: round.day_at(now),
     ends_at: round.closing?.at else round.end_of_day(round.plan.days),
     closed_early_on: round.closed_early_on(),
+    void_notice: db.voidings.get(number).map(voiding => {
+      VoidNotice { admin: account.name_of(db, voiding.admin_id), reason: voiding.reason }
+    }),
+    may_void_or_restore: access.may_void_or_restore(user, round),
   }
 }
 

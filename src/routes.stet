@@ -11,6 +11,7 @@ import ./report
 import ./reset
 import ./rounds
 import ./state { database }
+import ./voiding
 
 // To keep one user from filling the server, add `calls_per_tenant` (`stet doc OVERLOAD`).
 pub fn config() -> http.Config {
@@ -29,6 +30,7 @@ pub fn add(edit router: backend.Router) {
   report.add_routes(edit router)
   reset.add_routes(edit router)
   rounds.add_routes(edit router)
+  voiding.add_routes(edit router)
   backend.add_sign_out(edit router, database)
   router.background(() => account_mail.send_codes(database))
   router.background(() => account_mail.send_links(database))

@@ -1,6 +1,6 @@
 // Plays generated seasons on the server and on a plain model, and compares all that each person is
-// told. Rounds overlap, last for days, and are closed early, late or never. The model is written
-// from NOTES.md and share/samples.tests, and calls none of the app's code.
+// told. Rounds overlap, last for days, and are closed early, late or never. Some are voided. The
+// model is written from NOTES.md and share/samples.tests, and calls none of the app's code.
 import random
 import sim
 import time
@@ -14,6 +14,7 @@ import ./main { play }
 import ./people { new_host }
 import ./report
 import ./rounds { opened }
+import ./voiding
 
 // ## The model
 
@@ -27,7 +28,13 @@ table Person | shown: Str {
 data Sent { tester: Person, day: Int, weight: Int, zone: Int, expected: Text }
 
 // Its times are in hours since the season began.
-data ModelRound { host: Person, opened: Int, closed: Int? = none, sent: List<Sent> = [] }
+data ModelRound {
+  host: Person,
+  opened: Int,
+  closed: Int? = none,
+  is_void: Bool = false,
+  sent: List<Sent> = [],
+}
 
 const cases_per_day = 2
 
@@ -123,9 +130,23 @@ fn Season.close(edit self, number: Int, person: Person) {
   if is_allowed { @rounds[number - 1].closed = @hour }
 }
 
+fn Season.set_void(edit self, number: Int, person: Person, is_void: Bool) {
+  round = copy @rounds[number - 1]
+  is_allowed = person == :admin and round.closed is not none and round.is_void != is_void
+  call = if is_void {
+    Server.voiding.void(number, "Rigged {number}")
+  } else {
+    Server.voiding.restore(number)
+  }
+
+  reply = @clients[Int(person)].post_call(call)
+  expect reply.status() == if is_allowed { 200 } else if person == :admin { 400 } else { 403 }
+  if is_allowed { @rounds[number - 1].is_void = is_void }
+}
+
 fn Season.take_step(edit self, edit rng: random.Rng) {
   (number, person) = (rng.between(1, @rounds.size), Person.all[rng.below(4)])
-  match rng.below(40) {
+  match rng.below(46) {
     0 => {
       kill()
       start([])
@@ -138,6 +159,7 @@ fn Season.take_step(edit self, edit rng: random.Rng) {
       @hour += hours
     }
     11..=16 => @compare(person)
+    17..=22 => @set_void(number, if rng.chance(0.7) { :admin } else { person }, rng.chance(0.6))
     else => @send(number, person, edit rng)
   }
 }
@@ -152,10 +174,14 @@ test "the server agrees with a plain model over a season" (seed: sim.Seed) with 
 
     season.open(:hal)
     season.open(:admin)
-    for _ in 0..70 { season.take_step(edit rng) }
+    for _ in 0..81 { season.take_step(edit rng) }
     season.close(1, :hal)
     season.close(2, :admin)
     for person in Person.all { season.compare(person) }
+    for _ in 0..4 {
+      season.set_void(rng.between(1, 2), :admin, rng.chance(0.6))
+      season.compare(:ann)
+    }
   })
 }
 
@@ -177,6 +203,9 @@ fn Season.compare_summary(self, number: Int, person: Person) {
   expect told.day == round.day(@hour) and told.testers == names(round.testers())
   expect told.may_close == round.may_close(person, @hour)
   expect hour_of(told.ends_at) == (round.closed else (round.opened + 7 * 24))
+  expect told.may_void_or_restore == (person == :admin and round.closed is not none)
+  expect (told.void_notice.map(it => "{it.admin}: {it.reason}") else "")
+    == if round.is_void { "Admin: Rigged {number}" } else { "" }
   expect told.closed_early_on
     == if round.closed is some(hour) and hour < round.opened + 7 * 24 {
       some(round.day(hour))
@@ -240,19 +269,21 @@ fn Season.compare_history(self, person: Person) {
   past = @clients[Int(person)].send(Server.history.past_rounds())
   expect past.size == closed.size
   for at, round in closed.reversed() {
-    expect past[at].winners == names(round.winners()) and past[at].testers == round.testers().size
+    expect past[at].is_void == round.is_void and past[at].testers == round.testers().size
+    expect past[at].winners == if round.is_void { names([]) } else { names(round.winners()) }
     expect past[at].my_place
       == if round.testers().has(person) { some(round.place(person)) } else { none }
     expect round.closed == hour_of(past[at].closed_at)
   }
 
-  players = Person.all.filter(player => closed.any(it => it.testers().has(player)))
+  counted = closed.filter(it => not it.is_void)
+  players = Person.all.filter(player => counted.any(it => it.testers().has(player)))
   leaders = players.map(player => {
-    points = closed.sum(it => it.points(player))
-    place = 1 + players.count(other => closed.sum(it => it.points(other)) > points)
-    played = closed.count(it => it.testers().has(player))
-    wins = closed.count(it => it.winners().has(player))
-    "{place} {player.shown} {played} {wins} {closed.sum(it => it.caught(player).size)} {points}"
+    points = counted.sum(it => it.points(player))
+    place = 1 + players.count(other => counted.sum(it => it.points(other)) > points)
+    played = counted.count(it => it.testers().has(player))
+    wins = counted.count(it => it.winners().has(player))
+    "{place} {player.shown} {played} {wins} {counted.sum(it => it.caught(player).size)} {points}"
   })
 
   told = @clients[Int(person)].send(Server.history.leaderboard())

@@ -23,6 +23,7 @@ import ./state { State }
 spec fn look_alike(a: State, b: State, user: User) -> Bool {
   identical(a.names, b.names)
     and identical(a.rounds, b.rounds)
+    and identical(a.voidings, b.voidings)
     and (every id: Text {
       identical(a.drafts.row((user.id, id)), b.drafts.row((user.id, id)))
     })

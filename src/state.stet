@@ -17,6 +17,11 @@ import ./scoring { Contest }
 pub type UserName = Text
   where not it.is_blank() and it.char_count() <= 100, "Enter a name of up to 100 characters."
 
+pub type Reason = Text
+  where not it.is_blank() and it.char_count() <= 200, "Enter a reason of up to 200 characters."
+
+pub data Voiding { admin_id: Text, reason: Reason }
+
 pub data RoundIndexes { is_closed: store.Index<Bool> }
 
 pub RoundIndexes is store.Indexes<Int, Round> {
@@ -34,6 +39,9 @@ pub type State {
 
   // Each tester's cases, by the round's number and their id.
   pub entries: store.Table<(Int, Text), Private<List<Case>>> = store.Table(),
+
+  // The void rounds, by number. This is kept apart so that a closed round never has to change.
+  pub voidings: store.Table<Int, Voiding> = store.Table(),
 }
 
 pub State is store.Tables
@@ -60,7 +68,7 @@ pub State is saved_state.Stored {
   // has the prover show that no change can break its rules. state.tests breaks those that run.
   fn rules(before: State, after: State, edit tx: Tx) {
     // A new table won't compile until it's listed here, so that it isn't left without rules.
-    State { names: _, drafts: _, rounds: _, faults: _, entries: _ } = after
+    State { names: _, drafts: _, rounds: _, faults: _, entries: _, voidings: _ } = after
 
     tx.guard_rule("only an admin can set someone else's name", only_own_name(before, after, tx))
 
@@ -96,6 +104,13 @@ pub State is saved_state.Stored {
 
     kept_limit = tx.keeps_rule("cases keep to the day's limit", within_limit(before, after, tx))
     proved require kept_limit
+
+    kept_voiding =
+      tx.keeps_rule("only an admin voids or restores a round", voided_by_admin(before, after, tx))
+    proved require kept_voiding
+
+    kept_void = tx.keeps_rule("only a closed round is voided", void_once_closed(before, after))
+    proved require kept_void
 
     // These are only proved, since checking them would do the scoring and the planting again.
     if not tx.skips_proof {

@@ -7,13 +7,14 @@ import ./round { Closing }
 import ./scoring { Score }
 
 // Hal has a draft, and hosts round 1, in which Bo has sent all three of the first day's cases.
-// Round 9 is closed.
+// Rounds 8 and 9 are closed, and 8 is void.
 fn sample_state() -> State {
   var sample = State {}
   sample.drafts.insert(("hal", "1"), Private("hal", Template.blank.plan()))
-  for number in [1, 9] { force_round(edit sample, number, "hal", one_fault()) }
+  for number in [1, 8, 9] { force_round(edit sample, number, "hal", one_fault()) }
   force_cases(edit sample, 1, "bo", [1, 1, 1])
-  force_close(edit sample, 9, [])
+  for number in [8, 9] { force_close(edit sample, number, []) }
+  force_void(edit sample, 8, "ivy")
   sample
 }
 
@@ -28,6 +29,10 @@ fn force_round(edit db: State, number: Int, host_id: Str, fault: Fault) {
 
 fn force_close(edit db: State, number: Int, scores: List<Score>) {
   _ = db.rounds.update(number, round => { round.closing = Closing { at: Moment.epoch(), scores } })
+}
+
+fn force_void(edit db: State, number: Int, admin_id: Str) {
+  db.voidings.put(number, Voiding { admin_id, reason: "Rigged" })
 }
 
 // Replaces a tester's cases with one for each of these days.
@@ -114,6 +119,23 @@ test "a closed round isn't scored again or reopened" {
   score = Score { tester_id: "bo", caught: 1, points: 10 }
   expect not is_allowed("hal", :admin, db => force_close(edit db, 9, [score]))
   expect not is_allowed("hal", :admin, db => force_round(edit db, 9, "hal", one_fault()))
+}
+
+test "only an admin voids a round, in their own name, or restores one" {
+  expect is_allowed("ivy", :admin, db => force_void(edit db, 9, "ivy"))
+  expect is_allowed("jo", :admin, db => db.voidings.remove(8))
+  expect not is_allowed("jo", :admin, db => force_void(edit db, 9, "ivy"))
+  expect not is_allowed("hal", :host, db => force_void(edit db, 9, "hal"))
+  expect not is_allowed("hal", :host, db => db.voidings.remove(8))
+}
+
+test "only a closed round is voided" {
+  expect not is_allowed(
+    "ivy",
+    :admin,
+    day: each(1, 8),
+    db => force_void(edit db, each(1, 5), "ivy"),
+  )
 }
 
 test "testers only add their own cases, and never change or remove one" {

@@ -50,6 +50,20 @@ spec fn scores_are_earned(before: State, after: State) -> Bool {
   }
 }
 
+// The notice has to name the admin who made the change.
+fn voided_by_admin(before: State, after: State, tx: Tx) -> Bool {
+  after.voidings.all_changes(before.voidings, (_, _, voiding) => {
+    tx.role >= Role.admin.rank() and (voiding is none or voiding?.admin_id == tx.user_id)
+  })
+}
+
+// With the other rules, this keeps a voiding or a restoring from changing the round in any way.
+fn void_once_closed(before: State, after: State) -> Bool {
+  after.voidings.all_changes(before.voidings, (number, _, _) => {
+    before.rounds.get(number)?.closing is not none
+  })
+}
+
 // ## Faults
 
 fn faults_are_fixed(before: State, after: State) -> Bool {

@@ -12,7 +12,7 @@ h1 { font-size: 2rem }
 h2 { font-family: var(--font-heading); font-size: 1.375rem }
 .flow section { border-top: 0 }
 .stats { margin-bottom: 1.25rem }
-h1, h2, h3, .story, .name, .stats dd { overflow-wrap: anywhere }
+h1, h2, h3, .story, .name, .stats dd, .void-notice { overflow-wrap: anywhere }
 
 .brand { color: var(--primary-text); font-family: var(--font-heading); font-size: 1.125rem }
 .eyebrow { color: var(--primary-text); font-size: 0.75rem; font-weight: 600; letter-spacing: 0.06em; text-transform: uppercase }
@@ -20,8 +20,8 @@ h1, h2, h3, .story, .name, .stats dd { overflow-wrap: anywhere }
 .person { display: inline-flex; align-items: center; gap: 0.5rem; color: inherit; text-decoration: none }
 .flow > .alert { max-width: none; margin-bottom: 1rem }
 .short-form { max-width: 30rem }
-.problems { display: block }
-.problems ul { margin-block: 0.25rem 0 }
+.problems, .void-notice { display: block }
+.problems ul, .void-notice p { margin-block: 0.25rem 0 }
 
 /* Two columns, which stack on a narrow screen. */
 .halves { display: grid; grid-template-columns: repeat(auto-fit, minmax(min(27rem, 100%), 1fr)); gap: 2rem 2.5rem; align-items: start }

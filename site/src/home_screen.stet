@@ -87,6 +87,7 @@ view PastRounds(past: List<PastRound>) {
       match field {
         "title" => <a class="row-link" href="/rounds/{round.number}">{round.title}</a>
         "closed_at" => "{locale.moment_date(round.closed_at)}"
+        "won_by" if round.is_void => <span class="badge warning">"Void"</span>
         "won_by" => "{wording.roll_call(round.winners)}"
         "my_place" => "{round.my_place.map(wording.ordinal) else "–"}"
         else => "{@table.cell_text(round, field)}"

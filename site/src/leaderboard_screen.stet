@@ -20,7 +20,7 @@ view LeaderboardScreen() at "/leaderboard" in Shell {
   <header>
     <hgroup>
       <h1>"Leaderboard"</h1>
-      <p>"A round's points are added here when it closes."</p>
+      <p>"A round's points are added here when it closes, unless an admin voids it."</p>
     </hgroup>
   </header>
   <data_table.Table

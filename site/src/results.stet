@@ -25,6 +25,12 @@ pub view Results(round: Summary, edit part: Part) {
       "Only you can see the bugs, the cases and the scores until you close the round."
     </p>
   }
+  if round.void_notice is some(notice) {
+    <div class="alert warning void-notice">
+      <strong>"{notice.admin} voided this round, so it adds nothing to the leaderboard."</strong>
+      <p>{notice.reason}</p>
+    </div>
+  }
   if round.closed_early_on is some(day) {
     <p class="alert">"Closed early, on day {day} of {round.plan.days}"</p>
   }

@@ -6,6 +6,7 @@ import ../../src/rounds { Summary }
 import ./layout { Shell }
 import ./playing { Playing }
 import ./results { Part, Results }
+import ./void_buttons { RestoreButton, VoidButton }
 
 view RoundScreen(number: Int, edit show: Part = :bugs) at "/rounds/{number}" in Shell {
   live round = await Server.rounds.one(number)
@@ -21,6 +22,13 @@ view RoundScreen(number: Int, edit show: Part = :bugs) at "/rounds/{number}" in 
     <div class="row">
       <StageBadge round={@round}/>
       if @round.may_close { <CloseButton round={@round}/> }
+      if @round.may_void_or_restore {
+        if @round.void_notice is none {
+          <VoidButton number={number}/>
+        } else {
+          <RestoreButton number={number}/>
+        }
+      }
     </div>
   </header>
   if @round.stage == :closed or @round.is_mine {

@@ -1,6 +1,6 @@
 // What has to be mended in a rulebook before a round can be played on it.
-import unicode
 import ./rulebook { Condition, Input, Rulebook }
+import ./spelling
 
 pub const max_span = 100
 pub const max_combinations = 5_000
@@ -49,17 +49,10 @@ fn spelling_problems(rulebook: Rulebook) -> List<Text> {
 fn repeats(texts: [Text]) -> List<Text> {
   var seen = Set<Text>(), repeated = List<Text>()
   for text in texts {
-    shown = as_read(text)
-    if not seen.add(unicode.name_key(shown)) { repeated.push(shown) }
+    if not seen.add(spelling.key(text)) { repeated.push(spelling.as_read(text)) }
   }
 
   repeated
-}
-
-// Pasted text may have other kinds of space, and characters that aren't drawn.
-fn as_read(text: Str) -> Text {
-  drawn = unicode.split_where(text, unicode.is_default_ignorable).join("")
-  unicode.words(drawn).join(" ")
 }
 
 fn condition_problems(rulebook: Rulebook) -> List<Text> {

@@ -1,3 +1,4 @@
+import unicode
 import ./rulebook { Rule }
 import ./templates { Template }
 

@@ -1,7 +1,9 @@
 // Joining, signing in, and a user's own account.
 import calls { Edit }
+import error
 import server/backend { Password, Session, User }
 import ../share/joining { anyone_may_join }
+import ../share/spelling
 import ./access
 import ./account_mail
 import ./state { database, State }
@@ -14,6 +16,19 @@ fn own_name(db: State, user: User) -> UserName {
   db.names.get(user.id) else panic("every account is given a name")
 }
 
+// An account can always keep its name as it is, even if an older release let another share it.
+pub fn set_name(edit db: State, user_id: Str, name: UserName) {
+  current = db.names.get(user_id)
+  if current == name { return }
+
+  own = if current is some(was) and spelling.key(was) == spelling.key(name) { 1 } else { 0 }
+  if db.count_named(name) > own {
+    fail error.with_field(error.bad_request("That name is taken."), "name")
+  }
+
+  db.names.put(user_id, name)
+}
+
 pub data Me { name: UserName, may_host: Bool, is_admin: Bool }
 
 export query me(user: User, db: State) -> Me {
@@ -22,7 +37,7 @@ export query me(user: User, db: State) -> Me {
 
 export mutation rename(user: User, edit db: State, name: Edit<UserName>) -> UserName {
   new_name = name.over(own_name(db, user))
-  db.names.put(user.id, new_name)
+  set_name(edit db, user.id, new_name)
   new_name
 }
 
@@ -42,7 +57,7 @@ export mutation join(
   if not anyone_may_join { fail calls.forbidden("You need an invitation to join.") }
   account_mail.check_can_send()
   backend.sign_up_with_code(edit session, email, password, code, database, (draft, user) => {
-    draft.state.names.insert(user.id, name)
+    set_name(edit draft.state, user.id, name)
   })
 }
 

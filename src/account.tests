@@ -19,10 +19,28 @@ fn post_join(name: Str, code: Text?) -> Reply {
   anonymous().post_call(Server.account.join(name, "{name}@example.com", "a-password", code))
 }
 
+// Asks to join, which has to get the usual reply, and returns the code that's mailed.
+pub fn ask_to_join(name: Str, email: Str) -> Text {
+  since = checkpoint()
+  anonymous().send(Server.account.join(name, email, "a-password", none))
+  code_mailed_to(email, since)
+}
+
+// Asks to join, enters the code, and returns "joined" or the refusal.
+pub fn try_joining(name: Str, email: Str) -> Text {
+  joining = Server.account.join(name, email, "a-password", ask_to_join(name, email))
+  anonymous().send(joining) catch refusal { return "{refusal.message}" }
+  "joined"
+}
+
 // Returns the code in the newest mail to them, which starts with that or with a link that ends in
 // it.
 pub fn mailed_code(name: Str, since: Checkpoint) -> Text {
-  to_them: Text = "MAIL {name.lower_ascii()}@example.com"
+  code_mailed_to("{name}@example.com", since)
+}
+
+fn code_mailed_to(email: Str, since: Checkpoint) -> Text {
+  to_them: Text = "MAIL {email.lower_ascii()}"
   expect becomes_true(20s, () => not since.outgoing_calls(to_them).is_empty())
   line = copy last_as_reply(since.outgoing_calls(to_them)).body.lines()[0]
   Text(line.cut('#').1 else line)

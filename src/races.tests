@@ -2,13 +2,14 @@
 // these also choose who starts when, and each choice gets its own dozen.
 import calls
 import tasks
-import server/scenarios { Reply, TestClient, set_disk_fault, wait }
+import server/scenarios { Reply, TestClient, anonymous, set_disk_fault, wait }
 import ../share/plan { Plan }
 import ../share/samples { tiny_plan }
-import ./account { joined, signed_in }
+import ./account { ask_to_join, joined, signed_in }
 import ./cases
 import ./drafts { drafted }
 import ./main { play }
+import ./people
 import ./report
 import ./rounds { opened }
 import ./voiding
@@ -89,5 +90,25 @@ test "of two voidings that race, one is refused, and the other's reason is kept"
     expect statuses is (200, 400) | (400, 200)
     reason = admin.send(Server.rounds.one(1)).void_notice?.reason else ""
     expect reason == if statuses.0 == 200 { "First" } else { "Second" }
+  })
+}
+
+test "of two people who race for a name, just one gets it" with scenarios {
+  set_time_limit(3m)
+  play(() => {
+    (admin, ann, code) = (signed_in("admin"), joined("ann"), ask_to_join("kit", "cy@example.com"))
+    way = each("rename", "invite", "join")
+    statuses = race(
+      () => ann.post_call(Server.account.rename(calls.Edit.of("ann", "Kit"))),
+      () => match way {
+        "rename" => admin.post_call(Server.account.rename(calls.Edit.of("Admin", "kit")))
+        "invite" => admin.post_call(Server.people.invite("kit", "cy@example.com", :tester))
+        else =>
+          anonymous().post_call(Server.account.join("kit", "cy@example.com", "a-password", code))
+      },
+    )
+
+    expect statuses is (200, 400) | (400, 200)
+    expect admin.send(Server.people.list()).count(it => it.name is "Kit" | "kit") == 1
   })
 }

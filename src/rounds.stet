@@ -61,7 +61,10 @@ fn summarize(db: State, user: User, now: Moment, number: Int, round: Round) -> S
   }
 }
 
-spec fn sorted_names(names: store.Table<Text, state.UserName>, ids: [Text]) -> [Text] {
+spec fn sorted_names(
+  names: store.Table<Text, state.UserName, store.InMemory, state.NameIndexes>,
+  ids: [Text],
+) -> [Text] {
   opaque
   ids.map(id => Text(names.row(id) else "")).sorted()
 }

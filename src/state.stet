@@ -8,6 +8,7 @@ import server/saved_state { Tx }
 import server/store
 import ../share/fault { Case, Fault }
 import ../share/plan { Plan }
+import ../share/spelling
 import ./planting
 import ./roles { Role }
 import ./round { Round }
@@ -16,6 +17,13 @@ import ./scoring { Contest }
 // A form shows the message that follows each `where`.
 pub type UserName = Text
   where not it.is_blank() and it.char_count() <= 100, "Enter a name of up to 100 characters."
+
+pub data NameIndexes { spelling: store.Index<Text> }
+
+// This isn't unique, since accounts from before names had to differ may share one.
+pub NameIndexes is store.Indexes<Text, UserName> {
+  fn add_keys(edit self, _id: Text, name: UserName) { @spelling.add(spelling.key(name)) }
+}
 
 pub type Reason = Text
   where not it.is_blank() and it.char_count() <= 200, "Enter a reason of up to 200 characters."
@@ -30,7 +38,7 @@ pub RoundIndexes is store.Indexes<Int, Round> {
 
 pub type State {
   // By user id. Show these to others, and not email addresses.
-  pub names: store.Table<Text, UserName> = store.Table(),
+  pub names: store.Table<Text, UserName, store.InMemory, NameIndexes> = store.Table(),
   pub drafts: store.Table<(Text, Text), Private<Plan>> = store.Table(),  // by author and id
 
   // Both of these are by the round's number. Its faults belong to its host.
@@ -45,6 +53,11 @@ pub type State {
 }
 
 pub State is store.Tables
+
+// How many accounts have a name that reads the same as this one.
+pub fn State.count_named(self, name: Str) -> Int {
+  @names.count_by(it => it.spelling, spelling.key(name))
+}
 
 pub const database = saved_state.Database<State>.new()
 
@@ -71,6 +84,9 @@ pub State is saved_state.Stored {
     State { names: _, drafts: _, rounds: _, faults: _, entries: _, voidings: _ } = after
 
     tx.guard_rule("only an admin can set someone else's name", only_own_name(before, after, tx))
+
+    kept_names = tx.keeps_rule("a new name is like no other", new_names_differ(before, after))
+    proved require kept_names
 
     kept_drafts = tx.keeps_rule("only its author edits a draft", only_own_drafts(before, after, tx))
     proved require kept_drafts

@@ -7,9 +7,10 @@ import ./round { Closing }
 import ./scoring { Score }
 
 // Hal has a draft, and hosts round 1, in which Bo has sent all three of the first day's cases.
-// Rounds 8 and 9 are closed, and 8 is void.
+// Rounds 8 and 9 are closed, and 8 is void. Two old accounts are both called Di.
 fn sample_state() -> State {
   var sample = State {}
+  for id in ["di", "other di"] { sample.names.put(id, "Di") }
   sample.drafts.insert(("hal", "1"), Private("hal", Template.blank.plan()))
   for number in [1, 8, 9] { force_round(edit sample, number, "hal", one_fault()) }
   force_cases(edit sample, 1, "bo", [1, 1, 1])
@@ -55,6 +56,15 @@ test "only an admin can set someone else's name" {
   expect is_allowed("ann", db => db.names.put("ann", "Ann"))
   expect not is_allowed("bo", each(Role.tester, Role.host), db => db.names.put("ann", "Ann"))
   expect is_allowed("bo", :admin, db => db.names.put("ann", "Ann"))
+}
+
+test "no change makes two names alike, though two that were may stay so" {
+  expect not is_allowed("ann", :admin, db => db.names.put("ann", each("Di", " dI")))
+  expect not is_allowed("ann", :admin, db => {
+    for id in ["ann", "bo"] { db.names.put(id, "Ann") }
+  })
+
+  expect is_allowed("di", db => db.names.put("di", each("Di", "Diana")))
 }
 
 test "only its author can change a draft" {

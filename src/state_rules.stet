@@ -6,6 +6,10 @@ fn only_own_name(before: State, after: State, tx: Tx) -> Bool {
     or after.names.all_changes(before.names, (id, _, _) => id == tx.user_id)
 }
 
+fn new_names_differ(before: State, after: State) -> Bool {
+  after.names.all_new_values(before.names, name => copy name, name => after.count_named(name) == 1)
+}
+
 fn only_own_drafts(before: State, after: State, tx: Tx) -> Bool {
   after.drafts.all_changes(before.drafts, (key, _, draft) => {
     key.0 == tx.user_id and (draft is none or draft?.owner == tx.user_id)

@@ -6,6 +6,7 @@ import ../share/joining { anyone_may_join }
 import ../share/spelling
 import ./access
 import ./account_mail
+import ./mailbox
 import ./state { database, State }
 
 pub type UserName = state.UserName
@@ -57,6 +58,7 @@ export mutation join(
   if not anyone_may_join { fail calls.forbidden("You need an invitation to join.") }
   account_mail.check_can_send()
   backend.sign_up_with_code(edit session, email, password, code, database, (draft, user) => {
+    mailbox.check_is_free(draft.tx.members, user)
     set_name(edit draft.state, user.id, name)
   })
 }

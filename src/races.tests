@@ -112,3 +112,18 @@ test "of two people who race for a name, just one gets it" with scenarios {
     expect admin.send(Server.people.list()).count(it => it.name is "Kit" | "kit") == 1
   })
 }
+
+test "of two addresses that race for a mailbox, just one joins" with scenarios {
+  set_time_limit(2m)
+  play(() => {
+    joinings = ["ann+1", "ann+2"].map(name => {
+      email: Text = "{name}@example.com"
+      Server.account.join(name, email, "a-password", ask_to_join(name, email))
+    })
+
+    statuses =
+      race(() => anonymous().post_call(joinings[0]), () => anonymous().post_call(joinings[1]))
+    expect statuses is (200, 400) | (400, 200)
+    expect signed_in("admin").send(Server.people.list()).size == 2
+  })
+}

@@ -2,7 +2,7 @@
 import calls { Edit }
 import error
 import server/backend { Password, Session, User }
-import ../share/joining { anyone_may_join }
+import ../share/joining { Joining, ask_for_invitation }
 import ../share/spelling
 import ./access
 import ./account_mail
@@ -42,6 +42,12 @@ export mutation rename(user: User, edit db: State, name: Edit<UserName>) -> User
   new_name
 }
 
+export query who_may_join(db: State) -> Joining by anyone { db.joining }
+
+fn check_anyone_may_join(db: State) {
+  if db.joining != :open { fail error.forbidden(ask_for_invitation) }
+}
+
 // The page calls this twice: the first call mails a code, and the second brings it. Without that, a
 // stranger could take someone's address, and be made a host by an admin who goes by it. The
 // function that's passed last runs in the transaction that adds the user. It can refuse them or
@@ -55,9 +61,10 @@ export mutation join(
 ) by anyone {
   safe to repeat
 
-  if not anyone_may_join { fail calls.forbidden("You need an invitation to join.") }
+  check_anyone_may_join(database.state())
   account_mail.check_can_send()
   backend.sign_up_with_code(edit session, email, password, code, database, (draft, user) => {
+    check_anyone_may_join(draft.state)  // An admin may have changed it in the meantime.
     mailbox.check_is_free(draft.tx.members, user)
     set_name(edit draft.state, user.id, name)
   })

@@ -6,6 +6,7 @@
 import server/backend { After, Staff, Tx }
 import server/members
 import server/password_reset
+import ../share/joining { Joining }
 import ./account
 import ./account { UserName }
 import ./account_mail
@@ -58,6 +59,8 @@ export query list(staff: Staff) -> List<Person> {
     may_change: member.id != staff.id,
   })
 }
+
+export mutation set_joining(_: Staff, edit db: State, choice: Joining) { db.joining = choice }
 
 // Adds a member, and mails them a link. Until they've used it, inviting them again sends a new one.
 // Checking the mail settings needs a port, which a transaction can't use. So this returns `After`,

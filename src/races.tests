@@ -127,3 +127,18 @@ test "of two addresses that race for a mailbox, just one joins" with scenarios {
     expect signed_in("admin").send(Server.people.list()).size == 2
   })
 }
+
+test "someone who joins as an admin stops that gets an account, or is refused and has none"
+    with scenarios {
+  set_time_limit(2m)
+  play(() => {
+    (admin, code) = (signed_in("admin"), ask_to_join("Cy", "cy@example.com"))
+    (joining, stopping) = race(
+      () => anonymous().post_call(Server.account.join("Cy", "cy@example.com", "a-password", code)),
+      () => admin.post_call(Server.people.set_joining(:by_invitation)),
+    )
+
+    expect stopping == 200
+    expect (joining, admin.send(Server.people.list()).size) is (200, 2) | (403, 1)
+  })
+}

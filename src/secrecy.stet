@@ -22,6 +22,7 @@ import ./state { State }
 // This doesn't call access.stet, or a mistake there would change the rule along with the code.
 spec fn look_alike(a: State, b: State, user: User) -> Bool {
   identical(a.names, b.names)
+    and a.joining == b.joining
     and identical(a.rounds, b.rounds)
     and identical(a.voidings, b.voidings)
     and (every id: Text {
@@ -74,6 +75,14 @@ pub fn account_me(a: State, b: State, user: User) -> ProofOnly<Bool> fails nothi
 
   from_a = outcome(() => account.me(user, a))
   from_b = outcome(() => account.me(user, b))
+  proof_only(if look_alike(a, b, user) { identical(from_a, from_b) })
+}
+
+pub fn account_who_may_join(a: State, b: State, user: User) -> ProofOnly<Bool> fails nothing {
+  claim result
+
+  from_a = outcome(() => account.who_may_join(a))
+  from_b = outcome(() => account.who_may_join(b))
   proof_only(if look_alike(a, b, user) { identical(from_a, from_b) })
 }
 

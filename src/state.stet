@@ -7,6 +7,7 @@ import server/private_rows { Private }
 import server/saved_state { Tx }
 import server/store
 import ../share/fault { Case, Fault }
+import ../share/joining { Joining }
 import ../share/plan { Plan }
 import ../share/spelling
 import ./planting
@@ -50,6 +51,8 @@ pub type State {
 
   // The void rounds, by number. This is kept apart so that a closed round never has to change.
   pub voidings: store.Table<Int, Voiding> = store.Table(),
+
+  pub joining: Joining = :open,
 }
 
 pub State is store.Tables
@@ -81,12 +84,18 @@ pub State is saved_state.Stored {
   // has the prover show that no change can break its rules. state.tests breaks those that run.
   fn rules(before: State, after: State, edit tx: Tx) {
     // A new table won't compile until it's listed here, so that it isn't left without rules.
-    State { names: _, drafts: _, rounds: _, faults: _, entries: _, voidings: _ } = after
+    State { names: _, drafts: _, rounds: _, faults: _, entries: _, voidings: _, joining: _ } = after
 
     tx.guard_rule("only an admin can set someone else's name", only_own_name(before, after, tx))
 
     kept_names = tx.keeps_rule("a new name is like no other", new_names_differ(before, after))
     proved require kept_names
+
+    kept_joining =
+      tx.keeps_rule("only an admin changes who may join", joining_set_by_admin(before, after, tx))
+    proved require kept_joining
+
+    tx.guard_rule("nobody joins a site that's by invitation", joins_while_open(before, after, tx))
 
     kept_drafts = tx.keeps_rule("only its author edits a draft", only_own_drafts(before, after, tx))
     proved require kept_drafts

@@ -43,8 +43,14 @@ fn force_cases(edit db: State, number: Int, tester_id: Str, days: [Int], weight:
 }
 
 // Returns whether the rules let `user_id` make this edit to the sample.
-fn is_allowed(user_id: Str, role: Role = :tester, day: Int = 1, make_edit: fn(edit State)) -> Bool {
-  before = sample_state()
+fn is_allowed(
+  user_id: Str,
+  role: Role = :tester,
+  day: Int = 1,
+  joining: Joining = :open,
+  make_edit: fn(edit State),
+) -> Bool {
+  before = State { ..sample_state(), joining }
   now = Moment.epoch() + 24h * (day - 1)
   var after = copy before, tx = saved_state.fake_tx(user_id, now, role.rank())
   make_edit(edit after)
@@ -65,6 +71,18 @@ test "no change makes two names alike, though two that were may stay so" {
   })
 
   expect is_allowed("di", db => db.names.put("di", each("Di", "Diana")))
+}
+
+test "only an admin changes who may join" {
+  expect is_allowed("ivy", :admin, db => { db.joining = :by_invitation })
+  expect not is_allowed("hal", each(Role.tester, Role.host), db => { db.joining = :by_invitation })
+  expect not is_allowed("hal", :host, joining: :by_invitation, db => { db.joining = :open })
+}
+
+test "by invitation only, it takes an admin to add an account" {
+  expect not is_allowed("ann", joining: :by_invitation, db => db.names.put("ann", "Ann"))
+  expect is_allowed("ivy", :admin, joining: :by_invitation, db => db.names.put("ann", "Ann"))
+  expect is_allowed("di", joining: :by_invitation, db => db.names.put("di", "Diana"))
 }
 
 test "only its author can change a draft" {

@@ -10,6 +10,17 @@ fn new_names_differ(before: State, after: State) -> Bool {
   after.names.all_new_values(before.names, name => copy name, name => after.count_named(name) == 1)
 }
 
+fn joining_set_by_admin(before: State, after: State, tx: Tx) -> Bool {
+  tx.role >= Role.admin.rank() or after.joining == before.joining
+}
+
+// Each account gets its name in the change that adds it.
+fn joins_while_open(before: State, after: State, tx: Tx) -> Bool {
+  tx.role >= Role.admin.rank()
+    or before.joining == :open
+    or after.names.all_changes(before.names, (_, old_name, _) => old_name is not none)
+}
+
 fn only_own_drafts(before: State, after: State, tx: Tx) -> Bool {
   after.drafts.all_changes(before.drafts, (key, _, draft) => {
     key.0 == tx.user_id and (draft is none or draft?.owner == tx.user_id)

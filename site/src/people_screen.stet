@@ -1,4 +1,5 @@
 // The admins' list of accounts. For anyone else the query is refused, and they get the error page.
+import ../../share/joining { Joining }
 import ../../src/account
 import ../../src/people { Person }
 import ../../src/roles { Role }
@@ -6,9 +7,13 @@ import ./layout { Field, Shell }
 
 view PeopleScreen() at "/people" in Shell {
   live everyone = await Server.people.list()
+  live who_may_join = await Server.account.who_may_join()
 
   <title>"People"</title>
-  <h1>"People"</h1>
+  <header>
+    <h1>"People"</h1>
+    <JoiningChoice chosen={@who_may_join}/>
+  </header>
   <ul class="list">
     for person in @everyone { <PersonRow person={person}/> }
   </ul>
@@ -35,6 +40,21 @@ view PeopleScreen() at "/people" in Shell {
     </p>
     <button class="primary">"Invite"</button>
   </form>
+}
+
+table label_of(choice: Joining) -> Str {
+  :open          => "Anyone can join"
+  :by_invitation => "Invitation only"
+}
+
+view JoiningChoice(chosen: Joining) {
+  <div class="segmented" role="group" aria-label="Who may join">
+    for choice in Joining.all key choice {
+      <button aria-pressed={choice == chosen} on.click={await Server.people.set_joining(choice)}>
+        {label_of(choice)}
+      </button>
+    }
+  </div>
 }
 
 view PersonRow(person: Person) {

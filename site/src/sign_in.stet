@@ -1,10 +1,11 @@
 // Signing in and joining. Either one loads the page afresh, at the same address.
 import calls
-import ../../share/joining { anyone_may_join }
+import ../../share/joining { ask_for_invitation }
 import ../../src/account
 import ./layout { Field }
 
 pub view SignInForm() {
+  live who_may_join = Server.account.who_may_join()
   var is_joining = false
 
   <div class="card stack sign-in">
@@ -26,7 +27,9 @@ pub view SignInForm() {
         <a href="/forgot-password" rel="external">"Forgot your password?"</a>
       </form>
     }
-    if anyone_may_join {
+    if @who_may_join == :by_invitation and not @is_joining {
+      <p class="muted">{ask_for_invitation}</p>
+    } else {
       <button on.click={@is_joining = not @is_joining}>
         if @is_joining { "Back" } else { "Create an account" }
       </button>

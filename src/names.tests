@@ -117,6 +117,7 @@ test "accounts that already shared a name keep it, but can't respell it or get i
 test "an admin who is added at start-up gets the first free name" with scenarios {
   play(() => {
     rename(joined("ann"), "ADMIN\u{a0}3")
+    signed_in("admin").send(Server.people.set_joining(each(:open, :by_invitation)))
     for name in ["second", "third"] { start(["ADMIN_EMAIL={name}@example.com"]) }
     rename(signed_in("admin"), "Grace")
     start(["ADMIN_EMAIL=fourth@example.com"])

@@ -72,10 +72,9 @@ fn voided_by_admin(before: State, after: State, tx: Tx) -> Bool {
   })
 }
 
-// With the other rules, this keeps a voiding or a restoring from changing the round in any way.
 fn void_once_closed(before: State, after: State) -> Bool {
-  after.voidings.all_changes(before.voidings, (number, _, _) => {
-    before.rounds.get(number)?.closing is not none
+  after.voidings.all_changes(before.voidings, (number, _, voiding) => {
+    voiding is none or before.rounds.get(number)?.closing is not none
   })
 }
 

@@ -1,17 +1,17 @@
 // Taking a closed round off the leaderboard, and putting it back. Only admins are `Staff`.
 import calls
-import server/backend { Staff }
+import server/backend { Staff, Tx }
 import ./access
 import ./state { State, Voiding }
 
 pub type Reason = state.Reason
 
-export mutation void(staff: Staff, edit db: State, number: Int, reason: Reason) {
+export mutation void(_: Staff, edit db: State, edit tx: Tx, number: Int, reason: Reason) {
   claim succeeds
     == ((old db).rounds.row(number)?.closing is not none and (old db).voidings.row(number) is none)
 
   claim if succeeds {
-    db.voidings.row(number) == Voiding { admin_id: staff.id, reason }
+    db.voidings.row(number) == Voiding { admin_id: old tx.user_id, reason }
   }
 
   claim changes_nothing_else(old db, db, number)
@@ -22,7 +22,7 @@ export mutation void(staff: Staff, edit db: State, number: Int, reason: Reason) 
   }
 
   if db.voidings.has(number) { fail calls.invalid("This round is already void.") }
-  db.voidings.insert(number, Voiding { admin_id: staff.id, reason })
+  db.voidings.insert(number, Voiding { admin_id: tx.user_id, reason })
 }
 
 export mutation restore(_: Staff, edit db: State, number: Int) {

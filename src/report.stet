@@ -11,7 +11,6 @@ import ./state { State }
 
 pub data Report { standings: List<Standing>, faults: List<ShownFault>, cases: List<ShownCase> }
 
-// Nobody wins a round in which nothing was caught.
 pub data Standing {
   key id: Text,
   place: Int,
@@ -97,7 +96,7 @@ pub fn standings(db: State, user: User, scores: [Score]) -> List<Standing> {
     place: scoring.place(score.points, everyones),
     name: account.name_of(db, score.tester_id),
     is_me: score.tester_id == user.id,
-    is_winner: score.points > 0 and score.points == everyones.max(),
+    is_winner: scoring.is_win(score.points, everyones.max()),
     caught: score.caught,
     points: score.points,
   })

@@ -57,6 +57,9 @@ fn Contest.score(self, entry: Entry, worths: [Int]) -> Score {
 // Equal points share a place, as in 1, 2, 2, 4.
 pub fn place(points: Int, everyones: [Int]) -> Int { 1 + everyones.count(other => other > points) }
 
+// Nobody wins a round in which nothing was caught.
+pub fn is_win(points: Int, best: Int?) -> Bool { points > 0 and points == best }
+
 // ## What's proved of the scores
 
 spec fn Contest.exposes(self, cases: [Case], fault: Fault) -> Bool {

@@ -42,13 +42,16 @@ test "only an admin can tell what a tester's email address is" with scenarios {
       () => admin.post_call(Server.people.invite("Ann", "amy@example.com", :tester)),
     )
 
-    try_restoring([bo, anonymous()])
+    add_void_round(admin)
+    _ = bo.send(Server.cases.send(opened(admin, tiny_plan()), [4, 2], "Large"))
   })
 }
 
-// two_worlds needs an example of this call from each outsider, since it only works on a void round.
-fn try_restoring(outsiders: [TestClient]) {
-  for outsider in outsiders { _ = outsider.post_call(Server.voiding.restore(1)) }
+// Without one, two_worlds has nothing to try restoring.
+fn add_void_round(admin: TestClient) {
+  number = opened(admin, tiny_plan())
+  admin.send(Server.rounds.close(number))
+  admin.send(Server.voiding.void(number, "A trial"))
 }
 
 test "only its author can tell what's in a draft" with scenarios {
@@ -78,7 +81,7 @@ test "until a round closes, nobody but its host can tell what a tester sent" wit
     )
 
     try_case(bo, 4, 2, "Large")
-    try_restoring([bo, admin, anonymous()])
+    add_void_round(admin)
   })
 }
 
@@ -89,7 +92,7 @@ test "a tester can't tell which faults were planted, except by spending a case" 
     worlds => {
       (hal, ann, admin) = (new_host("hal"), joined("ann"), signed_in("admin"))
       open_with_secret_seed(edit worlds, hal, Template.parcels.plan(), [ann, admin, anonymous()])
-      try_restoring([ann, admin, anonymous()])
+      add_void_round(admin)
     },
     except: ["POST /_calls/cases/send"],
   )

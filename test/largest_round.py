@@ -118,7 +118,17 @@ def play(log):
         ]
 
     admin.call("rounds/close", number=number)
-    check(tester.call("report/of_round", number=number), verdicts_by_name)
+    report = tester.call("report/of_round", number=number)
+    check(report, verdicts_by_name)
+
+    leaders = tester.call("history/leaderboard")
+    longest_reason = "\U0001F41B" * 200
+    admin.call("voiding/void", number=number, reason=longest_reason)
+    assert tester.call("rounds/one", number=number)["void_notice"]["reason"] == longest_reason
+    assert tester.call("report/of_round", number=number) == report
+    assert tester.call("history/leaderboard") == []
+    admin.call("voiding/restore", number=number)
+    assert len(leaders) == 4 and tester.call("history/leaderboard") == leaders
 
 
 with tempfile.TemporaryDirectory() as folder, open(f"{folder}/log", "w") as output:

@@ -5,6 +5,8 @@ The screens call a faulty copy's fault a *bug*. The code calls it a *fault*, as 
 ## Open questions
 - **May one of two old accounts whose names are alike respell theirs?** Not here. Each can keep
   their name exactly as it is, or take a free one. Otherwise "ann" could become a perfect copy of "Ann".
+- **Should look-alike letters make two names alike?** Not here, since they don't for a rulebook's
+  answers. So "Ann" with a Cyrillic A is a free name.
 
 ## Rules that always hold
 1. Every faulty copy differs from the original on some allowed input.

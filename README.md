@@ -2,12 +2,18 @@
 
 A weekly contest for testers, written in Stet. A host writes a small decision table, and the app makes secret copies of it, each with a boundary shifted or a condition dropped. Testers spend a few cases a day, and learn only how many copies each one exposed. When the host closes the round, rare catches score more, and each surviving bug is explained and drawn on a map of the inputs. NOTES.md has the rules in full.
 
+## Who is trusted
+
+Hosts and admins are trusted. A host sees their own round's bugs and closes it when they like, so they could help a friend. The results say if a round was closed early, and an admin can void it. Admins may play, though they can also void any closed round, disable a rival or invite a second account.
+
+With open joining, two mailboxes still give two accounts, each with its own cases. So do two addresses that reach one inbox and differ by more than capitals or a +tag. To stop that, choose "Invitation only". Names have to differ, but a look-alike letter from another alphabet counts as a difference.
+
 ## Starting it
 
     stet build
     ADMIN_EMAIL=you@example.com ADMIN_PASSWORD=… SMTP=log tmp/main
 
-Open http://127.0.0.1:8080, sign in, and go to Hosting, which has rulebooks to start from. Anyone can join as a tester, with a code that's mailed to them, and `SMTP=log` prints that mail. An admin makes others hosts at People, and can demote or disable any other admin.
+Open http://127.0.0.1:8080, sign in, and go to Hosting, which has rulebooks to start from. Anyone can join as a tester, with a code that's mailed to them, and `SMTP=log` prints that mail. At People, an admin chooses "Anyone can join" or "Invitation only", makes others hosts, and can demote or disable any other admin. They void or restore a closed round on its own screen.
 
     stet run --watch                  # serves it at http://127.0.0.1:8081 while you work on it
     stet prove --thorough             # proves the claims
@@ -18,10 +24,12 @@ Open http://127.0.0.1:8080, sign in, and go to Hosting, which has rulebooks to s
 For every change that the server can make to its data (src/state.stet):
 - Every faulty copy that's saved differs from its round's rulebook, and from each other copy, on some allowed input. It has one boundary moved by 1 or one condition dropped, and no other slip.
 - A round is closed with the scores that its saved cases earn against its saved faults, whichever days they were sent on. Each tester has one score, which counts each fault that they caught once, at 10 points and 5 more for each tester who missed it. A case with the wrong expected answer catches nothing.
-- An opened round's rulebook and faults never change, and nor does anything in a closed round.
+- An opened round's rulebook and faults never change, and nor do a closed round's cases or scores, even when it's voided or restored.
 - Only a host opens a round. Only its own host closes it, or an admin once its days are up.
 - Testers only add cases in their own name, and never change or remove one. They do so within the day's limit, while the round is open, and never in a round that they host.
 - Only its author changes a draft.
+- Only an admin voids a round, restores one, or changes who may join. A round is only voided once it's closed, and in that admin's own name.
+- No change gives an account a name like another's. Which names count as alike is only tested.
 
 For the calls that the page makes:
 - A rulebook answers by its first rule that matches, or else by its last line.
@@ -32,6 +40,9 @@ For the calls that the page makes:
 - Whoever may close a round isn't refused.
 - A report is refused just if there's no such round, or it's someone else's and hasn't closed. It has all the round's faults, and those that it shows as survivors are just the ones that no saved case catches.
 - A closed round's report has each saved score, with its place and whether it won. A report lists every saved case with its tester and its day.
+- An admin can void a round just if it's closed and isn't void, and restore it just if it's void. The reason is saved as it was sent.
+- The leaderboard lists just those who played in a closed round that isn't void, once each. Their points, rounds, wins and bugs are the totals of exactly those rounds.
+- A round counts as closed early just if its days weren't up. The day that its results name is only tested.
 - A round's faults are planted from a seed of 64 bits, which is drawn at random as it opens. That the planting makes use of every bit is only tested.
 
 For secrecy (src/secrecy.stet), until a round closes, and for everyone but its host:
@@ -41,20 +52,21 @@ For secrecy (src/secrecy.stet), until a round closes, and for everyone but its h
 - Sending a case saves nothing of it where they could see it.
 - Asking for a draft or its review tells nothing of anyone else's.
 
-The faults, cases and drafts are also private tables, and the compiler checks that only the four functions listed in src/main.stet look inside them. It also checks that a reply can only get the faults, or others' cases, by way of four exports that the proof covers. A new export still needs a proof of its own, since it could call one of those and then undo the save.
+The faults, cases and drafts are also private tables, and the compiler checks that only the four functions listed in src/main.stet look inside them. It also checks that a reply can only get the faults, or others' cases, by way of four exports that the proof covers. No other code in the server may call those four, or discard a change and still reply (package.stet). So a new export can't get a verdict and then undo the case that paid for it, whichever file it's in.
 
 The proofs take the word of Stet's libraries for how rows are saved and who is signed in. They say nothing of a call that panics, of how long a reply takes, or of rows that another release saved.
 
 ## What's checked as it runs
 
-A change is refused if a new round doesn't have as many faults as its plan says, or if anyone but an admin sets another person's name. Neither is proved. The first is tested on generated rulebooks and seeds.
+A change is refused if a new round doesn't have as many faults as its plan says, if anyone but an admin sets another person's name, or if anyone but an admin adds an account under "Invitation only". None of those is proved. The first is tested on generated rulebooks and seeds.
 
 ## What's only tested
 
-- That the other calls give no secret away. src/access.tests plays a round with two different cases, and with two different sets of faults, and compares all that an outsider is sent. It does so on the first day, and beside a closed round on the fifth day and once the days are up. It compares two different drafts too.
-- Who the report says caught each fault, what it says each is worth, and which it says each case exposed. Also the host's standings before the close, the earlier rounds and the leaderboard. src/season.tests compares all those with a plain model, over 128 generated seasons of overlapping rounds.
+- That the other calls give no secret away. src/access.tests plays a round with two different cases, and with two different sets of faults, and compares all that an outsider is sent. It does so on the first day, and beside a closed round on the fifth day and once the days are up. It compares two different drafts too, and offers a tester's cases to every other export.
+- Who the report says caught each fault, what it says each is worth, and which it says each case exposed. Also the host's standings before the close, the earlier rounds, a void round's notice, and the leaderboard's names, places and order. src/season.tests compares all those with a plain model, over 128 generated seasons of overlapping rounds.
 - Races, in over a hundred timings and orders each, and lost replies, crashes and restarts.
-- The problems that keep a draft from opening, that a sound one does open, and accounts.
+- The problems that keep a draft from opening, that a sound one does open, and the warning that one plants every bug.
+- Accounts, including that a +tag doesn't give a second one, that a free name is accepted, and that a joiner needs the right code to hear what's taken.
 - The whole page, including its explanations and maps. The scenes in src/scenes/ read its figures back. They also leave the editor with unsaved changes, and edit one draft in two tabs.
 - The largest rulebook, which test/largest_round.py plays on the built server against a model in Python. No test has more than a handful of testers. Measured by hand, the report of a round with 1,000 testers and 10,000 cases took 0.2 s and was under 2 MB. It's sent whole, so both grow with the cases.
 

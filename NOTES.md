@@ -3,10 +3,10 @@
 The screens call a faulty copy's fault a *bug*. The code calls it a *fault*, as the spec does.
 
 ## Open questions
-- **May one of two old accounts whose names are alike respell theirs?** Not here. Each can keep
-  their name exactly as it is, or take a free one. Otherwise "ann" could become a perfect copy of "Ann".
-- **Should look-alike letters make two names alike?** Not here, since they don't for a rulebook's
-  answers. So "Ann" with a Cyrillic A is a free name.
+- **Does a wrong answer's remark count bugs that its tester already had?** Here it does. It gives all the
+  bugs that the right answer would have exposed, as "Copies exposed" does during play.
+- **Is a draft that asks for more bugs than it has room for told how many cases catch them all?** Here
+  it is, and it may be called easy, since that problem is in the number and not in the rulebook.
 
 ## Rules that always hold
 1. Every faulty copy differs from the original on some allowed input.
@@ -18,7 +18,7 @@ The screens call a faulty copy's fault a *bug*. The code calls it a *fault*, as 
 7. Nobody sends more cases in a day than the round allows, or any once it has ended or closed.
 8. A case is sent in its tester's own name, and is never changed or taken back.
 9. Nobody plays in a round that they host.
-10. Once a round is open, its rulebook and its faults never change. Once it's closed, nor do its scores.
+10. Once a round is open, its rulebook and its faults never change. Once it's closed, nor do its points or places.
 11. Only a host opens a round, and only its own host closes it. An admin may too, once its days are up.
 12. Only its author sees or changes a draft.
 13. A round is scored on all of its cases, whichever day they were sent.
@@ -30,6 +30,8 @@ The screens call a faulty copy's fault a *bug*. The code calls it a *fault*, as 
 19. Only an admin voids a round, restores one, or changes who may join.
 20. While joining is by invitation only, nobody makes their own account.
 21. No change makes two accounts' names alike, even if both ask at once.
+22. Every suite that's shown catches all the bugs that it's for, with allowed inputs and right answers, and has no case to spare.
+23. Until a round closes, only its host sees its par or that suite.
 
 | Who | May see | May do |
 |-|-|-|
@@ -45,6 +47,8 @@ The screens call a faulty copy's fault a *bug*. The code calls it a *fault*, as 
 - A draft can be saved with problems, such as a rule that can never apply, but can't be opened until they're mended.
 - A new draft starts at 2 cases a day for 5 days, whatever its template.
 - A draft that plants every fault that it has room for gets a warning, since testers can work them all out. It can still be opened.
+- Once a draft's rulebook has no problems, it shows the size of the short suite for every fault that it has room for. If a tester gets that many cases or more in all, the host is warned that the round is easy. It can still be opened.
+- On a wide screen, the editor's map stays in sight while rules are typed.
 - Unsaved changes to a draft stay on the host's device, even through a sign-out, until they press Save or Cancel.
 - It's a problem if two inputs' names, or two answers, differ only in capitals, in their spacing or in characters that aren't drawn.
 - A fault moves one boundary by 1, or drops one rule's whole condition on one input. They're drawn at random when the round opens.
@@ -53,12 +57,21 @@ The screens call a faulty copy's fault a *bug*. The code calls it a *fault*, as 
 - A case is refused, and costs nothing, if its inputs aren't allowed, its answer isn't in the rulebook, or its tester has already sent it or got those inputs right, on any day.
 - A catch scores 10 points, and 5 more for each tester who missed that fault. A tester is anyone who sent a case in the round.
 - A square on a bug's map has one pin, for the testers who did best there. The table of cases has everyone's.
-- Equal scores share a place. On the leaderboard, a first place counts as a win if it scored anything, and someone with only void rounds isn't listed.
+- Each colored map has a key to its answers. A bug's hatching never covers an answer's label.
+- The first three survivors are explained in full, and the others are folded, as caught bugs are.
+- A tester's "Cases needed" counts their cases, over all days and wrong ones too, up to the last that caught a fault new to them. It's 0 if they caught nothing.
+- A round's standings go by points, and then by fewer cases needed. Testers who are equal in both share a place. A round that was opened before that rule goes by points alone, whenever it closes. Each round tells its testers which it does.
+- A first place is a win if it scored anything. The leaderboard's own places go by points alone, and someone with only void rounds isn't listed.
+- A *short suite* for some faults keeps taking the allowed inputs that expose most of those still left, and on a tie the lowest first input, then second, then third. It then goes from first to last, and drops each case that the others still there make needless. Each case shows only the numbers of the faults that the suite is for.
+- A round's *par* is the size of the short suite for its faults. The results have it as a headline, and the suite as a table and on the map.
+- A closed round, void or not, opens on "Your round" for anyone who played, unless the link names another tab. Anyone else gets "Bugs", even from a link to "Your round".
+- "Your round" lists a tester's cases as they were sent, each with its new bugs, "Nothing new", "Exposed nothing" or "Wrong answer". Then comes the short suite for the faults that they missed, or if there are none, how their cases needed compare with par.
 - The results of a round that was closed before its days were up say so, as in "Closed early, on day 2 of 5". That includes its last day.
 - Voiding takes a reason of up to 200 characters that isn't blank. It's refused for a round that isn't closed or is already void, and restoring is refused for one that isn't void.
 - A void round's results stay readable, under the reason and the current name of the admin who voided it. The earlier rounds say "Void" in place of its winners. Restoring it leaves no notice.
 - People can change the name that others see. Joining, inviting and renaming refuse a name that another account has, even a disabled or invited one, with "That name is taken." Names are compared as a rulebook's answers are.
-- Accounts whose names were already alike keep them. Withdrawing an invitation frees its name and its mailbox.
+- A look-alike letter, such as a Cyrillic A, makes a different name.
+- Accounts whose names were already alike keep them exactly as they are, or take a free one. They can't respell them. Withdrawing an invitation frees its name and its mailbox.
 - An admin who is added at start-up gets the first free name of "Admin", "Admin 2", and so on.
 - An address can't join if it differs from another account's only in capitals or by a tag, which is the part from its first + up to the @. Disabled and invited accounts count. An admin may still invite such an address.
 - Someone who is joining hears that a name or a mailbox is taken only once they've entered the right code.

@@ -36,3 +36,17 @@ pub fn tiny_plan() -> Plan {
 pub fn tiny_case(weight: Int, zone: Int, expected: Str, day: Int = 1) -> Case {
   Case { values: [weight, zone], expected, day }
 }
+
+// All seven of its faults are planted. A tester can send six cases on the first day.
+pub fn letters_plan() -> Plan {
+  rulebook = Rulebook {
+    inputs: [Input { name: "Weight", low: 1, high: 5 }, Input { name: "Zone", low: 1, high: 5 }],
+    rules: [
+      Rule { id: 1, conditions: [Condition { high: 2 }, Condition {}], answer: "$4" },
+      Rule { id: 2, conditions: [Condition { high: 4 }, Condition { high: 4 }], answer: "$7" },
+    ],
+    otherwise: "$9",
+  }
+
+  Plan { title: "Letters", rulebook, fault_count: 7, cases_per_day: 6 }
+}

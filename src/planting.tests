@@ -46,10 +46,10 @@ pub fn name_of_set(faults: [Fault]) -> Text {
   names.sorted().join(", ")
 }
 
-type End = Int where 0 <= it <= 4
-data DrawnRule { first: (End?, End?), second: (End?, End?), answer: End }
+pub type End = Int where 0 <= it <= 4
+pub data DrawnRule { first: (End?, End?), second: (End?, End?), answer: End }
 
-fn drawn_rulebook(drawn: [DrawnRule]) -> Rulebook {
+pub fn drawn_rulebook(drawn: [DrawnRule]) -> Rulebook {
   rules = drawn[..min(drawn.size, 5)].map(rule => Rule {
     id: 0,
     conditions: [rule.first, rule.second].map(((low, high)) => Condition { low, high }),
@@ -64,7 +64,7 @@ fn drawn_rulebook(drawn: [DrawnRule]) -> Rulebook {
 }
 
 // A slow model, which writes out all 25 answers without any of the rulebook's own functions.
-fn written_out(book: Rulebook) -> Text {
+pub fn written_out(book: Rulebook) -> Text {
   var answers = ""
   for x in 0..=4 {
     for y in 0..=4 {

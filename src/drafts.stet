@@ -9,11 +9,13 @@ import ../share/templates { Template }
 import ./access
 import ./planting
 import ./state { State }
+import ./suite
 
 pub data SavedDraft { key id: Text, plan: Plan }
 
-// A draft can be opened if it has no problems. `possible_faults` is 0 until its rulebook has none.
-pub data Review { problems: List<Text>, possible_faults: Int }
+// A draft can be opened if it has no problems. Until its rulebook has none, `possible_faults` is 0,
+// and `suite_size` is none. That's the size of the short suite for all those faults.
+pub data Review { problems: List<Text>, possible_faults: Int, suite_size: Int? = none }
 
 // Gives the newest first.
 export query mine(user: User, db: State) -> List<SavedDraft> {
@@ -27,14 +29,20 @@ export query one(user: User, db: State, id: Text) -> SavedDraft {
 }
 
 export query review(user: User, db: State, id: Text) -> Review {
-  review_plan(access.draft(db, user, id))
+  plan = access.draft(db, user, id)
+  found = review_plan(plan)
+  if found.possible_faults == 0 { return found }
+
+  cases = suite.short_suite(plan.rulebook, planting.all_faults(plan.rulebook))
+  Review { ..found, suite_size: cases.size }
 }
 
+// This leaves out the suite, which opening a round has no need of.
 pub fn review_plan(plan: Plan) -> Review {
   var found = problems(plan.rulebook)
   if not found.is_empty() { return Review { problems: found, possible_faults: 0 } }
 
-  possible_faults = planting.possible_faults(plan.rulebook)
+  possible_faults = planting.all_faults(plan.rulebook).size
   if possible_faults < plan.fault_count {
     room = possible_faults.with_noun("different bug", "different bugs")
     found.push("This rulebook only has room for {room}. Plant fewer, or add conditions.")

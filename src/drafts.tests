@@ -68,3 +68,11 @@ test "a review says if a plan asks for more faults than there are" {
   expect review_plan(Plan { ..tiny_plan(), fault_count: 7 }).problems
     == ["This rulebook only has room for 6 different bugs. Plant fewer, or add conditions."]
 }
+
+test "a review's suite is for every possible fault, however many the plan plants" with scenarios {
+  play(() => {
+    hal = new_host("hal")
+    draft = drafted(hal, Plan { ..Template.parcels.plan(), fault_count: each(1, 16, 30) })
+    expect hal.send(Server.drafts.review(draft.id)).suite_size == 13
+  })
+}

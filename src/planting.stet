@@ -31,9 +31,9 @@ pub fn plant(original: Rulebook, count: Size, seed: u64) -> List<Fault> {
   planted
 }
 
-// How many different faults a small rulebook has. That doesn't depend on the seed.
-pub fn possible_faults(original: Rulebook) -> Int {
-  plant(original, all_swaps(original).size, 0).size
+// The different faults that a small rulebook has room for. Any seed gives copies that answer alike.
+pub fn all_faults(original: Rulebook) -> List<Fault> {
+  plant(original, all_swaps(original).size, 0)
 }
 
 // Returns none if the swap changes no answer, as when an earlier rule hides it.

@@ -119,7 +119,7 @@ test "every seed has room for all the faults that there are" (drawn: List<DrawnR
   }
 
   room = behaviors.size - 1
-  expect possible_faults(original) == room
+  expect all_faults(original).size == room
   for count in [room / 2, room] { expect plant(original, count, seed).size == count }
 }
 

@@ -1,9 +1,7 @@
 import ../share/rulebook { Condition, Input, Rule }
 import ../share/samples { letters_plan }
 import ../share/templates { Template }
-import ./planting { DrawnRule, drawn_rulebook, plant, written_out }
-
-fn all_faults(rulebook: Rulebook) -> List<Fault> { plant(rulebook, 999, 1) }
+import ./planting { DrawnRule, all_faults, drawn_rulebook, plant, written_out }
 
 fn as_text(suite: [Values]) -> Text {
   suite.map(values => values.map(value => "{value}").join(",")).join(" ")

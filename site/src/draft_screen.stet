@@ -14,6 +14,7 @@ view DraftScreen(id: Text) at "/drafts/{id}" in Shell {
   live draft = await Server.drafts.one(id)
   live review = await Server.drafts.review(id)
   live plan = @draft.plan
+  live cases_in_all = @plan.cases_per_day * @plan.days
 
   <title>"Draft: {@plan.title}"</title>
   <header>
@@ -30,15 +31,23 @@ view DraftScreen(id: Text) at "/drafts/{id}" in Shell {
       "This draft plants every bug that it has room for, so testers can work them all out from the rulebook. Plant fewer, or add conditions, to keep them guessing."
     </p>
   }
+  if @review.suite_size is some(size) and @cases_in_all >= size {
+    <p class="alert warning">
+      "This round is easy, since each tester gets enough cases to catch every possible bug. Allow fewer cases, or add rules."
+    </p>
+  }
   <dl class="stats">
     <Stat label="Bugs to plant" figure="{@plan.fault_count}">
       if @review.possible_faults > 0 { "drawn from {@review.possible_faults} possible" }
     </Stat>
     <Stat label="Days" figure="{@plan.days}">"from when you open it"</Stat>
     <Stat label="Cases a day" figure="{@plan.cases_per_day}">
-      "{@plan.cases_per_day * @plan.days} in all for each tester"
+      "{@cases_in_all} in all for each tester"
     </Stat>
   </dl>
+  if @review.suite_size is some(size) {
+    <p class="alert">"{size.with_noun("case", "cases")} can catch every possible bug"</p>
+  }
   <div class="halves">
     <section>
       <h2>"The rulebook"</h2>

@@ -1,6 +1,7 @@
-import test_tabs { css }
+import test_tabs { BrowserTab, css }
 import server/scenarios
 import ../../share/plan { Plan }
+import ../../share/rulebook { Condition, Rule }
 import ../../share/samples { tiny_plan }
 import ../../share/templates { Template }
 import ../account { joined }
@@ -62,17 +63,53 @@ test "a draft's problems are listed, and keep it from opening" with scenarios, t
   })
 }
 
-test "a new draft has 2 cases a day for 5 days, and only the blank one a warning"
+test "a new draft has 2 cases a day for 5 days, and only the blank one has warnings"
     with scenarios, test_tabs {
   play(() => {
-    (title, bugs) =
-      each(("Parcel post", 16), ("Cinema tickets", 18), ("Car hire desk", 24), ("From scratch", 3))
+    (title, bugs, suite_size) = each(
+      ("Parcel post", 16, 13),
+      ("Cinema tickets", 18, 15),
+      ("Car hire desk", 24, 17),
+      ("From scratch", 3, 2),
+    )
     tab = new_host("hal").open_tab("/drafts")
     tab.click("Start {title}")
     expect stats(tab)[0].starts_with("Bugs to plant | {bugs} | ")
     expect stats(tab)[1..]
       == ["Days | 5 | from when you open it", "Cases a day | 2 | 10 in all for each tester"]
-    expect tab.count(css(".alert.warning")) == if title == "From scratch" { 1 } else { 0 }
+    expect tab.is_visible("{suite_size} cases can catch every possible bug")
+    expect tab.count(css(".alert.warning")) == if title == "From scratch" { 2 } else { 0 }
+    expect is_called_easy(tab) == (title == "From scratch")
+  })
+}
+
+fn is_called_easy(tab: BrowserTab) -> Bool { tab.screen().contains("This round is easy") }
+
+test "a draft is called easy if a tester gets a whole suite's cases, and still opens"
+    with scenarios, test_tabs {
+  play(() => {
+    (cases_per_day, days, is_easy) = each((2, 5, true), (3, 3, true), (2, 4, false))
+    var plan = Plan { ..Template.parcels.plan(), cases_per_day, days }
+    plan.rulebook.rules.truncate(4)
+    hal = new_host("hal")
+    tab = hal.open_tab("/drafts/{drafted(hal, plan).id}")
+    expect tab.is_visible("9 cases can catch every possible bug")
+    expect is_called_easy(tab) == is_easy
+    tab.click("Open the round")
+    tab.click("Open it")
+    expect tab.address() == "/rounds/1"
+  })
+}
+
+test "a draft whose rule can never apply has no suite, and isn't called easy"
+    with scenarios, test_tabs {
+  play(() => {
+    var plan = Template.blank.plan()
+    plan.rulebook.rules.push(Rule { id: 2, conditions: [Condition { low: 15 }], answer: "Merit" })
+    hal = new_host("hal")
+    tab = hal.open_tab("/drafts/{drafted(hal, plan).id}")
+    expect tab.has_text(css(".problems li"), "Rule 2 never applies")
+    expect not tab.screen().contains("every possible bug") and not is_called_easy(tab)
   })
 }
 

@@ -119,7 +119,8 @@ pub fn whole_contest(db: State, user: User, number: Int) -> Contest {
   entries = tester_ids(db, number)
     .map(id => Entry { tester_id: id, cases: unseal(db.entries.get((number, id))) })
 
-  Contest { rulebook: round.plan.rulebook, faults: unseal(db.faults.get(number)), entries }
+  faults = unseal(db.faults.get(number))
+  Contest { rulebook: round.plan.rulebook, faults, entries, ties: round.ties }
 }
 
 // This reads anyone's row. The claim in main.stet lets only the two functions above reach it.

@@ -3,7 +3,6 @@ import fields
 import server/backend { User }
 import ./access
 import ./account
-import ./report
 import ./round { Closing }
 import ./scoring { Score }
 import ./state { State }
@@ -37,16 +36,19 @@ pub Leader is fields.Fields
 // Gives the newest first.
 export query past_rounds(user: User, db: State) -> List<PastRound> {
   closings(db).map(((number, closing)) => {
-    standings = report.standings(db, user, closing.scores)
-    is_void = db.voidings.has(number)
+    (scores, is_void) = (closing.scores, db.voidings.has(number))
+    everyones = scores.map(score => score.merit())
+    best = everyones.max()
+    winners = scores.filter(score => score.is_win(best) and not is_void)
+    mine = scores.first_where(score => score.tester_id == user.id)
     PastRound {
       number,
       title: access.find_round(db, number).plan.title,
       closed_at: closing.at,
-      testers: standings.size,
+      testers: scores.size,
       is_void,
-      winners: standings.filter(row => row.is_winner and not is_void).map(row => copy row.name),
-      my_place: standings.first_where(row => row.is_me)?.place,
+      winners: winners.map(score => account.name_of(db, score.tester_id)).sorted(),
+      my_place: mine.map(score => scoring.place(score.merit(), everyones)),
     }
   })
 }
@@ -87,7 +89,7 @@ fn add_up(db: State, user: User, rounds: [List<Score>]) -> List<Leader> {
 fn add_round(edit totals: Map<Text, Leader>, db: State, user: User, scores: [Score]) {
   claim every id: Text { has_gained(old totals, totals, id, scores, scores) }
 
-  best = scores.map(score => score.points).max()
+  best = scores.map(score => score.merit()).max()
   for done, score in scores {
     invariant every id: Text { has_gained(old totals, totals, id, scores[..done], scores) }
 
@@ -97,7 +99,7 @@ fn add_round(edit totals: Map<Text, Leader>, db: State, user: User, scores: [Sco
     total.rounds += 1
     total.caught += score.caught
     total.points += score.points
-    if scoring.is_win(score.points, best) { total.wins += 1 }
+    if score.is_win(best) { total.wins += 1 }
   }
 }
 
@@ -158,7 +160,7 @@ spec fn points_in(scores: [Score], id: Str) -> Int {
 
 spec fn wins_in(scores: [Score], id: Str, rivals: [Score]) -> Int {
   scores.count(it => {
-    it.tester_id == id and it.points > 0 and every rival in rivals { rival.points <= it.points }
+    it.tester_id == id and it.points > 0 and every rival in rivals { not rival.beats(it) }
   })
 }
 

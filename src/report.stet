@@ -19,6 +19,7 @@ pub data Standing {
   is_winner: Bool,
   caught: Int,
   points: Int,
+  cases_needed: Int,
 }
 
 // `worth` is what it scores for each of its catchers.
@@ -80,25 +81,28 @@ export query of_round(user: User, db: State, number: Int) -> Report {
   contest.faults.sort_by(reading_order)
   scores = access.find_round(db, number).closing?.scores else contest.scores()
   Report {
-    standings: standings(db, user, scores),
+    standings: standings(db, user, contest, scores),
     faults: shown_faults(db, user, contest),
     cases: shown_cases(db, contest),
   }
 }
 
 // Gives the best first, and then goes by name.
-pub fn standings(db: State, user: User, scores: [Score]) -> List<Standing> {
+fn standings(db: State, user: User, contest: Contest, scores: [Score]) -> List<Standing> {
   claim are_ranked(scores, result)
 
-  everyones = scores.map(score => score.points)
+  // An older round's scores don't have the cases needed, so they're counted here.
+  needed = Map.of(contest.entries, entry => (entry.tester_id, contest.cases_needed(entry.cases)))
+  everyones = scores.map(score => score.merit())
   rows = scores.map(score => Standing {
     id: score.tester_id,
-    place: scoring.place(score.points, everyones),
+    place: scoring.place(score.merit(), everyones),
     name: account.name_of(db, score.tester_id),
     is_me: score.tester_id == user.id,
-    is_winner: scoring.is_win(score.points, everyones.max()),
+    is_winner: score.is_win(everyones.max()),
     caught: score.caught,
     points: score.points,
+    cases_needed: needed.get(score.tester_id) else panic("each score is for an entry"),
   })
 
   rows.sorted_by(row => (row.place, row.name[..]))
@@ -170,9 +174,8 @@ spec fn are_ranked(scores: [Score], rows: [Standing]) -> Bool {
       row.id == score.tester_id
         and row.points == score.points
         and row.caught == score.caught
-        and row.place == 1 + scores.count(other => other.points > score.points)
-        and row.is_winner
-          == (score.points > 0 and every other in scores { other.points <= score.points })
+        and row.place == 1 + scores.count(other => other.beats(score))
+        and row.is_winner == (score.points > 0 and every other in scores { not other.beats(score) })
     }
   }
 }

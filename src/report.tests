@@ -1,10 +1,11 @@
 // Faults 1 to 6 are A to F in share/samples.tests.
 import server/scenarios { TestClient, anonymous, wait }
+import ../share/templates { Template }
 import ./account { joined, signed_in }
 import ./cases { tiny_round, try_case }
 import ./main { play }
 import ./people { new_host }
-import ./rounds
+import ./rounds { opened }
 
 // Plays round 1, leaves it open, and returns Hal, its host, and then Ann and Bo. Ann has B and D
 // alone and shares C and F with Bo, for 70 points to his 30. Cy has none, and A and E survive.
@@ -15,6 +16,27 @@ pub fn played_round() -> (TestClient, TestClient, TestClient) {
   try_case(bo, 9, 1, "Large")
   try_case(cy, 9, 3, "Large")  // This would have caught C and E, with the right answer.
   (hal, ann, bo)
+}
+
+// Plays round 1 on "From scratch", leaves it open, and returns Hal, its host, and then Ann and Cy.
+// Those two and Bo catch all three bugs, but Cy needs a third case to do it.
+pub fn tied_round() -> (TestClient, TestClient, TestClient) {
+  (hal, ann, cy) = (new_host("hal"), joined("Ann"), joined("Cy"))
+  _ = opened(hal, Template.blank.plan())
+  send_scores(ann, [(9, "Fail"), (10, "Pass")])
+  send_scores(joined("Bo"), [(10, "Pass"), (9, "Fail")])
+  send_scores(cy, [(9, "Pass"), (9, "Fail")])
+  send_scores(joined("Di"), [(9, "Fail")])
+  send_scores(joined("Eve"), [(15, "Pass")])
+  send_scores(joined("Flo"), [(15, "Pass"), (16, "Pass")])
+  wait(24h)
+  send_scores(ann, [(15, "Pass")])
+  send_scores(cy, [(10, "Pass")])
+  (hal, ann, cy)
+}
+
+fn send_scores(tester: TestClient, cases: [(Int, Str)]) {
+  for (score, expected) in cases { _ = tester.send(Server.cases.send(1, [score], expected)) }
 }
 
 fn report_for(reader: TestClient) -> Report { reader.send(Server.report.of_round(1)) }

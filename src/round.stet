@@ -1,9 +1,15 @@
 // A round, and where it has got to.
 import ../share/plan { Plan }
-import ./scoring { Score }
+import ./scoring { Score, Ties }
 
 // Everyone who is signed in may see all of this. Its faults and cases are kept apart.
-pub data Round { host_id: Text, plan: Plan, opened_at: Moment, closing: Closing? = none }
+pub data Round {
+  host_id: Text,
+  plan: Plan,
+  opened_at: Moment,
+  closing: Closing? = none,
+  ties: Ties = :shared,  // The default is for rounds that were opened before fewer cases won a tie.
+}
 
 pub data Closing { at: Moment, scores: List<Score> }
 

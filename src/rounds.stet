@@ -10,12 +10,14 @@ import ./drafts { SavedDraft }
 import ./planting
 import ./roles { Role }
 import ./round { Closing, Round, Stage }
+import ./scoring { Ties }
 import ./state { State }
 
 // `ends_at` is when its last day ends, or once it's closed, when that was done.
 pub data Summary {
   key number: Int,
   plan: Plan,
+  ties: Ties,
   host: Text,
   is_mine: Bool,
   may_close: Bool,
@@ -46,6 +48,7 @@ fn summarize(db: State, user: User, now: Moment, number: Int, round: Round) -> S
   Summary {
     number,
     plan: round.plan,
+    ties: round.ties,
     host: account.name_of(db, round.host_id),
     is_mine: access.is_host_of(user, round),
     may_close: access.may_close(user, round, now),
@@ -92,8 +95,12 @@ Opening is backend.Change {
     // Nothing that others can read is made from the seed.
     claim if succeeds {
       result == (old db).rounds.size() + 1
-        and db.rounds.row(result)
-          == Round { host_id: user.id, plan: @seen.value.plan, opened_at: old tx.now }
+        and db.rounds.row(result) == Round {
+          host_id: user.id,
+          plan: @seen.value.plan,
+          opened_at: old tx.now,
+          ties: :fewer_cases,
+        }
         and identical(db.names, (old db).names)
     }
 
@@ -103,7 +110,13 @@ Opening is backend.Change {
     number = db.rounds.size() + 1  // Rounds are never removed.
     faults = planting.plant(plan.rulebook, plan.fault_count, @seed)
     db.faults.insert(number, Private(user.id, faults))
-    db.rounds.insert(number, Round { host_id: user.id, plan, opened_at: tx.now })
+    db.rounds.insert(number, Round {
+      host_id: user.id,
+      plan,
+      opened_at: tx.now,
+      ties: :fewer_cases,
+    })
+
     number
   }
 }

@@ -6,10 +6,15 @@ import ../share/rulebook { Rulebook }
 // One tester's cases, in the order that they were sent.
 pub data Entry { tester_id: Text, cases: List<Case> }
 
-// All that the scores depend on.
-pub data Contest { rulebook: Rulebook, faults: List<Fault>, entries: List<Entry> }
+// What happens when testers have equal points: they share a place, or fewer cases needed win.
+pub type Ties = shared | fewer_cases
 
-pub data Score { tester_id: Text, caught: Int, points: Int }
+// All that the scores depend on.
+pub data Contest { rulebook: Rulebook, faults: List<Fault>, entries: List<Entry>, ties: Ties }
+
+// `tie_breaker` is the tester's cases needed if those settle the round's ties, and otherwise 0. So
+// a closed round's places follow from its saved scores alone.
+pub data Score { tester_id: Text, caught: Int, points: Int, tie_breaker: Size = 0 }
 
 pub fn is_caught(rulebook: Rulebook, fault: Fault, cases: [Case]) -> Bool {
   cases.any(case => case.catches(rulebook, fault))
@@ -51,14 +56,33 @@ fn Contest.score(self, entry: Entry, worths: [Int]) -> Score {
     }
   }
 
-  Score { tester_id: entry.tester_id, caught, points: total }
+  tie_breaker = if @ties == :fewer_cases { @cases_needed(entry.cases) } else { 0 }
+  Score { tester_id: entry.tester_id, caught, points: total, tie_breaker }
 }
 
-// Equal points share a place, as in 1, 2, 2, 4.
-pub fn place(points: Int, everyones: [Int]) -> Int { 1 + everyones.count(other => other > points) }
+// Counts the cases up to the last that caught a fault that none before it had.
+pub fn Contest.cases_needed(self, cases: [Case]) -> Size {
+  var needed: Size = 0
+  for fault in @faults {
+    first = cases.find_where(case => case.catches(@rulebook, fault)) else continue
+    needed = max(needed, first + 1)
+  }
+
+  needed
+}
+
+// A round's standings go by this, and higher is better.
+pub type Merit = (Int, Int)
+
+pub fn Score.merit(self) -> Merit { (@points, -Int(@tie_breaker)) }
+
+// Equals share a place, as in 1, 2, 2, 4.
+pub fn place<T: Ordered>(mine: T, everyones: [T]) -> Int {
+  1 + everyones.count(other => other > mine)
+}
 
 // Nobody wins a round in which nothing was caught.
-pub fn is_win(points: Int, best: Int?) -> Bool { points > 0 and points == best }
+pub fn Score.is_win(self, best: Merit?) -> Bool { @points > 0 and @merit() == best }
 
 // ## What's proved of the scores
 
@@ -86,6 +110,10 @@ spec fn Contest.is_fair(self, entry: Entry, score: Score) -> Bool {
   score.tester_id == entry.tester_id
     and score.points == @earned_by(entry.cases)
     and score.caught == @faults.count(fault => @exposes(entry.cases, fault))
+}
+
+pub spec fn Score.beats(self, other: Score) -> Bool {
+  @points > other.points or (@points == other.points and @tie_breaker < other.tie_breaker)
 }
 
 pub spec fn Contest.are_fair(self, scores: [Score]) -> Bool {

@@ -91,8 +91,22 @@ fn ModelRound.worth(self, fault: Int) -> Int {
 
 fn ModelRound.points(self, person: Person) -> Int { @caught(person).sum(fault => @worth(fault)) }
 
+fn ModelRound.cases_needed(self, person: Person) -> Int {
+  var seen = Set<Int>(), needed = 0
+  for at, case in @sent_by(person) {
+    for fault in case.faults() {
+      if seen.add(fault) { needed = at + 1 }
+    }
+  }
+
+  needed
+}
+
 fn ModelRound.place(self, person: Person) -> Int {
-  1 + @testers().count(other => @points(other) > @points(person))
+  1 + @testers().count(other => {
+    @points(other) > @points(person)
+      or (@points(other) == @points(person) and @cases_needed(other) < @cases_needed(person))
+  })
 }
 
 fn ModelRound.winners(self) -> List<Person> {
@@ -241,9 +255,11 @@ fn Season.compare_report(self, number: Int, person: Person) {
   }
 
   told = @clients[Int(person)].send(asking)
-  expect told.standings.map(it => "{it.place} {it.name} {it.caught} {it.points}")
+  expect told.standings.map(it => "{it.place} {it.name} {it.caught} {it.points} {it.cases_needed}")
     == round.testers()
-      .map(it => "{round.place(it)} {it.shown} {round.caught(it).size} {round.points(it)}")
+      .map(
+        it => "{round.place(it)} {it.shown} {round.caught(it).size} {round.points(it)} {round.cases_needed(it)}"
+      )
       .sorted()
 
   listed = told.cases.map(it => {

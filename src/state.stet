@@ -169,6 +169,7 @@ pub spec fn State.has_contest(self, number: Int, contest: Contest) -> Bool {
   entries = contest.entries
   @rounds.row(number) is some(round)
     and contest.rulebook == round.plan.rulebook
+    and contest.ties == round.ties
     and contest.faults == @saved_faults(number)
     and (every entry in entries { entry.cases == @saved_cases(number, entry.tester_id) })
     and (every id: Text {

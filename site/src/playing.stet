@@ -36,6 +36,7 @@ pub view Playing(round: Summary, progress: Progress) {
       <p class="muted">
         "Each secret copy has one bug: a limit that's off by one, or a condition that's been dropped."
       </p>
+      <p class="muted ties">{wording.ties_text(round.ties)}</p>
     </section>
     if round.stage == :open {
       <CaseForm number={round.number} rulebook={round.plan.rulebook} progress={progress}/>

@@ -3,16 +3,18 @@ import avatar { Avatar }
 import extra/data_table { DataTable }
 import ../../share/rulebook { Rulebook }
 import ../../src/report { ShownCase, Standing }
+import ../../src/scoring { Ties }
 import ./my_cases { Expected }
 import ./rulebook_table { input_columns }
 import ./wording
 
-pub view StandingsTable(standings: List<Standing>) {
+pub view StandingsTable(standings: List<Standing>, ties: Ties) {
   live columns = [
     data_table.column("place", "Place", width: 64),
     data_table.column("name", "Tester"),
     data_table.column("caught", "Bugs caught"),
     data_table.column("points", "Points"),
+    data_table.column("cases_needed", "Cases needed"),
   ]
   live table = data_table.table(standings, row => row.id, @columns)
 
@@ -33,6 +35,7 @@ pub view StandingsTable(standings: List<Standing>) {
   </data_table.Table>
   if @table.page_count > 1 { <data_table.Footer table={@table}/> }
   <p class="muted">{wording.scoring_text}</p>
+  <p class="muted ties">{wording.ties_text(ties)}</p>
 }
 
 pub view Tester(name: Str, is_me: Bool) {

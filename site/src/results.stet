@@ -49,7 +49,7 @@ pub view Results(round: Summary, edit part: Part) {
       rulebook = round.plan.rulebook
       match @part {
         :bugs => <FaultCards rulebook={rulebook} whole={whole} is_final={round.stage == :closed}/>
-        :standings => <StandingsTable standings={whole.standings}/>
+        :standings => <StandingsTable standings={whole.standings} ties={round.ties}/>
         :cases => <CasesTable rulebook={rulebook} cases={whole.cases}/>
         :rulebook => <div class="halves">
           <section><RulebookTable rulebook={rulebook}/></section>

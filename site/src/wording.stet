@@ -2,6 +2,7 @@
 import locale
 import ../../share/points { points_per_catch, points_per_miss }
 import ../../share/rulebook { Condition, Rulebook }
+import ../../src/scoring { Ties }
 
 pub fn condition_text(condition: Condition) -> Text {
   match (condition.low, condition.high) {
@@ -35,6 +36,11 @@ pub fn deciding_line(rulebook: Rulebook, values: [Int]) -> Text {
 pub fn bugs(count: Int) -> Text { count.with_noun("bug", "bugs") }
 
 pub const scoring_text = "A catch scores {points_per_catch} points, and {points_per_miss} more for each tester who missed that bug."
+
+pub table ties_text(ties: Ties) -> Str {
+  :shared      => "This round goes by points alone, so testers with equal points share a place."
+  :fewer_cases => "On equal points, whoever needed fewer cases comes first. That counts every case up to the last that caught a new bug, wrong ones too."
+}
 
 const max_names = 4
 

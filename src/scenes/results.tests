@@ -114,7 +114,7 @@ test "the standings and everyone's cases are listed" with scenarios, test_tabs {
     tab = bos_results()
     tab.click("Standings")
     expect tab.texts(css(".standings .name")) == ["ann", "bo", "cy"]
-    expect figures(tab, ".standings") == ["1 | 4 | 70", "2 | 2 | 30", "3 | 0 | 0"]
+    expect figures(tab, ".standings") == ["1 | 4 | 70 | 1", "2 | 2 | 30 | 1", "3 | 0 | 0 | 0"]
     tab.click("Cases")
     expect rows(tab, ".all-cases") == [
       "ann | 1 | 4 | 2 | Large | #2, #3, #4, #6",

@@ -3,7 +3,7 @@ import locale
 import ../../share/rulebook { Rulebook, Values }
 import ../../src/report { Report, ShownCase, ShownFault }
 import ./explanation { Attempt }
-import ./maps { AnswerPatches, Area, MapFrame, Pin, PinKey, extent_text }
+import ./maps { Area, ColoredMap, Pin, PinKey, extent_text }
 import ./plane { Plane }
 import ./wording
 
@@ -87,8 +87,7 @@ view FaultMap(rulebook: Rulebook, shown: ShownFault, cases: [ShownCase]) {
     none
   })
 
-  <MapFrame flat={@flat} label="Map of bug {shown.number}" on.hold={@flat = @flat.holding(value)}>
-    <AnswerPatches rulebook={rulebook} flat={@flat}/>
+  <ColoredMap rulebook={rulebook} flat={@flat} label="Map of bug {shown.number}" on.hold={@flat = @flat.holding(value)}>
     for i, patch in @faulty key i {
       <Area
         class="faulty"
@@ -105,7 +104,7 @@ view FaultMap(rulebook: Rulebook, shown: ShownFault, cases: [ShownCase]) {
         tip="{wording.roll_call(best.testers.sorted())}: {wording.values_text(rulebook, values)}"
       />
     }
-  </MapFrame>
+  </ColoredMap>
   <PinKey hit="Caught it" miss="Missed it">
     <span class="faulty swatch"></span>"The bug shows here"
   </PinKey>

@@ -40,5 +40,7 @@
 .pin.hit { border-color: var(--success); background: var(--success); box-shadow: 0 0 0 1px var(--card) }
 .pin.wrong { border-color: var(--warning-mark); border-radius: 1px; background: var(--warning-mark); box-shadow: 0 0 0 1px var(--card); rotate: 45deg; scale: 0.85 }
 
-.pin-key { margin-top: 0.25rem; display: flex; flex-wrap: wrap; gap: 0.25rem 1rem; color: var(--muted-foreground); font-size: 0.75rem }
+.answer-key { margin-top: 0.5rem; display: flex; flex-wrap: wrap; gap: 0.25rem; font-size: 0.75rem }
+
+.pin-key { margin-top: 0.5rem; display: flex; flex-wrap: wrap; gap: 0.25rem 1rem; color: var(--muted-foreground); font-size: 0.75rem }
 .pin-key > span { display: flex; align-items: center; gap: 0.35rem }

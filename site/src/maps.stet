@@ -1,7 +1,7 @@
 // Maps of a rulebook's inputs, on which each combination is a square.
 import ../../share/rulebook { Rulebook }
 import ./plane { Patch, Plane, Square, ticks }
-import ./rulebook_table { hue_of }
+import ./rulebook_table { AnswerChip, hue_of }
 import ./wording
 
 // Shows where each answer is given. The rulebook has to be small.
@@ -9,12 +9,23 @@ pub view AnswerMap(rulebook: Rulebook) {
   var held_value = Plane.through(rulebook, []).held_value
   live flat = Plane.through(rulebook, []).holding(@held_value)
 
-  <MapFrame flat={@flat} label="Map of the answers" on.hold={@held_value = value}>
-    <AnswerPatches rulebook={rulebook} flat={@flat}/>
-  </MapFrame>
+  <ColoredMap rulebook={rulebook} flat={@flat} label="Map of the answers" on.hold={@held_value = value}/>
 }
 
-pub view AnswerPatches(rulebook: Rulebook, flat: Plane) {
+// A map in the answers' colors, and its key. Its children are drawn over those colors.
+pub view ColoredMap(rulebook: Rulebook, flat: Plane, label: Str, on.hold: Int, children: view() = view() {}) {
+  <div class="colored-map">
+    <MapFrame flat={flat} label={label} on.hold={on.hold(value)}>
+      <AnswerPatches rulebook={rulebook} flat={flat}/>
+      children()
+    </MapFrame>
+    <div class="answer-key" role="group" aria-label="Key to the colors">
+      for answer in rulebook.answers() { <AnswerChip rulebook={rulebook} answer={answer}/> }
+    </div>
+  </div>
+}
+
+view AnswerPatches(rulebook: Rulebook, flat: Plane) {
   for i, patch in flat.patches(values => some(Text(rulebook.answer(values)))) key i {
     <Area
       class="patch"

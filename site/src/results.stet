@@ -53,7 +53,7 @@ pub view Results(round: Summary, edit part: Part) {
         :cases => <CasesTable rulebook={rulebook} cases={whole.cases}/>
         :rulebook => <div class="halves">
           <section><RulebookTable rulebook={rulebook}/></section>
-          <AnswerMap rulebook={rulebook}/>
+          <section><AnswerMap rulebook={rulebook}/></section>
         </div>
       }
     </tabs.Panel>

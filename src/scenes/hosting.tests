@@ -150,3 +150,25 @@ test "a draft's map shows where each answer is given" with scenarios, test_tabs 
     expect style.contains("grid-area: 1 / 4 / span 2 / span 6")
   })
 }
+
+test "each colored map has a key, which names a region that's too narrow for a label"
+    with scenarios, test_tabs {
+  set_time_limit(2m)
+  play(() => {
+    tab = new_host("hal").open_tab("/drafts")
+    tab.click("Start Car hire desk")
+    expect not tab.texts(css(".patch")).has("Deposit")
+    if each(false, true) {
+      tab.click("Edit")
+    } else {
+      tab.click("Open the round")
+      tab.click("Open it")
+    }
+
+    keys = tab.texts(css(".answer-key .answer")).chunks(5).map(key => key.join(", "))
+    expect keys.size == tab.count(css(".map")) > 0
+    for key in keys {
+      expect key == "Decline, Ask a manager, Deposit, Discount, Standard"
+    }
+  })
+}

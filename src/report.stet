@@ -3,13 +3,20 @@
 import fields
 import server/backend { User }
 import ../share/fault { Case, Fault }
-import ../share/rulebook { Values }
+import ../share/rulebook { Rulebook, Values }
 import ./access
 import ./account
 import ./scoring { Contest, Score }
 import ./state { State }
+import ./suite
 
-pub data Report { standings: List<Standing>, faults: List<ShownFault>, cases: List<ShownCase> }
+// Par is the size of `par_suite`.
+pub data Report {
+  standings: List<Standing>,
+  faults: List<ShownFault>,
+  cases: List<ShownCase>,
+  par_suite: List<SuiteCase>,
+}
 
 pub data Standing {
   key id: Text,
@@ -42,9 +49,13 @@ pub data ShownCase {
   exposed: List<Int>,
 }
 
+// `exposed` only has the numbers of the faults that its suite is for.
+pub data SuiteCase { key number: Int, values: Values, answer: Text, exposed: List<Int> }
+
 // The page shows these in tables.
 pub Standing is fields.Fields
 pub ShownCase is fields.Fields
+pub SuiteCase is fields.Fields
 
 export query of_round(user: User, db: State, number: Int) -> Report {
   claim succeeds
@@ -80,10 +91,12 @@ export query of_round(user: User, db: State, number: Int) -> Report {
   var contest = access.whole_contest(db, user, number)
   contest.faults.sort_by(reading_order)
   scores = access.find_round(db, number).closing?.scores else contest.scores()
+  faults = shown_faults(db, user, contest)
   Report {
     standings: standings(db, user, contest, scores),
-    faults: shown_faults(db, user, contest),
+    faults,
     cases: shown_cases(db, contest),
+    par_suite: suite_for(contest.rulebook, faults),
   }
 }
 
@@ -164,6 +177,18 @@ fn numbers_caught_by(contest: Contest, case: Case) -> List<Int> {
   }
 
   numbers
+}
+
+fn suite_for(rulebook: Rulebook, faults: [ShownFault]) -> List<SuiteCase> {
+  inputs = suite.short_suite(rulebook, faults.map(shown => copy shown.fault))
+  List.filled_by(inputs.size, at => SuiteCase {
+    number: at + 1,
+    values: inputs[at],
+    answer: rulebook.answer(inputs[at]),
+    exposed: faults
+      .filter(shown => shown.fault.shows_at(rulebook, inputs[at]))
+      .map(shown => shown.number),
+  })
 }
 
 // ## What's proved of a report

@@ -42,17 +42,20 @@ fn right_answer(weight: Int, zone: Int) -> Text {
   if weight <= 3 { "Small" } else if zone == 3 { "Far" } else { "Large" }
 }
 
-// The faults that a case catches, with A to F as 1 to 6.
 fn Sent.faults(self) -> List<Int> {
-  if @expected != right_answer(@weight, @zone) { return [] }
-  is_heavy = @weight >= 4
+  if @expected == right_answer(@weight, @zone) { faults_at(@weight, @zone) } else { [] }
+}
+
+// The faults that a right answer catches here, with A to F as 1 to 6.
+fn faults_at(weight: Int, zone: Int) -> List<Int> {
+  is_heavy = weight >= 4
   shows = [
-    @weight == 3,
-    @weight == 4,
+    weight == 3,
+    weight == 4,
     is_heavy,
-    is_heavy and @zone == 2,
-    is_heavy and @zone == 3,
-    is_heavy and @zone <= 2,
+    is_heavy and zone == 2,
+    is_heavy and zone == 3,
+    is_heavy and zone <= 2,
   ]
   [1, 2, 3, 4, 5, 6].filter(fault => shows[fault - 1])
 }
@@ -111,6 +114,26 @@ fn ModelRound.place(self, person: Person) -> Int {
 
 fn ModelRound.winners(self) -> List<Person> {
   @testers().filter(it => @place(it) == 1 and @points(it) > 0)
+}
+
+// Each case's inputs, and which of `faults` it exposes. With this rulebook, none is ever dropped.
+fn short_suite(faults: [Int]) -> List<(List<Int>, List<Int>)> {
+  var suite = List<(List<Int>, List<Int>)>(), left = faults.filter(_ => true)
+  while not left.is_empty() {
+    var best: List<Int> = [], most = 0
+    for weight in 1..=9 {
+      for zone in 1..=3 {
+        gain = faults_at(weight, zone).count(it => left.has(it))
+        if gain > most { (best, most) = ([weight, zone], gain) }
+      }
+    }
+
+    exposed = faults_at(best[0], best[1]).filter(it => faults.has(it))
+    left.retain(it => not exposed.has(it))
+    suite.push((best, exposed))
+  }
+
+  suite
 }
 
 fn names(people: [Person]) -> List<Text> { people.map(it => Text(it.shown)) }
@@ -272,6 +295,7 @@ fn Season.compare_report(self, number: Int, person: Person) {
 
   expect listed.sorted() == sent.sorted()
 
+  expect told.par_suite.map(it => (it.values, it.exposed)) == short_suite([1, 2, 3, 4, 5, 6])
   expect told.faults.size == 6
   for fault in told.faults {
     catchers = round.testers().filter(it => round.caught(it).has(fault.number))

@@ -69,7 +69,7 @@ pub view CasesTable(rulebook: Rulebook, cases: List<ShownCase>) {
         <Expected rulebook={rulebook} answer={case.expected} is_right={case.is_right}/>
       } else if field == "bugs" {
         if case.exposed.is_empty() { <span class="muted">"None"</span> }
-        {case.exposed.map(number => "#{number}").join(", ")}
+        {wording.bug_numbers(case.exposed)}
       } else if case.values.get(field.to_int() else -1) is some(value) {
         "{value}"
       } else {

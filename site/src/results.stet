@@ -8,11 +8,13 @@ import ./maps { AnswerMap }
 import ./playing { BugTally }
 import ./result_tables { CasesTable, StandingsTable }
 import ./rulebook_table { RulebookTable }
+import ./suite_view { SuiteView }
 import ./wording
 
 pub table Part | label: Str {
   bugs         | "Bugs"
   standings    | "Standings"
+  par          | "Par"
   cases        | "Cases"
   rulebook     | "Rulebook"
 }
@@ -22,7 +24,7 @@ pub view Results(round: Summary, edit part: Part) {
 
   if round.stage != :closed {
     <p class="alert">
-      "Only you can see the bugs, the cases and the scores until you close the round."
+      "Only you can see the bugs, par, the cases and the scores until you close the round."
     </p>
   }
   if round.void_notice is some(notice) {
@@ -50,6 +52,12 @@ pub view Results(round: Summary, edit part: Part) {
       match @part {
         :bugs => <FaultCards rulebook={rulebook} whole={whole} is_final={round.stage == :closed}/>
         :standings => <StandingsTable standings={whole.standings} ties={round.ties}/>
+        :par => {
+          <p>
+            "Par is the size of this suite, which catches every bug that was planted. It has no case to spare, though a shorter one may exist."
+          </p>
+          <SuiteView rulebook={rulebook} suite={whole.par_suite} label="the par suite"/>
+        }
         :cases => <CasesTable rulebook={rulebook} cases={whole.cases}/>
         :rulebook => <div class="halves">
           <section><RulebookTable rulebook={rulebook}/></section>
@@ -75,6 +83,9 @@ view Headlines(whole: Report, is_final: Bool) {
     </Stat>
     <Stat label="Bugs caught by anyone" figure="{@caught} of {whole.faults.size}">
       <BugTally caught={@caught} planted={whole.faults.size}/>
+    </Stat>
+    <Stat label="Par" figure="{whole.par_suite.size}">
+      if whole.par_suite.size == 1 { "case catches every bug" } else { "cases catch every bug" }
     </Stat>
     if whole.standings.first_where(row => row.is_me) is some(me) {
       <Stat label="You came" figure="{wording.ordinal(me.place)} of {whole.standings.size}">

@@ -35,6 +35,9 @@ pub fn deciding_line(rulebook: Rulebook, values: [Int]) -> Text {
 
 pub fn bugs(count: Int) -> Text { count.with_noun("bug", "bugs") }
 
+// As in "#2, #3".
+pub fn bug_numbers(numbers: [Int]) -> Text { numbers.map(number => "#{number}").join(", ") }
+
 pub const scoring_text = "A catch scores {points_per_catch} points, and {points_per_miss} more for each tester who missed that bug."
 
 pub table ties_text(ties: Ties) -> Str {

@@ -22,6 +22,7 @@ test "a tester's screen turns to the results when the host closes" with scenario
     expect stats(host) == [
       "In the lead | ann | with 70 points",
       "Bugs caught by anyone | 4 of 6 | ",
+      "Par | 3 | cases catch every bug",
       "Testers | 3 | who sent 4 cases",
     ]
     expect not host.is_visible("Send this case")
@@ -34,6 +35,7 @@ test "a tester's screen turns to the results when the host closes" with scenario
     expect stats(tester) == [
       "Won by | ann | with 70 points",
       "Bugs caught by anyone | 4 of 6 | ",
+      "Par | 3 | cases catch every bug",
       "You came | 2nd of 3 | with 30 points, from 2 bugs",
     ]
     expect not host.is_visible("Close the round")

@@ -1,0 +1,63 @@
+// A short suite, as a table and on the map.
+import locale
+import extra/data_table
+import ../../share/rulebook { Rulebook }
+import ../../src/report { SuiteCase }
+import ./maps { ColoredMap, Spot }
+import ./plane { Plane }
+import ./rulebook_table { AnswerChip, input_columns }
+import ./wording
+
+pub view SuiteView(rulebook: Rulebook, suite: List<SuiteCase>, label: Str) {
+  <div class="halves">
+    <section><SuiteTable rulebook={rulebook} suite={suite} label={label}/></section>
+    <section><SuiteMap rulebook={rulebook} suite={suite} label="Map of {label}"/></section>
+  </div>
+}
+
+view SuiteTable(rulebook: Rulebook, suite: List<SuiteCase>, label: Str) {
+  live columns = [data_table.column("number", "Case", sortable: false)]
+    + input_columns(rulebook)
+    + [
+      data_table.column("answer", "Answer", sortable: false),
+      data_table.column("bugs", "Bugs exposed", has_data: false),
+    ]
+  live table = data_table.table(suite, case => "{case.number}", @columns)
+
+  <data_table.Table table={@table} label={label} class="suite compact" cards={false}>
+    view cell(case, field) {
+      if field == "answer" {
+        <AnswerChip rulebook={rulebook} answer={case.answer}/>
+      } else if field == "bugs" {
+        {wording.bug_numbers(case.exposed)}
+      } else if case.values.get(field.to_int() else -1) is some(value) {
+        "{value}"
+      } else {
+        <span class="muted">"{case.number}"</span>
+      }
+    }
+  </data_table.Table>
+  if @table.page_count > 1 { <data_table.Footer table={@table}/> }
+}
+
+view SuiteMap(rulebook: Rulebook, suite: [SuiteCase], label: Str) {
+  var flat = Plane.through(rulebook, suite.first()?.values else [])
+  live elsewhere = suite.filter(case => @flat.square_of(case.values) is none)
+
+  <ColoredMap rulebook={rulebook} flat={@flat} label={label} on.hold={@flat = @flat.holding(value)}>
+    for case in suite {
+      square = @flat.square_of(case.values) else continue
+      <Spot class="suite-spot" square={square}>
+        <span class="suite-pin" data-tip="Case {case.number}: {wording.values_text(rulebook, case.values)}">
+          "{case.number}"
+        </span>
+      </Spot>
+    }
+  </ColoredMap>
+  if not @elsewhere.is_empty() and @flat.held() is some(held) {
+    numbers = locale.list(@elsewhere.map(case => Text("{case.number}")))
+    <p class="muted elsewhere">
+      "Slide {held.name} to see {if @elsewhere.size == 1 { "case" } else { "cases" }} {numbers}."
+    </p>
+  }
+}

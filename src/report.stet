@@ -6,17 +6,22 @@ import ../share/fault { Case, Fault }
 import ../share/rulebook { Rulebook, Values }
 import ./access
 import ./account
+import ./debrief { RemarkedCase }
 import ./scoring { Contest, Score }
 import ./state { State }
 import ./suite
 
-// Par is the size of `par_suite`.
+// Par is the size of `par_suite`. `mine` is none unless the reader played.
 pub data Report {
   standings: List<Standing>,
   faults: List<ShownFault>,
   cases: List<ShownCase>,
   par_suite: List<SuiteCase>,
+  mine: Debrief?,
 }
+
+// `rest` is the short suite for the faults that the tester missed.
+pub data Debrief { cases: List<RemarkedCase>, rest: List<SuiteCase> }
 
 pub data Standing {
   key id: Text,
@@ -97,6 +102,7 @@ export query of_round(user: User, db: State, number: Int) -> Report {
     faults,
     cases: shown_cases(db, contest),
     par_suite: suite_for(contest.rulebook, faults),
+    mine: debrief_for(user, contest, faults),
   }
 }
 
@@ -177,6 +183,14 @@ fn numbers_caught_by(contest: Contest, case: Case) -> List<Int> {
   }
 
   numbers
+}
+
+fn debrief_for(user: User, contest: Contest, faults: [ShownFault]) -> Debrief? {
+  entry = try contest.entries.first_where(it => it.tester_id == user.id)
+  Debrief {
+    cases: debrief.remarked(contest, entry.cases),
+    rest: suite_for(contest.rulebook, faults.filter(shown => not shown.is_caught_by_me)),
+  }
 }
 
 fn suite_for(rulebook: Rulebook, faults: [ShownFault]) -> List<SuiteCase> {

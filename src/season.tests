@@ -296,11 +296,37 @@ fn Season.compare_report(self, number: Int, person: Person) {
   expect listed.sorted() == sent.sorted()
 
   expect told.par_suite.map(it => (it.values, it.exposed)) == short_suite([1, 2, 3, 4, 5, 6])
+  compare_debrief(round, person, told.mine)
   expect told.faults.size == 6
   for fault in told.faults {
     catchers = round.testers().filter(it => round.caught(it).has(fault.number))
     expect fault.catchers == names(catchers) and fault.is_caught_by_me == catchers.has(person)
     expect fault.worth == round.worth(fault.number)
+  }
+}
+
+fn compare_debrief(round: ModelRound, person: Person, told: report.Debrief?) {
+  expect (told is not none) == round.testers().has(person)
+  mine = told else return
+  missed = [1, 2, 3, 4, 5, 6].filter(fault => not round.caught(person).has(fault))
+  expect mine.rest.map(it => (it.values, it.exposed)) == short_suite(missed)
+
+  var seen = Set<Int>()
+  expect mine.cases.size == round.sent_by(person).size
+  for at, case in round.sent_by(person) {
+    (right, shown) = (right_answer(case.weight, case.zone), mine.cases[at])
+    fresh = case.faults().filter(it => not seen.has(it))
+    for fault in fresh { seen.add(fault) }
+    expect shown.values == [case.weight, case.zone]
+    expect (shown.day, shown.expected) == (case.day, case.expected)
+    match shown.remark {
+      :new_faults(numbers) => expect numbers == fresh and not fresh.is_empty()
+      :nothing_new => expect fresh.is_empty() and not case.faults().is_empty()
+      :exposed_nothing => expect case.expected == right and case.faults().is_empty()
+      :wrong_answer(answer, count) => expect answer == right
+        and case.expected != right
+        and count == faults_at(case.weight, case.zone).size
+    }
   }
 }
 

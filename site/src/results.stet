@@ -10,8 +10,10 @@ import ./result_tables { CasesTable, StandingsTable }
 import ./rulebook_table { RulebookTable }
 import ./suite_view { SuiteView }
 import ./wording
+import ./your_round { YourRound }
 
 pub table Part | label: Str {
+  your_round   | "Your round"
   bugs         | "Bugs"
   standings    | "Standings"
   par          | "Par"
@@ -19,7 +21,8 @@ pub table Part | label: Str {
   rulebook     | "Rulebook"
 }
 
-pub view Results(round: Summary, edit part: Part) {
+// `asked` is the tab that the link names, if any.
+pub view Results(round: Summary, edit asked: Part?) {
   live loaded = Server.report.of_round(round.number)
 
   if round.stage != :closed {
@@ -37,19 +40,24 @@ pub view Results(round: Summary, edit part: Part) {
     <p class="alert">"Closed early, on day {day} of {round.plan.days}"</p>
   }
   if @loaded is some(whole) {
+    parts = Part.all.filter(it => it != :your_round or whole.mine is not none)
+    part = parts.first_where(it => @asked == it) else parts[0]
     <Headlines whole={whole} is_final={round.stage == :closed}/>
     <tabs.Tabs
       id="results"
       aria-label="Results"
-      items={Part.all}
-      selected={@part}
-      on.select={@part = value}
+      items={parts}
+      selected={part}
+      on.select={@asked = value}
     >
       view label(item) { {item.label} }
     </tabs.Tabs>
     <tabs.Panel id="results" class="stack">
       rulebook = round.plan.rulebook
-      match @part {
+      match part {
+        :your_round => if whole.mine is some(mine) and whole.standings.first_where(row => row.is_me) is some(me) {
+          <YourRound rulebook={rulebook} mine={mine} cases_needed={me.cases_needed} par={whole.par_suite.size}/>
+        }
         :bugs => <FaultCards rulebook={rulebook} whole={whole} is_final={round.stage == :closed}/>
         :standings => <StandingsTable standings={whole.standings} ties={round.ties}/>
         :par => {

@@ -8,7 +8,7 @@ import ./playing { Playing }
 import ./results { Part, Results }
 import ./void_buttons { RestoreButton, VoidButton }
 
-view RoundScreen(number: Int, edit show: Part = :bugs) at "/rounds/{number}" in Shell {
+view RoundScreen(number: Int, edit show: Part? = none) at "/rounds/{number}" in Shell {
   live round = await Server.rounds.one(number)
   live progress = await Server.cases.mine(number)
 
@@ -32,7 +32,7 @@ view RoundScreen(number: Int, edit show: Part = :bugs) at "/rounds/{number}" in 
     </div>
   </header>
   if @round.stage == :closed or @round.is_mine {
-    <Results round={@round} part={edit @show}/>
+    <Results round={@round} asked={edit @show}/>
   } else {
     <Playing round={@round} progress={@progress}/>
   }

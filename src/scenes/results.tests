@@ -12,7 +12,7 @@ import ./reading { figures, rows, stats }
 fn bos_results() -> BrowserTab {
   (hal, _, bo) = played_round()
   hal.send(Server.rounds.close(1))
-  bo.open_tab("/rounds/1")
+  bo.open_tab("/rounds/1?show=bugs")
 }
 
 test "a tester's screen turns to the results when the host closes" with scenarios, test_tabs {

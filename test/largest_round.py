@@ -1,8 +1,8 @@
 #!/usr/bin/env python3
 """Plays the largest allowed rulebook on the built server, and checks each figure independently."""
-import itertools, json, os, random, re, subprocess, tempfile, time, urllib.request, uuid
+import itertools, random, tempfile
+from server import PASSWORD, Client, serving, signed_in, wait_for
 
-PASSWORD = "a-password-for-this-script"
 RANGES = [range(1, 51), range(1, 11), range(1, 11)]  # These have 5,000 combinations.
 COMBINATIONS = list(itertools.product(*RANGES))
 RULEBOOK = {
@@ -20,39 +20,12 @@ RULEBOOK = {
 PLAN = dict(title="Largest", story="", rulebook=RULEBOOK, fault_count=30, cases_per_day=10, days=14)
 
 
-class Client:
-    cookie = ""
-
-    def call(self, path, **arguments):
-        headers = {
-            "Content-Type": "application/json",
-            "Idempotency-Key": str(uuid.uuid4()),
-            "Cookie": self.cookie,
-        }
-        url = f"{os.environ['URL']}/_calls/{path}"
-        request = urllib.request.Request(url, json.dumps(arguments).encode(), headers)
-        with urllib.request.urlopen(request, timeout=20) as reply:
-            self.cookie = reply.headers.get("Set-Cookie", self.cookie).split(";")[0]
-            return json.load(reply)
-
-
 def answer(rulebook, values):
     for rule in rulebook["rules"]:
         pairs = zip(rule["conditions"], values)
         if all(limits.get("low", v) <= v <= limits.get("high", v) for limits, v in pairs):
             return rule["answer"]
     return rulebook["otherwise"]
-
-
-def wait_for(log, pattern, count=1):
-    """Returns the last match, once the server's log has `count` of them."""
-    for _ in range(600):
-        with open(log) as lines:
-            found = re.findall(pattern, lines.read())
-        if len(found) >= count:
-            return found[-1]
-        time.sleep(0.05)
-    raise AssertionError(f"the server never logged {pattern}")
 
 
 def invite(admin, log, number):
@@ -104,9 +77,7 @@ def check(report, verdicts_by_name):
 
 
 def play(log):
-    wait_for(log, r"ready \d+")
-    admin, chance = Client(), random.Random(1)
-    admin.call("account/sign_in", email="admin@example.com", password=PASSWORD)
+    admin, chance = signed_in("admin"), random.Random(1)
     number = open_round(admin)
 
     verdicts_by_name = {}
@@ -131,13 +102,5 @@ def play(log):
     assert len(leaders) == 4 and tester.call("history/leaderboard") == leaders
 
 
-with tempfile.TemporaryDirectory() as folder, open(f"{folder}/log", "w") as output:
-    settings = dict(os.environ, ADMIN_EMAIL="admin@example.com", ADMIN_PASSWORD=PASSWORD, SMTP="log")
-    server = subprocess.Popen(
-        [os.environ["PROGRAM"]], cwd=folder, env=settings, stdout=output, stderr=output
-    )
-    try:
-        play(output.name)
-    finally:
-        server.terminate()
-        server.wait()
+with tempfile.TemporaryDirectory() as folder, serving(folder) as log:
+    play(log)

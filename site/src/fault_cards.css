@@ -6,7 +6,7 @@ h3 { font-size: 1.125rem; text-wrap: wrap }
 .words { display: grid; align-content: start; justify-items: start; gap: 0.6rem }
 .words > * { margin-block: 0 }
 
-.catch { display: grid; gap: 1rem; padding-block: 0.7rem; border-bottom: 1px solid var(--border) }
+.folded { display: grid; gap: 1rem; padding-block: 0.7rem; border-bottom: 1px solid var(--border) }
 .summary { display: flex; flex-wrap: wrap; align-items: center; gap: 0.25rem 1rem }
 .summary > div { flex: 1 1 15rem }
 .summary > :first-child { justify-content: center; min-width: 3.75rem }

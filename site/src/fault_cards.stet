@@ -1,4 +1,4 @@
-// A round's faults. The survivors are explained in full, and the others when they're unfolded.
+// A round's faults. The first survivors are explained in full, and the rest when they're unfolded.
 import locale
 import ../../share/rulebook { Rulebook, Values }
 import ../../src/report { Report, ShownCase, ShownFault }
@@ -7,8 +7,11 @@ import ./maps { Area, ColoredMap, Pin, PinKey, extent_text }
 import ./plane { Plane }
 import ./wording
 
+const survivors_in_full = 3
+
 pub view FaultCards(rulebook: Rulebook, whole: Report, is_final: Bool) {
   live survivors = whole.faults.filter(shown => shown.catchers.is_empty())
+  live in_full = min(@survivors.size, survivors_in_full)
   live caught =
     whole.faults.filter(shown => not shown.catchers.is_empty()).sorted_by(shown => -shown.worth)
 
@@ -16,7 +19,7 @@ pub view FaultCards(rulebook: Rulebook, whole: Report, is_final: Bool) {
     if is_final { "The ones that got away" } else { "Still at large" }
   </h2>
   if @survivors.is_empty() { <p class="empty">"Every bug was caught."</p> }
-  for shown in @survivors {
+  for shown in @survivors[..@in_full] {
     <article class="survivor card">
       <Explained rulebook={rulebook} shown={shown} cases={whole.cases}>
         <span class="badge danger">"Bug {shown.number}"</span>
@@ -24,37 +27,47 @@ pub view FaultCards(rulebook: Rulebook, whole: Report, is_final: Bool) {
       </Explained>
     </article>
   }
+  if @in_full < @survivors.size {
+    <div>
+      for shown in @survivors[@in_full..] {
+        <FoldedFault rulebook={rulebook} shown={shown} whole={whole}/>
+      }
+    </div>
+  }
 
   <h2>"Caught, rarest first"</h2>
   if @caught.is_empty() { <p class="empty">"No bug was caught."</p> }
   <div>
     for shown in @caught {
-      <CaughtFault rulebook={rulebook} shown={shown} whole={whole}/>
+      <FoldedFault rulebook={rulebook} shown={shown} whole={whole}/>
     }
   </div>
 }
 
 // A map takes a while to work out, so it's only drawn once it's asked for.
-view CaughtFault(rulebook: Rulebook, shown: ShownFault, whole: Report) {
+view FoldedFault(rulebook: Rulebook, shown: ShownFault, whole: Report) {
   var is_open = false
+  live is_caught = not shown.catchers.is_empty()
 
-  <article class="catch">
+  <article class="folded" class.catch={@is_caught}>
     <div class="summary">
-      <span class="badge">"Bug {shown.number}"</span>
+      <span class="badge" class.danger={not @is_caught}>"Bug {shown.number}"</span>
       <div>
         <button class="link" aria-expanded={@is_open} on.click={@is_open = not @is_open}>
           {explanation.what_changed(rulebook, shown.fault)}
         </button>
       </div>
       if shown.is_caught_by_me { <span class="badge success">"You caught it"</span> }
-      <span class="muted">
-        "{shown.catchers.size} of {whole.standings.size.with_noun("tester", "testers")}"
-      </span>
-      <b>"{shown.worth} points"</b>
+      if @is_caught {
+        <span class="muted">
+          "{shown.catchers.size} of {whole.standings.size.with_noun("tester", "testers")}"
+        </span>
+        <b>"{shown.worth} points"</b>
+      }
     </div>
     if @is_open {
       <Explained rulebook={rulebook} shown={shown} cases={whole.cases}>
-        <p>"Caught by {locale.list(shown.catchers)}."</p>
+        if @is_caught { <p>"Caught by {locale.list(shown.catchers)}."</p> }
       </Explained>
     }
   </article>

@@ -61,6 +61,22 @@ test "each survivor is explained, and marked on a map" with scenarios, test_tabs
   })
 }
 
+test "the first three survivors are in full, and the others unfold" with scenarios, test_tabs {
+  play(() => {
+    tab = tiny_round().open_tab("/rounds/1")
+    expect tab.texts(css(".survivor .badge")) == ["Bug 1", "Bug 2", "Bug 3"]
+    expect tab.texts(css(".summary > span, .summary > b")) == ["Bug 4", "Bug 5", "Bug 6"]
+    expect tab.count(css(".map")) == 3
+
+    tab.click("Rule 2 has Zone “4 or more” instead of “3 or more”")
+    expect tab.count(css(".map")) == 4
+    expect tab.texts(css(".folded .words p")) == [
+      "It shows on 6 of the 27 possible inputs, within Weight 4 to 9, Zone 3.",
+      "At Weight 4, Zone 3, the rulebook answers “Far” by rule 2, but this copy answers “Large” by the last line.",
+    ]
+  })
+}
+
 test "the caught bugs are listed rarest first, with their points" with scenarios, test_tabs {
   play(() => {
     tab = bos_results()
@@ -101,7 +117,7 @@ test "a square has one pin, for whoever did best there" with scenarios, test_tab
       if answers.ends_with("Small") { right.push(name) } else { wrong.push(name) }
     }
 
-    // Nothing at that square catches the last bug.
+    // Nothing at that square catches the last bug that's shown in full.
     tab = hal.open_tab("/rounds/1")
     pin = ".survivor:last-of-type .squares .pin"
     expect tab.count(css(pin)) == 1
@@ -135,7 +151,7 @@ test "an admin closes a forgotten round that nobody played" with scenarios, test
     tab = signed_in("admin").open_tab("/rounds/1")
     tab.click("Close the round")
     tab.click("Close it")
-    expect stats(tab)[0] == "Won by | Nobody | " and tab.count(css(".survivor")) == 6
+    expect stats(tab)[0] == "Won by | Nobody | " and tab.count(css(".badge.danger")) == 6
     expect tab.is_visible("No bug was caught.")
   })
 }

@@ -100,7 +100,12 @@ view FaultMap(rulebook: Rulebook, shown: ShownFault, cases: [ShownCase]) {
     none
   })
 
-  <ColoredMap rulebook={rulebook} flat={@flat} label="Map of bug {shown.number}" on.hold={@flat = @flat.holding(value)}>
+  <ColoredMap
+    rulebook={rulebook}
+    flat={@flat}
+    label="Map of bug {shown.number}"
+    on.hold={@flat = @flat.holding(value)}
+  >
     for i, patch in @faulty key i {
       <Area
         class="faulty"

@@ -9,11 +9,22 @@ pub view AnswerMap(rulebook: Rulebook) {
   var held_value = Plane.through(rulebook, []).held_value
   live flat = Plane.through(rulebook, []).holding(@held_value)
 
-  <ColoredMap rulebook={rulebook} flat={@flat} label="Map of the answers" on.hold={@held_value = value}/>
+  <ColoredMap
+    rulebook={rulebook}
+    flat={@flat}
+    label="Map of the answers"
+    on.hold={@held_value = value}
+  />
 }
 
 // A map in the answers' colors, and its key. Its children are drawn over those colors.
-pub view ColoredMap(rulebook: Rulebook, flat: Plane, label: Str, on.hold: Int, children: view() = view() {}) {
+pub view ColoredMap(
+  rulebook: Rulebook,
+  flat: Plane,
+  label: Str,
+  on.hold: Int,
+  children: view() = view() {},
+) {
   <div class="colored-map">
     <MapFrame flat={flat} label={label} on.hold={on.hold(value)}>
       <AnswerPatches rulebook={rulebook} flat={flat}/>

@@ -55,8 +55,14 @@ pub view Results(round: Summary, edit asked: Part?) {
     <tabs.Panel id="results" class="stack">
       rulebook = round.plan.rulebook
       match part {
-        :your_round => if whole.mine is some(mine) and whole.standings.first_where(row => row.is_me) is some(me) {
-          <YourRound rulebook={rulebook} mine={mine} cases_needed={me.cases_needed} par={whole.par_suite.size}/>
+        :your_round => if whole.mine is some(mine)
+            and whole.standings.first_where(row => row.is_me) is some(me) {
+          <YourRound
+            rulebook={rulebook}
+            mine={mine}
+            cases_needed={me.cases_needed}
+            par={whole.par_suite.size}
+          />
         }
         :bugs => <FaultCards rulebook={rulebook} whole={whole} is_final={round.stage == :closed}/>
         :standings => <StandingsTable standings={whole.standings} ties={round.ties}/>

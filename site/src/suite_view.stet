@@ -48,7 +48,10 @@ view SuiteMap(rulebook: Rulebook, suite: [SuiteCase], label: Str) {
     for case in suite {
       square = @flat.square_of(case.values) else continue
       <Spot class="suite-spot" square={square}>
-        <span class="suite-pin" data-tip="Case {case.number}: {wording.values_text(rulebook, case.values)}">
+        <span
+          class="suite-pin"
+          data-tip="Case {case.number}: {wording.values_text(rulebook, case.values)}"
+        >
           "{case.number}"
         </span>
       </Spot>

@@ -68,6 +68,7 @@ fn remark_text(remark: Remark) -> Text {
       "New {if numbers.size == 1 { "bug" } else { "bugs" }} {wording.bug_numbers(numbers)}"
     :nothing_new => "Nothing new"
     :exposed_nothing => "Exposed nothing"
-    :wrong_answer(right, count) => "Wrong answer. “{right}” would have exposed {wording.bugs(count)}."
+    :wrong_answer(right, count) =>
+      "Wrong answer. “{right}” would have exposed {wording.bugs(count)}."
   }
 }

@@ -12,5 +12,12 @@ h3 { font-size: 1.125rem; text-wrap: wrap }
 .summary > :first-child { justify-content: center; min-width: 3.75rem }
 .summary button { height: auto; text-align: start; white-space: normal }
 
-.faulty { outline: 1.5px solid var(--destructive); background: repeating-linear-gradient(135deg, color-mix(in srgb, var(--destructive) 45%, transparent) 0 3px, transparent 0 7px) }
+/* Each red stripe is edged with the page's color, so that it stands out on any answer's, even pink. */
+.faulty {
+  --red: light-dark(#a50e1c, #ff8f8f);
+  outline: 2px solid var(--red);
+  outline-offset: -1px;
+  background: repeating-linear-gradient(135deg, var(--card) 0 1px, var(--red) 0 3px, var(--card) 0 4px, transparent 0 7px);
+}
+
 .swatch { width: 0.7rem; height: 0.7rem }

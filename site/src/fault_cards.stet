@@ -104,6 +104,7 @@ view FaultMap(rulebook: Rulebook, shown: ShownFault, cases: [ShownCase]) {
     rulebook={rulebook}
     flat={@flat}
     label="Map of bug {shown.number}"
+    marked={@faulty}
     on.hold={@flat = @flat.holding(value)}
   >
     for i, patch in @faulty key i {

@@ -32,7 +32,10 @@
   pointer-events: none;
 }
 
-.patch { display: grid; place-content: center; overflow: hidden; box-shadow: inset 0 0 0 1px var(--card); font-weight: 600; line-height: 1.1; text-align: center }
+.patch { display: grid; grid-template: subgrid / subgrid; overflow: hidden; box-shadow: inset 0 0 0 1px var(--card); font-weight: 600; line-height: 1.1; text-align: center }
+
+/* A label has its patch's color behind it, so that it can be read over a bug's hatching. */
+.patch-label { z-index: 1; place-self: center; padding-inline: 0.2rem; border-radius: 3px; background: inherit; pointer-events: none }
 
 /* Pins differ in shape and fill as well as in color. */
 .pin-spot { z-index: 1; display: flex; align-items: center; justify-content: center; pointer-events: none }

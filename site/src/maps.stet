@@ -17,17 +17,19 @@ pub view AnswerMap(rulebook: Rulebook) {
   />
 }
 
-// A map in the answers' colors, and its key. Its children are drawn over those colors.
+// A map in the answers' colors, and its key. Its children are drawn over those colors, and the
+// labels keep clear of the `marked` patches where they can.
 pub view ColoredMap(
   rulebook: Rulebook,
   flat: Plane,
   label: Str,
   on.hold: Int,
+  marked: [Patch] = [],
   children: view() = view() {},
 ) {
   <div class="colored-map">
     <MapFrame flat={flat} label={label} on.hold={on.hold(value)}>
-      <AnswerPatches rulebook={rulebook} flat={flat}/>
+      <AnswerPatches rulebook={rulebook} flat={flat} marked={marked}/>
       children()
     </MapFrame>
     <div class="answer-key" role="group" aria-label="Key to the colors">
@@ -36,7 +38,7 @@ pub view ColoredMap(
   </div>
 }
 
-view AnswerPatches(rulebook: Rulebook, flat: Plane) {
+view AnswerPatches(rulebook: Rulebook, flat: Plane, marked: [Patch]) {
   for i, patch in flat.patches(values => some(Text(rulebook.answer(values)))) key i {
     <Area
       class="patch"
@@ -44,7 +46,17 @@ view AnswerPatches(rulebook: Rulebook, flat: Plane) {
       style.--hue="{hue_of(rulebook, patch.label)}"
       data-tip="{extent_text(rulebook, flat, patch)}: {patch.label}"
     >
-      if has_room(flat, patch) { {patch.label} }
+      if has_room(flat, patch) {
+        clear = patch.parts_clear_of(marked).filter(part => has_room(flat, part))
+        place = clear.max_by(part => part.width * part.height) else patch
+        <span
+          class="patch-label"
+          style.grid-row="{place.corner.row - patch.corner.row + 1} / span {place.height}"
+          style.grid-column="{place.corner.column - patch.corner.column + 1} / span {place.width}"
+        >
+          {patch.label}
+        </span>
+      }
     </Area>
   }
 }

@@ -95,6 +95,32 @@ pub fn Patch.far_corner(self) -> Square {
   Square { column: @corner.column + @width - 1, row: @corner.row + @height - 1 }
 }
 
+// The rectangles of this patch that lie to the left of all the marks on it, to their right, above
+// them and below them.
+pub fn Patch.parts_clear_of(self, marks: [Patch]) -> List<Patch> {
+  (near, far) = (@corner, @far_corner())
+  var left = far.column, right = near.column, above = far.row, below = near.row
+  for mark in marks.filter(it => @overlaps(it)) {
+    left = min(left, mark.corner.column - 1)
+    right = max(right, mark.far_corner().column + 1)
+    above = min(above, mark.corner.row - 1)
+    below = max(below, mark.far_corner().row + 1)
+  }
+
+  parts = [
+    Patch { ..self, width: left - near.column + 1 },
+    Patch { ..self, corner: Square { ..near, column: right }, width: far.column - right + 1 },
+    Patch { ..self, height: above - near.row + 1 },
+    Patch { ..self, corner: Square { ..near, row: below }, height: far.row - below + 1 },
+  ]
+  parts.filter(part => part.width > 0 and part.height > 0)
+}
+
+fn Patch.overlaps(self, other: Patch) -> Bool {
+  max(@corner.column, other.corner.column) <= min(@far_corner().column, other.far_corner().column)
+    and max(@corner.row, other.corner.row) <= min(@far_corner().row, other.far_corner().row)
+}
+
 // The values to number along an axis: round ones, and the lowest if there's room for it.
 pub fn ticks(input: Input) -> List<Int> {
   step = [1, 2, 5].first_where(it => input.value_count() <= it * 14) else 10

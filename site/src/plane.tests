@@ -39,5 +39,18 @@ test "the patches cover each square once, with its own label" {
   expect covered.size == flat.columns() * flat.rows()
 }
 
+fn block(column: Int, row: Int, width: Int, height: Int) -> Patch {
+  Patch { corner: Square { column, row }, width, height, label: "" }
+}
+
+test "the clear parts of a patch are to each side of the marks that are on it" {
+  (patch, beside) = (block(2, 1, 6, 4), block(0, 0, 2, 9))
+  expect patch.parts_clear_of([block(4, 2, 1, 1), block(5, 3, 1, 1), beside])
+    == [block(2, 1, 2, 4), block(6, 1, 2, 4), block(2, 1, 6, 1), block(2, 4, 6, 1)]
+  expect patch.parts_clear_of([block(0, 0, 4, 9)]) == [block(4, 1, 4, 4)]
+  expect patch.parts_clear_of([patch]).is_empty()
+  expect patch.parts_clear_of([beside]).has(patch)
+}
+
 expect ticks(Input { name: "x", low: 1, high: 30 }) == [1, 5, 10, 15, 20, 25, 30]
 expect ticks(Input { name: "x", low: -1, high: 2 }) == [-1, 0, 1, 2]

@@ -77,6 +77,22 @@ test "the first three survivors are in full, and the others unfold" with scenari
   })
 }
 
+test "a label moves out from under a bug's hatching" with scenarios, test_tabs {
+  set_time_limit(2m)
+  play(() => {
+    tab = tiny_round().open_tab("/rounds/1")
+    tab.resize(1280, 2000)
+
+    // The bug covers the lower half of "Large".
+    tab.click("Rule 2 has Zone “2 or more” instead of “3 or more”")
+    hatching = tab.bounding_box(css(".folded .squares .faulty"))
+    expect tab.texts(css(".folded .patch-label")) == ["Small", "Large", "Far"]
+    for label in tab.bounding_boxes(css(".folded .patch-label")) {
+      expect not label.overlaps(hatching)
+    }
+  })
+}
+
 test "the caught bugs are listed rarest first, with their points" with scenarios, test_tabs {
   play(() => {
     tab = bos_results()

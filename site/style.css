@@ -31,6 +31,15 @@ h1, h2, h3, .story, .name, .stats dd, .void-notice { overflow-wrap: anywhere }
 
 .side-by-side { display: grid; grid-auto-columns: minmax(0, 1fr); grid-auto-flow: column; gap: 0.75rem }
 .editor { max-width: none; gap: 2rem }
+.workbench, .basics, .workbench section { display: grid; grid-template-columns: minmax(0, 1fr); align-items: start; gap: 2rem }
+.workbench section { gap: 0.75rem }
+.workbench section > * { margin-block: 0 }
+
+/* On a wide screen, the editor's map has a column of its own, and stays in sight beside the rules. */
+@media (min-width: 60rem) {
+  .workbench { grid-template-columns: minmax(0, 1fr) 23rem }
+  .preview { --map-height: min(19rem, 45dvh); grid-area: 1 / 2 / span 2; position: sticky; top: calc(var(--look-bars) + 1rem) }
+}
 
 .tiles { display: grid; grid-template-columns: repeat(auto-fit, minmax(min(14rem, 100%), 1fr)); gap: 1rem }
 .tile { display: grid; align-content: start; justify-content: start; gap: 0.25rem; padding: 1rem; border: 1px solid var(--border); border-radius: var(--radius); text-align: start }

@@ -27,14 +27,14 @@ view EditorScreen(id: Text) at "/drafts/{id}/edit" in Shell {
       router.push("/drafts/{id}")
     }
   >
-    <div class="halves">
-      <div>
+    <div class="workbench">
+      <div class="basics">
         <RoundFields sheet={edit @draft}/>
         <InputFields grid={edit @draft.grid}/>
       </div>
       <Preview rulebook={@rulebook}/>
+      <RuleFields grid={edit @draft.grid}/>
     </div>
-    <RuleFields grid={edit @draft.grid}/>
     if @rulebook is some(typed) { <Problems problems={problems(typed)}/> }
     <unsaved.Autosave name="plan"/>
     <footer>
@@ -66,7 +66,7 @@ view RoundFields(edit sheet: Draft<Sheet>) {
 }
 
 view Preview(rulebook: Rulebook?) {
-  <section>
+  <section class="preview">
     <h2>"Where each answer is given"</h2>
     if rulebook is some(typed) and is_small(typed) {
       <AnswerMap rulebook={typed}/>

@@ -40,6 +40,21 @@ test "a host writes a rulebook from scratch" with scenarios, test_tabs {
   })
 }
 
+test "on a wide screen, the map stays in sight beside the last rule" with scenarios, test_tabs {
+  set_time_limit(2m)
+  play(() => {
+    hal = new_host("hal")
+    tab = hal.open_tab("/drafts/{drafted(hal, Template.car_hire.plan()).id}/edit")
+    tab.resize(each(1024, 1440), 700)
+    tab.type("Rule 7: Answer", "Bargain")
+    tab.hover("Rule 7: Answer")
+    (map, field) = (tab.bounding_box(css(".colored-map")), tab.bounding_box("Rule 7: Answer"))
+    for box in [map, field] { expect box.y >= 0.0 and box.y + box.height <= 700.0 }
+    expect map.x >= field.x + field.width
+    expect tab.texts(css(".answer-key .answer")).has("Bargain")
+  })
+}
+
 test "removing an input removes its own conditions" with scenarios, test_tabs {
   play(() => {
     tab = editing_tiny()

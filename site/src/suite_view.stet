@@ -4,7 +4,7 @@ import extra/data_table
 import ../../share/rulebook { Rulebook }
 import ../../src/report { SuiteCase }
 import ./maps { ColoredMap, Spot }
-import ./plane { Plane }
+import ./plane { Plane, Square }
 import ./rulebook_table { AnswerChip, input_columns }
 import ./wording
 
@@ -42,6 +42,7 @@ view SuiteTable(rulebook: Rulebook, suite: List<SuiteCase>, label: Str) {
 
 view SuiteMap(rulebook: Rulebook, suite: [SuiteCase], label: Str) {
   var flat = Plane.through(rulebook, suite.first()?.values else [])
+  live squares = suite.filter_map(case => @flat.square_of(case.values))
   live elsewhere = suite.filter(case => @flat.square_of(case.values) is none)
 
   <ColoredMap rulebook={rulebook} flat={@flat} label={label} on.hold={@flat = @flat.holding(value)}>
@@ -50,6 +51,8 @@ view SuiteMap(rulebook: Rulebook, suite: [SuiteCase], label: Str) {
       <Spot class="suite-spot" square={square}>
         <span
           class="suite-pin"
+          class.crowded-before={has_neighbor(@squares, square, -1)}
+          class.crowded-after={has_neighbor(@squares, square, 1)}
           data-tip="Case {case.number}: {wording.values_text(rulebook, case.values)}"
         >
           "{case.number}"
@@ -63,4 +66,11 @@ view SuiteMap(rulebook: Rulebook, suite: [SuiteCase], label: Str) {
       "Slide {held.name} to see {if @elsewhere.size == 1 { "case" } else { "cases" }} {numbers}."
     </p>
   }
+}
+
+// Whether another square is a few columns away in this direction, where their pins could overlap.
+fn has_neighbor(squares: [Square], square: Square, direction: Int) -> Bool {
+  squares.any(
+    other => other.row == square.row and 1 <= (other.column - square.column) * direction <= 3
+  )
 }

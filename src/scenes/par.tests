@@ -94,3 +94,15 @@ test "with three inputs, the map says which cases the slider would show" with sc
     expect tab.texts(css(".suite-pin, .elsewhere")) == ["2", "3", "Slide Car class to see case 1."]
   })
 }
+
+test "pins on each side of a boundary don't cover each other" with scenarios, test_tabs {
+  set_time_limit(2m)
+  play(() => {
+    var plan = Template.blank.plan()
+    plan.rulebook.inputs[0].high = 100
+    hal = new_host("hal")
+    tab = hal.open_tab("/rounds/{opened(hal, plan)}?show=par")
+    pins = tab.bounding_boxes(css(".suite-pin"))
+    expect pins.size == 2 and pins[1].x - pins[0].x >= pins[0].width - 1.0
+  })
+}

@@ -46,9 +46,10 @@ h1, h2, h3, .story, .name, .stats dd, .void-notice { overflow-wrap: anywhere }
 button.tile:hover { border-color: var(--ring); background: var(--selected) }
 
 /* These tables are read across and down at once, so on a phone they shrink and stay tables. */
-.rulebook :is(th, td), .rulebook th *, .compact .name { white-space: normal }
+:is(.rulebook, .suite, .remarks) :is(th, td), :is(.rulebook, .suite, .standings) th *, .compact .name { white-space: normal }
 @media (max-width: 40rem) {
   .compact :is(th, td) { padding-inline: 0.25rem; font-size: 0.8125rem }
+  .standings .person { flex-wrap: wrap; row-gap: 0 }
   .compact .avatar, .leaders tr > :is(:nth-child(3), :nth-child(4)) { display: none }
 }
 

@@ -106,3 +106,19 @@ test "pins on each side of a boundary don't cover each other" with scenarios, te
     expect pins.size == 2 and pins[1].x - pins[0].x >= pins[0].width - 1.0
   })
 }
+
+test "a suite and the standings fit the screen, even on a phone" with scenarios, test_tabs {
+  set_time_limit(2m)
+  play(() => {
+    hal = new_host("hal")
+    _ = opened(hal, Template.car_hire.plan())
+    _ = joined("ann").send(Server.cases.send(1, [30, 2, 3], "Discount"))
+    (part, table) = each(("par", ".suite"), ("standings", ".standings"))
+    tab = hal.open_tab("/rounds/1?show={part}")
+    for width in [390, 1280] {
+      tab.resize(width, 800)
+      (frame, cells) = (tab.bounding_box(css(table)), tab.bounding_box(css("{table} table")))
+      expect cells.width <= frame.width + 1.0
+    }
+  })
+}

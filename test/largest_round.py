@@ -1,6 +1,6 @@
 #!/usr/bin/env python3
 """Plays the largest allowed rulebook on the built server, and checks each figure independently."""
-import itertools, random, tempfile
+import copy, itertools, random, tempfile
 from server import PASSWORD, Client, serving, signed_in, wait_for
 
 RANGES = [range(1, 51), range(1, 11), range(1, 11)]  # These have 5,000 combinations.
@@ -26,6 +26,49 @@ def answer(rulebook, values):
         if all(limits.get("low", v) <= v <= limits.get("high", v) for limits, v in pairs):
             return rule["answer"]
     return rulebook["otherwise"]
+
+
+def matched(rule):
+    pairs = zip(rule["conditions"], RANGES)
+    ends = [(it.get("low", r[0]), it.get("high", r[-1]), r) for it, r in pairs]
+    return itertools.product(*([v for v in r if low <= v <= high] for low, high, r in ends))
+
+
+def written_out(rulebook):
+    answers = dict.fromkeys(COMBINATIONS, rulebook["otherwise"])
+    for rule in reversed(rulebook["rules"]):
+        answers.update(dict.fromkeys(matched(rule), rule["answer"]))
+    return answers
+
+
+def short_suite(copies):
+    """The suite for these copies, which are by number, as NOTES.md describes it."""
+    right, tables = written_out(RULEBOOK), {n: written_out(book) for n, book in copies.items()}
+    exposed = {v: {n for n, table in tables.items() if table[v] != right[v]} for v in COMBINATIONS}
+
+    def missed_by(cases):
+        return set(copies).difference(*(exposed[v] for v in cases))
+
+    suite = []
+    while left := missed_by(suite):
+        suite.append(min(COMBINATIONS, key=lambda v: (-len(exposed[v] & left), v)))
+    for v in list(suite):
+        if not missed_by(other for other in suite if other != v):
+            suite.remove(v)
+    return [
+        dict(number=at + 1, values=list(v), answer=right[v], exposed=sorted(exposed[v]))
+        for at, v in enumerate(suite)
+    ]
+
+
+def possible_copies():
+    """In this rulebook, every slip changes some answer, and no two do so alike."""
+    for row, column in itertools.product(range(12), range(3)):
+        was = RULEBOOK["rules"][row]["conditions"][column]
+        for slip in [{}] + [{**was, end: was[end] + step} for end in was for step in (-1, 1)]:
+            altered = copy.deepcopy(RULEBOOK)
+            altered["rules"][row]["conditions"][column] = slip
+            yield altered
 
 
 def invite(admin, log, number):
@@ -54,6 +97,9 @@ def open_round(host):
     draft_id = host.call("drafts/create", template="blank")
     blank = host.call("drafts/one", id=draft_id)["plan"]
     host.call("drafts/save", id=draft_id, change={"was": sheet_of(blank), "now": sheet_of(PLAN)})
+    review = host.call("drafts/review", id=draft_id)
+    assert review["possible_faults"] == 180
+    assert review["suite_size"] == len(short_suite(dict(enumerate(possible_copies()))))
     return host.call("rounds/open", seen={"id": draft_id, "plan": PLAN})
 
 
@@ -74,6 +120,18 @@ def check(report, verdicts_by_name):
     worth = [10 + 5 * sum(i not in mine for mine in caught.values()) for i in range(30)]
     points = {name: sum(worth[i] for i in mine) for name, mine in caught.items()}
     assert {row["name"]: row["points"] for row in report["standings"]} == points
+
+    needed = {
+        name: max((verdict["number"] for verdict in verdicts if verdict["fresh"]), default=0)
+        for name, verdicts in verdicts_by_name.items()
+    }
+    assert {row["name"]: row["cases_needed"] for row in report["standings"]} == needed
+
+    numbered = dict(enumerate(copies, 1))
+    assert report["par_suite"] == short_suite(numbered)
+    me = next(row["name"] for row in report["standings"] if row["is_me"])
+    missed = {number: book for number, book in numbered.items() if number - 1 not in caught[me]}
+    assert report["mine"]["rest"] == short_suite(missed)
 
 
 def play(log):

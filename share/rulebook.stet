@@ -111,16 +111,37 @@ pub fn Rulebook.combination_count(self) -> Int {
 // Every allowed combination of values, in order. Only ask this of a rulebook that's small enough.
 pub fn Rulebook.combinations(self) -> List<Values> {
   claim every values in result { @allows(values) }
+  claim every values: Values {
+    if @allows(values) { result.has(values) }
+  }
 
   var found: List<Values> = [[]]
   for done, input in @inputs {
     invariant every values in found { are_within(@inputs[..done], values) }
+    invariant every values: Values {
+      if @allows(values) {
+        any it in found { it == values[..done] }
+      }
+    }
 
     var longer = List<Values>()
-    for start in found {
+    for extended, start in found {
       invariant every values in longer { are_within(@inputs[..done + 1], values) }
+      invariant every at in 0..extended {
+        every value in input.low..=input.high {
+          any it in longer { it == found[at] + [value] }
+        }
+      }
 
       for value in input.low..=input.high { longer.push(start + [value]) }
+    }
+
+    prove every values: Values {
+      if @allows(values) {
+        any it in longer { it == values[..done + 1] }
+      }
+    } by {
+      if @allows(values) { prove values[..done + 1] == values[..done] + [values[done]] }
     }
 
     found = longer

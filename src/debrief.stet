@@ -1,6 +1,6 @@
 // What each of a tester's cases did for them, once the faults are no secret.
-import ../share/fault { Case }
-import ../share/rulebook { Values }
+import ../share/fault { Case, Fault }
+import ../share/rulebook { Rulebook, Values }
 import ./scoring { Contest }
 
 // `would_expose` is how many faults the right answer would have caught, new or not.
@@ -14,6 +14,8 @@ pub data RemarkedCase { key number: Int, day: Int, values: Values, expected: Tex
 
 // Faults are numbered from 1, in the contest's order.
 pub fn remarked(contest: Contest, cases: [Case]) -> List<RemarkedCase> {
+  claim are_true(result, contest.rulebook, contest.faults, cases)
+
   List.filled_by(cases.size, at => {
     Case { values, expected, day } = cases[at]
     remark = remark_on(contest, cases[..at], cases[at])
@@ -22,6 +24,8 @@ pub fn remarked(contest: Contest, cases: [Case]) -> List<RemarkedCase> {
 }
 
 fn remark_on(contest: Contest, earlier: [Case], case: Case) -> Remark {
+  claim result.is_true_of(contest.rulebook, contest.faults, earlier, case)
+
   (rulebook, faults) = (contest.rulebook, contest.faults)
   showing = faults.count(fault => fault.shows_at(rulebook, case.values))
   if not case.is_right(rulebook) { return :wrong_answer(rulebook.answer(case.values), showing) }
@@ -35,4 +39,46 @@ fn remark_on(contest: Contest, earlier: [Case], case: Case) -> Remark {
   }
 
   if numbers.is_empty() { :nothing_new } else { :new_faults(numbers) }
+}
+
+// ## What's proved of the remarks
+
+pub spec fn are_true(
+  told: [RemarkedCase],
+  rulebook: Rulebook,
+  faults: [Fault],
+  cases: [Case],
+) -> Bool {
+  told.size == cases.size and every at, case in cases {
+    told[at].number == at + 1
+      and Case { values: told[at].values, expected: told[at].expected, day: told[at].day } == case
+      and told[at].remark.is_true_of(rulebook, faults, cases[..at], case)
+  }
+}
+
+spec fn Remark.is_true_of(
+  self,
+  rulebook: Rulebook,
+  faults: [Fault],
+  earlier: [Case],
+  case: Case,
+) -> Bool {
+  right = rulebook.answer(case.values)
+  match self {
+    :wrong_answer(answer, count) => case.expected != right
+      and answer == right
+      and count == faults.count(fault => fault.altered.answer(case.values) != right)
+    :exposed_nothing => case.expected == right
+      and every fault in faults { not case.catches(rulebook, fault) }
+    :nothing_new => (any fault in faults { case.catches(rulebook, fault) })
+      and every fault in faults { not is_new(rulebook, fault, earlier, case) }
+    :new_faults(numbers) => not numbers.is_empty() and every number: Int {
+      numbers.has(number)
+        == (1 <= number <= faults.size and is_new(rulebook, faults[number - 1], earlier, case))
+    }
+  }
+}
+
+spec fn is_new(rulebook: Rulebook, fault: Fault, earlier: [Case], case: Case) -> Bool {
+  case.catches(rulebook, fault) and every other in earlier { not other.catches(rulebook, fault) }
 }

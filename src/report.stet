@@ -93,6 +93,29 @@ export query of_round(user: User, db: State, number: Int) -> Report {
     every id: Text { are_listed(db, id, db.saved_cases(number, id), result.cases) }
   }
 
+  // Par's suite is for all the faults, and a tester's is for those that none of their cases catch.
+  claim if succeeds and db.rounds.row(number) is some(asked) {
+    is_suite_for(asked.plan.rulebook, result.faults, result.par_suite)
+  }
+
+  claim if succeeds {
+    (result.mine is not none) == (db.entries.row((number, user.id)) is not none)
+  }
+
+  claim if succeeds and db.rounds.row(number) is some(asked) and result.mine is some(mine) {
+    mine.is_true_of(asked.plan.rulebook, result.faults, db.saved_cases(number, user.id))
+  }
+
+  claim if succeeds {
+    every at, shown in result.faults { shown.number == at + 1 }
+  }
+
+  claim if succeeds and db.rounds.row(number) is some(asked) {
+    every row in result.standings {
+      scoring.needs(asked.plan.rulebook, planted, db.saved_cases(number, row.id), row.cases_needed)
+    }
+  }
+
   var contest = access.whole_contest(db, user, number)
   contest.faults.sort_by(reading_order)
   scores = access.find_round(db, number).closing?.scores else contest.scores()
@@ -109,9 +132,16 @@ export query of_round(user: User, db: State, number: Int) -> Report {
 // Gives the best first, and then goes by name.
 fn standings(db: State, user: User, contest: Contest, scores: [Score]) -> List<Standing> {
   claim are_ranked(scores, result)
+  claim every row in result { tester_needs(contest, row.id, row.cases_needed) }
 
   // An older round's scores don't have the cases needed, so they're counted here.
-  needed = Map.of(contest.entries, entry => (entry.tester_id, contest.cases_needed(entry.cases)))
+  var needed = Map<Text, Int>()
+  for entry in contest.entries {
+    invariant every id, count in needed { tester_needs(contest, id, count) }
+
+    needed[entry.tester_id] = contest.cases_needed(entry.cases)
+  }
+
   everyones = scores.map(score => score.merit())
   rows = scores.map(score => Standing {
     id: score.tester_id,
@@ -136,7 +166,9 @@ fn reading_order(fault: Fault) -> (Int, Int, Int, Int) {
 fn shown_faults(db: State, user: User, contest: Contest) -> List<ShownFault> {
   claim result.size == contest.faults.size
   claim every at, fault in contest.faults {
-    result[at].fault == fault and result[at].catchers.is_empty() == contest.is_survivor(fault)
+    result[at].number == at + 1
+      and result[at].fault == fault
+      and result[at].catchers.is_empty() == contest.is_survivor(fault)
   }
 
   var shown = List<ShownFault>()
@@ -186,14 +218,31 @@ fn numbers_caught_by(contest: Contest, case: Case) -> List<Int> {
 }
 
 fn debrief_for(user: User, contest: Contest, faults: [ShownFault]) -> Debrief? {
-  entry = try contest.entries.first_where(it => it.tester_id == user.id)
-  Debrief {
-    cases: debrief.remarked(contest, entry.cases),
-    rest: suite_for(contest.rulebook, faults.filter(shown => not shown.is_caught_by_me)),
+  proved require faults.size == contest.faults.size
+  proved require every at, shown in faults { shown.fault == contest.faults[at] }
+  claim (result is not none) == any entry in contest.entries { entry.tester_id == user.id }
+  claim if result is some(mine) {
+    any entry in contest.entries {
+      entry.tester_id == user.id and mine.is_true_of(contest.rulebook, faults, entry.cases)
+    }
   }
+
+  entry = try contest.entries.first_where(it => it.tester_id == user.id)
+  missed = faults.filter(shown => not scoring.is_caught(contest.rulebook, shown.fault, entry.cases))
+  mine = Debrief {
+    cases: debrief.remarked(contest, entry.cases),
+    rest: suite_for(contest.rulebook, missed),
+  }
+
+  prove identical(missed[..], missed_by(contest.rulebook, faults, entry.cases))
+  prove identical(faults.map(shown => shown.fault)[..], contest.faults[..])
+  prove mine.is_true_of(contest.rulebook, faults, entry.cases)
+  mine
 }
 
 fn suite_for(rulebook: Rulebook, faults: [ShownFault]) -> List<SuiteCase> {
+  claim is_suite_for(rulebook, faults, result)
+
   inputs = suite.short_suite(rulebook, faults.map(shown => copy shown.fault))
   List.filled_by(inputs.size, at => SuiteCase {
     number: at + 1,
@@ -219,6 +268,12 @@ spec fn are_ranked(scores: [Score], rows: [Standing]) -> Bool {
   }
 }
 
+spec fn tester_needs(contest: Contest, id: Str, count: Int) -> Bool {
+  any entry in contest.entries {
+    entry.tester_id == id and scoring.needs(contest.rulebook, contest.faults, entry.cases, count)
+  }
+}
+
 spec fn are_listed(db: State, tester_id: Str, cases: [Case], rows: [ShownCase]) -> Bool {
   every case in cases {
     any row in rows {
@@ -228,4 +283,36 @@ spec fn are_listed(db: State, tester_id: Str, cases: [Case], rows: [ShownCase]) 
         and row.expected == case.expected
     }
   }
+}
+
+// Every saved fault is real, by `State.rules`.
+spec fn is_suite_for(rulebook: Rulebook, faults: [ShownFault], cases: [SuiteCase]) -> Bool {
+  (every case in cases {
+    rulebook.allows(case.values)
+      and case.answer == rulebook.answer(case.values)
+      and case.exposed == faults.filter(shown => case.catches(shown)).map(shown => shown.number)
+  })
+    and (every shown in faults {
+      if shown.fault.is_real(rulebook) {
+        any case in cases { case.catches(shown) }
+      }
+    })
+    and every at in 0..cases.size {
+      any shown in faults {
+        every other in 0..cases.size { cases[other].catches(shown) == (other == at) }
+      }
+    }
+}
+
+spec fn SuiteCase.catches(self, shown: ShownFault) -> Bool {
+  shown.fault.altered.answer(@values) != @answer
+}
+
+spec fn Debrief.is_true_of(self, rulebook: Rulebook, faults: [ShownFault], sent: [Case]) -> Bool {
+  is_suite_for(rulebook, missed_by(rulebook, faults, sent), @rest)
+    and debrief.are_true(@cases, rulebook, faults.map(shown => shown.fault), sent)
+}
+
+spec fn missed_by(rulebook: Rulebook, faults: [ShownFault], sent: [Case]) -> [ShownFault] {
+  faults.filter(shown => not any case in sent { case.catches(rulebook, shown.fault) })
 }

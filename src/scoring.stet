@@ -62,6 +62,8 @@ fn Contest.score(self, entry: Entry, worths: [Int]) -> Score {
 
 // Counts the cases up to the last that caught a fault that none before it had.
 pub fn Contest.cases_needed(self, cases: [Case]) -> Size {
+  claim needs(@rulebook, @faults, cases, result)
+
   var needed: Size = 0
   for fault in @faults {
     first = cases.find_where(case => case.catches(@rulebook, fault)) else continue
@@ -106,10 +108,29 @@ spec fn Contest.earned_by(self, cases: [Case]) -> Int {
   @faults.sum(fault => if @exposes(cases, fault) { @rarity_points(fault) } else { 0 })
 }
 
+// Whether `count` runs up to and including the last case that caught something new.
+pub spec fn needs(rulebook: Rulebook, faults: [Fault], cases: [Case], count: Int) -> Bool {
+  0 <= count <= cases.size
+    and (count == 0 or catches_anew(rulebook, faults, cases, count - 1))
+    and every later in count..cases.size { not catches_anew(rulebook, faults, cases, later) }
+}
+
+spec fn catches_anew(rulebook: Rulebook, faults: [Fault], cases: [Case], at: Int) -> Bool {
+  any fault in faults {
+    cases[at].catches(rulebook, fault)
+      and every earlier in 0..at { not cases[earlier].catches(rulebook, fault) }
+  }
+}
+
 spec fn Contest.is_fair(self, entry: Entry, score: Score) -> Bool {
   score.tester_id == entry.tester_id
     and score.points == @earned_by(entry.cases)
     and score.caught == @faults.count(fault => @exposes(entry.cases, fault))
+    and if @ties == :shared {
+      score.tie_breaker == 0
+    } else {
+      needs(@rulebook, @faults, entry.cases, score.tie_breaker)
+    }
 }
 
 pub spec fn Score.beats(self, other: Score) -> Bool {
@@ -131,4 +152,17 @@ pub proof fn second_catch_earns_nothing(contest: Contest, cases: [Case], extra: 
   }
 
   claim contest.earned_by(cases + [extra]) == contest.earned_by(cases)
+}
+
+// Scores that were saved before they had a tie breaker keep the places and wins that they had.
+pub proof fn old_scores_go_by_points(scores: [Score], mine: Score) {
+  require mine.tie_breaker == 0 and every score in scores { score.tie_breaker == 0 }
+  claim every score in scores { score.beats(mine) == (score.points > mine.points) }
+  claim scores.count(it => it.beats(mine)) == scores.count(it => it.points > mine.points)
+}
+
+// However many cases it took, more points always come first.
+pub proof fn more_points_place_higher(scores: [Score], higher: Score, lower: Score) {
+  require scores.has(higher) and higher.points > lower.points
+  claim scores.count(it => it.beats(higher)) < scores.count(it => it.beats(lower))
 }

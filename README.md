@@ -1,6 +1,8 @@
 # Catch the Planted Bugs
 
-A weekly contest for testers, written in Stet. A host writes a small decision table, and the app makes secret copies of it, each with a boundary shifted or a condition dropped. Testers spend a few cases a day, and learn only how many copies each one exposed. When the host closes the round, rare catches score more, and each surviving bug is explained and drawn on a map of the inputs. NOTES.md has the rules in full.
+A weekly contest for testers, written in Stet. A host writes a small decision table, and the app makes secret copies of it, each with a boundary shifted or a condition dropped. Testers spend a few cases a day, and learn only how many copies each one exposed. When the host closes the round, rare catches score more, and each surviving bug is explained and drawn on a map of the inputs. Fewer cases win a tie, and each tester is shown what their cases did and what would have caught the rest. NOTES.md has the rules in full.
+
+A round's *par* is the size of a short suite that catches all its bugs. The app keeps taking the case that exposes most of those left, and then drops any that the others make needless. That suite has no case to spare, but **it isn't always the shortest.** So a tester can come in under par, the suite for the bugs that they missed can be longer than par, and a draft that isn't called easy may still have a shorter suite than it says.
 
 ## Who is trusted
 
@@ -24,7 +26,8 @@ Open http://127.0.0.1:8080, sign in, and go to Hosting, which has rulebooks to s
 For every change that the server can make to its data (src/state.stet):
 - Every faulty copy that's saved differs from its round's rulebook, and from each other copy, on some allowed input. It has one boundary moved by 1 or one condition dropped, and no other slip.
 - A round is closed with the scores that its saved cases earn against its saved faults, whichever days they were sent on. Each tester has one score, which counts each fault that they caught once, at 10 points and 5 more for each tester who missed it. A case with the wrong expected answer catches nothing.
-- An opened round's rulebook and faults never change, and nor do a closed round's cases or scores, even when it's voided or restored.
+- A score also has its tester's cases needed, if those settle the round's ties.
+- An opened round's rulebook, faults and rule for ties never change, and nor do a closed round's cases or scores, even when it's voided or restored.
 - Only a host opens a round. Only its own host closes it, or an admin once its days are up.
 - Testers only add cases in their own name, and never change or remove one. They do so within the day's limit, while the round is open, and never in a round that they host.
 - Only its author changes a draft.
@@ -39,7 +42,10 @@ For the calls that the page makes:
 - A tester is told just how many of the day's cases they have left.
 - Whoever may close a round isn't refused.
 - A report is refused just if there's no such round, or it's someone else's and hasn't closed. It has all the round's faults, and those that it shows as survivors are just the ones that no saved case catches.
-- A closed round's report has each saved score, with its place and whether it won. A report lists every saved case with its tester and its day.
+- A closed round's report has each saved score, with its place and whether it won. Those follow from the saved scores alone, by points and then by fewer cases needed. More points always place higher, and scores that were saved without cases needed go by points alone. A report lists every saved case with its tester and its day.
+- Each row of the standings has that tester's true cases needed. Every round that's opened now has fewer cases win a tie.
+- A report's par suite catches all the round's faults, and "To catch the rest" catches all that its reader's cases didn't. Each case there has allowed inputs, the right answer and the numbers of just those faults that it exposes, and is the only one to catch some fault. Which cases are chosen, and their order, is only tested.
+- A report has "Your round" just if its reader played. That lists all their cases in the order sent, each with a true remark.
 - An admin can void a round just if it's closed and isn't void, and restore it just if it's void. The reason is saved as it was sent.
 - The leaderboard lists just those who played in a closed round that isn't void, once each. Their points, rounds, wins and bugs are the totals of exactly those rounds.
 - A round counts as closed early just if its days weren't up. The day that its results name is only tested.
@@ -47,7 +53,7 @@ For the calls that the page makes:
 
 For secrecy (src/secrecy.stet), until a round closes, and for everyone but its host:
 - No reply or refusal depends on what other testers sent, or on how many cases. Who is playing is no secret.
-- None depends on the faults, beyond the two counts for each case that the caller has spent.
+- None depends on the faults, beyond the two counts for each case that the caller has spent. So none gives par away.
 - That covers sending a case, closing a round, and every query but the admin's list of people.
 - Sending a case saves nothing of it where they could see it.
 - Asking for a draft or its review tells nothing of anyone else's.
@@ -63,16 +69,18 @@ A change is refused if a new round doesn't have as many faults as its plan says,
 ## What's only tested
 
 - That the other calls give no secret away. src/access.tests plays a round with two different cases, and with two different sets of faults, and compares all that an outsider is sent. It does so on the first day, and beside a closed round on the fifth day and once the days are up. It compares two different drafts too, and offers a tester's cases to every other export.
-- Who the report says caught each fault, what it says each is worth, and which it says each case exposed. Also the host's standings before the close, the earlier rounds, a void round's notice, and the leaderboard's names, places and order. src/season.tests compares all those with a plain model, over 128 generated seasons of overlapping rounds.
+- Who the report says caught each fault, what it says each is worth, and which it says each case exposed. Also the host's places and points before the close, the earlier rounds, a void round's notice, and the leaderboard's names, places and order. src/season.tests compares all those with a plain model, over 128 generated seasons of overlapping rounds.
 - Races, in over a hundred timings and orders each, and lost replies, crashes and restarts.
-- The problems that keep a draft from opening, that a sound one does open, and the warning that one plants every bug.
+- The problems that keep a draft from opening, that a sound one does open, the warning that one plants every bug, how many cases catch every possible bug, and the warning that it's easy.
+- That a suite is the one that NOTES.md describes. src/suite.tests compares it with a plain model on generated rulebooks.
+- That rounds from before fewer cases won a tie keep their places and wins. test/old_rounds.py starts the server on a closed round and an open one that the older build saved.
 - Accounts, including that a +tag doesn't give a second one, that a free name is accepted, and that a joiner needs the right code to hear what's taken.
 - The whole page, including its explanations and maps. The scenes in src/scenes/ read its figures back. They also leave the editor with unsaved changes, and edit one draft in two tabs.
-- The largest rulebook, which test/largest_round.py plays on the built server against a model in Python. No test has more than a handful of testers. Measured by hand, the report of a round with 1,000 testers and 10,000 cases took 0.2 s and was under 2 MB. It's sent whole, so both grow with the cases.
+- The largest rulebook, which test/largest_round.py plays on the built server against a model in Python. No test has more than a handful of testers. Measured by hand, the report of a round with 1,000 testers and 10,000 cases took 0.3 s and was under 2 MB. It's sent whole, so both grow with the cases.
 
 ## Reading the code
 
-Start with share/rulebook.stet and share/fault.stet, which both sides use. In src/, planting.stet and scoring.stet are the game, state.stet is what's saved, and access.stet says who may see and do what. The page starts at site/src/app.stet.
+Start with share/rulebook.stet and share/fault.stet, which both sides use. In src/, planting.stet, scoring.stet and suite.stet are the game, state.stet is what's saved, and access.stet says who may see and do what. The page starts at site/src/app.stet.
 
 The page uses Stet's look, data tables, sortable list, tabs, dialogs, toasts, tooltips and icons. It leaves out these parts:
 - The data table's grid, for editing rules. They're dragged into order and saved as one form, and the sortable list doesn't suit a table.

@@ -12,3 +12,6 @@ test "a long list of names ends with a count of the rest" {
     expect roll_call(names) == "Ann, Bo, Cy, and 2 others"
   }
 }
+
+expect ties_text(:shared).contains("by points alone")
+expect bug_numbers([2, 13]) == "#2, #13"

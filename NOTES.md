@@ -3,10 +3,13 @@
 The screens call a faulty copy's fault a *bug*. The code calls it a *fault*, as the spec does.
 
 ## Open questions
-- **Does a wrong answer's remark count bugs that its tester already had?** Here it does. It gives all the
-  bugs that the right answer would have exposed, as "Copies exposed" does during play.
-- **Is a draft that asks for more bugs than it has room for told how many cases catch them all?** Here
-  it is, and it may be called easy, since that problem is in the number and not in the rulebook.
+- **May a round be handed to someone who has sent a case in it?** The ticket doesn't leave them out, but
+  rule 9 does, since they'd see the bugs and then close a round that scores them. Here it's refused, and
+  they aren't listed.
+- **May someone who has handed a round over play in it?** The ticket doesn't say, but they've seen its
+  bugs, so that would break rules 6 and 16. Here they can't, though it can be handed back to them.
+- **Does an admin who has handed a round over lose "Close the round" for good?** The ticket takes both
+  buttons from the old host. Here they can still close it once its days are up, as any admin can (rule 11).
 
 ## Rules that always hold
 1. Every faulty copy differs from the original on some allowed input.
@@ -17,9 +20,9 @@ The screens call a faulty copy's fault a *bug*. The code calls it a *fault*, as 
 6. Until a round closes, no tester sees its faults or another tester's cases.
 7. Nobody sends more cases in a day than the round allows, or any once it has ended or closed.
 8. A case is sent in its tester's own name, and is never changed or taken back.
-9. Nobody plays in a round that they host.
+9. Nobody plays in a round that they host or have hosted, and nobody hosts one that they've played in.
 10. Once a round is open, its rulebook and its faults never change. Once it's closed, nor do its points or places.
-11. Only a host opens a round, and only its own host closes it. An admin may too, once its days are up.
+11. Only a host opens a round, and only its current host closes it. An admin may too, once its days are up.
 12. Only its author sees or changes a draft.
 13. A round is scored on all of its cases, whichever day they were sent.
 14. A round has as many faults as its plan says.
@@ -31,13 +34,15 @@ The screens call a faulty copy's fault a *bug*. The code calls it a *fault*, as 
 20. While joining is by invitation only, nobody makes their own account.
 21. No change makes two accounts' names alike, even if both ask at once.
 22. Every suite that's shown catches all the bugs that it's for, with allowed inputs and right answers, and has no case to spare.
-23. Until a round closes, only its host sees its par or that suite.
+23. Until a round closes, only its current host sees its par or that suite.
+24. Only a round's current host hands it over, and only before it closes.
+25. Handing over changes nothing of a round's rulebook, bugs, days, rule for ties or cases.
 
 | Who | May see | May do |
 |-|-|-|
 | A visitor | The welcome screen, and whether anyone can join | Sign in, and join unless that's by invitation only |
 | A tester | Each round's rulebook, who is playing, their own cases and what those exposed, all of a closed round, and the leaderboard | Send cases |
-| A host | The same, their own drafts, and the faults and cases of their own rounds | Also write drafts, and open and close their own rounds. In other rounds they're a tester |
+| A host | The same, their own drafts, and for the rounds that they now host, the faults, the cases and the names of those who could take over | Also write drafts, open rounds, and close or hand over their own. In rounds that they've never hosted they're a tester |
 | An admin | What a host does, and everyone's email address. They see no more of an open round than a tester | Also invite people, give roles, disable accounts, choose who may join, close a round whose days are up, and void or restore a closed one |
 
 ## Other rules
@@ -47,7 +52,7 @@ The screens call a faulty copy's fault a *bug*. The code calls it a *fault*, as 
 - A draft can be saved with problems, such as a rule that can never apply, but can't be opened until they're mended.
 - A new draft starts at 2 cases a day for 5 days, whatever its template.
 - A draft that plants every fault that it has room for gets a warning, since testers can work them all out. It can still be opened.
-- Once a draft's rulebook has no problems, it shows the size of the short suite for every fault that it has room for. If a tester gets that many cases or more in all, the host is warned that the round is easy. It can still be opened.
+- Once a draft's rulebook has no problems, it shows the size of the short suite for every fault that it has room for, even if it asks for more faults than that. If a tester gets that many cases or more in all, the host is warned that the round is easy. It can still be opened.
 - On a wide screen, the editor's map stays in sight while rules are typed.
 - Unsaved changes to a draft stay on the host's device, even through a sign-out, until they press Save or Cancel.
 - It's a problem if two inputs' names, or two answers, differ only in capitals, in their spacing or in characters that aren't drawn.
@@ -57,7 +62,7 @@ The screens call a faulty copy's fault a *bug*. The code calls it a *fault*, as 
 - A case is refused, and costs nothing, if its inputs aren't allowed, its answer isn't in the rulebook, or its tester has already sent it or got those inputs right, on any day.
 - A catch scores 10 points, and 5 more for each tester who missed that fault. A tester is anyone who sent a case in the round.
 - A square on a bug's map has one pin, for the testers who did best there. The table of cases has everyone's.
-- Each colored map has a key to its answers. A bug's hatching never covers an answer's label.
+- Each colored map has a key to its answers, and up to seven answers have colors that are easy to tell apart. A bug's hatching never covers an answer's label.
 - The first three survivors are explained in full, and the others are folded, as caught bugs are.
 - A tester's "Cases needed" counts their cases, over all days and wrong ones too, up to the last that caught a fault new to them. It's 0 if they caught nothing.
 - A round's standings go by points, and then by fewer cases needed. Testers who are equal in both share a place. A round that was opened before that rule goes by points alone, whenever it closes. Each round tells its testers which it does.
@@ -65,7 +70,10 @@ The screens call a faulty copy's fault a *bug*. The code calls it a *fault*, as 
 - A *short suite* for some faults keeps taking the allowed inputs that expose most of those still left, and on a tie the lowest first input, then second, then third. It then goes from first to last, and drops each case that the others still there make needless. Each case shows only the numbers of the faults that the suite is for.
 - A round's *par* is the size of the short suite for its faults. The results have it as a headline, and the suite as a table and on the map.
 - A closed round, void or not, opens on "Your round" for anyone who played, unless the link names another tab. Anyone else gets "Bugs", even from a link to "Your round".
-- "Your round" lists a tester's cases as they were sent, each with its new bugs, "Nothing new", "Exposed nothing" or "Wrong answer". Then comes the short suite for the faults that they missed, or if there are none, how their cases needed compare with par.
+- "Your round" lists a tester's cases as they were sent, each with its new bugs, "Nothing new", "Exposed nothing" or "Wrong answer". A wrong answer's remark counts all the bugs that the right one would have exposed, even those that its tester already had. Then comes the short suite for the faults that they missed, or if there are none, how their cases needed compare with par.
+- Until a round is closed, even once its days are up, its host can hand it over, which takes effect at once. They choose by name among the other hosts and admins who aren't disabled, have accepted their invitation and haven't played in it. Anyone else is refused, with the reason. No email address is shown.
+- A round names its current host. If someone else opened it, its own screen adds "opened by" and that person's current name, also after the close.
+- Until the close, someone who has handed a round over sees its rulebook, and is told why they can't play.
 - The results of a round that was closed before its days were up say so, as in "Closed early, on day 2 of 5". That includes its last day.
 - Voiding takes a reason of up to 200 characters that isn't blank. It's refused for a round that isn't closed or is already void, and restoring is refused for one that isn't void.
 - A void round's results stay readable, under the reason and the current name of the admin who voided it. The earlier rounds say "Void" in place of its winners. Restoring it leaves no notice.
@@ -76,4 +84,4 @@ The screens call a faulty copy's fault a *bug*. The code calls it a *fault*, as 
 - An address can't join if it differs from another account's only in capitals or by a tag, which is the part from its first + up to the @. Disabled and invited accounts count. An admin may still invite such an address.
 - Someone who is joining hears that a name or a mailbox is taken only once they've entered the right code.
 - A site starts with "Anyone can join". Under "Invitation only", visitors are told to ask for an invitation, no code is mailed, and a code that was mailed earlier is refused.
-- Someone who stops being a host loses the use of their drafts, but still follows and closes the rounds that they opened.
+- Someone who stops being a host loses the use of their drafts, but still follows, closes and hands over the rounds that are theirs.

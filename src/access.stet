@@ -46,10 +46,16 @@ pub fn find_round(db: State, number: Int) -> Round {
 
 pub fn is_host_of(user: User, round: Round) -> Bool { round.host_id == user.id }
 
+pub fn may_play(user: User, round: Round) -> Bool { not round.was_ever_hosted_by(user.id) }
+
 pub fn round_to_play(db: State, user: User, number: Int) -> Round {
   round = find_round(db, number)
   if is_host_of(user, round) {
     fail calls.forbidden("You're hosting this round, so you can't play in it.")
+  }
+
+  if not may_play(user, round) {
+    fail calls.forbidden("You've hosted this round, so you can't play in it.")
   }
 
   round

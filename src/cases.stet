@@ -23,7 +23,7 @@ export query mine(user: User, db: State, now: Now, number: Int) -> Progress {
 
   // They're told that they have a case left just when `send` would give them a turn.
   claim if succeeds and db.rounds.row(number) is some(asked) {
-    (result.cases_left > 0) == (asked.host_id != user.id and has_turn(asked, sent, now))
+    (result.cases_left > 0) == (never_hosted(asked, user.id) and has_turn(asked, sent, now))
   }
 
   claim if succeeds and result.cases_left > 0 and db.rounds.row(number) is some(asked) {
@@ -34,7 +34,7 @@ export query mine(user: User, db: State, now: Now, number: Int) -> Progress {
   round = access.find_round(db, number)
   verdicts = access.own_verdicts(db, user, number)
   today = round.day_at(now)
-  is_playing = round.stage_at(now) == :open and not access.is_host_of(user, round)
+  is_playing = round.stage_at(now) == :open and access.may_play(user, round)
   sent_today = verdicts.count(verdict => verdict.day == today)
   Progress {
     verdicts,
@@ -56,7 +56,7 @@ export mutation send(
   spec earlier = (old db).saved_cases(number, user.id)
   claim succeeds
     == ((old db).rounds.row(number) is some(asked)
-      and asked.host_id != user.id
+      and never_hosted(asked, user.id)
       and has_turn(asked, earlier, old tx.now)
       and is_worth_a_turn(asked.plan.rulebook, earlier, values, expected))
 
@@ -110,6 +110,10 @@ fn check_case(rulebook: Rulebook, earlier: [Case], values: Values, expected: Ans
 }
 
 // ## When a case is taken
+
+spec fn never_hosted(round: Round, id: Str) -> Bool {
+  round.host_id != id and not round.former_host_ids.has(id)
+}
 
 spec fn has_turn(round: Round, earlier: [Case], now: Moment) -> Bool {
   round.stage_at(now) == :open

@@ -9,12 +9,22 @@ pub data Round {
   opened_at: Moment,
   closing: Closing? = none,
   ties: Ties = :shared,  // The default is for rounds that were opened before fewer cases won a tie.
+
+  // Everyone who has handed it over, once each. The first of them opened it.
+  former_host_ids: List<Text> = [],
 }
 
 pub data Closing { at: Moment, scores: List<Score> }
 
 // A round has `ended` if its days are up, but its host hasn't closed it yet.
 pub type Stage = open | ended | closed
+
+pub fn Round.opener_id(self) -> Text { @former_host_ids.first() else @host_id }
+
+// Whoever has hosted it has seen its faults.
+pub fn Round.was_ever_hosted_by(self, id: Str) -> Bool {
+  @host_id == id or @former_host_ids.has(id)
+}
 
 const day_length = 24h
 

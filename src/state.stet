@@ -42,7 +42,7 @@ pub type State {
   pub names: store.Table<Text, UserName, store.InMemory, NameIndexes> = store.Table(),
   pub drafts: store.Table<(Text, Text), Private<Plan>> = store.Table(),  // by author and id
 
-  // Both of these are by the round's number. Its faults belong to its host.
+  // Both of these are by the round's number. Its faults are saved under whoever opened it.
   pub rounds: store.Table<Int, Round, store.InMemory, RoundIndexes> = store.Table(),
   pub faults: store.Table<Int, Private<List<Fault>>> = store.Table(),
 
@@ -103,11 +103,19 @@ pub State is saved_state.Stored {
     kept_opening = tx.keeps_rule("only a host opens a round", opened_by_host(before, after, tx))
     proved require kept_opening
 
-    kept_rounds = tx.keeps_rule("a round only changes by closing", rounds_are_fixed(before, after))
+    kept_rounds =
+      tx.keeps_rule("a round only closes or changes hands", rounds_are_fixed(before, after))
     proved require kept_rounds
 
     kept_closing = tx.keeps_rule("a round is closed by its host", closed_by_host(before, after, tx))
     proved require kept_closing
+
+    kept_handing =
+      tx.keeps_rule("only its host hands a round over", handed_over_by_host(before, after, tx))
+    proved require kept_handing
+
+    kept_hosts = tx.keeps_rule("a round remembers its hosts", hosts_are_remembered(before, after))
+    proved require kept_hosts
 
     kept_faults = tx.keeps_rule("a round's faults never change", faults_are_fixed(before, after))
     proved require kept_faults
@@ -126,6 +134,10 @@ pub State is saved_state.Stored {
 
     kept_host_out = tx.keeps_rule("nobody plays their own round", hosts_sit_out(before, after))
     proved require kept_host_out
+
+    kept_tester_out =
+      tx.keeps_rule("nobody takes over a round they play", testers_do_not_take_over(before, after))
+    proved require kept_tester_out
 
     kept_limit = tx.keeps_rule("cases keep to the day's limit", within_limit(before, after, tx))
     proved require kept_limit

@@ -7,13 +7,16 @@ import ./round { Closing }
 import ./scoring { Score }
 
 // Hal has a draft, and hosts round 1, in which Bo has sent all three of the first day's cases.
-// Rounds 8 and 9 are closed, and 8 is void. Two old accounts are both called Di.
+// Hue opened round 7, and it has gone to Ida and then to Hal. Rounds 8 and 9 are closed, and 8 is
+// void. Two old accounts are both called Di.
 fn sample_state() -> State {
   var sample = State {}
   for id in ["di", "other di"] { sample.names.put(id, "Di") }
   sample.drafts.insert(("hal", "1"), Private("hal", Template.blank.plan()))
   for number in [1, 8, 9] { force_round(edit sample, number, "hal", one_fault()) }
   force_cases(edit sample, 1, "bo", [1, 1, 1])
+  force_round(edit sample, 7, "hue", one_fault())
+  force_hosts(edit sample, 7, ["hue", "ida"], "hal")
   for number in [8, 9] { force_close(edit sample, number, []) }
   force_void(edit sample, 8, "ivy")
   sample
@@ -30,6 +33,13 @@ fn force_round(edit db: State, number: Int, host_id: Str, fault: Fault) {
 
 fn force_close(edit db: State, number: Int, scores: List<Score>) {
   _ = db.rounds.update(number, round => { round.closing = Closing { at: Moment.epoch(), scores } })
+}
+
+fn force_hosts(edit db: State, number: Int, former_ids: List<Text>, host_id: Str) {
+  _ = db.rounds.update(number, round => {
+    round.former_host_ids = former_ids
+    round.host_id = host_id
+  })
 }
 
 fn force_void(edit db: State, number: Int, admin_id: Str) {
@@ -98,6 +108,10 @@ test "only a host opens a round, in their own name" {
   expect is_allowed("ivy", :host, db => force_round(edit db, 2, "ivy", one_fault()))
   expect not is_allowed("ivy", :host, db => force_round(edit db, 2, "hal", one_fault()))
   expect not is_allowed("ann", db => force_round(edit db, 2, "ann", one_fault()))
+  expect not is_allowed("ivy", :host, db => {
+    force_round(edit db, 2, "ivy", one_fault())
+    force_hosts(edit db, 2, ["hal"], "ivy")
+  })
 }
 
 test "an open round's plan and faults never change" {
@@ -143,6 +157,37 @@ test "a round is closed by its host, or by an admin once its days are up" {
   expect not is_allowed("ivy", :host, day: 8, db => force_close(edit db, 1, []))
 }
 
+test "only its current host hands a round over, and only before it closes" {
+  day = each(1, 8)
+  expect is_allowed("hal", day: day, db => force_hosts(edit db, 1, ["hal"], "ivy"))
+  expect not is_allowed("ivy", :admin, day: day, db => force_hosts(edit db, 1, ["hal"], "ivy"))
+  expect not is_allowed("hue", :host, db => force_hosts(edit db, 7, ["hue", "ida", "hal"], "hue"))
+  expect not is_allowed("hal", :admin, db => force_hosts(edit db, 9, ["hal"], "ivy"))
+}
+
+test "handing a round over changes nothing else of it" {
+  part = each("days", "start", "ties", "closing")
+  expect not is_allowed("hal", :host, db => {
+    force_hosts(edit db, 1, ["hal"], "ivy")
+    _ = db.rounds.update(1, round => match part {
+      "days" => round.plan.days = 9
+      "start" => round.opened_at = Moment.epoch() + 1h
+      "ties" => round.ties = :fewer_cases
+      else => round.closing = Closing { at: Moment.epoch(), scores: [] }
+    })
+  })
+}
+
+test "a round never forgets who opened it, or who has hosted it" {
+  expect is_allowed("hal", db => force_hosts(edit db, 7, ["hue", "ida", "hal"], each("ivy", "hue")))
+  expect not is_allowed("hal", db => force_hosts(edit db, 7, ["ida", "hue", "hal"], "ivy"))
+  expect not is_allowed("hal", db => force_hosts(edit db, 7, ["hue", each("ida", "hal")], "ivy"))
+}
+
+test "a round isn't handed to someone who has played in it" {
+  expect not is_allowed("hal", :host, db => force_hosts(edit db, 1, ["hal"], "bo"))
+}
+
 test "a closed round isn't scored again or reopened" {
   score = Score { tester_id: "bo", caught: 1, points: 10 }
   expect not is_allowed("hal", :admin, db => force_close(edit db, 9, [score]))
@@ -174,8 +219,12 @@ test "testers only add their own cases, and never change or remove one" {
   expect not is_allowed("bo", day: 2, db => force_cases(edit db, 1, "bo", [1, 1, 1, 2], weight: 3))
 }
 
-test "nobody plays their own round" {
+test "nobody plays a round that they host or have hosted" {
   expect not is_allowed("hal", :host, db => force_cases(edit db, 1, "hal", [1]))
+  expect is_allowed("ivy", :host, db => force_cases(edit db, 7, "ivy", [1]))
+  for id in ["hue", "ida"] {
+    expect not is_allowed(id, :host, db => force_cases(edit db, 7, id, [1]))
+  }
 }
 
 test "cases keep to the day's limit, and stop when the round does" {

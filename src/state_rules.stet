@@ -30,18 +30,37 @@ fn only_own_drafts(before: State, after: State, tx: Tx) -> Bool {
 // ## Rounds
 
 fn opened_by_host(before: State, after: State, tx: Tx) -> Bool {
-  after.rounds.all_new_values(
-    before.rounds,
-    round => round.host_id,
-    id => id == tx.user_id and tx.role >= Role.host.rank(),
-  )
+  after.rounds.all_changes(before.rounds, (_, old_round, new_round) => {
+    if old_round is not none { return true }
+    round = new_round else return true
+    round.host_id == tx.user_id and round.former_host_ids.is_empty() and tx.role >= Role.host.rank()
+  })
 }
 
 fn rounds_are_fixed(before: State, after: State) -> Bool {
   after.rounds.all_changes(before.rounds, (_, old_round, new_round) => {
     was = old_round else return true
     now = new_round else return false
-    was == now or was == Round { ..now, closing: none }
+    was == Round { ..now, closing: none }
+      or was == Round { ..now, host_id: was.host_id, former_host_ids: was.former_host_ids }
+  })
+}
+
+// Unlike closing, this is never for an admin to do.
+fn handed_over_by_host(before: State, after: State, tx: Tx) -> Bool {
+  after.rounds.all_changes(before.rounds, (_, old_round, new_round) => {
+    (some(was), some(now)) = (old_round, new_round) else return true
+    (now.host_id == was.host_id and now.former_host_ids == was.former_host_ids)
+      or (was.host_id == tx.user_id and was.closing is none)
+  })
+}
+
+fn hosts_are_remembered(before: State, after: State) -> Bool {
+  after.rounds.all_changes(before.rounds, (_, old_round, new_round) => {
+    (some(was), some(now)) = (old_round, new_round) else return true
+    now.opener_id() == was.opener_id()
+      and now.was_ever_hosted_by(was.host_id)
+      and was.former_host_ids.all(id => now.was_ever_hosted_by(id))
   })
 }
 
@@ -126,10 +145,17 @@ fn cases_are_added(before: State, after: State, tx: Tx) -> Bool {
 }
 
 fn hosts_sit_out(before: State, after: State) -> Bool {
-  after.entries.all_changes(
-    before.entries,
-    (key, _, _) => after.rounds.get(key.0)?.host_id != key.1,
-  )
+  after.entries.all_changes(before.entries, (key, _, _) => {
+    round = after.rounds.get(key.0) else return true
+    round.host_id != key.1 and not round.former_host_ids.has(key.1)
+  })
+}
+
+fn testers_do_not_take_over(before: State, after: State) -> Bool {
+  after.rounds.all_changes(before.rounds, (number, old_round, new_round) => {
+    (some(was), some(now)) = (old_round, new_round) else return true
+    now.host_id == was.host_id or not after.entries.has((number, now.host_id))
+  })
 }
 
 // The round is open, the newest case is dated today, and today doesn't have too many.

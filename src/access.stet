@@ -2,6 +2,7 @@
 // test the user themselves.
 import calls
 import server/backend { User }
+import server/members { Member }
 import server/private_rows { Private }
 import ../share/fault { Case }
 import ../share/plan { Plan }
@@ -76,6 +77,34 @@ pub fn round_to_close(db: State, user: User, number: Int, now: Moment) -> Round 
   if round.closing is not none { fail calls.invalid("This round is already closed.") }
   if not may_close(user, round, now) { fail calls.forbidden("Only its host can close this round.") }
   round
+}
+
+// This doesn't go by their role, so someone who has stopped being a host can still pass theirs on.
+pub fn may_hand_over(user: User, round: Round) -> Bool {
+  is_host_of(user, round) and round.closing is none
+}
+
+pub fn round_to_hand_over(db: State, user: User, number: Int) -> Round {
+  round = find_round(db, number)
+  if round.closing is not none { fail calls.invalid("This round is already closed.") }
+  if not may_hand_over(user, round) {
+    fail calls.forbidden("Only its host can hand this round over.")
+  }
+
+  round
+}
+
+// Why `host` can't hand their round to this member, or none if they can.
+pub fn bar_to_taking_over(db: State, host: User, number: Int, member: Member) -> Text? {
+  if member.id == host.id { return "You're already hosting this round." }
+  if member.role < Role.host.rank() { return "They aren't a host or an admin." }
+  if member.disabled { return "Their account is disabled." }
+  if member.invited { return "They haven't accepted their invitation." }
+  if db.entries.has((number, member.id)) {
+    return "They've played in this round, so they can't host it."
+  }
+
+  none
 }
 
 pub fn may_void_or_restore(user: User, round: Round) -> Bool {

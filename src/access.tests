@@ -1,17 +1,19 @@
 import calls
 import server/access_test { Customer }
-import server/scenarios { Reply, TestClient, anonymous, served_routes, wait }
+import server/scenarios { Reply, TestClient, anonymous, checkpoint, served_routes, wait }
 import server/two_worlds
 import ../share/plan { Plan }
 import ../share/samples { tiny_plan }
 import ../share/templates { Template }
-import ./account { joined, signed_in }
+import ./account { joined, mailed_code, signed_in }
 import ./cases { tiny_round, try_case }
 import ./drafts { SavedDraft, drafted }
+import ./handover
 import ./main { play }
 import ./people { id_of, invited, new_host }
 import ./rounds { opened }
 import ./report
+import ./reset
 import ./voiding
 
 // This fails if a user can see or change what's another's, or use what's only for admins. It finds
@@ -26,6 +28,9 @@ test "each route keeps users apart" with scenarios {
     :shared("/_calls/history/*"),
     // Anyone may play in any round.
     :shared_input("POST /_calls/cases/send", "number"),
+    // A round's host sees the other hosts' names, and may hand it to one of them.
+    :shared_reply("POST /_calls/handover/candidates"),
+    :shared_input("POST /_calls/handover/hand_over", "to"),
   ])
 }
 
@@ -47,6 +52,29 @@ test "only an admin can tell what a tester's email address is" with scenarios {
   })
 }
 
+test "a host can't tell the email address of someone who could take over" with scenarios {
+  set_time_limit(5m)
+  two_worlds.run(play, worlds => {
+    (admin, hal) = (signed_in("admin"), tiny_round())
+    _ = worlds.secretly_either(
+      owner: admin,
+      outsiders: [copy hal],
+      () => add_hue(admin, "hue"),
+      () => add_hue(admin, "hew"),
+    )
+
+    expect hal.send(Server.handover.candidates(1)).map(it => copy it.name) == ["Admin", "Hue"]
+    add_void_round(admin)
+    _ = hal.send(Server.cases.send(opened(admin, tiny_plan()), [4, 2], "Large"))
+  })
+}
+
+fn add_hue(admin: TestClient, mailbox: Str) -> Reply {
+  since = checkpoint()
+  admin.send(Server.people.invite("Hue", "{mailbox}@example.com", :host))
+  anonymous().post_call(Server.reset.set_password(mailed_code(mailbox, since), "her-own-password"))
+}
+
 // Without one, two_worlds has nothing to try restoring.
 fn add_void_round(admin: TestClient) {
   number = opened(admin, tiny_plan())
@@ -57,7 +85,7 @@ fn add_void_round(admin: TestClient) {
 test "only its author can tell what's in a draft" with scenarios {
   set_time_limit(5m)
   two_worlds.run(play, worlds => {
-    (hal, admin) = (new_host("hal"), signed_in("admin"))
+    (hal, admin) = (new_host("hal"), admin_with_examples())
     _ = worlds.secretly_either(
       owner: hal,
       outsiders: [copy admin],
@@ -65,6 +93,7 @@ test "only its author can tell what's in a draft" with scenarios {
       () => hal.post_call(Server.drafts.create(:parcels)),
     )
 
+    add_void_round(admin)
     _ = drafted(admin, tiny_plan())
   })
 }

@@ -10,16 +10,18 @@ import ./roles { Role }
 // Returns someone whom the admin has invited, and their account's id.
 pub fn invited(name: Str, role: Role = :tester) -> (TestClient, Text) {
   (admin, since) = (signed_in("admin"), checkpoint())
-  admin.send(Server.people.invite(name, "{name}@example.com", role))
+  admin.send(Server.people.invite(name, email_of(name), role))
   anonymous().send(Server.reset.set_password(mailed_code(name, since), "a-password"))
   (signed_in(name), id_of(admin, name))
 }
+
+fn email_of(name: Str) -> Text { "{name.lower_ascii()}@example.com" }
 
 pub fn new_host(name: Str) -> TestClient { invited(name, :host).0 }
 
 pub fn id_of(staff: TestClient, name: Str) -> Text {
   everyone = staff.send(Server.people.list())
-  copy (everyone.first_where(it => it.email == "{name}@example.com") else panic("not listed")).id
+  copy (everyone.first_where(it => it.email.lower_ascii() == email_of(name)) else panic("not listed")).id
 }
 
 test "an admin invites someone as a host, demotes them, and disables them"

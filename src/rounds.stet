@@ -13,12 +13,14 @@ import ./round { Closing, Round, Stage }
 import ./scoring { Ties }
 import ./state { State }
 
-// `ends_at` is when its last day ends, or once it's closed, when that was done.
+// `ends_at` is when its last day ends, or once it's closed, when that was done. `opened_by` is none
+// if its host opened it.
 pub data Summary {
   key number: Int,
   plan: Plan,
   ties: Ties,
   host: Text,
+  opened_by: Text?,
   is_mine: Bool,
   may_close: Bool,
   testers: List<Text>,
@@ -50,6 +52,11 @@ fn summarize(db: State, user: User, now: Moment, number: Int, round: Round) -> S
     plan: round.plan,
     ties: round.ties,
     host: account.name_of(db, round.host_id),
+    opened_by: if round.opener_id() == round.host_id {
+      none
+    } else {
+      account.name_of(db, round.opener_id())
+    },
     is_mine: access.is_host_of(user, round),
     may_close: access.may_close(user, round, now),
     testers: access.tester_ids(db, number).map(id => account.name_of(db, id)).sorted(),

@@ -5,6 +5,7 @@ import ./account
 import ./account_mail
 import ./cases
 import ./drafts
+import ./handover
 import ./history
 import ./people
 import ./report
@@ -25,6 +26,7 @@ pub fn add(edit router: backend.Router) {
   account.add_routes(edit router)
   cases.add_routes(edit router)
   drafts.add_routes(edit router)
+  handover.add_routes(edit router)
   history.add_routes(edit router)
   people.add_routes(edit router)
   report.add_routes(edit router)

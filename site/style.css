@@ -12,7 +12,7 @@ h1 { font-size: 2rem }
 h2 { font-family: var(--font-heading); font-size: 1.375rem }
 .flow section { border-top: 0 }
 .stats { margin-bottom: 1.25rem }
-h1, h2, h3, .story, .name, .stats dd, .void-notice { overflow-wrap: anywhere }
+h1, h2, h3, .eyebrow, .story, .name, .stats dd, .alert { overflow-wrap: anywhere }
 
 .brand { color: var(--primary-text); font-family: var(--font-heading); font-size: 1.125rem }
 .eyebrow { color: var(--primary-text); font-size: 0.75rem; font-weight: 600; letter-spacing: 0.06em; text-transform: uppercase }

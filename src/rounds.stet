@@ -22,7 +22,9 @@ pub data Summary {
   host: Text,
   opened_by: Text?,
   is_mine: Bool,
+  may_play: Bool,
   may_close: Bool,
+  may_hand_over: Bool,
   testers: List<Text>,
   stage: Stage,
   day: Int,
@@ -58,7 +60,9 @@ fn summarize(db: State, user: User, now: Moment, number: Int, round: Round) -> S
       account.name_of(db, round.opener_id())
     },
     is_mine: access.is_host_of(user, round),
+    may_play: access.may_play(user, round),
     may_close: access.may_close(user, round, now),
+    may_hand_over: access.may_hand_over(user, round),
     testers: access.tester_ids(db, number).map(id => account.name_of(db, id)).sorted(),
     stage: round.stage_at(now),
     day: round.day_at(now),

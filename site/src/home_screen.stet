@@ -55,8 +55,12 @@ view RoundCard(round: Summary) {
       </div>
     </div>
     <div class="standing">
-      if round.is_mine {
+      if round.is_mine and round.opened_by is none {
         <p>"You planted {wording.bugs(round.plan.fault_count)}."</p>
+      } else if round.is_mine {
+        <p>"It was handed to you, with {wording.bugs(round.plan.fault_count)}."</p>
+      } else if not round.may_play {
+        <p>"You've hosted it, so you can't play."</p>
       } else if @progress is some(mine) {
         <BugTally caught={mine.caught} planted={round.plan.fault_count}/>
         <p>

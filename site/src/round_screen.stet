@@ -3,9 +3,11 @@ import locale
 import widgets/dialog
 import ../../src/cases
 import ../../src/rounds { Summary }
+import ./handover_button { HandOverButton }
 import ./layout { Shell }
 import ./playing { Playing }
 import ./results { Part, Results }
+import ./rulebook_table { RulebookTable }
 import ./void_buttons { RestoreButton, VoidButton }
 
 view RoundScreen(number: Int, edit show: Part? = none) at "/rounds/{number}" in Shell {
@@ -15,13 +17,21 @@ view RoundScreen(number: Int, edit show: Part? = none) at "/rounds/{number}" in 
   <title>"Round {number}: {@round.plan.title}"</title>
   <header>
     <hgroup>
-      <p class="eyebrow">"Round {number} · hosted by {@round.host}"</p>
+      <p class="eyebrow">
+        "Round {number} · hosted by {@round.host}"
+        if @round.opened_by is some(opener) { " · opened by {opener}" }
+      </p>
       <h1>{@round.plan.title}</h1>
       <p class="story">{@round.plan.story}</p>
     </hgroup>
     <div class="row">
       <StageBadge round={@round}/>
-      if @round.may_close { <CloseButton round={@round}/> }
+      if @round.may_close {
+        <div class="row">
+          if @round.may_hand_over { <HandOverButton number={number}/> }
+          <CloseButton round={@round}/>
+        </div>
+      }
       if @round.may_void_or_restore {
         if @round.void_notice is none {
           <VoidButton number={number}/>
@@ -33,9 +43,24 @@ view RoundScreen(number: Int, edit show: Part? = none) at "/rounds/{number}" in 
   </header>
   if @round.stage == :closed or @round.is_mine {
     <Results round={@round} asked={edit @show}/>
-  } else {
+  } else if @round.may_play {
     <Playing round={@round} progress={@progress}/>
+  } else {
+    <HandedOver round={@round}/>
   }
+}
+
+// What a former host has until the round closes.
+view HandedOver(round: Summary) {
+  <p class="alert">
+    "You've hosted this round and seen its bugs, so you can't play in it. The results will be here once {round.host} closes it."
+  </p>
+  <div class="halves">
+    <section>
+      <h2>"The rulebook"</h2>
+      <RulebookTable rulebook={round.plan.rulebook}/>
+    </section>
+  </div>
 }
 
 view CloseButton(round: Summary) {

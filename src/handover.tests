@@ -19,6 +19,10 @@ pub data Cast {
 // Hal, Hue and Ida are hosts. Hal opens round 1 on "From scratch", and on its first day Ann catches
 // all three bugs and Bo catches two.
 pub fn hals_round() -> Cast {
+  hals_round_by(hal => { _ = opened(hal, Template.blank.plan()) })
+}
+
+pub fn hals_round_by(open: fn(TestClient)) -> Cast {
   cast = Cast {
     hal: new_host("Hal"),
     ida: new_host("Ida"),
@@ -28,7 +32,7 @@ pub fn hals_round() -> Cast {
     admin: signed_in("admin"),
   }
 
-  _ = opened(cast.hal, Template.blank.plan())
+  open(cast.hal)
   for (tester, score, expected) in [
     (cast.ann, 9, "Fail"),
     (cast.ann, 10, "Pass"),
@@ -58,7 +62,7 @@ pub fn hosts(reader: TestClient) -> (Text, Text?) {
 }
 
 // Each has a name, and then a place, points and cases needed.
-fn standings(reader: TestClient) -> List<Text> {
+pub fn standings(reader: TestClient) -> List<Text> {
   reader.send(Server.report.of_round(1)).standings
     .map(it => "{it.name} {it.place} {it.points} {it.cases_needed}")
 }

@@ -8,6 +8,7 @@ import ../share/samples { tiny_plan }
 import ./account { ask_to_join, joined, signed_in }
 import ./cases
 import ./drafts { drafted }
+import ./handover { hals_round, hosts }
 import ./main { play }
 import ./people
 import ./report
@@ -74,6 +75,49 @@ test "a draft that's opened from two tabs at once makes one round" with scenario
     expect race(() => host.post_call(opening), () => host.post_call(opening)) is (200, 404)
       | (404, 200)
     expect host.send(Server.rounds.current()).size == 1
+  })
+}
+
+test "of two hand-overs that race, one is refused, and the other's host has the round"
+    with scenarios {
+  set_time_limit(5m)
+  play(() => {
+    cast = hals_round()
+    calls_to = ["Hue", "Ida"].map(name => Server.handover.hand_over(1, cast.id(name)))
+    statuses = race(() => cast.hal.post_call(calls_to[0]), () => cast.hal.post_call(calls_to[1]))
+    expect statuses is (200, 403) | (403, 200)
+    expect hosts(cast.ann).0 == if statuses.0 == 200 { "Hue" } else { "Ida" }
+  })
+}
+
+test "a round whose hand-over races its close is the new host's and open, or neither"
+    with scenarios {
+  set_time_limit(5m)
+  play(() => {
+    cast = hals_round()
+    handing = Server.handover.hand_over(1, cast.id("Hue"))
+    statuses =
+      race(() => cast.hal.post_call(handing), () => cast.hal.post_call(Server.rounds.close(1)))
+    shown = cast.ann.send(Server.rounds.one(1))
+    expect (statuses, shown.host[..], shown.stage) is ((200, 403), "Hue", :open)
+      | ((400, 200), "Hal", :closed)
+  })
+}
+
+test "someone who sends a case as they're handed the round is its host or a tester, never both"
+    with scenarios {
+  set_time_limit(5m)
+  play(() => {
+    cast = hals_round()
+    handing = Server.handover.hand_over(1, cast.id("Hue"))
+    statuses = race(
+      () => cast.hal.post_call(handing),
+      () => cast.hue.post_call(Server.cases.send(1, [9], "Fail")),
+    )
+
+    shown = cast.ann.send(Server.rounds.one(1))
+    expect (statuses, shown.host[..], shown.testers.has("Hue")) is ((200, 403), "Hue", false)
+      | ((400, 200), "Hal", true)
   })
 }
 

@@ -1,6 +1,7 @@
 // Plays generated seasons on the server and on a plain model, and compares all that each person is
-// told. Rounds overlap, last for days, and are closed early, late or never. Some are voided. The
-// model is written from NOTES.md and share/samples.tests, and calls none of the app's code.
+// told. Rounds overlap, last for days, and are closed early, late or never. Some change hands,
+// and some are voided. The model is written from NOTES.md and share/samples.tests, and calls none
+// of the app's code.
 import random
 import sim
 import time
@@ -9,9 +10,10 @@ import ../share/plan { Plan }
 import ../share/samples { tiny_plan }
 import ./account { joined, signed_in }
 import ./cases
+import ./handover
 import ./history
 import ./main { play }
-import ./people { new_host }
+import ./people { id_of, new_host }
 import ./report
 import ./rounds { opened }
 import ./voiding
@@ -23,13 +25,14 @@ table Person | shown: Str {
   ann        | "ann"
   bo         | "bo"
   hal        | "hal"
+  ida        | "ida"
 }
 
 data Sent { tester: Person, day: Int, weight: Int, zone: Int, expected: Text }
 
-// Its times are in hours since the season began.
+// Its times are in hours since the season began. `hosts` has each of its hosts in turn.
 data ModelRound {
-  host: Person,
+  hosts: List<Person>,
   opened: Int,
   closed: Int? = none,
   is_void: Bool = false,
@@ -60,6 +63,8 @@ fn faults_at(weight: Int, zone: Int) -> List<Int> {
   [1, 2, 3, 4, 5, 6].filter(fault => shows[fault - 1])
 }
 
+fn ModelRound.host(self) -> Person { @hosts[@hosts.size - 1] }
+
 fn ModelRound.day(self, hour: Int) -> Int { (hour - @opened) / 24 + 1 }
 
 fn ModelRound.sent_by(self, person: Person) -> List<Sent> {
@@ -69,7 +74,7 @@ fn ModelRound.sent_by(self, person: Person) -> List<Sent> {
 fn ModelRound.testers(self) -> List<Person> { Person.all.filter(it => not @sent_by(it).is_empty()) }
 
 fn ModelRound.cases_left(self, person: Person, hour: Int) -> Int {
-  if person == @host or @closed is not none or @day(hour) > 7 { return 0 }
+  if @hosts.has(person) or @closed is not none or @day(hour) > 7 { return 0 }
   cases_per_day - @sent_by(person).count(it => it.day == @day(hour))
 }
 
@@ -81,7 +86,13 @@ fn ModelRound.is_repeat(self, case: Sent) -> Bool {
 }
 
 fn ModelRound.may_close(self, person: Person, hour: Int) -> Bool {
-  @closed is none and (person == @host or (person == :admin and @day(hour) > 7))
+  @closed is none and (person == @host() or (person == :admin and @day(hour) > 7))
+}
+
+fn ModelRound.may_hand_over(self, person: Person) -> Bool { @closed is none and person == @host() }
+
+fn ModelRound.candidates(self) -> List<Person> {
+  Person.all.filter(it => it is :admin | :hal | :ida and it != @host() and not @testers().has(it))
 }
 
 fn ModelRound.caught(self, person: Person) -> List<Int> {
@@ -144,7 +155,7 @@ fn names(people: [Person]) -> List<Text> { people.map(it => Text(it.shown)) }
 data Season { clients: List<TestClient>, rounds: List<ModelRound> = [], hour: Int = 0 }
 
 fn Season.open(edit self, host: Person) {
-  @rounds.push(ModelRound { host, opened: @hour })
+  @rounds.push(ModelRound { hosts: [host], opened: @hour })
   expect opened(@clients[Int(host)], Plan { ..tiny_plan(), cases_per_day }) == @rounds.size
 }
 
@@ -155,7 +166,7 @@ fn Season.send(edit self, number: Int, tester: Person, edit rng: random.Rng) {
   case = Sent { tester, day: round.day(@hour), weight, zone, expected }
   is_taken = round.cases_left(tester, @hour) > 0 and not round.is_repeat(case)
   reply = @clients[Int(tester)].post_call(Server.cases.send(number, [weight, zone], case.expected))
-  expect reply.status() == if is_taken { 200 } else if tester == round.host { 403 } else { 400 }
+  expect reply.status() == if is_taken { 200 } else if round.hosts.has(tester) { 403 } else { 400 }
   if is_taken { @rounds[number - 1].sent.push(case) }
 }
 
@@ -165,6 +176,16 @@ fn Season.close(edit self, number: Int, person: Person) {
   reply = @clients[Int(person)].post_call(Server.rounds.close(number))
   expect reply.status() == if is_allowed { 200 } else if round.closed is none { 403 } else { 400 }
   if is_allowed { @rounds[number - 1].closed = @hour }
+}
+
+fn Season.hand_over(edit self, number: Int, person: Person, to: Person) {
+  round = copy @rounds[number - 1]
+  is_allowed = round.may_hand_over(person) and round.candidates().has(to)
+  is_forbidden = round.closed is none and person != round.host()
+  id = id_of(@clients[Int(Person.admin)], to.name)
+  reply = @clients[Int(person)].post_call(Server.handover.hand_over(number, id))
+  expect reply.status() == if is_allowed { 200 } else if is_forbidden { 403 } else { 400 }
+  if is_allowed { @rounds[number - 1].hosts.push(to) }
 }
 
 fn Season.set_void(edit self, number: Int, person: Person, is_void: Bool) {
@@ -182,8 +203,8 @@ fn Season.set_void(edit self, number: Int, person: Person, is_void: Bool) {
 }
 
 fn Season.take_step(edit self, edit rng: random.Rng) {
-  (number, person) = (rng.between(1, @rounds.size), Person.all[rng.below(4)])
-  match rng.below(46) {
+  (number, person) = (rng.between(1, @rounds.size), Person.all[rng.below(5)])
+  match rng.below(52) {
     0 => {
       kill()
       start([])
@@ -197,6 +218,10 @@ fn Season.take_step(edit self, edit rng: random.Rng) {
     }
     11..=16 => @compare(person)
     17..=22 => @set_void(number, if rng.chance(0.7) { :admin } else { person }, rng.chance(0.6))
+    23..=28 => {
+      caller = if rng.chance(0.8) { @rounds[number - 1].host() } else { person }
+      @hand_over(number, caller, Person.all[rng.below(5)])
+    }
     else => @send(number, person, edit rng)
   }
 }
@@ -206,14 +231,13 @@ test "the server agrees with a plain model over a season" (seed: sim.Seed) with 
   play(() => {
     var rng = random.new(seed)
     var season = Season {
-      clients: [signed_in("admin"), joined("ann"), joined("bo"), new_host("hal")],
+      clients: [signed_in("admin"), joined("ann"), joined("bo"), new_host("hal"), new_host("ida")],
     }
 
     season.open(:hal)
     season.open(:admin)
-    for _ in 0..81 { season.take_step(edit rng) }
-    season.close(1, :hal)
-    season.close(2, :admin)
+    for _ in 0..92 { season.take_step(edit rng) }
+    for number in 1..=2 { season.close(number, season.rounds[number - 1].host()) }
     for person in Person.all { season.compare(person) }
     for _ in 0..4 {
       season.set_void(rng.between(1, 2), :admin, rng.chance(0.6))
@@ -227,6 +251,7 @@ test "the server agrees with a plain model over a season" (seed: sim.Seed) with 
 fn Season.compare(self, person: Person) {
   for number in 1..=@rounds.size {
     @compare_summary(number, person)
+    @compare_candidates(number, person)
     @compare_progress(number, person)
     @compare_report(number, person)
   }
@@ -238,6 +263,11 @@ fn Season.compare_summary(self, number: Int, person: Person) {
   round = @rounds[number - 1]
   told = @clients[Int(person)].send(Server.rounds.one(number))
   expect told.day == round.day(@hour) and told.testers == names(round.testers())
+  expect told.host == round.host().shown and told.is_mine == (person == round.host())
+  expect (told.opened_by else "")
+    == if round.hosts[0] == round.host() { "" } else { round.hosts[0].shown }
+  expect told.may_play == (not round.hosts.has(person))
+  expect told.may_hand_over == round.may_hand_over(person)
   expect told.may_close == round.may_close(person, @hour)
   expect hour_of(told.ends_at) == (round.closed else (round.opened + 7 * 24))
   expect told.may_void_or_restore == (person == :admin and round.closed is not none)
@@ -251,13 +281,23 @@ fn Season.compare_summary(self, number: Int, person: Person) {
     }
 }
 
+fn Season.compare_candidates(self, number: Int, person: Person) {
+  (round, asking) = (@rounds[number - 1], Server.handover.candidates(number))
+  if round.may_hand_over(person) {
+    expect @clients[Int(person)].send(asking).map(it => copy it.name) == names(round.candidates())
+  } else {
+    expect @clients[Int(person)].post_call(asking).status()
+      == if round.closed is none { 403 } else { 400 }
+  }
+}
+
 fn Season.compare_progress(self, number: Int, person: Person) {
   round = @rounds[number - 1]
   told = @clients[Int(person)].send(Server.cases.mine(number))
   expect told.caught == round.caught(person).size
   expect told.cases_left == round.cases_left(person, @hour)
 
-  has_more_days = person != round.host and round.closed is none and round.day(@hour) < 7
+  has_more_days = not round.hosts.has(person) and round.closed is none and round.day(@hour) < 7
   expect told.more_at.map(hour_of)
     == if has_more_days { some(round.opened + 24 * round.day(@hour)) } else { none }
 
@@ -272,7 +312,7 @@ fn Season.compare_progress(self, number: Int, person: Person) {
 
 fn Season.compare_report(self, number: Int, person: Person) {
   (round, asking) = (@rounds[number - 1], Server.report.of_round(number))
-  if round.closed is none and person != round.host {
+  if round.closed is none and person != round.host() {
     expect @clients[Int(person)].send(asking) fails e and e.kind is :forbidden
     return
   }

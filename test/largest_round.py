@@ -1,7 +1,7 @@
 #!/usr/bin/env python3
 """Plays the largest allowed rulebook on the built server, and checks each figure independently."""
 import copy, itertools, random, tempfile
-from server import PASSWORD, Client, serving, signed_in, wait_for
+from server import hand_over, invited, serving, signed_in
 
 RANGES = [range(1, 51), range(1, 11), range(1, 11)]  # These have 5,000 combinations.
 COMBINATIONS = list(itertools.product(*RANGES))
@@ -71,15 +71,6 @@ def possible_copies():
             yield altered
 
 
-def invite(admin, log, number):
-    tester, email = Client(), f"tester{number}@example.com"
-    admin.call("people/invite", name=f"Tester {number}", email=email, role="tester")
-    code = wait_for(log, r"/reset#([\w.-]+)", count=number)
-    tester.call("reset/set_password", code=code, password=PASSWORD)
-    tester.call("account/sign_in", email=email, password=PASSWORD)
-    return tester
-
-
 def sheet_of(plan):
     """The plan in the shape that the editor sends."""
     sheet = dict(plan)
@@ -140,13 +131,19 @@ def play(log):
 
     verdicts_by_name = {}
     for i in range(1, 5):
-        tester = invite(admin, log, i)
+        tester = invited(admin, log, i, f"Tester {i}", "tester")
         verdicts_by_name[f"Tester {i}"] = [
             tester.call("cases/send", number=number, values=v, expected=answer(RULEBOOK, v))
             for v in chance.sample(COMBINATIONS, 10)
         ]
 
-    admin.call("rounds/close", number=number)
+    longest_name = "\U0001F41B" * 100
+    host = invited(admin, log, 5, longest_name, "host")
+    before = admin.call("report/of_round", number=number)
+    hand_over(admin, number, longest_name)
+    assert host.call("report/of_round", number=number) == before
+
+    host.call("rounds/close", number=number)
     report = tester.call("report/of_round", number=number)
     check(report, verdicts_by_name)
 

@@ -3,9 +3,10 @@
 
 That build wrote old_rounds.tar.xz. It has two rounds of "From scratch" at 3 cases a day, and only
 the first is closed. In each, the testers sent the cases of `tied_round` in src/report.tests.
+The admin opened both, and here hands the second over.
 """
 import pathlib, tarfile, tempfile
-from server import serving, signed_in
+from server import hand_over, invited, serving, signed_in
 
 # As name, place, points and cases needed. That build gave the same places and points.
 STANDINGS = [
@@ -49,12 +50,18 @@ with tempfile.TemporaryDirectory() as folder:
     with tarfile.open(pathlib.Path(__file__).with_name("old_rounds.tar.xz")) as saved:
         saved.extractall(folder)
 
-    with serving(folder):
+    with serving(folder) as log:
         check_closed([1])
-        host = signed_in("admin")
+        admin = signed_in("admin")
+        check_report(admin, 2)
+        host = invited(admin, log, 1, "Hue", "host")
+        hand_over(admin, 2, "Hue")
         check_report(host, 2)
         host.call("rounds/close", number=2)
         check_closed([1, 2])
 
     with serving(folder):
         check_closed([1, 2])
+        rounds = [host.call("rounds/one", number=number) for number in (1, 2)]
+        hosts = [(it["host"], it.get("opened_by")) for it in rounds]
+        assert hosts == [("Admin", None), ("Hue", "Admin")]

@@ -37,6 +37,22 @@ def wait_for(log, pattern, count=1):
     raise AssertionError(f"the server never logged {pattern}")
 
 
+def invited(admin, log, count, name, role):
+    """Invites someone, who accepts and signs in. `count` says which of the log's links is theirs."""
+    email = f"invited{count}@example.com"
+    admin.call("people/invite", name=name, email=email, role=role)
+    code = wait_for(log, r"/reset#([\w.-]+)", count=count)
+    Client().call("reset/set_password", code=code, password=PASSWORD)
+    return signed_in(f"invited{count}")
+
+
+def hand_over(host, number, name):
+    """Hands a round to the only person who could take it, who has to have this name."""
+    [candidate] = host.call("handover/candidates", number=number)
+    assert candidate == {"id": candidate["id"], "name": name}
+    host.call("handover/hand_over", number=number, to=candidate["id"])
+
+
 @contextlib.contextmanager
 def serving(folder):
     """Runs the server in this folder, and gives the path of its log."""

@@ -53,10 +53,11 @@ button.tile:hover { border-color: var(--ring); background: var(--selected) }
   .compact .avatar, .leaders tr > :is(:nth-child(3), :nth-child(4)) { display: none }
 }
 
-/* Whatever stands for one of a rulebook's answers sets --hue. */
+/* Whatever stands for one of a rulebook's answers sets --hue and --depth. */
 .answer, .patch {
-  background: light-dark(oklch(0.91 0.065 var(--hue)), oklch(0.38 0.07 var(--hue)));
-  color: light-dark(oklch(0.33 0.08 var(--hue)), oklch(0.94 0.04 var(--hue)));
+  --chroma: calc(0.07 + 0.03 * var(--depth));
+  background: light-dark(oklch(calc(0.91 - 0.065 * var(--depth)) var(--chroma) var(--hue)), oklch(calc(0.37 + 0.065 * var(--depth)) var(--chroma) var(--hue)));
+  color: light-dark(oklch(0.28 0.07 var(--hue)), oklch(0.97 0.02 var(--hue)));
 }
 
 .answer { display: inline-block; padding: 0.05rem 0.55rem; border-radius: 6px; font-weight: 600 }

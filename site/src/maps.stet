@@ -1,7 +1,7 @@
 // Maps of a rulebook's inputs, on which each combination is a square.
 import ../../share/rulebook { Rulebook }
 import ./plane { Patch, Plane, Square, ticks }
-import ./rulebook_table { AnswerChip, hue_of }
+import ./rulebook_table { AnswerChip, color_of }
 import ./wording
 
 // Shows where each answer is given. The rulebook has to be small.
@@ -40,10 +40,12 @@ pub view ColoredMap(
 
 view AnswerPatches(rulebook: Rulebook, flat: Plane, marked: [Patch]) {
   for i, patch in flat.patches(values => some(Text(rulebook.answer(values)))) key i {
+    color = color_of(rulebook, patch.label)
     <Area
       class="patch"
       patch={patch}
-      style.--hue="{hue_of(rulebook, patch.label)}"
+      style.--hue="{color.hue}"
+      style.--depth="{color.depth}"
       data-tip="{extent_text(rulebook, flat, patch)}: {patch.label}"
     >
       if has_room(flat, patch) {

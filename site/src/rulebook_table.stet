@@ -52,11 +52,32 @@ fn lines(rulebook: Rulebook) -> List<Line> {
 
 // Each of a rulebook's answers has the same color wherever it's shown.
 pub view AnswerChip(rulebook: Rulebook, answer: Str) {
-  <span class="answer" style.--hue="{hue_of(rulebook, answer)}">{answer}</span>
+  live color = color_of(rulebook, answer)
+
+  <span class="answer" style.--hue="{@color.hue}" style.--depth="{@color.depth}">{answer}</span>
 }
 
-// Stepping by the golden angle keeps neighboring answers far apart, however many there are.
-pub fn hue_of(rulebook: Rulebook, answer: Str) -> Int {
-  position = rulebook.answers().find_where(it => it == answer) else 0
-  (240 + position * 137) % 360
+// `depth` goes from 0, which is closest to the page's own color, to 2.
+pub data AnswerColor { hue: Int, depth: Int }
+
+// Hue alone can't keep seven soft colors apart, so those that are near in hue differ in depth.
+// There's one for each of 12 rules and the last line, and the most distinct come first.
+const colors = [
+  AnswerColor { hue: 240, depth: 0 },  // blue
+  AnswerColor { hue: 17, depth: 0 },   // pink
+  AnswerColor { hue: 154, depth: 0 },  // green
+  AnswerColor { hue: 300, depth: 2 },  // purple
+  AnswerColor { hue: 100, depth: 1 },  // yellow
+  AnswerColor { hue: 45, depth: 2 },   // orange
+  AnswerColor { hue: 195, depth: 2 },  // teal
+  AnswerColor { hue: 340, depth: 1 },
+  AnswerColor { hue: 145, depth: 2 },
+  AnswerColor { hue: 250, depth: 2 },
+  AnswerColor { hue: 80, depth: 0 },
+  AnswerColor { hue: 0, depth: 2 },
+  AnswerColor { hue: 300, depth: 0 },
+]
+
+pub fn color_of(rulebook: Rulebook, answer: Str) -> AnswerColor {
+  colors[rulebook.answers().find_where(it => it == answer) else 0]
 }

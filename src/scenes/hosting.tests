@@ -172,3 +172,25 @@ test "each colored map has a key, which names a region that's too narrow for a l
     }
   })
 }
+
+test "each of Parcel post's seven answers has its own color, in the key and on the map"
+    with scenarios, test_tabs {
+  set_time_limit(2m)
+  play(() => {
+    tab = new_host("hal").open_tab("/drafts")
+    tab.click("Start Parcel post")
+    answers = tab.texts(css(".answer-key .answer"))
+    colors = answers.map(answer => color_at(tab, css(".answer-key .answer", text: answer)))
+    expect answers.size == 7 and Set.of(colors).size == 7
+    for at in [0, 5] {
+      expect color_at(tab, css(".patch", text: answers[at])) == colors[at]
+    }
+
+    expect [answers[0], answers[5]] == ["$4", "$30"]
+  })
+}
+
+fn color_at(tab: BrowserTab, target: Str) -> List<Text> {
+  style = tab.attribute(target, "style") else ""
+  style.split(';').list().map(it => Text(it.trim())).filter(it => it.starts_with("--")).sorted()
+}

@@ -2,13 +2,16 @@
 import calls
 import server/backend { Tx, User }
 import server/members { Member }
+import server/store
 import ./access
 import ./account
 import ./roles { Role }
 import ./round { Round }
 import ./state { database, State }
 
-pub data Candidate { key id: Text, name: Text }
+pub data Candidate { name: Text, key id: Text }
+
+pub Candidate is Ordered
 
 // Gives those who could take the round over, by name.
 export query candidates(user: User, number: Int) -> List<Candidate> {
@@ -28,11 +31,17 @@ pub fn candidates_among(everyone: [Member], db: State, user: User, number: Int) 
     }
   }
 
+  claim if succeeds {
+    identical(result[..], by_name(db.names, fit_ids(everyone, db, user, number)))
+  }
+
   _ = access.round_to_hand_over(db, user, number)
-  everyone
+  ids = everyone
     .filter(member => access.bar_to_taking_over(db, user, number, member) is none)
-    .map(member => Candidate { id: member.id, name: account.name_of(db, member.id) })
-    .sorted_by(candidate => candidate.name[..])
+    .map(member => copy member.id)
+
+  prove identical(ids[..], fit_ids(everyone, db, user, number))
+  ids.map(id => Candidate { id, name: account.name_of(db, id) }).sorted()
 }
 
 export mutation hand_over(user: User, edit db: State, edit tx: Tx, number: Int, to: Text) {
@@ -68,6 +77,18 @@ export mutation hand_over(user: User, edit db: State, edit tx: Tx, number: Int, 
 
 spec fn is_theirs_to_hand_over(db: State, user: User, number: Int) -> Bool {
   db.rounds.row(number) is some(round) and round.closing is none and round.host_id == user.id
+}
+
+pub spec fn fit_ids(everyone: [Member], db: State, user: User, number: Int) -> [Text] {
+  everyone.filter(member => is_fit(db, user, number, member)).map(member => copy member.id)
+}
+
+spec fn by_name(
+  names: store.Table<Text, state.UserName, store.InMemory, state.NameIndexes>,
+  ids: [Text],
+) -> [Candidate] {
+  opaque
+  ids.map(id => Candidate { id, name: names.row(id) else "" }).sorted()
 }
 
 spec fn is_fit(db: State, user: User, number: Int, member: Member) -> Bool {

@@ -21,7 +21,8 @@ pub fn new_host(name: Str) -> TestClient { invited(name, :host).0 }
 
 pub fn id_of(staff: TestClient, name: Str) -> Text {
   everyone = staff.send(Server.people.list())
-  copy (everyone.first_where(it => it.email.lower_ascii() == email_of(name)) else panic("not listed")).id
+  copy (everyone.first_where(it => it.email.lower_ascii() == email_of(name))
+    else panic("not listed")).id
 }
 
 test "an admin invites someone as a host, demotes them, and disables them"

@@ -5,6 +5,7 @@
 //
 // The server doesn't import this file, since package.stet forbids it some of these calls.
 import server/backend { Now, Tx, User }
+import server/members { Member }
 import server/private_rows { Private }
 import ../share/fault { Case, Fault }
 import ../share/rulebook { Answer, Values }
@@ -12,6 +13,7 @@ import ./account
 import ./cases
 import ./drafts
 import ./feedback
+import ./handover
 import ./history
 import ./report
 import ./rounds
@@ -158,6 +160,28 @@ pub fn report_of_round(a: State, b: State, user: User, number: Int) -> ProofOnly
   proof_only(if look_alike(a, b, user) { identical(from_a, from_b) })
 }
 
+// The query only fetches the accounts and the data, and passes them to this function.
+pub fn handover_candidates(
+  a: State,
+  b: State,
+  user: User,
+  everyone: [Member],
+  number: Int,
+) -> ProofOnly<Bool> fails nothing {
+  claim result
+
+  prove if look_alike(a, b, user) {
+    identical(
+      handover.fit_ids(everyone, a, user, number),
+      handover.fit_ids(everyone, b, user, number),
+    )
+  }
+
+  from_a = outcome(() => handover.candidates_among(everyone, a, user, number))
+  from_b = outcome(() => handover.candidates_among(everyone, b, user, number))
+  proof_only(if look_alike(a, b, user) { identical(from_a, from_b) })
+}
+
 pub fn history_past_rounds(a: State, b: State, user: User) -> ProofOnly<Bool> fails nothing {
   claim result
 
@@ -225,6 +249,22 @@ pub fn rounds_close(
   spec were_alike = look_alike(a, b, user)
   from_a = outcome(() => rounds.close(user, edit a, edit tx, number))
   from_b = outcome(() => rounds.close(user, edit b, edit tx, number))
+  proof_only(if were_alike { identical(from_a, from_b) })
+}
+
+pub fn handover_hand_over(
+  edit a: State,
+  edit b: State,
+  user: User,
+  edit tx: Tx,
+  number: Int,
+  to: Text,
+) -> ProofOnly<Bool> fails nothing {
+  claim result
+
+  spec were_alike = look_alike(a, b, user)
+  from_a = outcome(() => handover.hand_over(user, edit a, edit tx, number, to))
+  from_b = outcome(() => handover.hand_over(user, edit b, edit tx, number, to))
   proof_only(if were_alike { identical(from_a, from_b) })
 }
 

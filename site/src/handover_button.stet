@@ -6,7 +6,9 @@ pub view HandOverButton(number: Int) {
   var is_asking = false
 
   <button on.click={@is_asking = true}>"Hand over"</button>
-  if @is_asking { <HandOverDialog number={number} on.close={@is_asking = false}/> }
+  if @is_asking {
+    <HandOverDialog number={number} on.close={@is_asking = false}/>
+  }
 }
 
 view HandOverDialog(number: Int, on.close) {

@@ -1,12 +1,12 @@
 # Catch the Planted Bugs
 
-A weekly contest for testers, written in Stet. A host writes a small decision table, and the app makes secret copies of it, each with a boundary shifted or a condition dropped. Testers spend a few cases a day, and learn only how many copies each one exposed. When the host closes the round, rare catches score more, and each surviving bug is explained and drawn on a map of the inputs. Fewer cases win a tie, and each tester is shown what their cases did and what would have caught the rest. NOTES.md has the rules in full.
+A weekly contest for testers, written in Stet. A host writes a small decision table, and the app makes secret copies of it, each with a boundary shifted or a condition dropped. Testers spend a few cases a day, and learn only how many copies each one exposed. When the host closes the round, rare catches score more, and each surviving bug is explained and drawn on a map of the inputs. Fewer cases win a tie, and each tester is shown what their cases did and what would have caught the rest. A host who is going away can hand their round to another. NOTES.md has the rules in full.
 
 A round's *par* is the size of a short suite that catches all its bugs. The app keeps taking the case that exposes most of those left, and then drops any that the others make needless. That suite has no case to spare, but **it isn't always the shortest.** So a tester can come in under par, the suite for the bugs that they missed can be longer than par, and a draft that isn't called easy may still have a shorter suite than it says.
 
 ## Who is trusted
 
-Hosts and admins are trusted. A host sees their own round's bugs and closes it when they like, so they could help a friend. The results say if a round was closed early, and an admin can void it. Admins may play, though they can also void any closed round, disable a rival or invite a second account.
+Hosts and admins are trusted. A host sees their own round's bugs and closes it when they like, so they could help a friend. The results say if a round was closed early, and an admin can void it. Admins may play, though they can also void any closed round, disable a rival or invite a second account. A hand-over doesn't ask the new host, who then can't play in that round even if they pass it on.
 
 With open joining, two mailboxes still give two accounts, each with its own cases. So do two addresses that reach one inbox and differ by more than capitals or a +tag. To stop that, choose "Invitation only". Names have to differ, but a look-alike letter from another alphabet counts as a difference.
 
@@ -28,8 +28,9 @@ For every change that the server can make to its data (src/state.stet):
 - A round is closed with the scores that its saved cases earn against its saved faults, whichever days they were sent on. Each tester has one score, which counts each fault that they caught once, at 10 points and 5 more for each tester who missed it. A case with the wrong expected answer catches nothing.
 - A score also has its tester's cases needed, if those settle the round's ties.
 - An opened round's rulebook, faults and rule for ties never change, and nor do a closed round's cases or scores, even when it's voided or restored.
-- Only a host opens a round. Only its own host closes it, or an admin once its days are up.
-- Testers only add cases in their own name, and never change or remove one. They do so within the day's limit, while the round is open, and never in a round that they host.
+- Only a host opens a round. Only its current host closes it, or an admin once its days are up.
+- Only its current host hands a round over, only before it closes, and never to someone who has sent a case in it. That changes nothing else of the round, which never forgets who opened it or who has hosted it.
+- Testers only add cases in their own name, and never change or remove one. They do so within the day's limit, while the round is open, and never in a round that they host or have hosted.
 - Only its author changes a draft.
 - Only an admin voids a round, restores one, or changes who may join. A round is only voided once it's closed, and in that admin's own name.
 - No change gives an account a name like another's. Which names count as alike is only tested.
@@ -37,10 +38,12 @@ For every change that the server can make to its data (src/state.stet):
 For the calls that the page makes:
 - A rulebook answers by its first rule that matches, or else by its last line.
 - When a draft is saved, each condition goes to the input whose id it was sent with. That the editor sends the right ids is only tested.
-- A case is taken just if the round is open and someone else's, its tester has one left that day, its inputs and answer are in the rulebook, and on no day have they sent it or got those inputs right. It's saved as it was sent.
+- A case is taken just if the round is open, its tester has never hosted it and has one left that day, its inputs and answer are in the rulebook, and on no day have they sent it or got those inputs right. It's saved as it was sent.
 - A tester is told the true number of copies that each case exposed, and how many of those they hadn't caught on any day. Their total counts each fault once.
 - A tester is told just how many of the day's cases they have left.
 - Whoever may close a round isn't refused.
+- A hand-over succeeds just if the round is the caller's and isn't closed, and the person chosen is another host or admin who isn't disabled, has accepted their invitation and hasn't played in it. It makes them the host, and changes no fault, case or other round. A refusal changes nothing, and which reason it gives is only tested.
+- Of the accounts that it's given, the list to choose from has just those people, by id and name, and only that caller gets it. That it's given every account is only tested.
 - A report is refused just if there's no such round, or it's someone else's and hasn't closed. It has all the round's faults, and those that it shows as survivors are just the ones that no saved case catches.
 - A closed round's report has each saved score, with its place and whether it won. Those follow from the saved scores alone, by points and then by fewer cases needed. More points always place higher, and scores that were saved without cases needed go by points alone. A report lists every saved case with its tester and its day.
 - Each row of the standings has that tester's true cases needed. Every round that's opened now has fewer cases win a tie.
@@ -51,10 +54,10 @@ For the calls that the page makes:
 - A round counts as closed early just if its days weren't up. The day that its results name is only tested.
 - A round's faults are planted from a seed of 64 bits, which is drawn at random as it opens. That the planting makes use of every bit is only tested.
 
-For secrecy (src/secrecy.stet), until a round closes, and for everyone but its host:
+For secrecy (src/secrecy.stet), until a round closes, and for everyone but its current host:
 - No reply or refusal depends on what other testers sent, or on how many cases. Who is playing is no secret.
 - None depends on the faults, beyond the two counts for each case that the caller has spent. So none gives par away.
-- That covers sending a case, closing a round, and every query but the admin's list of people.
+- That covers sending a case, closing a round, handing one over, and every query but the admin's list of people. For the list of who could take over, it leaves out the line that fetches the accounts.
 - Sending a case saves nothing of it where they could see it.
 - Asking for a draft or its review tells nothing of anyone else's.
 
@@ -68,14 +71,14 @@ A change is refused if a new round doesn't have as many faults as its plan says,
 
 ## What's only tested
 
-- That the other calls give no secret away. src/access.tests plays a round with two different cases, and with two different sets of faults, and compares all that an outsider is sent. It does so on the first day, and beside a closed round on the fifth day and once the days are up. It compares two different drafts too, and offers a tester's cases to every other export.
-- Who the report says caught each fault, what it says each is worth, and which it says each case exposed. Also the host's places and points before the close, the earlier rounds, a void round's notice, and the leaderboard's names, places and order. src/season.tests compares all those with a plain model, over 128 generated seasons of overlapping rounds.
+- That the other calls give no secret away. src/access.tests plays a round with two different cases, and with two different sets of faults, and compares all that an outsider is sent. It does so on the first day, and beside a closed round on the fifth day and once the days are up. It compares two different drafts and two email addresses too, and offers a tester's cases to every other export.
+- Who the report says caught each fault, what it says each is worth, and which it says each case exposed. Also the host's places and points before the close, the earlier rounds, the names after "hosted by" and "opened by", a void round's notice, and the leaderboard's names, places and order. src/season.tests compares all those with a plain model, over 128 generated seasons of overlapping rounds.
 - Races, in over a hundred timings and orders each, and lost replies, crashes and restarts.
 - The problems that keep a draft from opening, that a sound one does open, the warning that one plants every bug, how many cases catch every possible bug, and the warning that it's easy.
 - That a suite is the one that NOTES.md describes. src/suite.tests compares it with a plain model on generated rulebooks.
-- That rounds from before fewer cases won a tie keep their places and wins. test/old_rounds.py starts the server on a closed round and an open one that the older build saved.
+- That rounds from before fewer cases won a tie keep their places and wins. test/old_rounds.py starts the server on a closed round and an open one that the older build saved, and hands the open one over.
 - Accounts, including that a +tag doesn't give a second one, that a free name is accepted, and that a joiner needs the right code to hear what's taken.
-- The whole page, including its explanations and maps. The scenes in src/scenes/ read its figures back. They also leave the editor with unsaved changes, and edit one draft in two tabs.
+- The whole page, including its explanations, maps and colors. The scenes in src/scenes/ read its figures back. They also leave the editor with unsaved changes, and edit one draft in two tabs.
 - The largest rulebook, which test/largest_round.py plays on the built server against a model in Python. No test has more than a handful of testers. Measured by hand, the report of a round with 1,000 testers and 10,000 cases took 0.3 s and was under 2 MB. It's sent whole, so both grow with the cases.
 
 ## Reading the code
@@ -86,6 +89,7 @@ The page uses Stet's look, data tables, sortable list, tabs, dialogs, toasts, to
 - The data table's grid, for editing rules. They're dragged into order and saved as one form, and the sortable list doesn't suit a table.
 - The diff view. It compares documents or files, and a bug is one cell, which a sentence says better.
 - The zoomable frame, for the maps. A click there chooses a square, and exact values can be typed.
+- The combobox, for choosing a new host. There are few enough for a plain select, and it goes by an option's label, which two older accounts may share.
 - The range slider, for a rule's limits. Either limit can be left blank, which a thumb can't show.
 
 The People screen keeps the starter's list.

@@ -184,6 +184,15 @@ test "someone who is no longer a host hands over a round whose days are up" with
   })
 }
 
+test "a host who has been disabled can't hand their round over" with scenarios {
+  play(() => {
+    cast = hals_round()
+    cast.admin.send(Server.people.set_disabled(cast.id("Hal"), true))
+    expect cast.hand(cast.hal, "Hue") fails e and e.kind is :signed_out
+    expect hosts(cast.ann) == ("Hal", none)
+  })
+}
+
 test "a host who has played in a round can't take that one over" with scenarios {
   play(() => {
     cast = hals_round()

@@ -8,7 +8,7 @@ A round's *par* is the size of a short suite that catches all its bugs. The app 
 
 Hosts and admins are trusted. A host sees their own round's bugs and closes it when they like, so they could help a friend. The results say if a round was closed early, and an admin can void it. Admins may play, though they can also void any closed round, disable a rival or invite a second account. A hand-over doesn't ask the new host, who then can't play in that round even if they pass it on.
 
-With open joining, two mailboxes still give two accounts, each with its own cases. So do two addresses that reach one inbox and differ by more than capitals or a +tag. To stop that, choose "Invitation only". Names have to differ, but a look-alike letter from another alphabet counts as a difference.
+With open joining, two mailboxes still give two accounts, each with its own cases. So do two addresses that reach one inbox and differ by more than capitals or a +tag. To stop that, choose "Invitation only". Names have to differ, but a look-alike letter from another alphabet counts as a difference. So, for now, do a few characters that aren't drawn (REVIEWS.md).
 
 ## Starting it
 
@@ -23,47 +23,55 @@ Open http://127.0.0.1:8080, sign in, and go to Hosting, which has rulebooks to s
 
 ## What's proved
 
+The proofs are about what the server saves and replies. How the page shows it is only tested. A *fault* is what the screens call a bug.
+
 For every change that the server can make to its data (src/state.stet):
-- Every faulty copy that's saved differs from its round's rulebook, and from each other copy, on some allowed input. It has one boundary moved by 1 or one condition dropped, and no other slip.
-- A round is closed with the scores that its saved cases earn against its saved faults, whichever days they were sent on. Each tester has one score, which counts each fault that they caught once, at 10 points and 5 more for each tester who missed it. A case with the wrong expected answer catches nothing.
-- A score also has its tester's cases needed, if those settle the round's ties.
-- An opened round's rulebook, faults and rule for ties never change, and nor do a closed round's cases or scores, even when it's voided or restored.
+- Every faulty copy differs from its round's rulebook, and from each other copy, on some allowed input. It has one boundary moved by 1 or one condition dropped, and no other slip.
+- When a round closes, each tester gets one score, from all their cases on all days. Each fault that they caught counts once, at 10 points and 5 more for each tester who missed it. A case with the wrong expected answer catches nothing.
+- If fewer cases win the round's ties, each score is saved with its tester's true *cases needed*: their cases up to the last that caught something new.
+- An opened round's rulebook, faults and rule for ties never change. Nor do a closed round's cases or scores, even when it's voided or restored.
 - Only a host opens a round. Only its current host closes it, or an admin once its days are up.
-- Only its current host hands a round over, only before it closes, and never to someone who has sent a case in it. That changes nothing else of the round, which never forgets who opened it or who has hosted it.
+- Only its current host hands a round over, only before it closes, and never to someone who has sent a case in it. Nothing else of the round changes, and it remembers who has hosted it.
 - Testers only add cases in their own name, and never change or remove one. They do so within the day's limit, while the round is open, and never in a round that they host or have hosted.
 - Only its author changes a draft.
 - Only an admin voids a round, restores one, or changes who may join. A round is only voided once it's closed, and in that admin's own name.
-- No change gives an account a name like another's. Which names count as alike is only tested.
+- No change gives an account a name that the app counts as another's. Which names count as the same is only tested, and some that look the same get through (REVIEWS.md).
 
-For the calls that the page makes:
+For opening and playing a round:
 - A rulebook answers by its first rule that matches, or else by its last line.
-- When a draft is saved, each condition goes to the input whose id it was sent with. That the editor sends the right ids is only tested.
-- A case is taken just if the round is open, its tester has never hosted it and has one left that day, its inputs and answer are in the rulebook, and on no day have they sent it or got those inputs right. It's saved as it was sent.
-- A tester is told the true number of copies that each case exposed, and how many of those they hadn't caught on any day. Their total counts each fault once.
-- A tester is told just how many of the day's cases they have left.
-- Whoever may close a round isn't refused.
-- A hand-over succeeds just if the round is the caller's and isn't closed, and the person chosen is another host or admin who isn't disabled, has accepted their invitation and hasn't played in it. It makes them the host, and changes no fault, case or other round. A refusal changes nothing, and which reason it gives is only tested.
-- Of the accounts that it's given, the list to choose from has just those people, by id and name, and only that caller gets it. That it's given every account is only tested.
-- A report is refused just if there's no such round, or it's someone else's and hasn't closed. It has all the round's faults, and those that it shows as survivors are just the ones that no saved case catches.
-- A closed round's report has each saved score, with its place and whether it won. Those follow from the saved scores alone, by points and then by fewer cases needed. More points always place higher, and scores that were saved without cases needed go by points alone. A report lists every saved case with its tester and its day.
-- Each row of the standings has that tester's true cases needed. Every round that's opened now has fewer cases win a tie.
-- A report's par suite catches all the round's faults, and "To catch the rest" catches all that its reader's cases didn't. Each case there has allowed inputs, the right answer and the numbers of just those faults that it exposes, and is the only one to catch some fault. Which cases are chosen, and their order, is only tested.
-- A report has "Your round" just if its reader played. That lists all their cases in the order sent, each with a true remark.
-- An admin can void a round just if it's closed and isn't void, and restore it just if it's void. The reason is saved as it was sent.
-- The leaderboard lists just those who played in a closed round that isn't void, once each. Their points, rounds, wins and bugs are the totals of exactly those rounds.
-- A round counts as closed early just if its days weren't up. The day that its results name is only tested.
+- When the editor's grid is turned into a rulebook, each condition goes to the input that it names. The rest of saving a draft is only tested, including loading the grid and merging two tabs' edits.
 - A round's faults are planted from a seed of 64 bits, which is drawn at random as it opens. That the planting makes use of every bit is only tested.
+- In every new round, fewer cases win a tie.
+- A case is taken if, and only if, the round is open, its tester has never hosted it and has a case left that day, its inputs and answer are in the rulebook, and it isn't a repeat. A repeat is a case that they've already sent, or inputs that they've already got right. It's saved as it was sent.
+- A tester is told the true number of copies that each case exposed, how many of those were new to them, and how many of the day's cases they have left. Their total counts each fault once.
+
+For handing over, closing and voiding:
+- A round's host can hand it over until it closes, to any other host or admin who isn't disabled, has accepted their invitation and hasn't played in it. That person becomes its host, and no fault, case or other round changes. Every other hand-over is refused and changes nothing. The reason given is only tested.
+- Only the round's host gets the list to choose from, and everyone on it could take the round. That nobody is missing from it is only tested.
+- Whoever may close a round isn't refused.
+- A round counts as closed early if, and only if, its saved closing time is before its days were up. That the true time is saved, and that the results then say "Closed early" with the right day, is only tested.
+- An admin can void any closed round that isn't void, and restore any that is. The reason is saved as it was sent.
+
+For a round's results, and the leaderboard:
+- Everyone gets a closed round's results, and only its current host gets them sooner.
+- They have all the round's faults. The survivors are exactly those that no case caught.
+- They list every case, with its tester and its day.
+- A closed round's standings have each saved score, with the right place and whether it won. Places go by points and then by fewer cases needed, or in older rounds by points alone. Each row has its tester's true cases needed.
+- The par suite catches all the round's faults, and "To catch the rest" catches all that its reader missed. Each of their cases has allowed inputs and the right answer, says truly which of those faults it exposes, and is the only one to catch some fault. Which cases are chosen, and their order, is only tested.
+- Those who played get "Your round", and nobody else does. It lists all their cases in the order sent, each with a true remark.
+- The leaderboard lists everyone who played in a closed round that isn't void, once each, and nobody else. Their points, rounds, wins and bugs are the totals of exactly those rounds.
+- Rows of the standings and the leaderboard are proved by account. The name on each row is only tested.
 
 For secrecy (src/secrecy.stet), until a round closes, and for everyone but its current host:
 - No reply or refusal depends on what other testers sent, or on how many cases. Who is playing is no secret.
-- None depends on the faults, beyond the two counts for each case that the caller has spent. So none gives par away.
-- That covers sending a case, closing a round, handing one over, and every query but the admin's list of people. For the list of who could take over, it leaves out the line that fetches the accounts.
-- Sending a case saves nothing of it where they could see it.
-- Asking for a draft or its review tells nothing of anyone else's.
+- None depends on the faults, beyond the two counts for each case that the caller has spent. So none gives par away. That goes for former hosts too, though they saw the faults and the cases while the round was theirs.
+- Those two rules cover sending a case, closing a round, handing one over, and every query but the admin's list of people. For the list of who could take over, they leave out fetching the accounts.
+- Sending a case saves nothing of it where another tester could see it.
+- Asking for a draft or its review tells nothing of anyone else's. For a host's list of drafts, that's only tested.
 
-The faults, cases and drafts are also private tables, and the compiler checks that only the four functions listed in src/main.stet look inside them. It also checks that a reply can only get the faults, or others' cases, by way of four exports that the proof covers. No other code in the server may call those four, or discard a change and still reply (package.stet). So a new export can't get a verdict and then undo the case that paid for it, whichever file it's in.
+The faults, cases and drafts are also private tables, and the compiler checks that only the four functions listed in src/main.stet look inside them. One of those reads only rows that are saved under the caller, as a round's faults are under whoever opened it. Apart from that, a reply can only get the faults, or others' cases, by way of four exports that the proof covers. No other code in the server may call those exports, or discard a change and still reply (package.stet). So a new export can't get a verdict and then undo the case that paid for it.
 
-The proofs take the word of Stet's libraries for how rows are saved and who is signed in. They say nothing of a call that panics, of how long a reply takes, or of rows that another release saved.
+The proofs take the word of Stet's libraries for how rows are saved and who is signed in. "Host" and "admin" mean an account with that role, and that only an admin gives roles is only tested. The proofs say nothing of a call that panics, of how long a reply takes, or of rows that another release saved.
 
 ## What's checked as it runs
 
@@ -72,7 +80,7 @@ A change is refused if a new round doesn't have as many faults as its plan says,
 ## What's only tested
 
 - That the other calls give no secret away. src/access.tests plays a round with two different cases, and with two different sets of faults, and compares all that an outsider is sent. It does so on the first day, and beside a closed round on the fifth day and once the days are up. It compares two different drafts and two email addresses too, and offers a tester's cases to every other export.
-- Who the report says caught each fault, what it says each is worth, and which it says each case exposed. Also the host's places and points before the close, the earlier rounds, the names after "hosted by" and "opened by", a void round's notice, and the leaderboard's names, places and order. src/season.tests compares all those with a plain model, over 128 generated seasons of overlapping rounds.
+- Who the results say caught each fault, what each is worth, and which faults each case exposed. Also the host's places and points before the close, the earlier rounds, the names after "hosted by" and "opened by", a void round's notice, and the leaderboard's names, places and order. src/season.tests compares all those with a plain model, over 128 generated seasons of overlapping rounds.
 - Races, in over a hundred timings and orders each, and lost replies, crashes and restarts.
 - The problems that keep a draft from opening, that a sound one does open, the warning that one plants every bug, how many cases catch every possible bug, and the warning that it's easy.
 - That a suite is the one that NOTES.md describes. src/suite.tests compares it with a plain model on generated rulebooks.

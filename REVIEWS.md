@@ -44,3 +44,39 @@ All of this was on the built server and in Chromium, or in scenes, and found not
 - Two tabs that merge to no inputs, to four, or to a new order of rules. Limits such as "2.5" and "3-". An unsaved draft, with another host signing in on that browser. Back and Forward between rounds.
 - Whether live updates tell a tester that a rival has sent another case. They don't.
 - The largest rulebook, with limits of ±9,999 and the longest texts, on a phone too. With 150 testers and 1,500 cases, the results opened in under a second. A name of 100 Ws pushes its owner's "Sign out" off a wide screen, until they scroll.
+
+## 2027-01-08, of 0382df9
+
+The code is the same as in the review above, whose findings still stand. I looked where it didn't, and found two small bugs. Neither loses saved data or gives a secret away.
+
+### Bugs, worst first
+
+1. **A click on the map throws away the third input that a tester has typed, which can cost them a case.**
+   - Input: in a round of "Car hire desk", type 3 in "Car class" while the other two fields are empty. Click the map at Age 24, Penalty points 0. Choose "Decline", and send the case.
+   - Right answer: the case is 24, 0, 3, which rule 2 declines. The map's slider follows a typed "Car class" when all three fields are filled in, and so should here.
+   - What happened: the slider stayed at 1, and the click changed the field from 3 to 1. The case went as 24, 0, 1, and was spent on "Wrong answer, so it caught nothing. By rule 5, it's “Deposit”." Likewise, with 49, 6, 4 in the fields, emptying "Age" sends the map back to class 1 while the field still says 4.
+2. **Turkish words that differ only in capitals count as different.**
+   - Input: "Yıldız" has an account, and an admin invites "YILDIZ". Or "Ali" has one, and they invite "ALİ". Or a draft has the answers "Kaldı" and "KALDI".
+   - Right answer: "That name is taken.", and for the draft, that the answer is written in two ways. NOTES.md says so of texts that differ only in capitals (rule 21), and "STRAUSS" is refused beside "Strauß".
+   - What happened: both names were accepted, and the draft had no problems.
+
+### For the owner to decide
+
+- **A round can be opened without its host's unsaved changes, and nothing reminds them.** Hal edited "Parcel post", changed an answer and the story, and pressed the browser's Back. The draft's screen showed the saved rulebook, and neither it nor "Plant the bugs and open the round?" mentioned his changes. The round opened without them, for good. They stay on his device, as NOTES.md says, but only show at the old editor's address, which nothing links to any more. Should opening warn him?
+- **One inbox gets a second account by respelling its domain.** x@bücher.de and x@xn--bcher-kva.de both joined, though the app mailed both codes to the very same address. README.md's gap on two addresses covers this, but here it doesn't depend on the mail provider.
+
+### What else I tried
+
+All of this was on the built server and in Chromium, and found nothing but the one quibble below.
+
+- 48 random runs of 22 steps in the editor, against a model: adding, removing, moving and typing, mixed with reloads, Back, Save and Cancel. Also being demoted or signed out in mid-edit, and two tabs of one browser with unsaved changes.
+- The counts, ranges, closest misses and maps of 193 bugs in 30 random rulebooks, against a model of my own.
+- The case form with "12.5", "1e1", "13-" and a 23-digit number, and half filled in across a reload, Back and a link. Clicks at the map's corners, and a tap on a phone in dark mode.
+- 60 testers and 60 closed rounds, with sorting, and filtering by names that have commas, colons and quotes. The quibble: choosing 50 rows a page for 30 testers' standings removes the control that would undo it.
+- Joining with a short password or a taken name and then mending it, and with an earlier code. Inviting again, and disabling someone who is invited. A new ADMIN_EMAIL under "Invitation only", and one that's already a member's.
+- A mail relay that refuses, defers or hangs on some addresses, one that's down across a crash, and none at all.
+- Killing the server while 20 testers each sent 14 cases at once. No acknowledged case was lost, and nobody passed the day's limit.
+- Back after signing out, and what the server's own drawing of a round's screen holds for a tester and a visitor. Bad addresses, and other time zones and languages.
+- Speed: the slowest of 25 large drafts was reviewed in 0.1 s. With 60 tabs following a 1,000-case round's results, a case in another round still took 5 ms.
+
+I couldn't try the Dockerfile or a backup, since `stet deploy docker` needs a tool that isn't installed here. `stet release` passed, but for a like reason couldn't verify.

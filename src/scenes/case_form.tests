@@ -1,6 +1,8 @@
 // How the case form's fields, its map and the map's slider follow each other.
 import test_tabs { BrowserTab, css }
 import server/scenarios
+import ../../share/plan { Plan }
+import ../../share/rulebook { Condition, Input, Rule, Rulebook }
 import ../../share/templates { Template }
 import ../account { joined }
 import ../main { play }
@@ -56,5 +58,71 @@ test "the map stays at the last class that was allowed" with scenarios, test_tab
     expect tab.value(slider) == "2"
     click_map_at(tab, 24, 0)
     expect fields(tab) == ["24", "0", "2"]
+  })
+}
+
+// ## Any steps, against a model
+
+// The map has these across, down and on its slider, wherever the rulebook lists them.
+table Axis | label: Str | low: Int | high: Int {
+  across   | "Length"   | 1        | 7
+  down     | "Width"    | 1        | 5
+  held     | "Height"   | 2        | 4
+}
+
+type Position = Int where 0 <= it <= 2
+type Digit = Int where 0 <= it <= 9
+type Height = Int where 2 <= it <= 4
+type Step = enter(Axis, Digit) | enter_height(Height) | empty(Axis) | slide(Height) | click_middle
+
+fn boxes_plan(slider_at: Int) -> Plan {
+  var axes: List<Axis> = [:across, :down]
+  axes.insert(slider_at, :held)
+  rule = Rule { id: 1, conditions: axes.map(_ => Condition { high: 3 }), answer: "Small" }
+  inputs = axes.map(axis => Input { name: axis.label, low: axis.low, high: axis.high })
+  Plan {
+    title: "Boxes",
+    rulebook: Rulebook { inputs, rules: [rule], otherwise: "Large" },
+    fault_count: 1,
+  }
+}
+
+test "the slider is at its field's last allowed value, and nothing else changes what was typed" (
+  slider_at: Position,
+  steps: List<Step>,
+) with scenarios, test_tabs {
+  set_time_limit(5m)
+  play(() => {
+    _ = opened(new_host("hal"), boxes_plan(slider_at))
+    tab = joined("ann").open_tab("/rounds/1")
+    var typed: List<Text> = ["", "", ""], height = "2"
+    for step in steps {
+      match step {
+        :enter(axis, digit) => {
+          tab.type(axis.label, "{digit}")
+          typed[Int(axis)] = "{digit}"
+        }
+        :enter_height(value) => {
+          tab.type("Height", "{value}")
+          typed[2] = "{value}"
+        }
+        :empty(axis) => {
+          tab.type(axis.label, "")
+          typed[Int(axis)] = ""
+        }
+        :slide(value) => if "{value}" != height {
+          tab.type("Height on the map", "{value}")
+          typed[2] = "{value}"
+        }
+        :click_middle => {
+          tab.click(css(".target"))
+          typed = ["4", "3", height]
+        }
+      }
+
+      if typed[2] is "2" | "3" | "4" { height = typed[2] }
+      expect Axis.all.map(axis => tab.value(axis.label)) == typed
+      expect tab.value("Height on the map") == height
+    }
   })
 }

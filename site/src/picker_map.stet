@@ -6,21 +6,26 @@ import ./maps { Area, MapFrame, Pin, PinKey, Spot }
 import ./plane { Patch, Plane, Square }
 import ./wording
 
-pub view PickerMap(rulebook: Rulebook, verdicts: [Verdict], chosen: Values?, on.pick: Values) {
-  var held_value = Plane.through(rulebook, []).held_value
-  live flat = if chosen is some(values) {
-    Plane.through(rulebook, values)
-  } else {
-    Plane.through(rulebook, []).holding(@held_value)
+// `typed` has what's in each input's field.
+pub view PickerMap(rulebook: Rulebook, verdicts: [Verdict], edit typed: List<Int?>) {
+  // The map follows the held input's field, and stays put while that has no allowed value.
+  var last_flat = Plane.through(rulebook, [])
+  live flat = @last_flat.following(@typed)
+
+  task remember_flat {
+    restart on @flat
+
+    @last_flat = @flat
   }
 
-  live chosen_square = if chosen is some(values) { @flat.square_of(values) } else { none }
+  live values: Values = @typed.filter_map(value => value)
+  live chosen_square = if rulebook.allows(@values) { @flat.square_of(@values) } else { none }
 
-  // The chosen square stays chosen as the third input moves.
   fn hold(value: Int) {
-    @held_value = value
-    if @chosen_square is some(square) { on.pick(@flat.holding(value).values_at(square)) }
+    if @flat.held_at() is some(at) { @typed[at] = value }
   }
+
+  fn pick(square: Square) { @typed = @flat.values_at(square).map(value => some(value)) }
 
   <MapFrame flat={@flat} label="Map of your cases" on.hold={hold(value)}>
     <Area
@@ -31,9 +36,7 @@ pub view PickerMap(rulebook: Rulebook, verdicts: [Verdict], chosen: Values?, on.
         height: @flat.rows(),
         label: "",
       }}
-      on.click={on.pick(
-        @flat.values_at(@flat.square_at(event.x / event.width, event.y / event.height))
-      )}
+      on.click={pick(@flat.square_at(event.x / event.width, event.y / event.height))}
     >
       if @chosen_square is some(square) { <Spot class="chosen" square={square}/> }
       for verdict in verdicts {

@@ -24,9 +24,17 @@ pub fn Plane.holding(self, value: Int) -> Plane {
   Plane { ..self, held_value: value.clamp(input.low, input.high) }
 }
 
+// Moves to the held input's value, if that's been given and is allowed.
+pub fn Plane.following(self, given: [Int?]) -> Plane {
+  at = @held_at() else return self
+  value = given[at] else return self
+  if @inputs[at].allows(value) { @holding(value) } else { self }
+}
+
 pub fn Plane.across(self) -> Input { @inputs[@order[0]] }
 pub fn Plane.down(self) -> Input? { @inputs[try @order.get(1)] }
-pub fn Plane.held(self) -> Input? { @inputs[try @order.get(2)] }
+pub fn Plane.held(self) -> Input? { @inputs[try @held_at()] }
+pub fn Plane.held_at(self) -> Int? { @order.get(2) }
 pub fn Plane.columns(self) -> Int { @across().value_count() }
 pub fn Plane.rows(self) -> Int { @down()?.value_count() else 1 }
 

@@ -26,7 +26,8 @@ fn click_map_at(tab: BrowserTab, age: Int, points: Int) {
   box = tab.bounding_box(css(".target"))
   (x, y) = ((F64(age - 18) + 0.5) / 63.0, (F64(points) + 0.5) / 13.0)
   tab.point_at(css(".target"), x * box.width, y * box.height)
-  tab.click(css(".target"))
+  tab.pointer_down()
+  tab.pointer_up()
 }
 
 test "a click on the map keeps a class that was typed alone" with scenarios, test_tabs {
@@ -89,7 +90,7 @@ fn boxes_plan(slider_at: Int) -> Plan {
 
 test "the slider is at its field's last allowed value, and nothing else changes what was typed" (
   slider_at: Position,
-  steps: List<Step>,
+  steps: [Step; 16],
 ) with scenarios, test_tabs {
   set_time_limit(5m)
   play(() => {

@@ -132,10 +132,10 @@ test "a rule that's been typed is still there after a reload" with scenarios, te
 }
 
 // The removals are last, since they change the numbers in the labels.
-type Change = retype | add_rule | add_input | remove_rule | remove_input
+pub type Change = retype | add_rule | add_input | remove_rule | remove_input
 type Absence = reload | back | link
 
-fn make(tab: BrowserTab, change: Change) {
+pub fn make(tab: BrowserTab, change: Change) {
   match change {
     :retype => tab.type("Rule 2: Zone from", "2")
     :add_rule => {

@@ -1,16 +1,20 @@
 // The warning that a round would open without what its host has typed in the editor.
 import test_tabs { BrowserTab, css }
-import server/scenarios
+import server/scenarios { TestClient }
+import ../../share/samples { tiny_plan }
 import ../../share/templates { Template }
+import ../account { sign_in_by_form, signed_in }
 import ../drafts { drafted }
 import ../main { play }
 import ../people { new_host }
+import ./editor { Change, make }
 
 const warning = "You have unsaved changes. The round would open without them."
 
 // Whether a draft's screen has the warning. The question before opening has to agree with it.
 fn warns(tab: BrowserTab) -> Bool {
   is_on_screen = tab.is_visible(warning)
+  if tab.is_disabled("Open the round") { return is_on_screen }  // The draft has a problem.
   tab.click("Open the round")
   expect tab.has_text(css("dialog"), warning) == is_on_screen
   tab.click("Cancel")
@@ -75,6 +79,56 @@ test "leaving the editor with no change gives no warning" with scenarios, test_t
     tab = at_parcel_post()
     tab.click("Edit")
     tab.back()
+    expect not warns(tab)
+  })
+}
+
+// ## Any change, and any way of leaving
+
+type Exit = save | cancel | back | link | address | new_tab | close_tab | sign_out
+
+// Leaves the editor, and returns a tab of the same device that's on the draft's screen.
+fn leave(hal: TestClient, tab: BrowserTab, exit: Exit, address: Str) -> BrowserTab {
+  match exit {
+    :save => tab.click("Save and review")
+    :cancel => tab.click("Cancel")
+    :back => tab.back()
+    :link => {
+      tab.click("Hosting")
+      tab.click(css("a[href='{address}']"))
+    }
+    :address => tab.visit(address)
+    :new_tab => return hal.open_tab(address)
+    :close_tab => {
+      tab.close()
+      return hal.open_tab(address)
+    }
+    :sign_out => {
+      tab.click("Sign out")
+      sign_in_by_form(tab, "hal", "a-password")
+      tab.visit(address)
+    }
+  }
+
+  tab
+}
+
+test "a draft warns just while this device has a change to it that isn't saved"
+    with scenarios, test_tabs {
+  set_time_limit(2m)
+  play(() => {
+    hal = new_host("hal")
+    (edited, other) = (drafted(hal, tiny_plan()).id, drafted(hal, tiny_plan()).id)
+    (phone, editor) = (signed_in("hal"), hal.open_tab("/drafts/{edited}"))
+    editor.click("Edit")
+    change = Change.all.get(each(0..=Change.all.size))
+    if change is some(made) { make(editor, made) }
+
+    exit = Exit.all[each(0..Exit.all.size)]
+    tab = leave(hal, editor, exit, "/drafts/{edited}")
+    expect warns(tab) == (change is not none and exit is not :save | :cancel)
+    expect not warns(phone.open_tab("/drafts/{edited}", browser: "phone"))
+    tab.visit("/drafts/{other}")
     expect not warns(tab)
   })
 }

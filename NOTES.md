@@ -54,7 +54,8 @@ The screens call a faulty copy's fault a *bug*. The code calls it a *fault*, as 
 - A draft that plants every fault that it has room for gets a warning, since testers can work them all out. It can still be opened.
 - Once a draft's rulebook has no problems, it shows the size of the short suite for every fault that it has room for, even if it asks for more faults than that. If a tester gets that many cases or more in all, the host is warned that the round is easy. It can still be opened.
 - On a wide screen, the editor's map stays in sight while rules are typed.
-- Unsaved changes to a draft stay on the host's device, even through a sign-out, until they press Save or Cancel.
+- Unsaved changes to a draft stay on the host's device, even through a sign-out, until they press Save or Cancel. That doesn't end the changes in another tab whose editor is still open.
+- While a device has unsaved changes to a draft, that draft's screen and the question before opening say so there. It can still be opened, without them.
 - It's a problem if two inputs' names, or two answers, differ only in capitals, in their spacing or in characters that aren't drawn.
 - A fault moves one boundary by 1, or drops one rule's whole condition on one input. They're drawn at random when the round opens.
 - A round's days are counted from the moment that it opens, so they're the same in every time zone. Unused cases don't carry over.

@@ -1,5 +1,6 @@
 // A draft as it was saved, where its host looks it over and opens the round.
 import calls
+import drafts as unsaved
 import icons { Icon }
 import router
 import widgets/dialog
@@ -10,11 +11,14 @@ import ./layout { Shell, Stat }
 import ./maps { AnswerMap }
 import ./rulebook_table { RulebookTable }
 
+const unsaved_warning = "You have unsaved changes. The round would open without them."
+
 view DraftScreen(id: Text) at "/drafts/{id}" in Shell {
   live draft = await Server.drafts.one(id)
   live review = await Server.drafts.review(id)
   live plan = @draft.plan
   live cases_in_all = @plan.cases_per_day * @plan.days
+  live has_unsaved = unsaved.on_other_screens().any(kept => kept.path == "/drafts/{id}/edit")
 
   <title>"Draft: {@plan.title}"</title>
   <header>
@@ -23,8 +27,9 @@ view DraftScreen(id: Text) at "/drafts/{id}" in Shell {
       <h1>{@plan.title}</h1>
       <p class="story">{@plan.story}</p>
     </hgroup>
-    <DraftButtons draft={@draft} is_ready={@review.problems.is_empty()}/>
+    <DraftButtons draft={@draft} is_ready={@review.problems.is_empty()} has_unsaved={@has_unsaved}/>
   </header>
+  if @has_unsaved { <p class="alert warning">{unsaved_warning}</p> }
   <Problems problems={@review.problems}/>
   if @plan.fault_count == @review.possible_faults {
     <p class="alert warning">
@@ -74,7 +79,7 @@ pub view Problems(problems: [Text]) {
   }
 }
 
-view DraftButtons(draft: drafts.SavedDraft, is_ready: Bool) {
+view DraftButtons(draft: drafts.SavedDraft, is_ready: Bool, has_unsaved: Bool) {
   live decision = calls.deciding_on(draft)
 
   <div class="row">
@@ -94,7 +99,8 @@ view DraftButtons(draft: drafts.SavedDraft, is_ready: Bool) {
       class="primary"
       disabled={not is_ready}
       on.click={
-        detail = "Its first day starts now, and the rulebook can't be changed afterward."
+        var detail = "Its first day starts now, and the rulebook can't be changed afterward."
+        if has_unsaved { detail = "{unsaved_warning} {detail}" }
         if await dialog.confirm("Plant the bugs and open the round?", detail, accept: "Open it") {
           number = await Server.rounds.open(@decision.seen)
           router.replace("/rounds/{number}")

@@ -16,6 +16,14 @@ view EditorScreen(id: Text) at "/drafts/{id}/edit" in Shell {
   var draft = Draft.of(Sheet.of(@saved.plan))
   live rulebook = @draft.grid.value().map(grid => grid.rulebook())
 
+  // Save and Cancel also end the changes that the form could only list, unless another tab is still
+  // editing them.
+  fn leave() {
+    listed = unsaved.all.filter(kept => kept.path == "/drafts/{id}/edit" and kept.status == :restored)
+    for kept in listed { unsaved.discard(kept) }
+    router.push("/drafts/{id}")
+  }
+
   <title>"Edit {@saved.plan.title}"</title>
   <h1>"Edit a draft"</h1>
   <form
@@ -24,7 +32,7 @@ view EditorScreen(id: Text) at "/drafts/{id}/edit" in Shell {
     key={id}
     on.submit={
       await Server.drafts.save(id, form)
-      router.push("/drafts/{id}")
+      leave()
     }
   >
     <div class="workbench">
@@ -42,7 +50,7 @@ view EditorScreen(id: Text) at "/drafts/{id}/edit" in Shell {
         type="button"
         on.click={
           form.reset()
-          router.push("/drafts/{id}")
+          leave()
         }
       >
         "Cancel"

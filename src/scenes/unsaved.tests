@@ -83,6 +83,39 @@ test "leaving the editor with no change gives no warning" with scenarios, test_t
   })
 }
 
+test "the warning also goes if the editor could only list the changes" with scenarios, test_tabs {
+  play(() => {
+    tab = at_parcel_post()
+    tab.click("Edit")
+    tab.type("Rule 2: Answer", "$8")
+    phone = signed_in("hal").open_tab(tab.address(), browser: "phone")
+    tab.back()
+    phone.click("Remove rule 2")
+    phone.click("Save and review")
+    scenarios.wait(5s)
+    expect warns(tab)
+    tab.click("Edit")
+    expect tab.is_visible("These couldn't be put back:")
+    tab.click(each("Save and review", "Cancel"))
+    expect not warns(tab)
+  })
+}
+
+test "the warning stays while another tab's editor has changes" with scenarios, test_tabs {
+  play(() => {
+    hal = new_host("hal")
+    address = "/drafts/{drafted(hal, tiny_plan()).id}/edit"
+    (first, second) = (hal.open_tab(address), hal.open_tab(address))
+    first.type("Title", "Week 2")
+    scenarios.wait(5s)
+    second.click(each("Save and review", "Cancel"))
+    expect warns(second)
+    first.click("Save and review")
+    scenarios.wait(5s)
+    expect not warns(second) and second.texts(css("h1")) == ["Week 2"]
+  })
+}
+
 // ## Any change, and any way of leaving
 
 type Exit = save | cancel | back | link | address | new_tab | close_tab | sign_out

@@ -32,6 +32,20 @@ test "nobody joins, is invited or is renamed under a name like another's" with s
   })
 }
 
+test "a character that isn't drawn doesn't make a new name" with scenarios {
+  play(() => {
+    (bo, admin) = (joined("bo"), signed_in("admin"))
+    rename(joined("hue"), "Hue")
+    rename(joined("ann"), "Ann Lee")
+    name = each("Hue\u{fffc}", "Hue\u{fff9}", "Hue\u{2800}", "Ann\u{2800}Lee")
+    expect rename(bo, name) fails e and e.message == taken
+    expect try_joining(name, "cy@example.com") == taken
+    expect admin.send(Server.people.invite(name, "di@example.com", :tester)) fails e
+      and e.message == taken
+    rename(bo, "Hugh")
+  })
+}
+
 test "someone can respell their own name, and it's free once they leave it" with scenarios {
   play(() => {
     (ann, bo) = (joined("ann"), joined("bo"))

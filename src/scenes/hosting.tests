@@ -63,6 +63,19 @@ test "a draft's problems are listed, and keep it from opening" with scenarios, t
   })
 }
 
+test "an answer's twin keeps a draft from opening" with scenarios, test_tabs {
+  play(() => {
+    tab = new_host("hal").open_tab("/drafts")
+    tab.click("Start From scratch")
+    tab.click("Edit")
+    tab.type("Answer if no rule matches", "Pass\u{fffc}")
+    tab.click("Save and review")
+    expect tab.texts(css(".problems li"))
+      == ["The answer “Pass” is written in two ways. Check its capitals and spaces."]
+    expect tab.is_disabled("Open the round")
+  })
+}
+
 test "a new draft has 2 cases a day for 5 days, and only the blank one has warnings"
     with scenarios, test_tabs {
   play(() => {

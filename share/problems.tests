@@ -52,6 +52,7 @@ table Space | text: Str {
   thin      | "\u{2009}"
   narrow    | "\u{202f}"
   wide      | "\u{3000}"
+  braille   | "\u{2800}"
 }
 
 table Unseen    | text: Str {
@@ -62,6 +63,8 @@ table Unseen    | text: Str {
   word_joiner   | "\u{2060}"
   emoji_style   | "\u{fe0f}"
   byte_order    | "\u{feff}"
+  annotation    | "\u{fff9}"
+  object        | "\u{fffc}"
 }
 
 // How one character of a text is written.

@@ -56,7 +56,7 @@ The screens call a faulty copy's fault a *bug*. The code calls it a *fault*, as 
 - On a wide screen, the editor's map stays in sight while rules are typed.
 - Unsaved changes to a draft stay on the host's device, even through a sign-out, until they press Save or Cancel. That doesn't end the changes in another tab whose editor is still open.
 - While a device has unsaved changes to a draft, that draft's screen and the question before opening say so there. It can still be opened, without them.
-- It's a problem if two inputs' names, or two answers, differ only in capitals, in their spacing or in characters that aren't drawn.
+- It's a problem if two inputs' names, or two answers, differ only in capitals, in their spacing or in characters that aren't drawn. Those are Unicode's default ignorable and format characters, and U+FFFC. U+2800 counts as a space. A round that's already open plays on with its answers as they are.
 - A fault moves one boundary by 1, or drops one rule's whole condition on one input. They're drawn at random when the round opens.
 - A round's days are counted from the moment that it opens, so they're the same in every time zone. Unused cases don't carry over.
 - A wrong case still uses up one of the day's, and its tester is told the right answer.
@@ -80,7 +80,7 @@ The screens call a faulty copy's fault a *bug*. The code calls it a *fault*, as 
 - A void round's results stay readable, under the reason and the current name of the admin who voided it. The earlier rounds say "Void" in place of its winners. Restoring it leaves no notice.
 - People can change the name that others see. Joining, inviting and renaming refuse a name that another account has, even a disabled or invited one, with "That name is taken." Names are compared as a rulebook's answers are.
 - A look-alike letter, such as a Cyrillic A, makes a different name.
-- Accounts whose names were already alike keep them exactly as they are, or take a free one. They can't respell them. Withdrawing an invitation frees its name and its mailbox.
+- Accounts whose names were already alike, or became so when that rule changed, keep them exactly as they are, or take a free one. They can't respell them. Withdrawing an invitation frees its name and its mailbox.
 - An admin who is added at start-up gets the first free name of "Admin", "Admin 2", and so on.
 - An address can't join if it differs from another account's only in capitals or by a tag, which is the part from its first + up to the @. Disabled and invited accounts count. An admin may still invite such an address.
 - Someone who is joining hears that a name or a mailbox is taken only once they've entered the right code.

@@ -6,6 +6,16 @@ pub fn key(text: Str) -> Text { unicode.name_key(as_read(text)) }
 
 // Pasted text may have other kinds of space, and characters that aren't drawn.
 pub fn as_read(text: Str) -> Text {
-  drawn = unicode.split_where(text, unicode.is_default_ignorable).join("")
-  unicode.words(drawn).join(" ")
+  drawn = unicode.split_where(text, counts_as_nothing).join("")
+  unicode.words(drawn.replace(braille_blank, " ")).join(" ")
+}
+
+const braille_blank = "\u{2800}"
+const object_replacement = '\u{fffc}'
+
+// What's drawn depends on the font, so this goes by Unicode's own classes.
+fn counts_as_nothing(character: Char) -> Bool {
+  unicode.is_default_ignorable(character)
+    or unicode.category(character) == :format
+    or character == object_replacement
 }

@@ -1,11 +1,14 @@
 // The letters are the faults that share/samples.tests lists.
 import tasks
+import server/saved_state
 import server/scenarios { TestClient, anonymous, kill, set_disk_fault, start, wait }
 import ../share/plan { Plan }
 import ../share/samples { tiny_plan }
+import ../share/templates { Template }
 import ./account { joined }
 import ./main { play }
 import ./people { new_host }
+import ./planting
 import ./rounds { opened }
 
 // Opens round 1 on the tiny rulebook, and returns its host.
@@ -163,4 +166,16 @@ test "the faults and the cases outlast a restart" with scenarios {
     expect try_case(ann, 4, 2, "Large") == (4, 2)
     expect progress(ann).cases_left == 1
   })
+}
+
+test "a round that opened before its two answers counted as alike takes each as it is" {
+  var plan = Template.blank.plan(), db = State {}
+  plan.rulebook.otherwise = "Pass\u{fffc}"
+  db.rounds.put(1, Round { host_id: "hal", plan, opened_at: Moment.epoch() })
+  db.faults.put(1, Private("hal", planting.plant(plan.rulebook, plan.fault_count, 1)))
+
+  ann = backend.fake_user("ann")
+  var tx = saved_state.fake_tx("ann", Moment.epoch(), 0)
+  expect send(ann, edit db, edit tx, 1, [9], "Pass").exposed == 0
+  expect send(ann, edit db, edit tx, 1, [9], "Pass\u{fffc}").exposed == 2
 }

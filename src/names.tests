@@ -9,7 +9,7 @@ import ./state { State }
 
 const taken = "That name is taken."
 
-fn rename(person: TestClient, name: account.UserName) {
+pub fn rename(person: TestClient, name: account.UserName) {
   was = person.send(Server.account.me()).name
   saved = person.send(Server.account.rename(Edit.of(was, name)))
   expect saved == name

@@ -4,10 +4,13 @@ import server/scenarios
 import ../../share/templates { Template }
 import ../account { joined }
 import ../cases
+import ../handover { Cast, hals_round }
+import ../history
 import ../main { play }
 import ../names { rename }
 import ../people { new_host }
 import ../rounds { opened }
+import ../voiding
 
 test "a name is shown without its direction controls, and otherwise as it is"
     with scenarios, test_tabs {
@@ -31,5 +34,55 @@ test "a name is shown without its direction controls, and otherwise as it is"
       == "{shown} came closest, 3 steps away at Score 12."
     tab.click("Standings")
     expect tab.texts(css(".standings .name")) == [Text(shown)]
+  })
+}
+
+// What the screens that name anyone show: the rounds, a void one, an open one, and the accounts.
+fn screens(cast: Cast) -> List<Text> {
+  var seen = List<Text>()
+  tab = cast.admin.open_tab("/")
+  for address in ["/", "/leaderboard", "/people", "/rounds/2", "/rounds/3"] {
+    tab.visit(address)
+    seen.push(tab.screen())
+  }
+
+  tab.visit("/rounds/1")
+  tab.click(css(".catch:first-child .link"))
+  seen.push(tab.attribute(css(".catch .squares .pin-spot:last-child .pin"), "data-tip") else "")
+  for part in ["Bugs", "Standings", "Cases"] {
+    tab.click(part)
+    seen.push(tab.screen())
+  }
+
+  host = cast.hal.open_tab("/rounds/3")
+  host.click("Hand over")
+  seen.push(host.screen())
+  seen.push(host.texts(css("option")).join(", "))
+  seen
+}
+
+test "direction controls in everyone's names change nothing on any screen"
+    with scenarios, test_tabs {
+  set_time_limit(2m)
+  play(() => {
+    cast = hals_round()
+    cast.hand(cast.hal, "Hue")
+    cast.hue.send(Server.rounds.close(1))
+    for number in 2..=3 {
+      _ = opened(cast.hal, Template.blank.plan())
+      _ = cast.bo.send(Server.cases.send(number, [12], "Pass"))
+    }
+
+    cast.hal.send(Server.rounds.close(2))
+    cast.admin.send(Server.voiding.void(2, "Rigged"))
+    plain = screens(cast)
+
+    controls = "\u{202a}\u{202b}\u{202c}\u{202d}\u{202e}\u{2066}\u{2067}\u{2068}\u{2069}"
+    for person in [cast.hal, cast.hue, cast.ida, cast.ann, cast.bo, cast.admin] {
+      name = person.send(Server.account.me()).name
+      rename(person, "{controls}{name[..1]}{controls}{name[1..]}{controls}")
+    }
+
+    expect screens(cast) == plain
   })
 }

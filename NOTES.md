@@ -79,6 +79,7 @@ The screens call a faulty copy's fault a *bug*. The code calls it a *fault*, as 
 - Voiding takes a reason of up to 200 characters that isn't blank. It's refused for a round that isn't closed or is already void, and restoring is refused for one that isn't void.
 - A void round's results stay readable, under the reason and the current name of the admin who voided it. The earlier rounds say "Void" in place of its winners. Restoring it leaves no notice.
 - People can change the name that others see. Joining, inviting and renaming refuse a name that another account has, even a disabled or invited one, with "That name is taken." Names are compared as a rulebook's answers are.
+- A name is saved as it was typed, and shown without the direction controls U+202A to U+202E and U+2066 to U+2069. Only its owner's form for changing it has them.
 - A look-alike letter, such as a Cyrillic A, makes a different name.
 - Accounts whose names were already alike, or became so when that rule changed, keep them exactly as they are, or take a free one. They can't respell them. Withdrawing an invitation frees its name and its mailbox.
 - An admin who is added at start-up gets the first free name of "Admin", "Admin 2", and so on.

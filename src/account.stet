@@ -11,7 +11,8 @@ import ./state { database, State }
 
 pub type UserName = state.UserName
 
-pub fn name_of(db: State, user_id: Str) -> Text { db.names.get(user_id) else "" }
+// Someone's name as others see it. Get it from here, since `db.names` has it as it was typed.
+pub fn name_of(db: State, user_id: Str) -> Text { spelling.as_shown(db.names.get(user_id) else "") }
 
 fn own_name(db: State, user: User) -> UserName {
   db.names.get(user.id) else panic("every account is given a name")

@@ -3,6 +3,7 @@ import calls
 import server/backend { Tx, User }
 import server/members { Member }
 import server/store
+import ../share/spelling
 import ./access
 import ./account
 import ./roles { Role }
@@ -26,7 +27,7 @@ pub fn candidates_among(everyone: [Member], db: State, user: User, number: Int) 
       result.has(listed) == any member in everyone {
         is_fit(db, user, number, member)
           and listed.id == member.id
-          and listed.name == (db.names.row(member.id) else "")
+          and listed.name == spelling.as_shown(db.names.row(member.id) else "")
       }
     }
   }
@@ -88,7 +89,7 @@ spec fn by_name(
   ids: [Text],
 ) -> [Candidate] {
   opaque
-  ids.map(id => Candidate { id, name: names.row(id) else "" }).sorted()
+  ids.map(id => Candidate { id, name: spelling.as_shown(names.row(id) else "") }).sorted()
 }
 
 spec fn is_fit(db: State, user: User, number: Int, member: Member) -> Bool {

@@ -4,6 +4,7 @@ import server/backend { After, Now, Tx, User }
 import server/private_rows { Private }
 import server/store
 import ../share/plan { Plan }
+import ../share/spelling
 import ./access
 import ./account
 import ./drafts { SavedDraft }
@@ -80,7 +81,7 @@ spec fn sorted_names(
   ids: [Text],
 ) -> [Text] {
   opaque
-  ids.map(id => Text(names.row(id) else "")).sorted()
+  ids.map(id => spelling.as_shown(names.row(id) else "")).sorted()
 }
 
 // Turns a draft into a round, and returns its number. A transaction can't draw a random number, so

@@ -37,8 +37,11 @@ with tempfile.TemporaryDirectory() as folder:
         [problem] = admin.call("drafts/review", id=draft["id"])["problems"]
         assert problem.startswith("The answer “Pass” is written in two ways.")
 
+        [case] = hue.call("report/of_round", number=1)["cases"]
+        assert (case["tester"], case["values"]) == ("Bo", [12])
+
         # That build gave the same places and points.
         admin.call("rounds/close", number=2)
         standings = hue.call("report/of_round", number=2)["standings"]
         scores = [(row["name"], row["place"], row["points"]) for row in standings]
-        assert scores == [("Hue", 1, 35), (BO, 2, 20), (TWIN_HUE, 3, 15)], scores
+        assert scores == [("Hue", 1, 35), ("Bo", 2, 20), (TWIN_HUE, 3, 15)], scores

@@ -6,6 +6,7 @@ import router
 import widgets/dialog
 import widgets/toasts
 import widgets/tooltips
+import ../../share/spelling
 import ../../src/account
 import ./sign_in { SignInAgain }
 
@@ -27,6 +28,7 @@ pub view VisitorLayout(children: view()) in Layout { <main class="flow narrow">c
 // Goes around the screens that need an account.
 pub view Shell(children: view()) in Layout {
   live me = await Server.account.me()
+  live my_name = spelling.as_shown(@me.name)
 
   task live { await Server.follow_changes() }
 
@@ -47,8 +49,8 @@ pub view Shell(children: view()) in Layout {
       </nav>
       <div class="row">
         <a class="person" href="/account" aria-label="Your account">
-          <Avatar name={@me.name}/>
-          <span class="wide-only">{@me.name}</span>
+          <Avatar name={@my_name}/>
+          <span class="wide-only">{@my_name}</span>
         </a>
         <button class="ghost" on.click={Server.sign_out("/")}>"Sign out"</button>
       </div>

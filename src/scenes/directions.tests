@@ -18,6 +18,7 @@ test "a name is shown without its direction controls, and otherwise as it is"
     (saved, shown) = each(
       ("Bo\u{202e}", "Bo"),
       ("\u{202e}euH", "euH"),
+      ("\u{202e}", ""),
       ("שרה", "שרה"),
       ("ليلى", "ليلى"),
       ("علی\u{200c}رضا", "علی\u{200c}رضا"),
@@ -31,7 +32,7 @@ test "a name is shown without its direction controls, and otherwise as it is"
 
     tab = joined("ann").open_tab("/rounds/1")
     expect tab.texts(css(".survivor .words .muted"))[0]
-      == "{shown} came closest, 3 steps away at Score 12."
+      == "{shown} came closest, 3 steps away at Score 12.".trim()
     tab.click("Standings")
     expect tab.texts(css(".standings .name")) == [Text(shown)]
   })

@@ -1,8 +1,9 @@
 // Nobody's name changes how the words and figures around it read.
 import test_tabs { css }
+import unicode
 import server/scenarios
 import ../../share/templates { Template }
-import ../account { joined }
+import ../account { joined, signed_in }
 import ../cases
 import ../handover { Cast, hals_round }
 import ../history
@@ -85,5 +86,46 @@ test "direction controls in everyone's names change nothing on any screen"
     }
 
     expect screens(cast) == plain
+  })
+}
+
+// A browser draws a right-to-left name together with any digits and right-to-left letters after it,
+// up to the next Latin letter or left-to-right mark. This is whether that leaves the name alone.
+fn ends_before_next_word(text: Str, name: Str) -> Bool {
+  text.split_text(name).list()[1..].all(after => {
+    next = after.chars.first_where(it => unicode.is_word_char(it) or it == '\u{200e}')
+    next is none | some('a'..='z' | 'A'..='Z' | '\u{200e}')
+  })
+}
+
+test "a right-to-left name doesn't draw the next name or figure into itself"
+    with scenarios, test_tabs {
+  set_time_limit(2m)
+  play(() => {
+    (admin, names) = (signed_in("admin"), ["שרה", "ليلى", "Bo\u{200f}", "Di\u{61c}", "𞤀𞤣𞤤"])
+    var plan = Template.blank.plan()
+    plan.rulebook.inputs[0].name = "2nd try"
+    _ = opened(admin, plan)
+    for at, name in names[..each(3, 5)] {
+      tester = joined("1990_0{at}")
+      rename(tester, name)
+      _ = tester.send(Server.cases.send(1, [9], "Fail"))
+    }
+
+    tab = joined("ann").open_tab("/rounds/1")
+    var seen = tab.texts(css("dd"))
+    admin.send(Server.rounds.close(1))
+    results = admin.open_tab("/rounds/1")
+    results.click(css(".catch:first-child .link"))
+    seen.push(results.attribute(css(".catch .squares .pin"), "data-tip") else "")
+    for address in ["/people", "/"] {
+      seen += results.texts(css("p, dd, td, li > div"))
+      results.visit(address)
+    }
+
+    seen += results.texts(css("td"))
+    for name in names {
+      expect seen.filter(text => not ends_before_next_word(text, name)) == []
+    }
   })
 }

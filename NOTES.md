@@ -37,6 +37,8 @@ The screens call a faulty copy's fault a *bug*. The code calls it a *fault*, as 
 23. Until a round closes, only its current host sees its par or that suite.
 24. Only a round's current host hands it over, and only before it closes.
 25. Handing over changes nothing of a round's rulebook, bugs, days, rule for ties or cases.
+26. A click on the map never changes an allowed value that was typed for the slider's input.
+27. Nobody's name changes how the words and figures around it read.
 
 | Who | May see | May do |
 |-|-|-|
@@ -80,6 +82,7 @@ The screens call a faulty copy's fault a *bug*. The code calls it a *fault*, as 
 - A void round's results stay readable, under the reason and the current name of the admin who voided it. The earlier rounds say "Void" in place of its winners. Restoring it leaves no notice.
 - People can change the name that others see. Joining, inviting and renaming refuse a name that another account has, even a disabled or invited one, with "That name is taken." Names are compared as a rulebook's answers are.
 - A name is saved as it was typed, and shown without the direction controls U+202A to U+202E and U+2066 to U+2069. Only its owner's form for changing it has them.
+- Names in a list go from left to right, whatever their scripts.
 - A look-alike letter, such as a Cyrillic A, makes a different name.
 - Accounts whose names were already alike, or became so when that rule changed, keep them exactly as they are, or take a free one. They can't respell them. Withdrawing an invitation frees its name and its mailbox.
 - An admin who is added at start-up gets the first free name of "Admin", "Admin 2", and so on.

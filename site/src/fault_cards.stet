@@ -1,5 +1,4 @@
 // A round's faults. The first survivors are explained in full, and the rest when they're unfolded.
-import locale
 import ../../share/rulebook { Rulebook, Values }
 import ../../src/report { Report, ShownCase, ShownFault }
 import ./explanation { Attempt }
@@ -67,7 +66,7 @@ view FoldedFault(rulebook: Rulebook, shown: ShownFault, whole: Report) {
     </div>
     if @is_open {
       <Explained rulebook={rulebook} shown={shown} cases={whole.cases}>
-        if @is_caught { <p>"Caught by {locale.list(shown.catchers)}."</p> }
+        if @is_caught { <p>"Caught by {wording.name_list(shown.catchers)}."</p> }
       </Explained>
     }
   </article>
@@ -116,11 +115,13 @@ view FaultMap(rulebook: Rulebook, shown: ShownFault, cases: [ShownCase]) {
     }
     for values, best in @best_tries {
       square = @flat.square_of(values) else continue
+      testers = wording.roll_call(best.testers.sorted())
+      place = wording.values_text(rulebook, values)
       <Pin
         square={square}
         is_right={best.is_right}
         is_hit={best.is_hit}
-        tip="{wording.roll_call(best.testers.sorted())}: {wording.values_text(rulebook, values)}"
+        tip="{wording.set_apart(testers, place)}: {place}"
       />
     }
   </ColoredMap>

@@ -4,6 +4,7 @@ import ../../src/account
 import ../../src/people { Person }
 import ../../src/roles { Role }
 import ./layout { Field, Shell }
+import ./wording
 
 view PeopleScreen() at "/people" in Shell {
   live everyone = await Server.people.list()
@@ -60,7 +61,7 @@ view JoiningChoice(chosen: Joining) {
 view PersonRow(person: Person) {
   <li tabindex="-1">
     <div>
-      "{person.name} ({person.email})"
+      "{wording.set_apart(person.name, person.email)} ({person.email})"
       <small>
         {person.role.name}
         if person.is_invited { ", invited" }

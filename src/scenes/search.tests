@@ -1,6 +1,8 @@
 // The search in a round's "Cases".
 import test_tabs { BrowserTab, css }
 import server/scenarios
+import ../../share/plan { Plan }
+import ../../share/rulebook { Condition, Input, Rule, Rulebook }
 import ../../share/templates { Template }
 import ../account { joined }
 import ../cases
@@ -35,5 +37,57 @@ test "the search finds a case by its input or its bugs" with scenarios, test_tab
     expect search(tab, "#1") == [ann]
     expect search(tab, "hue #3") == [hue]
     expect search(tab, "17") == []
+  })
+}
+
+// It has room for nine bugs, and values that a number format might write in another way.
+fn stores_plan() -> Plan {
+  inputs: List<Input> = [
+    Input { name: "Degrees", low: -20, high: -10 },
+    Input { name: "Year", low: 2030, high: 2040 },
+    Input { name: "Shelf", low: 55, high: 58 },
+  ]
+  limits: List<Condition> = [
+    Condition { high: -15 },
+    Condition { low: 2035 },
+    Condition { low: 57 },
+  ]
+  rules: List<Rule> = [Rule { id: 1, conditions: limits, answer: "Keep cold" }]
+  Plan { title: "Stores", rulebook: Rulebook { inputs, rules, otherwise: "Sell" }, fault_count: 9 }
+}
+
+test "a search finds just the rows that show each of its words" with scenarios, test_tabs {
+  set_time_limit(2m)
+  play(() => {
+    (hal, ann, bo) = (new_host("Hal"), joined("Ann"), joined("Bo"))
+    _ = opened(hal, stores_plan())
+    _ = ann.send(Server.cases.send(1, [-15, 2035, 57], "Keep cold"))
+    _ = bo.send(Server.cases.send(1, [-14, 2040, 58], "Sell"))
+    _ = bo.send(Server.cases.send(1, [-10, 2030, 55], "Keep cold"))
+    scenarios.wait(144h)
+    _ = ann.send(Server.cases.send(1, [-20, 2034, 56], "Sell"))
+
+    tab = hal.open_tab("/rounds/1?show=cases")
+    everything = rows(tab, ".all-cases")
+    expect everything.size == 4
+
+    // Each row whole, each of its words, each half of those, and some that no row shows.
+    var searches = Set<Text>.of(["2,035", "-152035", "true", "false", "ann 58", "bo #"])
+    for row in everything {
+      searches.add(row.replace(" | ", " "))
+      for word in row.replace(" | ", " ").words() {
+        for part in [word, word[..(word.size + 1) / 2], word[word.size / 2..]] {
+          searches.add(part)
+        }
+      }
+    }
+
+    for words in searches {
+      showing = everything.filter(row => {
+        words.lower_ascii().words().all(word => row.lower_ascii().contains(word))
+      })
+
+      expect (words, search(tab, words)) == (words, showing)
+    }
   })
 }

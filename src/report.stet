@@ -60,7 +60,6 @@ pub data SuiteCase { key number: Int, values: Values, answer: Text, exposed: Lis
 
 // The page shows these in tables.
 pub Standing is fields.Fields
-pub ShownCase is fields.Fields
 pub SuiteCase is fields.Fields
 
 export query of_round(user: User, db: State, number: Int) -> Report {

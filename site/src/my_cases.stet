@@ -51,11 +51,13 @@ pub view MyCases(rulebook: Rulebook, verdicts: [Verdict]) {
   if @table.page_count > 1 { <data_table.Footer table={@table}/> }
 }
 
+pub const wrong_remark = "(wrong)"
+
 pub view Expected(rulebook: Rulebook, answer: Str, is_right: Bool) {
   if is_right {
     <AnswerChip rulebook={rulebook} answer={answer}/>
   } else {
-    <span class="danger"><del>{answer}</del>" (wrong)"</span>
+    <span class="danger"><del>{answer}</del>" {wrong_remark}"</span>
   }
 }
 

@@ -72,7 +72,7 @@ test "a search finds just the rows that show each of its words" with scenarios, 
     expect everything.size == 4
 
     // Each row whole, each of its words, each half of those, and some that no row shows.
-    var searches = Set<Text>.of(["2,035", "-152035", "true", "false", "ann 58", "bo #"])
+    var searches = Set<Text>.of(["-152035", "true", "false", "ann 58", "bo #"])
     for row in everything {
       searches.add(row.replace(" | ", " "))
       for word in row.replace(" | ", " ").words() {
@@ -89,5 +89,8 @@ test "a search finds just the rows that show each of its words" with scenarios, 
 
       expect (words, search(tab, words)) == (words, showing)
     }
+
+    // The table also takes a number as people write it.
+    expect search(tab, "2,035") == search(tab, "2035")
   })
 }

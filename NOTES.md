@@ -3,13 +3,11 @@
 The screens call a faulty copy's fault a *bug*. The code calls it a *fault*, as the spec does.
 
 ## Open questions
-- **May a round be handed to someone who has sent a case in it?** The ticket doesn't leave them out, but
-  rule 9 does, since they'd see the bugs and then close a round that scores them. Here it's refused, and
-  they aren't listed.
-- **May someone who has handed a round over play in it?** The ticket doesn't say, but they've seen its
-  bugs, so that would break rules 6 and 16. Here they can't, though it can be handed back to them.
-- **Does an admin who has handed a round over lose "Close the round" for good?** The ticket takes both
-  buttons from the old host. Here they can still close it once its days are up, as any admin can (rule 11).
+- **Should a name, an answer or a reason be refused if it has only characters that count as nothing or
+  as a space?** U+2800 alone, or U+202E alone, is accepted and shows as a blank. The rule for those
+  characters is only used to compare texts, so one account at most can take such a name.
+- **Should Turkish words that differ only in capitals be alike?** "Yıldız" and "YILDIZ" count as
+  different, since capitals go by Unicode's default rules. Pairing them would also pair ı with i.
 
 ## Rules that always hold
 1. Every faulty copy differs from the original on some allowed input.
@@ -61,10 +59,12 @@ The screens call a faulty copy's fault a *bug*. The code calls it a *fault*, as 
 - It's a problem if two inputs' names, or two answers, differ only in capitals, in their spacing or in characters that aren't drawn. Those are Unicode's default ignorable and format characters, and U+FFFC. U+2800 counts as a space. A round that's already open plays on with its answers as they are.
 - A fault moves one boundary by 1, or drops one rule's whole condition on one input. They're drawn at random when the round opens.
 - A round's days are counted from the moment that it opens, so they're the same in every time zone. Unused cases don't carry over.
+- The slider on a tester's map follows its input's field whenever that holds an allowed value, and moving it sets the field. While the field is empty or not allowed, the map stays where it was, and a click fills the field in from it.
 - A wrong case still uses up one of the day's, and its tester is told the right answer.
 - A case is refused, and costs nothing, if its inputs aren't allowed, its answer isn't in the rulebook, or its tester has already sent it or got those inputs right, on any day.
 - A catch scores 10 points, and 5 more for each tester who missed that fault. A tester is anyone who sent a case in the round.
 - A square on a bug's map has one pin, for the testers who did best there. The table of cases has everyone's.
+- The search in "Cases" reads every cell as it's shown, including "None" and "(wrong)". Each word has to match, and part of a word will do, so "#1" also finds #12.
 - Each colored map has a key to its answers, and up to seven answers have colors that are easy to tell apart. A bug's hatching never covers an answer's label.
 - The first three survivors are explained in full, and the others are folded, as caught bugs are.
 - A tester's "Cases needed" counts their cases, over all days and wrong ones too, up to the last that caught a fault new to them. It's 0 if they caught nothing.
@@ -76,7 +76,7 @@ The screens call a faulty copy's fault a *bug*. The code calls it a *fault*, as 
 - "Your round" lists a tester's cases as they were sent, each with its new bugs, "Nothing new", "Exposed nothing" or "Wrong answer". A wrong answer's remark counts all the bugs that the right one would have exposed, even those that its tester already had. Then comes the short suite for the faults that they missed, or if there are none, how their cases needed compare with par.
 - Until a round is closed, even once its days are up, its host can hand it over, which takes effect at once. They choose by name among the other hosts and admins who aren't disabled, have accepted their invitation and haven't played in it. Anyone else is refused, with the reason. No email address is shown.
 - A round names its current host. If someone else opened it, its own screen adds "opened by" and that person's current name, also after the close.
-- Until the close, someone who has handed a round over sees its rulebook, and is told why they can't play.
+- Until the close, someone who has handed a round over sees its rulebook, and is told why they can't play. It can be handed back to them. An admin who handed it over can still close it once its days are up.
 - The results of a round that was closed before its days were up say so, as in "Closed early, on day 2 of 5". That includes its last day.
 - Voiding takes a reason of up to 200 characters that isn't blank. It's refused for a round that isn't closed or is already void, and restoring is refused for one that isn't void.
 - A void round's results stay readable, under the reason and the current name of the admin who voided it. The earlier rounds say "Void" in place of its winners. Restoring it leaves no notice.

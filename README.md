@@ -8,7 +8,9 @@ A round's *par* is the size of a short suite that catches all its bugs. The app 
 
 Hosts and admins are trusted. A host sees their own round's bugs and closes it when they like, so they could help a friend. The results say if a round was closed early, and an admin can void it. Admins may play, though they can also void any closed round, disable a rival or invite a second account. A hand-over doesn't ask the new host, who then can't play in that round even if they pass it on.
 
-With open joining, two mailboxes still give two accounts, each with its own cases. So do two addresses that reach one inbox and differ by more than capitals or a +tag. To stop that, choose "Invitation only". Names have to differ, but a look-alike letter from another alphabet counts as a difference. So, for now, do a few characters that aren't drawn (REVIEWS.md).
+With open joining, two mailboxes still give two accounts, each with its own cases. So do two addresses that reach one inbox and differ by more than capitals or a +tag. To stop that, choose "Invitation only".
+
+People's names have to differ, and so do a rulebook's answers and its inputs' names. Which characters get drawn depends on the font, so there's one fixed rule. It ignores capitals and extra spaces. Unicode's default ignorable and format characters, and U+FFFC, count as nothing, and U+2800 counts as a space. **Any other character counts as a difference, even if some font draws it as nothing or like another.** That includes a look-alike letter from another alphabet, a control or private-use character, and Turkish's dotted and dotless i. Accounts whose names were saved before they counted as alike keep them.
 
 ## Starting it
 
@@ -35,7 +37,7 @@ For every change that the server can make to its data (src/state.stet):
 - Testers only add cases in their own name, and never change or remove one. They do so within the day's limit, while the round is open, and never in a round that they host or have hosted.
 - Only its author changes a draft.
 - Only an admin voids a round, restores one, or changes who may join. A round is only voided once it's closed, and in that admin's own name.
-- No change gives an account a name that the app counts as another's. Which names count as the same is only tested, and some that look the same get through (REVIEWS.md).
+- No change gives an account a name that the app counts as another's. Which names count as the same is only tested, and some that look the same get through, as described above.
 
 For opening and playing a round:
 - A rulebook answers by its first rule that matches, or else by its last line.
@@ -61,6 +63,7 @@ For a round's results, and the leaderboard:
 - Those who played get "Your round", and nobody else does. It lists all their cases in the order sent, each with a true remark.
 - The leaderboard lists everyone who played in a closed round that isn't void, once each, and nobody else. Their points, rounds, wins and bugs are the totals of exactly those rounds.
 - Rows of the standings and the leaderboard are proved by account. The name on each row is only tested.
+- The name on each case is its tester's, without the direction controls U+202A to U+202E and U+2066 to U+2069, and with every other character. So are those in a round's list of testers, and in the list for handing over. That other names are shown that way is only tested.
 
 For secrecy (src/secrecy.stet), until a round closes, and for everyone but its current host:
 - No reply or refusal depends on what other testers sent, or on how many cases. Who is playing is no secret.
@@ -85,8 +88,10 @@ A change is refused if a new round doesn't have as many faults as its plan says,
 - The problems that keep a draft from opening, that a sound one does open, the warning that one plants every bug, how many cases catch every possible bug, and the warning that it's easy.
 - That a suite is the one that NOTES.md describes. src/suite.tests compares it with a plain model on generated rulebooks.
 - That rounds from before fewer cases won a tie keep their places and wins. test/old_rounds.py starts the server on a closed round and an open one that the older build saved, and hands the open one over.
+- That twin names, twin answers and a name with a direction control, which an older build saved, still open and score the same (test/old_names.py).
+- How each Unicode character counts when texts are compared, and that no name changes how the text around it reads.
 - Accounts, including that a +tag doesn't give a second one, that a free name is accepted, and that a joiner needs the right code to hear what's taken.
-- The whole page, including its explanations, maps and colors. The scenes in src/scenes/ read its figures back. They also leave the editor with unsaved changes, and edit one draft in two tabs.
+- The whole page, including its explanations, maps and colors. The scenes in src/scenes/ read its figures back. They also leave the editor with unsaved changes, look for the warning about those, and edit one draft in two tabs. The case form's map and the search in "Cases" are compared with plain models.
 - The largest rulebook, which test/largest_round.py plays on the built server against a model in Python. No test has more than a handful of testers. Measured by hand, the report of a round with 1,000 testers and 10,000 cases took 0.3 s and was under 2 MB. It's sent whole, so both grow with the cases.
 
 ## Reading the code

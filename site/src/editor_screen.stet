@@ -19,7 +19,8 @@ view EditorScreen(id: Text) at "/drafts/{id}/edit" in Shell {
   // Save and Cancel also end the changes that the form could only list, unless another tab is still
   // editing them.
   fn leave() {
-    listed = unsaved.all.filter(kept => kept.path == "/drafts/{id}/edit" and kept.status == :restored)
+    listed =
+      unsaved.all.filter(kept => kept.path == "/drafts/{id}/edit" and kept.status == :restored)
     for kept in listed { unsaved.discard(kept) }
     router.push("/drafts/{id}")
   }

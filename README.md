@@ -2,16 +2,6 @@
 
 A weekly contest for testers, written in Stet. A host writes a small decision table, and the app makes secret copies of it, each with a boundary shifted or a condition dropped. Testers spend a few cases a day, and learn only how many copies each one exposed. When the host closes the round, rare catches score more, and each surviving bug is explained and drawn on a map of the inputs. Fewer cases win a tie, and each tester is shown what their cases did and what would have caught the rest. A host who is going away can hand their round to another. NOTES.md has the rules in full.
 
-A round's *par* is the size of a short suite that catches all its bugs. The app keeps taking the case that exposes most of those left, and then drops any that the others make needless. That suite has no case to spare, but **it isn't always the shortest.** So a tester can come in under par, the suite for the bugs that they missed can be longer than par, and a draft that isn't called easy may still have a shorter suite than it says.
-
-## Who is trusted
-
-Hosts and admins are trusted. A host sees their own round's bugs and closes it when they like, so they could help a friend. The results say if a round was closed early, and an admin can void it. Admins may play, though they can also void any closed round, disable a rival or invite a second account. A hand-over doesn't ask the new host, who then can't play in that round even if they pass it on.
-
-With open joining, two mailboxes still give two accounts, each with its own cases. So do two addresses that reach one inbox and differ by more than capitals or a +tag. To stop that, choose "Invitation only".
-
-People's names have to differ, and so do a rulebook's answers and its inputs' names. Which characters get drawn depends on the font, so there's one fixed rule. It ignores capitals and extra spaces. Unicode's default ignorable and format characters, and U+FFFC, count as nothing, and U+2800 counts as a space. **Any other character counts as a difference, even if some font draws it as nothing or like another.** That includes a look-alike letter from another alphabet, a control or private-use character, and Turkish's dotted and dotless i. Accounts whose names were saved before they counted as alike keep them.
-
 ## Starting it
 
     stet build
@@ -37,7 +27,7 @@ For every change that the server can make to its data (src/state.stet):
 - Testers only add cases in their own name, and never change or remove one. They do so within the day's limit, while the round is open, and never in a round that they host or have hosted.
 - Only its author changes a draft.
 - Only an admin voids a round, restores one, or changes who may join. A round is only voided once it's closed, and in that admin's own name.
-- No change gives an account a name that the app counts as another's. Which names count as the same is only tested, and some that look the same get through, as described above.
+- No change gives an account a name that the app counts as another's. Which names count as the same is only tested, and some that look the same get through, as described under Limits.
 
 For opening and playing a round:
 - A rulebook answers by its first rule that matches, or else by its last line.
@@ -92,7 +82,33 @@ A change is refused if a new round doesn't have as many faults as its plan says,
 - How each Unicode character counts when texts are compared, and that no name changes how the text around it reads.
 - Accounts, including that a +tag doesn't give a second one, that a free name is accepted, and that a joiner needs the right code to hear what's taken.
 - The whole page, including its explanations, maps and colors. The scenes in src/scenes/ read its figures back. They also leave the editor with unsaved changes, look for the warning about those, and edit one draft in two tabs. The case form's map and the search in "Cases" are compared with plain models.
-- The largest rulebook, which test/largest_round.py plays on the built server against a model in Python. No test has more than a handful of testers. Measured by hand, the report of a round with 1,000 testers and 10,000 cases took 0.3 s and was under 2 MB. It's sent whole, so both grow with the cases.
+- The largest rulebook, which test/largest_round.py plays on the built server against a model in Python. No test has more than a handful of testers.
+
+## Limits
+
+Hosts and admins are trusted.
+- A host sees their own round's bugs and closes it when they like, so they could help a friend. The results say if a round was closed early, and an admin can void it.
+- Admins may play, though they can also void any closed round, disable a rival or invite a second account.
+- A hand-over can shut a rival host out of playing. It doesn't ask the new host, who then can't play in that round even if they pass it on.
+- A disabled host's round waits until its days are up, when an admin can close it.
+
+One person can get two accounts, each with its own cases. To stop that, choose "Invitation only".
+- Any two mailboxes get two accounts.
+- So do two addresses that reach one inbox, unless they differ only in capitals or by a +tag. For example, a.nn@ and ann@ get two accounts, as do x@bücher.de and x@xn--bcher-kva.de.
+
+People's names have to differ, and so do a rulebook's answers and its inputs' names. What gets drawn depends on the font, so they're compared by one fixed rule, which is in NOTES.md.
+- A character that the rule doesn't ignore counts as a difference, even if some font draws it as nothing or like another. That includes a look-alike letter, such as a Cyrillic A, and a control or private-use character.
+- "Yıldız" and "YILDIZ" count as different, since capitals go by Unicode's default rules and not by Turkish ones.
+- A name, title, answer or reason made only of undrawn characters can be accepted, and shows as a blank.
+- Direction controls stay in titles, answers and reasons, though names are shown without them.
+
+The suites that the app finds have no case to spare, but they aren't always the shortest.
+- A tester can come in under par, and the suite for the bugs that they missed can be longer than par.
+- A draft that isn't called easy may have a shorter suite than it says. "Car hire desk" says 17 cases where 16 would do.
+
+The page has two limits of its own.
+- After the map's slider is moved, a reload doesn't refill a half-written case.
+- A round's results are sent whole, so they grow with its cases. Measured by hand with 1,000 testers and 10,000 cases, they took 0.3 s and were under 2 MB.
 
 ## Reading the code
 

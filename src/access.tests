@@ -39,7 +39,7 @@ test "each route keeps users apart" with scenarios {
 test "only an admin can tell what a tester's email address is" with scenarios {
   set_time_limit(5m)
   two_worlds.run(play, worlds => {
-    (admin, (bo, _)) = (signed_in("admin"), invited("bo"))
+    (admin, (bo, _)) = (signed_in("admin"), invited("Bo"))
     _ = worlds.secretly_either(
       owner: admin,
       outsiders: [bo, anonymous()],
@@ -85,7 +85,7 @@ fn add_void_round(admin: TestClient) {
 test "only its author can tell what's in a draft" with scenarios {
   set_time_limit(5m)
   two_worlds.run(play, worlds => {
-    (hal, admin) = (new_host("hal"), admin_with_examples())
+    (hal, admin) = (new_host("Hal"), admin_with_examples())
     _ = worlds.secretly_either(
       owner: hal,
       outsiders: [copy admin],
@@ -101,7 +101,7 @@ test "only its author can tell what's in a draft" with scenarios {
 test "until a round closes, nobody but its host can tell what a tester sent" with scenarios {
   set_time_limit(5m)
   two_worlds.run(play, worlds => {
-    (_, ann, bo, admin) = (tiny_round(), joined("ann"), joined("bo"), signed_in("admin"))
+    (_, ann, bo, admin) = (tiny_round(), joined("Ann"), joined("Bo"), signed_in("admin"))
     _ = worlds.secretly_either(
       owner: ann,
       outsiders: [copy bo, copy admin, anonymous()],
@@ -119,7 +119,7 @@ test "a tester can't tell which faults were planted, except by spending a case" 
   two_worlds.run(
     play,
     worlds => {
-      (hal, ann, admin) = (new_host("hal"), joined("ann"), signed_in("admin"))
+      (hal, ann, admin) = (new_host("Hal"), joined("Ann"), signed_in("admin"))
       open_with_secret_seed(edit worlds, hal, Template.parcels.plan(), [ann, admin, anonymous()])
       add_void_round(admin)
     },
@@ -136,7 +136,7 @@ test "no other export tells a tester what a case would catch" with scenarios {
 }
 
 fn offer_cases_everywhere(edit worlds: two_worlds.Worlds) {
-  (hal, ann) = (new_host("hal"), joined("ann"))
+  (hal, ann) = (new_host("Hal"), joined("Ann"))
   open_with_secret_seed(edit worlds, hal, Plan { ..tiny_plan(), fault_count: 1 }, [copy ann])
   for (method, path) in served_routes() {
     if method != "POST" or path is "/_calls/cases/send" | "/_calls/sign_out" { continue }
@@ -159,7 +159,7 @@ test "a case is still secret on day 5 and day 9, beside a closed round" with sce
 }
 
 fn keep_case_until(edit worlds: two_worlds.Worlds, day: Int) {
-  (hal, ann, admin) = (tiny_round(), joined("ann"), admin_with_examples())
+  (hal, ann, admin) = (tiny_round(), joined("Ann"), admin_with_examples())
   try_case(ann, 3, 1, "Small")
   wait(48h)
   _ = worlds.secretly_either(
@@ -185,7 +185,7 @@ test "the faults are still secret on day 5 and day 9, beside a closed round" wit
 }
 
 fn keep_faults_until(edit worlds: two_worlds.Worlds, day: Int) {
-  (hal, admin) = (new_host("hal"), admin_with_examples())
+  (hal, admin) = (new_host("Hal"), admin_with_examples())
   plan = Plan { ..tiny_plan(), fault_count: 3 }
   open_with_secret_seed(edit worlds, hal, plan, [copy admin])
 
@@ -201,7 +201,7 @@ fn keep_faults_until(edit worlds: two_worlds.Worlds, day: Int) {
 fn admin_with_examples() -> TestClient {
   admin = signed_in("admin")
   admin.send(Server.people.invite("Cy", "cy@example.com", :tester))
-  admin.send(Server.people.withdraw(id_of(admin, "cy")))
+  admin.send(Server.people.withdraw(id_of(admin, "Cy")))
   admin.send(Server.account.change_password("a-password", "a-password"))
   signed_in("admin")
 }

@@ -13,8 +13,10 @@ pub fn joined(name: Str) -> TestClient {
   as_user(name).with_login(post_join(name, mailed_code(name, since)))
 }
 
+pub fn email_of(name: Str) -> Text { "{name.lower_ascii()}@example.com" }
+
 fn post_join(name: Str, code: Text?) -> Reply {
-  anonymous().post_call(Server.account.join(name, "{name}@example.com", "a-password", code))
+  anonymous().post_call(Server.account.join(name, email_of(name), "a-password", code))
 }
 
 // Asks to join, which has to get the usual reply, and returns the code that's mailed.
@@ -33,9 +35,7 @@ pub fn try_joining(name: Str, email: Str) -> Text {
 
 // Returns the code in the newest mail to them, which starts with that or with a link that ends in
 // it.
-pub fn mailed_code(name: Str, since: Checkpoint) -> Text {
-  code_mailed_to("{name}@example.com", since)
-}
+pub fn mailed_code(name: Str, since: Checkpoint) -> Text { code_mailed_to(email_of(name), since) }
 
 fn code_mailed_to(email: Str, since: Checkpoint) -> Text {
   to_them: Text = "MAIL {email.lower_ascii()}"
@@ -46,13 +46,13 @@ fn code_mailed_to(email: Str, since: Checkpoint) -> Text {
 
 // The settings in `play` add an admin, who is `signed_in("admin")`.
 pub fn signed_in(name: Str) -> TestClient {
-  signing_in = Server.account.sign_in("{name}@example.com", "a-password")
+  signing_in = Server.account.sign_in(email_of(name), "a-password")
   as_user(name).with_login(anonymous().post_call(signing_in))
 }
 
 pub fn join_by_form(tab: BrowserTab, name: Str) {
   tab.click("Create an account")
-  tab.type("Email", "{name}@example.com")
+  tab.type("Email", email_of(name))
   tab.type("Name", name)
   tab.type("Password", "a-password")
   since = checkpoint()
@@ -62,17 +62,17 @@ pub fn join_by_form(tab: BrowserTab, name: Str) {
 }
 
 pub fn sign_in_by_form(tab: BrowserTab, name: Str, password: Str) {
-  tab.type("Email", "{name}@example.com")
+  tab.type("Email", email_of(name))
   tab.type("Password", password)
   tab.click("Sign in")
 }
 
 test "signing in takes the right password, which its owner can change" with scenarios, test_tabs {
   play(() => {
-    (_, tab) = (joined("ann"), open_tab("/"))
-    sign_in_by_form(tab, "ann", "a-wrong-one")
+    (_, tab) = (joined("Ann"), open_tab("/"))
+    sign_in_by_form(tab, "Ann", "a-wrong-one")
     expect tab.is_visible("Those details don't match an account.")
-    sign_in_by_form(tab, "ann", "a-password")
+    sign_in_by_form(tab, "Ann", "a-password")
     tab.visit("/account")
     tab.type("Current password", "a-password")
     tab.type("New password", "another-password")
@@ -84,8 +84,8 @@ test "signing in takes the right password, which its owner can change" with scen
 test "nobody joins without the code that was mailed to their address" with scenarios {
   play(() => {
     since = checkpoint()
-    _ = post_join("ann", none)
-    expect post_join("bo", mailed_code("ann", since)).contains("That code is wrong")
+    _ = post_join("Ann", none)
+    expect post_join("Bo", mailed_code("Ann", since)).contains("That code is wrong")
     expect anonymous().send(Server.account.sign_in("bo@example.com", "a-password")) fails _
   })
 }

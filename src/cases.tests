@@ -13,7 +13,7 @@ import ./rounds { opened }
 
 // Opens round 1 on the tiny rulebook, and returns its host.
 pub fn tiny_round() -> TestClient {
-  hal = new_host("hal")
+  hal = new_host("Hal")
   expect opened(hal, tiny_plan()) == 1
   hal
 }
@@ -28,7 +28,7 @@ fn progress(tester: TestClient) -> Progress { tester.send(Server.cases.mine(1)) 
 
 test "a tester learns how many copies each case exposed, and catches each once" with scenarios {
   play(() => {
-    (_, ann, bo) = (tiny_round(), joined("ann"), joined("bo"))
+    (_, ann, bo) = (tiny_round(), joined("Ann"), joined("Bo"))
     expect try_case(ann, 9, 1, "Large") == (2, 2)  // C and F
     expect try_case(ann, 4, 2, "Large") == (4, 2)  // B, C, D and F
     expect try_case(bo, 4, 2, "Large") == (4, 4)
@@ -38,7 +38,7 @@ test "a tester learns how many copies each case exposed, and catches each once" 
 
 test "a wrong answer catches nothing and costs a case, but can be corrected" with scenarios {
   play(() => {
-    (_, ann) = (tiny_round(), joined("ann"))
+    (_, ann) = (tiny_round(), joined("Ann"))
     expect try_case(ann, 4, 2, "Small") == (0, 0)
     expect progress(ann).caught == 0 and progress(ann).cases_left == 2
     expect try_case(ann, 4, 2, "Small") fails e and e.message.starts_with("You've already tried")
@@ -48,7 +48,7 @@ test "a wrong answer catches nothing and costs a case, but can be corrected" wit
 
 test "a case that makes no sense is refused, and costs nothing" with scenarios {
   play(() => {
-    (_, ann) = (tiny_round(), joined("ann"))
+    (_, ann) = (tiny_round(), joined("Ann"))
     try_case(ann, 1, 1, "Small")
     not_allowed: List<Values> = [[0, 1], [10, 1], [1, 4], [1], [], [1, 1, 1], [Int.max_value(), 1]]
     for values in not_allowed {
@@ -65,7 +65,7 @@ test "a case that makes no sense is refused, and costs nothing" with scenarios {
 
 test "each day brings three cases, and unused ones don't carry over" with scenarios {
   play(() => {
-    (_, ann) = (tiny_round(), joined("ann"))
+    (_, ann) = (tiny_round(), joined("Ann"))
     for weight in 1..=3 { try_case(ann, weight, 1, "Small") }
     wait(23h + 58m)
     expect try_case(ann, 4, 1, "Large") fails e and e.message == "You've used all of today's cases."
@@ -79,7 +79,7 @@ test "each day brings three cases, and unused ones don't carry over" with scenar
 
 test "a bug that was caught on an earlier day isn't new again" with scenarios {
   play(() => {
-    (_, ann) = (tiny_round(), joined("ann"))
+    (_, ann) = (tiny_round(), joined("Ann"))
     expect try_case(ann, 9, 1, "Large") == (2, 2)  // C and F
     wait(24h)
     expect try_case(ann, 3, 1, "Small") == (1, 1)  // A
@@ -91,7 +91,7 @@ test "a bug that was caught on an earlier day isn't new again" with scenarios {
 
 test "a repeat of an earlier day's case is refused, and costs nothing" with scenarios {
   play(() => {
-    (_, ann) = (tiny_round(), joined("ann"))
+    (_, ann) = (tiny_round(), joined("Ann"))
     try_case(ann, 1, 1, "Small")
     try_case(ann, 4, 2, "Far")
     wait(each(24h, 144h))
@@ -107,8 +107,8 @@ test "a repeat of an earlier day's case is refused, and costs nothing" with scen
 
 test "no case is taken after the last day" with scenarios {
   play(() => {
-    ann = joined("ann")
-    _ = opened(new_host("hal"), Plan { ..tiny_plan(), days: 1 })
+    ann = joined("Ann")
+    _ = opened(new_host("Hal"), Plan { ..tiny_plan(), days: 1 })
     expect progress(ann).more_at is none
     wait(24h)
     expect try_case(ann, 4, 2, "Large") fails e and e.message.contains("last day is over")
@@ -120,7 +120,7 @@ test "a host plays in other hosts' rounds, but not their own" with scenarios {
   play(() => {
     hal = tiny_round()
     expect try_case(hal, 4, 2, "Large") fails e and e.message.starts_with("You're hosting")
-    expect try_case(new_host("ivy"), 4, 2, "Large") == (4, 4)
+    expect try_case(new_host("Ivy"), 4, 2, "Large") == (4, 4)
     expect try_case(anonymous(), 4, 2, "Large") fails e and e.kind is :signed_out
   })
 }
@@ -128,7 +128,7 @@ test "a host plays in other hosts' rounds, but not their own" with scenarios {
 test "two testers each send six cases at once, and three of each are taken" with scenarios {
   set_time_limit(2m)
   play(() => {
-    (_, testers) = (tiny_round(), [joined("ann"), joined("bo")])
+    (_, testers) = (tiny_round(), [joined("Ann"), joined("Bo")])
 
     // With a gap, later cases arrive while earlier ones are being saved. Each gets its own orders.
     gap = 1ms * each(0..12)
@@ -149,7 +149,7 @@ test "two testers each send six cases at once, and three of each are taken" with
 test "a case costs one, even if the server crashes and it's sent again" with scenarios {
   set_time_limit(2m)
   play(() => {
-    (_, ann) = (tiny_round(), joined("ann"))
+    (_, ann) = (tiny_round(), joined("Ann"))
     same_call = ann.with_header("idempotency-key", "first-case")
     _ = simulate(() => same_call.post_call(Server.cases.send(1, [4, 2], "Large")))
     expect try_case(same_call, 4, 2, "Large") == (4, 4)
@@ -159,7 +159,7 @@ test "a case costs one, even if the server crashes and it's sent again" with sce
 
 test "the faults and the cases outlast a restart" with scenarios {
   play(() => {
-    (_, ann) = (tiny_round(), joined("ann"))
+    (_, ann) = (tiny_round(), joined("Ann"))
     try_case(ann, 9, 1, "Large")
     kill()
     start([])

@@ -7,8 +7,8 @@ import ./people { new_host }
 test "only a host can start a draft" with scenarios {
   play(() => {
     creating = Server.drafts.create(:parcels)
-    expect not new_host("hal").send(creating).is_empty()
-    expect joined("ann").send(creating) fails e and e.message.starts_with("Only hosts")
+    expect not new_host("Hal").send(creating).is_empty()
+    expect joined("Ann").send(creating) fails e and e.message.starts_with("Only hosts")
     expect anonymous().send(creating) fails e and e.kind is :signed_out
   })
 }
@@ -24,7 +24,7 @@ pub fn edit_of(was: Plan, now: Plan) -> Edit<Sheet> { Edit.of(Sheet.of(was), She
 
 test "a host's drafts are listed newest first, until they're deleted" with scenarios {
   play(() => {
-    hal = new_host("hal")
+    hal = new_host("Hal")
     tiny = drafted(hal, tiny_plan())
     _ = hal.send(Server.drafts.create(:cinema))
     expect titles(hal) == ["Cinema tickets", "Tiny post"]
@@ -39,9 +39,9 @@ fn titles(host: TestClient) -> List<Text> {
 
 test "nobody else can read, change or delete a draft, not even an admin" with scenarios {
   play(() => {
-    draft = drafted(new_host("hal"), tiny_plan())
+    draft = drafted(new_host("Hal"), tiny_plan())
     change = edit_of(draft.plan, Template.cinema.plan())
-    for other in [new_host("ivy"), signed_in("admin")] {
+    for other in [new_host("Ivy"), signed_in("admin")] {
       expect titles(other).is_empty()
       expect other.send(Server.drafts.one(draft.id)) fails e and e.kind is :not_found
       expect other.send(Server.drafts.review(draft.id)) fails e and e.kind is :not_found
@@ -53,7 +53,7 @@ test "nobody else can read, change or delete a draft, not even an admin" with sc
 
 test "a screen that's out of date can't overwrite or delete a draft" with scenarios {
   play(() => {
-    hal = new_host("hal")
+    hal = new_host("Hal")
     stale = drafted(hal, tiny_plan())
     _ = hal.send(Server.drafts.save(stale.id, edit_of(stale.plan, Template.cinema.plan())))
     overwriting = Server.drafts.save(stale.id, edit_of(stale.plan, Template.parcels.plan()))
@@ -71,7 +71,7 @@ test "a review says if a plan asks for more faults than there are" {
 
 test "a review's suite is for every possible fault, however many the plan plants" with scenarios {
   play(() => {
-    hal = new_host("hal")
+    hal = new_host("Hal")
     draft = drafted(hal, Plan { ..Template.parcels.plan(), fault_count: each(1, 16, 30) })
     expect hal.send(Server.drafts.review(draft.id)).suite_size == 13
   })

@@ -14,9 +14,9 @@ test "a tag runs from the first + up to the @, and dots still count" {
 
 test "a tag doesn't give a second account, unless an admin invites it" with scenarios {
   play(() => {
-    (_, admin) = (joined("ann"), signed_in("admin"))
+    (_, admin) = (joined("Ann"), signed_in("admin"))
     expect try_joining("Annie", "ANN+two@example.com") == taken
-    admin.send(Server.people.set_disabled(id_of(admin, "ann"), true))
+    admin.send(Server.people.set_disabled(id_of(admin, "Ann"), true))
     expect try_joining("Annie", "ANN+two@example.com") == taken
     expect admin.send(Server.people.list()).size == 2
 
@@ -45,7 +45,7 @@ test "an invitation holds its mailbox until it's withdrawn" with scenarios {
 
 test "a joiner hears that a mailbox is taken only with the right code" with scenarios, test_tabs {
   play(() => {
-    (_, tab) = (joined("ann"), open_tab("/"))
+    (_, tab) = (joined("Ann"), open_tab("/"))
     guessing = Server.account.join("Annie", "ann+two@example.com", "a-password", "a-wrong-one")
     expect anonymous().send(guessing) fails e and e.message.starts_with("That code is wrong")
     join_by_form(tab, "ann+two")

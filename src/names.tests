@@ -17,10 +17,10 @@ pub fn rename(person: TestClient, name: account.UserName) {
 
 test "nobody joins, is invited or is renamed under a name like another's" with scenarios {
   play(() => {
-    (ann, bo, admin) = (joined("ann"), joined("bo"), signed_in("admin"))
+    (ann, bo, admin) = (joined("Ann"), joined("Bo"), signed_in("admin"))
     rename(ann, "Ann Lee")
     if each(false, true) {
-      admin.send(Server.people.set_disabled(id_of(admin, "ann"), true))
+      admin.send(Server.people.set_disabled(id_of(admin, "Ann"), true))
     }
 
     name = each("Ann Lee", "ann  LEE", "Ann\u{a0}Lee", " A\u{200b}nn Lee", "admin")
@@ -28,15 +28,15 @@ test "nobody joins, is invited or is renamed under a name like another's" with s
     expect try_joining(name, "cy@example.com") == taken
     expect admin.send(Server.people.invite(name, "di@example.com", :tester)) fails e
       and e.message == taken
-    expect admin.send(Server.people.list()).map(it => copy it.name) == ["Admin", "Ann Lee", "bo"]
+    expect admin.send(Server.people.list()).map(it => copy it.name) == ["Admin", "Ann Lee", "Bo"]
   })
 }
 
 test "a character that isn't drawn doesn't make a new name" with scenarios {
   play(() => {
-    (bo, admin) = (joined("bo"), signed_in("admin"))
-    rename(joined("hue"), "Hue")
-    rename(joined("ann"), "Ann Lee")
+    (bo, admin) = (joined("Bo"), signed_in("admin"))
+    _ = joined("Hue")
+    rename(joined("Ann"), "Ann Lee")
     name = each("Hue\u{fffc}", "Hue\u{fff9}", "Hue\u{2800}", "Ann\u{2800}Lee")
     expect rename(bo, name) fails e and e.message == taken
     expect try_joining(name, "cy@example.com") == taken
@@ -48,7 +48,7 @@ test "a character that isn't drawn doesn't make a new name" with scenarios {
 
 test "someone can respell their own name, and it's free once they leave it" with scenarios {
   play(() => {
-    (ann, bo) = (joined("ann"), joined("bo"))
+    (ann, bo) = (joined("Ann"), joined("Bo"))
     for name in ["Ann Lee", "ANN LEE", "ANN LEE", "Annie"] { rename(ann, name) }
     rename(bo, "Ann Lee")
   })
@@ -57,7 +57,7 @@ test "someone can respell their own name, and it's free once they leave it" with
 test "the longest names are told apart by their last character" with scenarios {
   play(() => {
     // This note is three characters of four bytes once it's normalized.
-    (ann, bo, most) = (joined("ann"), joined("bo"), "\u{1d160}".repeat(99))
+    (ann, bo, most) = (joined("Ann"), joined("Bo"), "\u{1d160}".repeat(99))
     rename(ann, "{most}a")
     rename(bo, "{most}b")
     expect rename(bo, "{most}A") fails e and e.message == taken
@@ -66,16 +66,16 @@ test "the longest names are told apart by their last character" with scenarios {
 
 test "an invitation can be sent again, and holds its name until it's withdrawn" with scenarios {
   play(() => {
-    (admin, bo) = (signed_in("admin"), joined("bo"))
+    (admin, bo) = (signed_in("admin"), joined("Bo"))
     var links = Set<Text>()
     for _ in 0..2 {
       since = checkpoint()
       admin.send(Server.people.invite("Di", "di@example.com", :tester))
-      expect links.add(mailed_code("di", since))
+      expect links.add(mailed_code("Di", since))
     }
 
     expect rename(bo, "Di") fails e and e.message == taken
-    admin.send(Server.people.withdraw(id_of(admin, "di")))
+    admin.send(Server.people.withdraw(id_of(admin, "Di")))
     rename(bo, "Di")
   })
 }
@@ -93,7 +93,7 @@ test "a joiner hears that a name is taken only with the right code, and picks an
     tab.type("Code", "a-wrong-one")
     tab.click("Join")
     expect tab.screen().contains("That code is wrong") and not tab.is_visible(taken)
-    tab.type("Code", mailed_code("cy", since))
+    tab.type("Code", mailed_code("Cy", since))
     tab.click("Join")
     expect tab.is_visible(taken)
     tab.type("Name", "Cy")
@@ -104,12 +104,12 @@ test "a joiner hears that a name is taken only with the right code, and picks an
 
 test "the forms for renaming and inviting say that a name is taken" with scenarios, test_tabs {
   play(() => {
-    (_, tab) = (joined("ann"), signed_in("admin").open_tab("/account"))
-    tab.type("The name that others see", "Ann")
+    (_, tab) = (joined("Ann"), signed_in("admin").open_tab("/account"))
+    tab.type("The name that others see", "ANN")
     tab.click("Change name")
     expect tab.is_visible(taken)
     tab.visit("/people")
-    tab.type("Their name", "Ann")
+    tab.type("Their name", "ANN")
     tab.type("Their email", "di@example.com")
     tab.click("Invite")
     expect tab.is_visible(taken)
@@ -130,7 +130,7 @@ test "accounts that already shared a name keep it, but can't respell it or get i
 
 test "an admin who is added at start-up gets the first free name" with scenarios {
   play(() => {
-    rename(joined("ann"), "ADMIN\u{a0}3")
+    rename(joined("Ann"), "ADMIN\u{a0}3")
     signed_in("admin").send(Server.people.set_joining(each(:open, :by_invitation)))
     for name in ["second", "third"] { start(["ADMIN_EMAIL={name}@example.com"]) }
     rename(signed_in("admin"), "Grace")

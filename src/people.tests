@@ -1,6 +1,6 @@
 import test_tabs { open_tab }
 import server/scenarios { TestClient, anonymous, checkpoint }
-import ./account { mailed_code, signed_in }
+import ./account { email_of, mailed_code, signed_in }
 import ./drafts
 import ./main { play }
 import ./people
@@ -15,8 +15,6 @@ pub fn invited(name: Str, role: Role = :tester) -> (TestClient, Text) {
   (signed_in(name), id_of(admin, name))
 }
 
-fn email_of(name: Str) -> Text { "{name.lower_ascii()}@example.com" }
-
 pub fn new_host(name: Str) -> TestClient { invited(name, :host).0 }
 
 pub fn id_of(staff: TestClient, name: Str) -> Text {
@@ -30,13 +28,13 @@ test "an admin invites someone as a host, demotes them, and disables them"
   play(() => {
     (office, since) = (signed_in("admin").open_tab("/account"), checkpoint())
     office.click("People")
-    office.type("Their name", "ann")
+    office.type("Their name", "Ann")
     office.type("Their email", "ann@example.com")
     office.type("Their role", "host")
     office.click("Invite")
-    anonymous().send(Server.reset.set_password(mailed_code("ann", since), "a-password"))
+    anonymous().send(Server.reset.set_password(mailed_code("Ann", since), "a-password"))
 
-    ann = signed_in("ann")
+    ann = signed_in("Ann")
     expect ann.send(Server.account.me()).may_host
     office.click("Make ann@example.com tester")
     expect ann.send(Server.drafts.create(:blank)) fails e and e.kind is :forbidden
@@ -47,8 +45,8 @@ test "an admin invites someone as a host, demotes them, and disables them"
 
 test "a host can't list people, invite them, give a role or disable a rival" with scenarios {
   play(() => {
-    ((hal, hal_id), (_, bo_id)) = (invited("hal", :host), invited("bo"))
-    inviting = Server.people.invite("cy", "cy@example.com", :tester)
+    ((hal, hal_id), (_, bo_id)) = (invited("Hal", :host), invited("Bo"))
+    inviting = Server.people.invite("Cy", "cy@example.com", :tester)
     expect hal.send(inviting) fails e and e.kind is :forbidden
     expect hal.send(Server.people.list()) fails e and e.kind is :forbidden
     expect hal.send(Server.people.set_role(hal_id, :admin)) fails e and e.kind is :forbidden
@@ -58,7 +56,7 @@ test "a host can't list people, invite them, give a role or disable a rival" wit
 
 test "an admin can disable another, even the first, but not themselves" with scenarios {
   play(() => {
-    ((ann, ann_id), first) = (invited("ann", :admin), signed_in("admin"))
+    ((ann, ann_id), first) = (invited("Ann", :admin), signed_in("admin"))
     ann.send(Server.people.set_disabled(id_of(ann, "admin"), true))
     expect first.send(Server.people.list()) fails e and e.kind is :signed_out
     expect ann.send(Server.people.set_disabled(ann_id, true)) fails e and e.kind is :forbidden

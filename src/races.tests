@@ -19,7 +19,7 @@ import ./voiding
 fn quick_round() -> (TestClient, TestClient) {
   host = signed_in("admin")
   _ = opened(host, Plan { ..tiny_plan(), cases_per_day: 1 })
-  (host, joined("ann"))
+  (host, joined("Ann"))
 }
 
 // Either call may start first, and the other may come before, during or after its save.
@@ -140,10 +140,10 @@ test "of two voidings that race, one is refused, and the other's reason is kept"
 test "of two people who race for a name, just one gets it" with scenarios {
   set_time_limit(3m)
   play(() => {
-    (admin, ann, code) = (signed_in("admin"), joined("ann"), ask_to_join("kit", "cy@example.com"))
+    (admin, ann, code) = (signed_in("admin"), joined("Ann"), ask_to_join("kit", "cy@example.com"))
     way = each("rename", "invite", "join")
     statuses = race(
-      () => ann.post_call(Server.account.rename(calls.Edit.of("ann", "Kit"))),
+      () => ann.post_call(Server.account.rename(calls.Edit.of("Ann", "Kit"))),
       () => match way {
         "rename" => admin.post_call(Server.account.rename(calls.Edit.of("Admin", "kit")))
         "invite" => admin.post_call(Server.people.invite("kit", "cy@example.com", :tester))

@@ -10,7 +10,7 @@ import ./rounds { opened }
 // Plays round 1, leaves it open, and returns Hal, its host, and then Ann and Bo. Ann has B and D
 // alone and shares C and F with Bo, for 70 points to his 30. Cy has none, and A and E survive.
 pub fn played_round() -> (TestClient, TestClient, TestClient) {
-  (hal, bo, ann, cy) = (tiny_round(), joined("bo"), joined("ann"), joined("cy"))
+  (hal, bo, ann, cy) = (tiny_round(), joined("Bo"), joined("Ann"), joined("Cy"))
   try_case(ann, 4, 2, "Large")
   try_case(ann, 5, 1, "Large")
   try_case(bo, 9, 1, "Large")
@@ -21,7 +21,7 @@ pub fn played_round() -> (TestClient, TestClient, TestClient) {
 // Plays round 1 on "From scratch", leaves it open, and returns Hal, its host, and then Ann and Cy.
 // Those two and Bo catch all three bugs, but Cy needs a third case to do it.
 pub fn tied_round() -> (TestClient, TestClient, TestClient) {
-  (hal, ann, cy) = (new_host("hal"), joined("Ann"), joined("Cy"))
+  (hal, ann, cy) = (new_host("Hal"), joined("Ann"), joined("Cy"))
   _ = opened(hal, Template.blank.plan())
   send_scores(ann, [(9, "Fail"), (10, "Pass")])
   send_scores(joined("Bo"), [(10, "Pass"), (9, "Fail")])
@@ -47,19 +47,19 @@ test "closing a round shows everyone its scores, faults and cases" with scenario
     hal.send(Server.rounds.close(1))
     shown = report_for(bo)
     expect shown.standings.map(it => "{it.place} {it.name} {it.caught} {it.points}")
-      == ["1 ann 4 70", "2 bo 2 30", "3 cy 0 0"]
+      == ["1 Ann 4 70", "2 Bo 2 30", "3 Cy 0 0"]
     expect shown.faults.map(it => it.catchers.join("+"))
-      == ["", "ann", "ann+bo", "ann", "", "ann+bo"]
+      == ["", "Ann", "Ann+Bo", "Ann", "", "Ann+Bo"]
     expect shown.faults.filter(it => it.is_caught_by_me).map(it => it.number) == [3, 6]
     expect shown.cases.map(it => "{it.tester} {it.exposed.size}").sorted()
-      == ["ann 2", "ann 4", "bo 2", "cy 0"]
+      == ["Ann 2", "Ann 4", "Bo 2", "Cy 0"]
     expect report_for(anonymous()) fails e and e.kind is :signed_out
   })
 }
 
 test "a catch scores on any day of the week, and the report dates each case" with scenarios {
   play(() => {
-    (hal, ann, bo) = (tiny_round(), joined("ann"), joined("bo"))
+    (hal, ann, bo) = (tiny_round(), joined("Ann"), joined("Bo"))
     try_case(ann, 9, 1, "Large")  // C and F
     wait(48h)
     try_case(ann, 3, 1, "Small")  // A
@@ -69,16 +69,16 @@ test "a catch scores on any day of the week, and the report dates each case" wit
     hal.send(Server.rounds.close(1))
 
     shown = report_for(bo)
-    expect shown.standings.map(it => "{it.name} {it.caught} {it.points}") == ["ann 3 40", "bo 2 25"]
+    expect shown.standings.map(it => "{it.name} {it.caught} {it.points}") == ["Ann 3 40", "Bo 2 25"]
     expect shown.cases.map(it => "{it.tester} on {it.day}").sorted()
-      == ["ann on 1", "ann on 3", "bo on 7"]
+      == ["Ann on 1", "Ann on 3", "Bo on 7"]
   })
 }
 
 test "only its host gets the report of a round that's open, or has only ended" with scenarios {
   play(() => {
     (hal, ann, _) = played_round()
-    others = [ann, new_host("ivy"), signed_in("admin")]
+    others = [ann, new_host("Ivy"), signed_in("admin")]
     wait(each(0h, 169h))
     expect report_for(hal).faults.size == 6
     for other in others {
@@ -89,7 +89,7 @@ test "only its host gets the report of a round that's open, or has only ended" w
 
 test "only its host closes a round, or an admin once its days are up" with scenarios {
   play(() => {
-    (_, ann, ivy, admin) = (tiny_round(), joined("ann"), new_host("ivy"), signed_in("admin"))
+    (_, ann, ivy, admin) = (tiny_round(), joined("Ann"), new_host("Ivy"), signed_in("admin"))
     closing = Server.rounds.close(1)
     expect admin.send(closing) fails e and e.kind is :forbidden
     wait(168h)

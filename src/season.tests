@@ -22,10 +22,10 @@ import ./voiding
 
 table Person | shown: Str {
   admin      | "Admin"
-  ann        | "ann"
-  bo         | "bo"
-  hal        | "hal"
-  ida        | "ida"
+  ann        | "Ann"
+  bo         | "Bo"
+  hal        | "Hal"
+  ida        | "Ida"
 }
 
 data Sent { tester: Person, day: Int, weight: Int, zone: Int, expected: Text }
@@ -231,7 +231,7 @@ test "the server agrees with a plain model over a season" (seed: sim.Seed) with 
   play(() => {
     var rng = random.new(seed)
     var season = Season {
-      clients: [signed_in("admin"), joined("ann"), joined("bo"), new_host("hal"), new_host("ida")],
+      clients: [signed_in("admin"), joined("Ann"), joined("Bo"), new_host("Hal"), new_host("Ida")],
     }
 
     season.open(:hal)

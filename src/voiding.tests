@@ -11,7 +11,7 @@ import ./rounds { opened }
 // Ann wins round 1 with 30 points to Bo's 15, and Bo wins round 2 alone with 30. Returns Hal, who
 // hosted both, and Bo.
 pub fn two_small_rounds() -> (TestClient, TestClient) {
-  (hal, ann, bo) = (new_host("hal"), joined("Ann"), joined("Bo"))
+  (hal, ann, bo) = (new_host("Hal"), joined("Ann"), joined("Bo"))
   for _ in 1..=2 { _ = opened(hal, Template.blank.plan()) }
   _ = ann.send(Server.cases.send(1, [9], "Fail"))
   _ = bo.send(Server.cases.send(1, [10], "Pass"))

@@ -12,8 +12,8 @@ import ../rounds { opened }
 const slider = "Car class on the map"
 
 fn hiring_cars() -> BrowserTab {
-  _ = opened(new_host("hal"), Template.car_hire.plan())
-  joined("ann").open_tab("/rounds/1")
+  _ = opened(new_host("Hal"), Template.car_hire.plan())
+  joined("Ann").open_tab("/rounds/1")
 }
 
 fn fields(tab: BrowserTab) -> List<Text> {
@@ -94,8 +94,8 @@ test "the slider is at its field's last allowed value, and nothing else changes 
 ) with scenarios, test_tabs {
   set_time_limit(5m)
   play(() => {
-    _ = opened(new_host("hal"), boxes_plan(slider_at))
-    tab = joined("ann").open_tab("/rounds/1")
+    _ = opened(new_host("Hal"), boxes_plan(slider_at))
+    tab = joined("Ann").open_tab("/rounds/1")
     var typed: List<Text> = ["", "", ""], height = "2"
     for step in steps {
       match step {

@@ -25,13 +25,13 @@ test "a name is shown without its direction controls, and otherwise as it is"
       ("علی\u{200c}رضا", "علی\u{200c}رضا"),
       ("👩\u{200d}🔬", "👩\u{200d}🔬"),
     )
-    (hal, bo) = (new_host("hal"), joined("bo"))
+    (hal, bo) = (new_host("Hal"), joined("Bo"))
     _ = opened(hal, Template.blank.plan())
     rename(bo, saved)
     _ = bo.send(Server.cases.send(1, [12], "Pass"))
     hal.send(Server.rounds.close(1))
 
-    tab = joined("ann").open_tab("/rounds/1")
+    tab = joined("Ann").open_tab("/rounds/1")
     expect tab.texts(css(".survivor .words .muted"))[0]
       == "{shown} came closest, 3 steps away at Score 12.".trim()
     tab.click("Standings")
@@ -112,7 +112,7 @@ test "a right-to-left name doesn't draw the next name or figure into itself"
       _ = tester.send(Server.cases.send(1, [9], "Fail"))
     }
 
-    tab = joined("ann").open_tab("/rounds/1")
+    tab = joined("Ann").open_tab("/rounds/1")
     var seen = tab.texts(css("dd"))
     admin.send(Server.rounds.close(1))
     results = admin.open_tab("/rounds/1")

@@ -10,7 +10,7 @@ import ../people { new_host }
 import ./reading { rows }
 
 fn editing_tiny() -> BrowserTab {
-  hal = new_host("hal")
+  hal = new_host("Hal")
   tab = hal.open_tab("/drafts/{drafted(hal, tiny_plan()).id}")
   tab.click("Edit")
   tab
@@ -18,7 +18,7 @@ fn editing_tiny() -> BrowserTab {
 
 test "a host writes a rulebook from scratch" with scenarios, test_tabs {
   play(() => {
-    tab = new_host("hal").open_tab("/drafts")
+    tab = new_host("Hal").open_tab("/drafts")
     tab.click("Start From scratch")
     tab.click("Edit")
     tab.type("Title", "Exam board")
@@ -43,7 +43,7 @@ test "a host writes a rulebook from scratch" with scenarios, test_tabs {
 test "on a wide screen, the map stays in sight beside the last rule" with scenarios, test_tabs {
   set_time_limit(2m)
   play(() => {
-    hal = new_host("hal")
+    hal = new_host("Hal")
     tab = hal.open_tab("/drafts/{drafted(hal, Template.car_hire.plan()).id}/edit")
     tab.resize(each(1024, 1440), 700)
     tab.type("Rule 7: Answer", "Bargain")
@@ -198,7 +198,7 @@ test "Cancel discards a change for good" with scenarios, test_tabs {
 test "what was typed can still be read if the draft is deleted elsewhere"
     with scenarios, test_tabs {
   play(() => {
-    hal = new_host("hal")
+    hal = new_host("Hal")
     draft = drafted(hal, tiny_plan())
     tab = hal.open_tab("/drafts/{draft.id}/edit")
     tab.type("Story", "A long tale")
@@ -211,7 +211,7 @@ test "what was typed can still be read if the draft is deleted elsewhere"
 
 // Returns two tabs that are editing one draft.
 fn editing_twice(plan: Plan) -> (BrowserTab, BrowserTab) {
-  hal = new_host("hal")
+  hal = new_host("Hal")
   address = "/drafts/{drafted(hal, plan).id}/edit"
   (hal.open_tab(address), hal.open_tab(address, browser: "phone"))
 }
@@ -246,7 +246,7 @@ test "the input that's removed is the one that was chosen, even if it has moved 
 test "any two changes in two tabs save what they would in one" with scenarios, test_tabs {
   set_time_limit(5m)
   play(() => {
-    hal = new_host("hal")
+    hal = new_host("Hal")
     later = each(1..Change.all.size)
     changes = [Change.all[each(0..later)], Change.all[later]]
     alone = hal.open_tab("/drafts/{drafted(hal, tiny_plan()).id}/edit")

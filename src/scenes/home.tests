@@ -33,8 +33,8 @@ test "the first screen has the open round, and who won the earlier ones" with sc
     expect tab.is_visible("You've caught 4 of 6, and have 2 cases left today.")
     expect rows(tab, ".past-rounds") == [
       "3 | Week 3 | Mar 1, 2027 | Nobody | 1 | 1st",
-      "2 | Week 2 | Mar 1, 2027 | ann and bo | 2 | 1st",
-      "1 | Tiny post | Mar 1, 2027 | ann | 3 | 2nd",
+      "2 | Week 2 | Mar 1, 2027 | Ann and Bo | 2 | 1st",
+      "1 | Tiny post | Mar 1, 2027 | Ann | 3 | 2nd",
     ]
     tab.click("Play round 4")
     expect tab.is_visible("Send this case")
@@ -45,7 +45,7 @@ test "the leaderboard adds up the closed rounds, and not the open one" with scen
   play(() => {
     tab = played_season().open_tab("/")
     tab.click("Leaderboard")
-    expect tab.texts(css(".leaders .name, .leaders .badge")) == ["ann", "bo", "You", "cy"]
+    expect tab.texts(css(".leaders .name, .leaders .badge")) == ["Ann", "Bo", "You", "Cy"]
     expect figures(tab, ".leaders")
       == ["1 | 2 | 2 | 5 | 80", "2 | 3 | 1 | 3 | 40", "3 | 1 | 0 | 0 | 0"]
   })
@@ -53,9 +53,9 @@ test "the leaderboard adds up the closed rounds, and not the open one" with scen
 
 test "a new server says that there's nothing yet" with scenarios, test_tabs {
   play(() => {
-    tab = joined("ann").open_tab("/")
+    tab = joined("Ann").open_tab("/")
     expect tab.is_visible("No round is open right now.") and not tab.is_visible("Set one")
-    expect new_host("hal").open_tab("/").is_visible("Set one")
+    expect new_host("Hal").open_tab("/").is_visible("Set one")
     tab.click("Leaderboard")
     expect tab.is_visible("Nobody has finished a round yet.")
     tab.visit("/rounds/1")

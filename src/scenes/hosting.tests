@@ -13,7 +13,7 @@ import ./reading { rows, stats }
 
 test "a host starts a draft from a template, reads it, and deletes it" with scenarios, test_tabs {
   play(() => {
-    tab = new_host("hal").open_tab("/")
+    tab = new_host("Hal").open_tab("/")
     tab.click("Hosting")
     tab.click("Start Parcel post")
     tab.click("Hosting")
@@ -37,7 +37,7 @@ test "a host starts a draft from a template, reads it, and deletes it" with scen
 
 test "a host opens one round, even if the reply is lost" with scenarios, test_tabs {
   play(() => {
-    hal = new_host("hal")
+    hal = new_host("Hal")
     tab = hal.open_tab("/drafts/{drafted(hal, Plan { ..tiny_plan(), fault_count: 4 }).id}")
     expect stats(tab) == [
       "Bugs to plant | 4 | drawn from 6 possible",
@@ -56,7 +56,7 @@ test "a host opens one round, even if the reply is lost" with scenarios, test_ta
 
 test "a draft's problems are listed, and keep it from opening" with scenarios, test_tabs {
   play(() => {
-    hal = new_host("hal")
+    hal = new_host("Hal")
     tab = hal.open_tab("/drafts/{drafted(hal, Plan { ..tiny_plan(), fault_count: 7 }).id}")
     expect tab.has_text(css(".problems li"), "only has room for 6 different bugs")
     expect tab.is_disabled("Open the round")
@@ -65,7 +65,7 @@ test "a draft's problems are listed, and keep it from opening" with scenarios, t
 
 test "an answer's twin keeps a draft from opening" with scenarios, test_tabs {
   play(() => {
-    tab = new_host("hal").open_tab("/drafts")
+    tab = new_host("Hal").open_tab("/drafts")
     tab.click("Start From scratch")
     tab.click("Edit")
     tab.type("Answer if no rule matches", "Pass\u{fffc}")
@@ -85,7 +85,7 @@ test "a new draft has 2 cases a day for 5 days, and only the blank one has warni
       ("Car hire desk", 24, 17),
       ("From scratch", 3, 2),
     )
-    tab = new_host("hal").open_tab("/drafts")
+    tab = new_host("Hal").open_tab("/drafts")
     tab.click("Start {title}")
     expect stats(tab)[0].starts_with("Bugs to plant | {bugs} | ")
     expect stats(tab)[1..]
@@ -104,7 +104,7 @@ test "a draft is called easy if a tester gets a whole suite's cases, and still o
     (cases_per_day, days, is_easy) = each((2, 5, true), (3, 3, true), (2, 4, false))
     var plan = Plan { ..Template.parcels.plan(), cases_per_day, days }
     plan.rulebook.rules.truncate(4)
-    hal = new_host("hal")
+    hal = new_host("Hal")
     tab = hal.open_tab("/drafts/{drafted(hal, plan).id}")
     expect tab.is_visible("9 cases can catch every possible bug")
     expect is_called_easy(tab) == is_easy
@@ -119,7 +119,7 @@ test "a draft whose rule can never apply has no suite, and isn't called easy"
   play(() => {
     var plan = Template.blank.plan()
     plan.rulebook.rules.push(Rule { id: 2, conditions: [Condition { low: 15 }], answer: "Merit" })
-    hal = new_host("hal")
+    hal = new_host("Hal")
     tab = hal.open_tab("/drafts/{drafted(hal, plan).id}")
     expect tab.has_text(css(".problems li"), "Rule 2 never applies")
     expect not tab.screen().contains("every possible bug") and not is_called_easy(tab)
@@ -128,7 +128,7 @@ test "a draft whose rule can never apply has no suite, and isn't called easy"
 
 test "a draft that plants every bug has a warning, and still opens" with scenarios, test_tabs {
   play(() => {
-    (hal, fault_count) = (new_host("hal"), each(2, 3, 4))
+    (hal, fault_count) = (new_host("Hal"), each(2, 3, 4))
     tab = hal.open_tab("/drafts/{drafted(hal, Plan { ..Template.blank.plan(), fault_count }).id}")
     expect tab.screen().contains("testers can work them all out from the rulebook")
       == (fault_count == 3)
@@ -144,7 +144,7 @@ test "a draft that plants every bug has a warning, and still opens" with scenari
 
 test "a tester isn't offered hosting, and is told why at its address" with scenarios, test_tabs {
   play(() => {
-    tab = joined("ann").open_tab("/")
+    tab = joined("Ann").open_tab("/")
     expect not tab.is_visible("Hosting") and not tab.is_visible("People")
     tab.visit("/drafts")
     expect tab.is_visible("Only hosts can set a round. An admin can make you one.")
@@ -154,7 +154,7 @@ test "a tester isn't offered hosting, and is told why at its address" with scena
 test "a draft's map shows where each answer is given" with scenarios, test_tabs {
   set_time_limit(2m)
   play(() => {
-    hal = new_host("hal")
+    hal = new_host("Hal")
     tab = hal.open_tab("/drafts/{drafted(hal, tiny_plan()).id}")
     expect tab.texts(css(".patch")) == ["Small", "Large", "Far"]
     large = css(".patch", text: "Large")
@@ -168,7 +168,7 @@ test "each colored map has a key, which names a region that's too narrow for a l
     with scenarios, test_tabs {
   set_time_limit(2m)
   play(() => {
-    tab = new_host("hal").open_tab("/drafts")
+    tab = new_host("Hal").open_tab("/drafts")
     tab.click("Start Car hire desk")
     expect not tab.texts(css(".patch")).has("Deposit")
     if each(false, true) {
@@ -190,7 +190,7 @@ test "each of Parcel post's seven answers has its own color, in the key and on t
     with scenarios, test_tabs {
   set_time_limit(2m)
   play(() => {
-    tab = new_host("hal").open_tab("/drafts")
+    tab = new_host("Hal").open_tab("/drafts")
     tab.click("Start Parcel post")
     answers = tab.texts(css(".answer-key .answer"))
     colors = answers.map(answer => color_at(tab, css(".answer-key .answer", text: answer)))

@@ -20,14 +20,14 @@ test "an admin chooses who may join, and visitors are told" with scenarios, test
     office.click("Anyone can join")
     tab.reload()
     expect not tab.is_visible(advice)
-    join_by_form(tab, "cy")
+    join_by_form(tab, "Cy")
     expect tab.is_visible("Sign out")
   })
 }
 
 test "an earlier code is refused until an admin lets anyone join again" with scenarios {
   play(() => {
-    (admin, hal, code) = (signed_in("admin"), new_host("hal"), ask_to_join("Cy", "cy@example.com"))
+    (admin, hal, code) = (signed_in("admin"), new_host("Hal"), ask_to_join("Cy", "cy@example.com"))
     with_code = Server.account.join("Cy", "cy@example.com", "a-password", code)
     admin.send(Server.people.set_joining(:by_invitation))
     expect anonymous().send(with_code) fails e and e.message == advice
@@ -35,11 +35,11 @@ test "an earlier code is refused until an admin lets anyone join again" with sce
     start([])
     expect hal.send(Server.people.set_joining(:open)) fails e and e.kind is :forbidden
     expect anonymous().send(with_code) fails e and e.message == advice
-    expect admin.send(Server.people.list()).map(it => copy it.name) == ["Admin", "hal"]
+    expect admin.send(Server.people.list()).map(it => copy it.name) == ["Admin", "Hal"]
 
     admin.send(Server.people.set_joining(:open))
     anonymous().send(with_code)
-    expect signed_in("cy").send(Server.account.me()).name == "Cy"
+    expect signed_in("Cy").send(Server.account.me()).name == "Cy"
   })
 }
 
@@ -62,18 +62,18 @@ test "a form that was already open is refused, and no code is mailed" with scena
 test "by invitation only, people are still invited, sign in and reset passwords"
     with scenarios, test_tabs {
   play(() => {
-    tab = joined("ann").open_tab("/")
+    tab = joined("Ann").open_tab("/")
     signed_in("admin").send(Server.people.set_joining(:by_invitation))
-    expect new_host("hal").send(Server.account.me()).may_host
+    expect new_host("Hal").send(Server.account.me()).may_host
 
     // The reset ends the session in her tab, which then asks her to sign in again.
     since = checkpoint()
     anonymous().send(Server.reset.send_link("ann@example.com"))
-    anonymous().send(Server.reset.set_password(mailed_code("ann", since), "another-password"))
+    anonymous().send(Server.reset.set_password(mailed_code("Ann", since), "another-password"))
     wait(2m)
     expect tab.is_visible("Your session has ended.")
     expect tab.is_visible(advice)
-    sign_in_by_form(tab, "ann", "another-password")
+    sign_in_by_form(tab, "Ann", "another-password")
     expect tab.is_visible("This week") and not tab.is_visible("Your session has ended.")
   })
 }

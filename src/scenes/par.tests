@@ -13,7 +13,7 @@ import ./reading { rows, stats }
 
 test "par is a headline, and its suite is a table and on the map" with scenarios, test_tabs {
   play(() => {
-    (hal, cy) = (new_host("hal"), joined("Cy"))
+    (hal, cy) = (new_host("Hal"), joined("Cy"))
     hal.send(Server.rounds.close(opened(hal, letters_plan())))
     tab = cy.open_tab("/rounds/1")
     expect stats(tab)[2] == "Par | 5 | cases catch every bug"
@@ -58,12 +58,12 @@ fn opened_with_9_and(host: TestClient, other: Int) -> Int {
 test "par depends on the bugs, yet a player can't tell two rounds apart" with scenarios, test_tabs {
   set_time_limit(2m)
   play(() => {
-    hal = new_host("hal")
+    hal = new_host("Hal")
     numbers = [opened_with_9_and(hal, 0), opened_with_9_and(hal, 11)]
     expect numbers.map(number => copy stats(hal.open_tab("/rounds/{number}"))[2])
       == ["Par | 1 | case catches every bug", "Par | 2 | cases catch every bug"]
 
-    player = if each(false, true) { signed_in("admin") } else { joined("ann") }
+    player = if each(false, true) { signed_in("admin") } else { joined("Ann") }
     for number in numbers { _ = player.send(Server.cases.send(number, [15], "Pass")) }
     wait(each(0h, 121h))
     screens = numbers.map(number => {
@@ -81,7 +81,7 @@ test "with three inputs, the map says which cases the slider would show" with sc
   play(() => {
     var plan = Plan { ..Template.car_hire.plan(), fault_count: 6 }
     plan.rulebook.rules = [plan.rulebook.rules[1]]
-    hal = new_host("hal")
+    hal = new_host("Hal")
     tab = hal.open_tab("/rounds/{opened(hal, plan)}?show=par")
     expect rows(tab, ".suite") == [
       "1 | 18 | 0 | 2 | Standard | #4, #6",
@@ -100,7 +100,7 @@ test "pins on each side of a boundary don't cover each other" with scenarios, te
   play(() => {
     var plan = Template.blank.plan()
     plan.rulebook.inputs[0].high = 100
-    hal = new_host("hal")
+    hal = new_host("Hal")
     tab = hal.open_tab("/rounds/{opened(hal, plan)}?show=par")
     pins = tab.bounding_boxes(css(".suite-pin"))
     expect pins.size == 2 and pins[1].x - pins[0].x >= pins[0].width - 1.0
@@ -110,9 +110,9 @@ test "pins on each side of a boundary don't cover each other" with scenarios, te
 test "a suite and the standings fit the screen, even on a phone" with scenarios, test_tabs {
   set_time_limit(2m)
   play(() => {
-    hal = new_host("hal")
+    hal = new_host("Hal")
     _ = opened(hal, Template.car_hire.plan())
-    _ = joined("ann").send(Server.cases.send(1, [30, 2, 3], "Discount"))
+    _ = joined("Ann").send(Server.cases.send(1, [30, 2, 3], "Discount"))
     (part, table) = each(("par", ".suite"), ("standings", ".standings"))
     tab = hal.open_tab("/rounds/1?show={part}")
     for width in [390, 1280] {

@@ -19,8 +19,8 @@ fn verdict(tab: BrowserTab) -> Text { tab.texts(css(".verdict")).join("") }
 
 test "a tester spends a day's cases, and reads what each exposed" with scenarios, test_tabs {
   play(() => {
-    (_, tab) = (tiny_round(), joined("ann").open_tab("/rounds/1"))
-    try_case(joined("bo"), 3, 1, "Small")
+    (_, tab) = (tiny_round(), joined("Ann").open_tab("/rounds/1"))
+    try_case(joined("Bo"), 3, 1, "Small")
     expect tab.is_visible("You haven't sent a case yet.")
 
     send_case(tab, 9, 1, "Large")
@@ -34,7 +34,7 @@ test "a tester spends a day's cases, and reads what each exposed" with scenarios
     expect stats(tab) == [
       "Bugs you've caught | 3 of 6 | ",
       "Cases left today | 0 | 3 new cases in 23 hours",
-      "Testers | 2 | ann and bo",
+      "Testers | 2 | Ann and Bo",
     ]
     expect rows(tab, ".my-cases") == [
       "3 | 1 | 4 | 1 | Large | 3 | 1",
@@ -49,7 +49,7 @@ test "a tester spends a day's cases, and reads what each exposed" with scenarios
 
 test "the screens date each case, and count a bug once all week" with scenarios, test_tabs {
   play(() => {
-    (hal, ann) = (tiny_round(), joined("ann"))
+    (hal, ann) = (tiny_round(), joined("Ann"))
     try_case(ann, 9, 1, "Large")
     wait(96h)
     tab = ann.open_tab("/rounds/1")
@@ -61,16 +61,16 @@ test "the screens date each case, and count a bug once all week" with scenarios,
 
     hal.send(Server.rounds.close(1))
     wait(5s)
-    expect stats(tab)[0] == "Won by | ann | with 30 points"
+    expect stats(tab)[0] == "Won by | Ann | with 30 points"
     tab.click("Cases")
     expect rows(tab, ".all-cases")
-      == ["ann | 1 | 9 | 1 | Large | #3, #6", "ann | 5 | 4 | 1 | Large | #2, #3, #6"]
+      == ["Ann | 1 | 9 | 1 | Large | #3, #6", "Ann | 5 | 4 | 1 | Large | #2, #3, #6"]
   })
 }
 
 test "a tester is told when a right answer finds nothing new" with scenarios, test_tabs {
   play(() => {
-    (_, tab) = (tiny_round(), joined("ann").open_tab("/rounds/1"))
+    (_, tab) = (tiny_round(), joined("Ann").open_tab("/rounds/1"))
     send_case(tab, 1, 1, "Small")
     expect verdict(tab) == "Right answer, but every copy gives it too."
     send_case(tab, 3, 1, "Small")
@@ -81,7 +81,7 @@ test "a tester is told when a right answer finds nothing new" with scenarios, te
 
 test "a slip in the form is explained, and costs nothing" with scenarios, test_tabs {
   play(() => {
-    (_, tab) = (tiny_round(), joined("ann").open_tab("/rounds/1"))
+    (_, tab) = (tiny_round(), joined("Ann").open_tab("/rounds/1"))
     send_case(tab, 1, 1, "Small")
     tab.click("Send this case")
     expect tab.is_visible("Choose the answer that you expect.")
@@ -95,7 +95,7 @@ test "a slip in the form is explained, and costs nothing" with scenarios, test_t
 
 test "a case costs one and gets its verdict, whatever the network does" with scenarios, test_tabs {
   play(() => {
-    (_, tab) = (tiny_round(), joined("ann").open_tab("/rounds/1"))
+    (_, tab) = (tiny_round(), joined("Ann").open_tab("/rounds/1"))
     tab.set_network(each(:lost_request(1), :lost_reply(1), :repeat(5s)))
     send_case(tab, 4, 2, "Large")
     wait(45s)
@@ -106,7 +106,7 @@ test "a case costs one and gets its verdict, whatever the network does" with sce
 
 test "a case is refused if another device has just spent the last one" with scenarios, test_tabs {
   play(() => {
-    (_, ann) = (tiny_round(), joined("ann"))
+    (_, ann) = (tiny_round(), joined("Ann"))
     tab = ann.open_tab("/rounds/1")
     tab.set_network(:late_request(2s))
     send_case(tab, 4, 2, "Large")
@@ -119,7 +119,7 @@ test "a case is refused if another device has just spent the last one" with scen
 test "a screen that's left open gets the next day's cases, and sees the round end"
     with scenarios, test_tabs {
   play(() => {
-    (_, ann) = (tiny_round(), joined("ann"))
+    (_, ann) = (tiny_round(), joined("Ann"))
     wait(144h - 1m)
     for zone in 1..=3 { try_case(ann, 1, zone, "Small") }
     tab = ann.open_tab("/rounds/1")
@@ -139,7 +139,7 @@ test "a screen that's left open gets the next day's cases, and sees the round en
 test "a click on the map fills in that square's inputs" with scenarios, test_tabs {
   set_time_limit(2m)
   play(() => {
-    (_, tab) = (tiny_round(), joined("ann").open_tab("/rounds/1"))
+    (_, tab) = (tiny_round(), joined("Ann").open_tab("/rounds/1"))
     tab.click(css(".target"))  // This clicks its middle.
     expect tab.value("Weight") == "5" and tab.value("Zone") == "2"
   })
@@ -148,7 +148,7 @@ test "a click on the map fills in that square's inputs" with scenarios, test_tab
 test "a case is pinned at its own square" with scenarios, test_tabs {
   set_time_limit(2m)
   play(() => {
-    (_, ann) = (tiny_round(), joined("ann"))
+    (_, ann) = (tiny_round(), joined("Ann"))
     try_case(ann, 7, 2, "Large")
     style = ann.open_tab("/rounds/1").attribute(css(".pin-spot"), "style") else ""
     expect style.contains("grid-area: 2 / 7")
@@ -157,7 +157,7 @@ test "a case is pinned at its own square" with scenarios, test_tabs {
 
 test "the map's slider sets a third input, and shows that value's pins" with scenarios, test_tabs {
   play(() => {
-    (_, ann) = (opened(new_host("hal"), Template.car_hire.plan()), joined("ann"))
+    (_, ann) = (opened(new_host("Hal"), Template.car_hire.plan()), joined("Ann"))
     _ = ann.send(Server.cases.send(1, [40, 1, 3], "Discount"))
     tab = ann.open_tab("/rounds/1")
     tab.type("Age", "30")

@@ -20,7 +20,7 @@ test "a tester's screen turns to the results when the host closes" with scenario
     (hal, _, bo) = played_round()
     (host, tester) = (hal.open_tab("/rounds/1"), bo.open_tab("/rounds/1"))
     expect stats(host) == [
-      "In the lead | ann | with 70 points",
+      "In the lead | Ann | with 70 points",
       "Bugs caught by anyone | 4 of 6 | ",
       "Par | 3 | cases catch every bug",
       "Testers | 3 | who sent 4 cases",
@@ -33,7 +33,7 @@ test "a tester's screen turns to the results when the host closes" with scenario
     host.click("Close it")
     wait(5s)
     expect stats(tester) == [
-      "Won by | ann | with 70 points",
+      "Won by | Ann | with 70 points",
       "Bugs caught by anyone | 4 of 6 | ",
       "Par | 3 | cases catch every bug",
       "You came | 2nd of 3 | with 30 points, from 2 bugs",
@@ -52,7 +52,7 @@ test "each survivor is explained, and marked on a map" with scenarios, test_tabs
     expect tab.texts(css(".survivor + .survivor .words p")) == [
       "It shows on 6 of the 27 possible inputs, within Weight 4 to 9, Zone 3.",
       "At Weight 4, Zone 3, the rulebook answers “Far” by rule 2, but this copy answers “Large” by the last line.",
-      "cy tried Weight 9, Zone 3, which would have caught it, but expected the wrong answer.",
+      "Cy tried Weight 9, Zone 3, which would have caught it, but expected the wrong answer.",
     ]
     expect tab.attribute(css(".survivor + .survivor .squares .faulty"), "data-tip")
       == "Weight 4 to 9, Zone 3: this copy says Large"
@@ -102,7 +102,7 @@ test "the caught bugs are listed rarest first, with their points" with scenarios
         + "Bug 6, You caught it, 2 of 3 testers, 15 points"
 
     tab.click("Rule 1 ignores Weight, which should be “up to 3”")
-    expect tab.is_visible("Caught by ann and bo.")
+    expect tab.is_visible("Caught by Ann and Bo.")
     expect tab.count(css(".catch .squares .pin.hit")) == 3
     tab.click("Rulebook")
     expect rows(tab, ".rulebook")[0] == "1 | up to 3 | any | Small"
@@ -111,7 +111,7 @@ test "the caught bugs are listed rarest first, with their points" with scenarios
 
 test "a catch on a map isn't covered by a wrong answer at its square" with scenarios, test_tabs {
   play(() => {
-    (hal, ann, bo) = (tiny_round(), joined("ann"), joined("bo"))
+    (hal, ann, bo) = (tiny_round(), joined("Ann"), joined("Bo"))
     try_case(ann, 3, 1, "Small")
     try_case(bo, 3, 1, "Large")
     tab = hal.open_tab("/rounds/1")
@@ -126,7 +126,7 @@ test "a square has one pin, for whoever did best there" with scenarios, test_tab
   play(() => {
     hal = tiny_round()
     var right = List<Text>(), wrong = List<Text>()
-    for name in ["ann", "bo"] {
+    for name in ["Ann", "Bo"] {
       tester = joined(name)
       answers = each("Small", "Large", "Large Far", "Far Small")
       for answer in answers.words() { try_case(tester, 3, 1, answer) }
@@ -147,14 +147,14 @@ test "the standings and everyone's cases are listed" with scenarios, test_tabs {
   play(() => {
     tab = bos_results()
     tab.click("Standings")
-    expect tab.texts(css(".standings .name")) == ["ann", "bo", "cy"]
+    expect tab.texts(css(".standings .name")) == ["Ann", "Bo", "Cy"]
     expect figures(tab, ".standings") == ["1 | 4 | 70 | 1", "2 | 2 | 30 | 1", "3 | 0 | 0 | 0"]
     tab.click("Cases")
     expect rows(tab, ".all-cases") == [
-      "ann | 1 | 4 | 2 | Large | #2, #3, #4, #6",
-      "ann | 1 | 5 | 1 | Large | #3, #6",
-      "bo | 1 | 9 | 1 | Large | #3, #6",
-      "cy | 1 | 9 | 3 | Large (wrong) | None",
+      "Ann | 1 | 4 | 2 | Large | #2, #3, #4, #6",
+      "Ann | 1 | 5 | 1 | Large | #3, #6",
+      "Bo | 1 | 9 | 1 | Large | #3, #6",
+      "Cy | 1 | 9 | 3 | Large (wrong) | None",
     ]
   })
 }
@@ -163,7 +163,7 @@ test "an admin closes a forgotten round that nobody played" with scenarios, test
   play(() => {
     _ = tiny_round()
     wait(200h)
-    expect not joined("ann").open_tab("/rounds/1").is_visible("Close the round")
+    expect not joined("Ann").open_tab("/rounds/1").is_visible("Close the round")
     tab = signed_in("admin").open_tab("/rounds/1")
     tab.click("Close the round")
     tab.click("Close it")
@@ -179,7 +179,7 @@ test "the results say if a round was closed before its days were up" with scenar
     wait(open_for)
     host.send(Server.rounds.close(1))
     wait(200h)
-    tab = joined("ann").open_tab("/rounds/1")
+    tab = joined("Ann").open_tab("/rounds/1")
     expect tab.texts(css(".alert")).join("")
       == if open_for == 30h { "Closed early, on day 2 of 5" } else { "" }
   })

@@ -23,7 +23,7 @@ fn warns(tab: BrowserTab) -> Bool {
 
 // Hal has two drafts, and is on the screen of "Parcel post".
 fn at_parcel_post() -> BrowserTab {
-  hal = new_host("hal")
+  hal = new_host("Hal")
   _ = drafted(hal, Template.cinema.plan())
   hal.open_tab("/drafts/{drafted(hal, Template.parcels.plan()).id}")
 }
@@ -88,7 +88,7 @@ test "the warning also goes if the editor could only list the changes" with scen
     tab = at_parcel_post()
     tab.click("Edit")
     tab.type("Rule 2: Answer", "$8")
-    phone = signed_in("hal").open_tab(tab.address(), browser: "phone")
+    phone = signed_in("Hal").open_tab(tab.address(), browser: "phone")
     tab.back()
     phone.click("Remove rule 2")
     phone.click("Save and review")
@@ -103,7 +103,7 @@ test "the warning also goes if the editor could only list the changes" with scen
 
 test "the warning stays while another tab's editor has changes" with scenarios, test_tabs {
   play(() => {
-    hal = new_host("hal")
+    hal = new_host("Hal")
     address = "/drafts/{drafted(hal, tiny_plan()).id}/edit"
     (first, second) = (hal.open_tab(address), hal.open_tab(address))
     first.type("Title", "Week 2")
@@ -138,7 +138,7 @@ fn leave(hal: TestClient, tab: BrowserTab, exit: Exit, address: Str) -> BrowserT
     }
     :sign_out => {
       tab.click("Sign out")
-      sign_in_by_form(tab, "hal", "a-password")
+      sign_in_by_form(tab, "Hal", "a-password")
       tab.visit(address)
     }
   }
@@ -150,9 +150,9 @@ test "a draft warns just while this device has a change to it that isn't saved"
     with scenarios, test_tabs {
   set_time_limit(2m)
   play(() => {
-    hal = new_host("hal")
+    hal = new_host("Hal")
     (edited, other) = (drafted(hal, tiny_plan()).id, drafted(hal, tiny_plan()).id)
-    (phone, editor) = (signed_in("hal"), hal.open_tab("/drafts/{edited}"))
+    (phone, editor) = (signed_in("Hal"), hal.open_tab("/drafts/{edited}"))
     editor.click("Edit")
     change = Change.all.get(each(0..=Change.all.size))
     if change is some(made) { make(editor, made) }

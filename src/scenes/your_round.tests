@@ -12,7 +12,7 @@ import ./reading { figures, rows }
 
 // Plays and closes round 1 on "Letters", and returns Hal, its host, and then Ann and Bo.
 fn letters_round() -> (TestClient, TestClient, TestClient) {
-  (hal, ann, bo) = (new_host("hal"), joined("Ann"), joined("Bo"))
+  (hal, ann, bo) = (new_host("Hal"), joined("Ann"), joined("Bo"))
   _ = opened(hal, letters_plan())
   for (weight, zone, answer) in [(5, 1, "$9"), (2, 1, "$4"), (4, 4, "$7"), (3, 5, "$9")] {
     try_case(ann, weight, zone, answer)

@@ -6,14 +6,15 @@ import ../share/plan { Plan }
 import ../share/samples { tiny_plan }
 import ../share/templates { Template }
 import ./account { joined, mailed_code, signed_in }
-import ./cases { tiny_round, try_case }
-import ./drafts { SavedDraft, drafted }
+import ./cases { tiny_round }
+import ./drafts { SavedDraft }
 import ./handover
 import ./main { play }
 import ./people { id_of, invited, new_host }
-import ./rounds { opened }
+import ./rounds
 import ./report
 import ./reset
+import ./steps { drafted, opened, send_case }
 import ./voiding
 
 // This fails if a user can see or change what's another's, or use what's only for admins. It finds
@@ -48,7 +49,7 @@ test "only an admin can tell what a tester's email address is" with scenarios {
     )
 
     add_void_round(admin)
-    _ = bo.send(Server.cases.send(opened(admin, tiny_plan()), [4, 2], "Large"))
+    send_case(bo, [4, 2], "Large", round: opened(admin, tiny_plan()))
   })
 }
 
@@ -65,7 +66,7 @@ test "a host can't tell the email address of someone who could take over" with s
 
     expect hal.send(Server.handover.candidates(1)).map(it => copy it.name) == ["Admin", "Hue"]
     add_void_round(admin)
-    _ = hal.send(Server.cases.send(opened(admin, tiny_plan()), [4, 2], "Large"))
+    send_case(hal, [4, 2], "Large", round: opened(admin, tiny_plan()))
   })
 }
 
@@ -109,7 +110,7 @@ test "until a round closes, nobody but its host can tell what a tester sent" wit
       () => ann.post_call(Server.cases.send(1, [1, 1], "Far")),
     )
 
-    try_case(bo, 4, 2, "Large")
+    send_case(bo, [4, 2], "Large")
     add_void_round(admin)
   })
 }
@@ -160,7 +161,7 @@ test "a case is still secret on day 5 and day 9, beside a closed round" with sce
 
 fn keep_case_until(edit worlds: two_worlds.Worlds, day: Int) {
   (hal, ann, admin) = (tiny_round(), joined("Ann"), admin_with_examples())
-  try_case(ann, 3, 1, "Small")
+  send_case(ann, [3, 1], "Small")
   wait(48h)
   _ = worlds.secretly_either(
     owner: ann,
@@ -170,9 +171,9 @@ fn keep_case_until(edit worlds: two_worlds.Worlds, day: Int) {
   )
 
   // The outsider plays in this round, and hosts another that Ann plays in.
-  try_case(admin, 4, 2, "Large")
+  send_case(admin, [4, 2], "Large")
   play_and_close(hal, ann, tiny_plan())
-  _ = ann.send(Server.cases.send(opened(admin, tiny_plan()), [9, 3], "Far"))
+  send_case(ann, [9, 3], "Far", round: opened(admin, tiny_plan()))
   wait(24h * (day - 3))
   expect admin.send(Server.rounds.one(1)).day == day
 }
@@ -190,8 +191,8 @@ fn keep_faults_until(edit worlds: two_worlds.Worlds, day: Int) {
   open_with_secret_seed(edit worlds, hal, plan, [copy admin])
 
   // Neither a wrong answer nor a refusal tells anything.
-  try_case(admin, 4, 2, "Small")
-  expect try_case(admin, 4, 2, "Small") fails e and e.kind is :invalid
+  send_case(admin, [4, 2], "Small")
+  expect send_case(admin, [4, 2], "Small") fails e and e.kind is :invalid
   play_and_close(hal, admin, plan)
   wait(24h * (day - 1))
   expect admin.send(Server.rounds.one(1)).day == day
@@ -208,7 +209,7 @@ fn admin_with_examples() -> TestClient {
 
 fn play_and_close(host: TestClient, tester: TestClient, plan: Plan) {
   number = opened(host, plan)
-  _ = tester.send(Server.cases.send(number, [4, 2], "Large"))
+  send_case(tester, [4, 2], "Large", round: number)
   host.send(Server.rounds.close(number))
 }
 
@@ -248,10 +249,10 @@ fn set_up_users(name: Str) -> Customer {
 
   // They host a round, whose report is only for them, and play in one of the admin's.
   (tester, hosted) = (joined("tester-{name}"), opened(host, tiny_plan()))
-  _ = tester.send(Server.cases.send(hosted, [3, 1], "Small"))
+  send_case(tester, [3, 1], "Small", round: hosted)
   _ = host.send(Server.report.of_round(hosted))
   number = opened(admin, tiny_plan())
-  _ = host.send(Server.cases.send(number, [4, 2], "Large"))
+  send_case(host, [4, 2], "Large", round: number)
   Customer {
     people: [host],
     staff: [copy admin],

@@ -9,7 +9,7 @@ import ./account { joined }
 import ./main { play }
 import ./people { new_host }
 import ./planting
-import ./rounds { opened }
+import ./steps { opened, send_case }
 
 // Opens round 1 on the tiny rulebook, and returns its host.
 pub fn tiny_round() -> TestClient {
@@ -18,20 +18,17 @@ pub fn tiny_round() -> TestClient {
   hal
 }
 
-// Sends a case in round 1, and returns how many copies it exposed and how many of those were new.
-pub fn try_case(tester: TestClient, weight: Int, zone: Int, expected: Str) -> ignorable (Int, Int) {
-  verdict = tester.send(Server.cases.send(1, [weight, zone], expected))
-  (verdict.exposed, verdict.fresh)
-}
+// How many copies a case exposed, and how many of those were new.
+fn counts(verdict: Verdict) -> (Int, Int) { (verdict.exposed, verdict.fresh) }
 
 fn progress(tester: TestClient) -> Progress { tester.send(Server.cases.mine(1)) }
 
 test "a tester learns how many copies each case exposed, and catches each once" with scenarios {
   play(() => {
     (_, ann, bo) = (tiny_round(), joined("Ann"), joined("Bo"))
-    expect try_case(ann, 9, 1, "Large") == (2, 2)  // C and F
-    expect try_case(ann, 4, 2, "Large") == (4, 2)  // B, C, D and F
-    expect try_case(bo, 4, 2, "Large") == (4, 4)
+    expect counts(send_case(ann, [9, 1], "Large")) == (2, 2)  // C and F
+    expect counts(send_case(ann, [4, 2], "Large")) == (4, 2)  // B, C, D and F
+    expect counts(send_case(bo, [4, 2], "Large")) == (4, 4)
     expect progress(ann).caught == 4 and progress(ann).cases_left == 1
   })
 }
@@ -39,26 +36,26 @@ test "a tester learns how many copies each case exposed, and catches each once" 
 test "a wrong answer catches nothing and costs a case, but can be corrected" with scenarios {
   play(() => {
     (_, ann) = (tiny_round(), joined("Ann"))
-    expect try_case(ann, 4, 2, "Small") == (0, 0)
+    expect counts(send_case(ann, [4, 2], "Small")) == (0, 0)
     expect progress(ann).caught == 0 and progress(ann).cases_left == 2
-    expect try_case(ann, 4, 2, "Small") fails e and e.message.starts_with("You've already tried")
-    expect try_case(ann, 4, 2, "Large") == (4, 4)
+    expect send_case(ann, [4, 2], "Small") fails e and e.message.starts_with("You've already tried")
+    expect counts(send_case(ann, [4, 2], "Large")) == (4, 4)
   })
 }
 
 test "a case that makes no sense is refused, and costs nothing" with scenarios {
   play(() => {
     (_, ann) = (tiny_round(), joined("Ann"))
-    try_case(ann, 1, 1, "Small")
+    send_case(ann, [1, 1], "Small")
     not_allowed: List<Values> = [[0, 1], [10, 1], [1, 4], [1], [], [1, 1, 1], [Int.max_value(), 1]]
     for values in not_allowed {
-      expect ann.send(Server.cases.send(1, values, "Small")) fails e
+      expect send_case(ann, values, "Small") fails e
         and e.message == "Choose Weight from 1 to 9, and Zone from 1 to 3."
     }
 
-    expect try_case(ann, 2, 1, "Huge") fails e and e.message.starts_with("Choose one of")
-    expect try_case(ann, 1, 1, "Far") fails e and e.message.starts_with("You've already tried")
-    expect ann.send(Server.cases.send(2, [1, 1], "Small")) fails e and e.kind is :not_found
+    expect send_case(ann, [2, 1], "Huge") fails e and e.message.starts_with("Choose one of")
+    expect send_case(ann, [1, 1], "Far") fails e and e.message.starts_with("You've already tried")
+    expect send_case(ann, [1, 1], "Small", round: 2) fails e and e.kind is :not_found
     expect progress(ann).cases_left == 2
   })
 }
@@ -66,11 +63,12 @@ test "a case that makes no sense is refused, and costs nothing" with scenarios {
 test "each day brings three cases, and unused ones don't carry over" with scenarios {
   play(() => {
     (_, ann) = (tiny_round(), joined("Ann"))
-    for weight in 1..=3 { try_case(ann, weight, 1, "Small") }
+    for weight in 1..=3 { send_case(ann, [weight, 1], "Small") }
     wait(23h + 58m)
-    expect try_case(ann, 4, 1, "Large") fails e and e.message == "You've used all of today's cases."
+    expect send_case(ann, [4, 1], "Large") fails e
+      and e.message == "You've used all of today's cases."
     wait(2m)
-    try_case(ann, 4, 1, "Large")
+    send_case(ann, [4, 1], "Large")
     wait(24h)
     expect progress(ann).cases_left == 3
     expect progress(ann).verdicts.map(verdict => verdict.day) == [1, 1, 1, 2]
@@ -80,11 +78,11 @@ test "each day brings three cases, and unused ones don't carry over" with scenar
 test "a bug that was caught on an earlier day isn't new again" with scenarios {
   play(() => {
     (_, ann) = (tiny_round(), joined("Ann"))
-    expect try_case(ann, 9, 1, "Large") == (2, 2)  // C and F
+    expect counts(send_case(ann, [9, 1], "Large")) == (2, 2)  // C and F
     wait(24h)
-    expect try_case(ann, 3, 1, "Small") == (1, 1)  // A
+    expect counts(send_case(ann, [3, 1], "Small")) == (1, 1)  // A
     wait(120h)
-    expect try_case(ann, 4, 2, "Large") == (4, 2)  // B, C, D and F
+    expect counts(send_case(ann, [4, 2], "Large")) == (4, 2)  // B, C, D and F
     expect progress(ann).caught == 5
   })
 }
@@ -92,16 +90,16 @@ test "a bug that was caught on an earlier day isn't new again" with scenarios {
 test "a repeat of an earlier day's case is refused, and costs nothing" with scenarios {
   play(() => {
     (_, ann) = (tiny_round(), joined("Ann"))
-    try_case(ann, 1, 1, "Small")
-    try_case(ann, 4, 2, "Far")
+    send_case(ann, [1, 1], "Small")
+    send_case(ann, [4, 2], "Far")
     wait(each(24h, 144h))
     for (weight, zone, expected) in [(1, 1, "Small"), (1, 1, "Far"), (4, 2, "Far")] {
-      expect try_case(ann, weight, zone, expected) fails e
+      expect send_case(ann, [weight, zone], expected) fails e
         and e.message.starts_with("You've already tried")
     }
 
     expect progress(ann).cases_left == 3
-    expect try_case(ann, 4, 2, "Large") == (4, 4)
+    expect counts(send_case(ann, [4, 2], "Large")) == (4, 4)
   })
 }
 
@@ -111,7 +109,7 @@ test "no case is taken after the last day" with scenarios {
     _ = opened(new_host("Hal"), Plan { ..tiny_plan(), days: 1 })
     expect progress(ann).more_at is none
     wait(24h)
-    expect try_case(ann, 4, 2, "Large") fails e and e.message.contains("last day is over")
+    expect send_case(ann, [4, 2], "Large") fails e and e.message.contains("last day is over")
     expect progress(ann).cases_left == 0
   })
 }
@@ -119,9 +117,9 @@ test "no case is taken after the last day" with scenarios {
 test "a host plays in other hosts' rounds, but not their own" with scenarios {
   play(() => {
     hal = tiny_round()
-    expect try_case(hal, 4, 2, "Large") fails e and e.message.starts_with("You're hosting")
-    expect try_case(new_host("Ivy"), 4, 2, "Large") == (4, 4)
-    expect try_case(anonymous(), 4, 2, "Large") fails e and e.kind is :signed_out
+    expect send_case(hal, [4, 2], "Large") fails e and e.message.starts_with("You're hosting")
+    expect counts(send_case(new_host("Ivy"), [4, 2], "Large")) == (4, 4)
+    expect send_case(anonymous(), [4, 2], "Large") fails e and e.kind is :signed_out
   })
 }
 
@@ -152,7 +150,7 @@ test "a case costs one, even if the server crashes and it's sent again" with sce
     (_, ann) = (tiny_round(), joined("Ann"))
     same_call = ann.with_header("idempotency-key", "first-case")
     _ = simulate(() => same_call.post_call(Server.cases.send(1, [4, 2], "Large")))
-    expect try_case(same_call, 4, 2, "Large") == (4, 4)
+    expect counts(send_case(same_call, [4, 2], "Large")) == (4, 4)
     expect progress(ann).cases_left == 2
   })
 }
@@ -160,10 +158,10 @@ test "a case costs one, even if the server crashes and it's sent again" with sce
 test "the faults and the cases outlast a restart" with scenarios {
   play(() => {
     (_, ann) = (tiny_round(), joined("Ann"))
-    try_case(ann, 9, 1, "Large")
+    send_case(ann, [9, 1], "Large")
     kill()
     start([])
-    expect try_case(ann, 4, 2, "Large") == (4, 2)
+    expect counts(send_case(ann, [4, 2], "Large")) == (4, 2)
     expect progress(ann).cases_left == 1
   })
 }

@@ -3,6 +3,7 @@ import ../share/samples { tiny_plan }
 import ./account { joined, signed_in }
 import ./main { play }
 import ./people { new_host }
+import ./steps { drafted, edit_of }
 
 test "only a host can start a draft" with scenarios {
   play(() => {
@@ -12,15 +13,6 @@ test "only a host can start a draft" with scenarios {
     expect anonymous().send(creating) fails e and e.kind is :signed_out
   })
 }
-
-// Saves a plan as a new draft.
-pub fn drafted(host: TestClient, plan: Plan) -> SavedDraft {
-  id = host.send(Server.drafts.create(:blank))
-  saved = host.send(Server.drafts.save(id, edit_of(Template.blank.plan(), plan)))
-  SavedDraft { id, plan: saved.plan() }
-}
-
-pub fn edit_of(was: Plan, now: Plan) -> Edit<Sheet> { Edit.of(Sheet.of(was), Sheet.of(now)) }
 
 test "a host's drafts are listed newest first, until they're deleted" with scenarios {
   play(() => {

@@ -5,7 +5,8 @@ import ./cases
 import ./main { play }
 import ./people { id_of, invited, new_host }
 import ./report
-import ./rounds { opened }
+import ./rounds
+import ./steps { opened, send_case }
 
 pub data Cast {
   hal: TestClient,
@@ -39,7 +40,7 @@ pub fn hals_round_by(open: fn(TestClient)) -> Cast {
     (cast.bo, 15, "Pass"),
     (cast.bo, 9, "Fail"),
   ] {
-    _ = tester.send(Server.cases.send(1, [score], expected))
+    send_case(tester, [score], expected)
   }
 
   cast
@@ -102,7 +103,7 @@ test "a round keeps its days and its cases, and its new host closes it" with sce
     expect cast.bo.send(Server.cases.mine(1)).cases_left == 0
 
     wait(24h)
-    expect cast.bo.send(Server.cases.send(1, [10], "Pass")).exposed == 1
+    expect send_case(cast.bo, [10], "Pass").exposed == 1
     cast.hue.send(Server.rounds.close(1))
     expect standings(cast.bo) == ["Ann 1 30 2", "Bo 2 30 3"]
     expect cast.bo.send(Server.rounds.one(1)).closed_early_on == 2
@@ -196,8 +197,8 @@ test "a host who has been disabled can't hand their round over" with scenarios {
 test "a host who has played in a round can't take that one over" with scenarios {
   play(() => {
     cast = hals_round()
-    _ = cast.hue.send(Server.cases.send(1, [15], each("Pass", "Fail")))
-    _ = cast.ida.send(Server.cases.send(opened(cast.hal, Template.blank.plan()), [9], "Fail"))
+    send_case(cast.hue, [15], each("Pass", "Fail"))
+    send_case(cast.ida, [9], "Fail", round: opened(cast.hal, Template.blank.plan()))
     expect listed_for(cast.hal) == ["Admin", "Ida"]
     expect cast.hand(cast.hal, "Hue") fails e
       and e.message == "They've played in this round, so they can't host it."
@@ -212,7 +213,7 @@ test "nobody who has hosted a round plays in it, since they've seen its bugs" wi
     cast.hand(cast.hue, "Ida")
     wait(each(0h, 24h))
     for host in [cast.hal, cast.hue, cast.ida] {
-      expect host.send(Server.cases.send(1, [9], "Fail")) fails e and e.kind is :forbidden
+      expect send_case(host, [9], "Fail") fails e and e.kind is :forbidden
       progress = host.send(Server.cases.mine(1))
       expect progress.cases_left == 0 and progress.more_at is none
     }

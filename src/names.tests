@@ -6,14 +6,9 @@ import ./account { joined, mailed_code, signed_in, try_joining }
 import ./main { play }
 import ./people { id_of }
 import ./state { State }
+import ./steps { rename }
 
 const taken = "That name is taken."
-
-pub fn rename(person: TestClient, name: account.UserName) {
-  was = person.send(Server.account.me()).name
-  saved = person.send(Server.account.rename(Edit.of(was, name)))
-  expect saved == name
-}
 
 test "nobody joins, is invited or is renamed under a name like another's" with scenarios {
   play(() => {

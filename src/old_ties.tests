@@ -7,7 +7,6 @@ import server/saved_state
 import server/scenarios { wait }
 import server/verbs { Verbs }
 import ../share/templates { Template }
-import ./cases
 import ./handover { hals_round_by, hosts, standings }
 import ./history
 import ./main { scene_settings }
@@ -17,6 +16,7 @@ import ./round { Round }
 import ./rounds
 import ./routes
 import ./state { database }
+import ./steps { send_case }
 
 fn main() {
   with saved_state.Store = database.open(state.store_options) {
@@ -49,7 +49,7 @@ test "a round from before fewer cases won a tie keeps that rule under a new host
     cast = hals_round_by(hal => { expect hal.post("/old-round", "").status() == 204 })
     cast.hand(cast.hal, "Hue")
     wait(24h)
-    expect cast.bo.send(Server.cases.send(1, [10], "Pass")).exposed == 1
+    expect send_case(cast.bo, [10], "Pass").exposed == 1
     cast.hue.send(Server.rounds.close(1))
     expect hosts(cast.bo) == ("Hue", some("Hal"))
     expect standings(cast.bo) == ["Ann 1 30 2", "Bo 1 30 3"]

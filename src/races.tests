@@ -7,12 +7,12 @@ import ../share/plan { Plan }
 import ../share/samples { tiny_plan }
 import ./account { ask_to_join, joined, signed_in }
 import ./cases
-import ./drafts { drafted }
 import ./handover { hals_round, hosts }
 import ./main { play }
 import ./people
 import ./report
-import ./rounds { opened }
+import ./rounds
+import ./steps { drafted, opened }
 import ./voiding
 
 // Returns the host and the tester of round 1, which allows one case a day.

@@ -2,19 +2,20 @@
 import server/scenarios { TestClient, anonymous, wait }
 import ../share/templates { Template }
 import ./account { joined, signed_in }
-import ./cases { tiny_round, try_case }
+import ./cases { tiny_round }
 import ./main { play }
 import ./people { new_host }
-import ./rounds { opened }
+import ./rounds
+import ./steps { opened, send_case }
 
 // Plays round 1, leaves it open, and returns Hal, its host, and then Ann and Bo. Ann has B and D
 // alone and shares C and F with Bo, for 70 points to his 30. Cy has none, and A and E survive.
 pub fn played_round() -> (TestClient, TestClient, TestClient) {
   (hal, bo, ann, cy) = (tiny_round(), joined("Bo"), joined("Ann"), joined("Cy"))
-  try_case(ann, 4, 2, "Large")
-  try_case(ann, 5, 1, "Large")
-  try_case(bo, 9, 1, "Large")
-  try_case(cy, 9, 3, "Large")  // This would have caught C and E, with the right answer.
+  send_case(ann, [4, 2], "Large")
+  send_case(ann, [5, 1], "Large")
+  send_case(bo, [9, 1], "Large")
+  send_case(cy, [9, 3], "Large")  // This would have caught C and E, with the right answer.
   (hal, ann, bo)
 }
 
@@ -22,21 +23,22 @@ pub fn played_round() -> (TestClient, TestClient, TestClient) {
 // Those two and Bo catch all three bugs, but Cy needs a third case to do it.
 pub fn tied_round() -> (TestClient, TestClient, TestClient) {
   (hal, ann, cy) = (new_host("Hal"), joined("Ann"), joined("Cy"))
+  (bo, di, eve, flo) = (joined("Bo"), joined("Di"), joined("Eve"), joined("Flo"))
   _ = opened(hal, Template.blank.plan())
-  send_scores(ann, [(9, "Fail"), (10, "Pass")])
-  send_scores(joined("Bo"), [(10, "Pass"), (9, "Fail")])
-  send_scores(cy, [(9, "Pass"), (9, "Fail")])
-  send_scores(joined("Di"), [(9, "Fail")])
-  send_scores(joined("Eve"), [(15, "Pass")])
-  send_scores(joined("Flo"), [(15, "Pass"), (16, "Pass")])
+  send_case(ann, [9], "Fail")
+  send_case(ann, [10], "Pass")
+  send_case(bo, [10], "Pass")
+  send_case(bo, [9], "Fail")
+  send_case(cy, [9], "Pass")
+  send_case(cy, [9], "Fail")
+  send_case(di, [9], "Fail")
+  send_case(eve, [15], "Pass")
+  send_case(flo, [15], "Pass")
+  send_case(flo, [16], "Pass")
   wait(24h)
-  send_scores(ann, [(15, "Pass")])
-  send_scores(cy, [(10, "Pass")])
+  send_case(ann, [15], "Pass")
+  send_case(cy, [10], "Pass")
   (hal, ann, cy)
-}
-
-fn send_scores(tester: TestClient, cases: [(Int, Str)]) {
-  for (score, expected) in cases { _ = tester.send(Server.cases.send(1, [score], expected)) }
 }
 
 fn report_for(reader: TestClient) -> Report { reader.send(Server.report.of_round(1)) }
@@ -60,11 +62,11 @@ test "closing a round shows everyone its scores, faults and cases" with scenario
 test "a catch scores on any day of the week, and the report dates each case" with scenarios {
   play(() => {
     (hal, ann, bo) = (tiny_round(), joined("Ann"), joined("Bo"))
-    try_case(ann, 9, 1, "Large")  // C and F
+    send_case(ann, [9, 1], "Large")  // C and F
     wait(48h)
-    try_case(ann, 3, 1, "Small")  // A
+    send_case(ann, [3, 1], "Small")  // A
     wait(96h)
-    try_case(bo, 9, 3, "Far")  // C and E. Until now, he wasn't playing.
+    send_case(bo, [9, 3], "Far")  // C and E. Until now, he wasn't playing.
     wait(each(0h, 48h))
     hal.send(Server.rounds.close(1))
 
@@ -103,7 +105,7 @@ test "a closed round takes no cases, and isn't closed again" with scenarios {
   play(() => {
     (hal, ann, _) = played_round()
     hal.send(Server.rounds.close(1))
-    expect try_case(ann, 3, 1, "Small") fails e and e.message.contains("has been closed")
+    expect send_case(ann, [3, 1], "Small") fails e and e.message.contains("has been closed")
     expect hal.send(Server.rounds.close(1)) fails e and e.message == "This round is already closed."
     expect ann.send(Server.rounds.current()).is_empty()
   })

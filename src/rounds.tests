@@ -2,16 +2,12 @@ import server/scenarios { TestClient, anonymous }
 import ../share/samples { tiny_plan }
 import ../share/templates { Template }
 import ./account { joined, signed_in }
-import ./drafts { drafted, edit_of }
+import ./drafts
 import ./main { play }
 import ./people { invited, new_host }
 import ./planting { name_of_set }
 import ./report
-
-// Opens a round, and returns its number.
-pub fn opened(host: TestClient, plan: Plan) -> Int {
-  host.send(Server.rounds.open(Seen.of(drafted(host, plan))))
-}
+import ./steps { drafted, edit_of, opened }
 
 test "opening a draft makes a round that everyone who is signed in can see" with scenarios {
   play(() => {

@@ -15,7 +15,8 @@ import ./history
 import ./main { play }
 import ./people { id_of, new_host }
 import ./report
-import ./rounds { opened }
+import ./rounds
+import ./steps { opened }
 import ./voiding
 
 // ## The model

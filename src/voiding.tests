@@ -1,22 +1,22 @@
 import server/scenarios { TestClient, anonymous, kill, start, wait }
 import ../share/templates { Template }
 import ./account { joined, signed_in }
-import ./cases
 import ./history
 import ./main { play }
 import ./people { new_host }
 import ./report
-import ./rounds { opened }
+import ./rounds
+import ./steps { opened, send_case }
 
 // Ann wins round 1 with 30 points to Bo's 15, and Bo wins round 2 alone with 30. Returns Hal, who
 // hosted both, and Bo.
 pub fn two_small_rounds() -> (TestClient, TestClient) {
   (hal, ann, bo) = (new_host("Hal"), joined("Ann"), joined("Bo"))
   for _ in 1..=2 { _ = opened(hal, Template.blank.plan()) }
-  _ = ann.send(Server.cases.send(1, [9], "Fail"))
-  _ = bo.send(Server.cases.send(1, [10], "Pass"))
-  _ = bo.send(Server.cases.send(2, [9], "Fail"))
-  _ = bo.send(Server.cases.send(2, [10], "Pass"))
+  send_case(ann, [9], "Fail")
+  send_case(bo, [10], "Pass")
+  send_case(bo, [9], "Fail", round: 2)
+  send_case(bo, [10], "Pass", round: 2)
   for number in 1..=2 { hal.send(Server.rounds.close(number)) }
   (hal, bo)
 }

@@ -7,7 +7,7 @@ import ../../share/templates { Template }
 import ../account { joined }
 import ../main { play }
 import ../people { new_host }
-import ../rounds { opened }
+import ../steps { opened }
 
 const slider = "Car class on the map"
 

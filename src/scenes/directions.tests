@@ -4,13 +4,11 @@ import unicode
 import server/scenarios
 import ../../share/templates { Template }
 import ../account { joined, signed_in }
-import ../cases
 import ../handover { Cast, hals_round }
-import ../history
 import ../main { play }
-import ../names { rename }
 import ../people { new_host }
-import ../rounds { opened }
+import ../rounds
+import ../steps { opened, rename, send_case }
 import ../voiding
 
 test "a name is shown without its direction controls, and otherwise as it is"
@@ -28,7 +26,7 @@ test "a name is shown without its direction controls, and otherwise as it is"
     (hal, bo) = (new_host("Hal"), joined("Bo"))
     _ = opened(hal, Template.blank.plan())
     rename(bo, saved)
-    _ = bo.send(Server.cases.send(1, [12], "Pass"))
+    send_case(bo, [12], "Pass")
     hal.send(Server.rounds.close(1))
 
     tab = joined("Ann").open_tab("/rounds/1")
@@ -72,7 +70,7 @@ test "direction controls in everyone's names change nothing on any screen"
     cast.hue.send(Server.rounds.close(1))
     for number in 2..=3 {
       _ = opened(cast.hal, Template.blank.plan())
-      _ = cast.bo.send(Server.cases.send(number, [12], "Pass"))
+      send_case(cast.bo, [12], "Pass", round: number)
     }
 
     cast.hal.send(Server.rounds.close(2))
@@ -109,7 +107,7 @@ test "a right-to-left name doesn't draw the next name or figure into itself"
     for at, name in names[..each(3, 5)] {
       tester = joined("1990_0{at}")
       rename(tester, name)
-      _ = tester.send(Server.cases.send(1, [9], "Fail"))
+      send_case(tester, [9], "Fail")
     }
 
     tab = joined("Ann").open_tab("/rounds/1")

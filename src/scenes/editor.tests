@@ -4,9 +4,10 @@ import server/scenarios
 import ../../share/plan { Plan }
 import ../../share/samples { tiny_plan }
 import ../../share/templates { Template }
-import ../drafts { drafted }
+import ../drafts
 import ../main { play }
 import ../people { new_host }
+import ../steps { drafted }
 import ./reading { rows }
 
 fn editing_tiny() -> BrowserTab {

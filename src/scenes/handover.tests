@@ -3,11 +3,10 @@ import test_tabs { BrowserTab, css }
 import server/scenarios { wait }
 import ../../share/templates { Template }
 import ../account { joined, signed_in }
-import ../cases
 import ../handover { hals_round, hosts }
 import ../main { play }
 import ../people { invited }
-import ../rounds { opened }
+import ../steps { opened, send_case }
 import ./reading { figures, stats }
 
 fn hand_to(tab: BrowserTab, name: Str) {
@@ -70,7 +69,7 @@ test "the results name the host who closed the round, and who opened it" with sc
     cast = hals_round()
     cast.hand(cast.hal, "Hue")
     wait(24h)
-    _ = cast.bo.send(Server.cases.send(1, [10], "Pass"))
+    send_case(cast.bo, [10], "Pass")
     hue = cast.hue.open_tab("/rounds/1?show=standings")
     hue.click("Close the round")
     hue.click("Close it")
@@ -121,7 +120,7 @@ test "if the person chosen starts playing first, the round goes to nobody else"
     hal = cast.hal.open_tab("/rounds/1")
     hal.click("Hand over")
     hal.type("New host", "Hue")
-    _ = cast.hue.send(Server.cases.send(1, [9], "Fail"))
+    send_case(cast.hue, [9], "Fail")
     wait(5s)
     expect hal.texts(css("dialog option")) == ["Choose someone", "Admin", "Ida"]
     hal.click("Hand it over")

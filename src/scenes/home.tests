@@ -3,11 +3,11 @@ import server/scenarios { TestClient }
 import ../../share/plan { Plan }
 import ../../share/samples { tiny_plan }
 import ../account { joined }
-import ../cases
 import ../main { play }
 import ../people { new_host }
 import ../report { played_round }
-import ../rounds { opened }
+import ../rounds
+import ../steps { opened, send_case }
 import ./reading { figures, rows }
 
 // After `played_round`, Ann and Bo tie round 2 with 10 points each, and Bo scores nothing alone in
@@ -18,10 +18,10 @@ fn played_season() -> TestClient {
     _ = opened(hal, Plan { ..tiny_plan(), title: "Week {number}" })
   }
 
-  _ = bo.send(Server.cases.send(2, [3, 1], "Small"))
-  _ = ann.send(Server.cases.send(2, [3, 2], "Small"))
-  _ = bo.send(Server.cases.send(3, [1, 1], "Small"))
-  _ = bo.send(Server.cases.send(4, [4, 2], "Large"))
+  send_case(bo, [3, 1], "Small", round: 2)
+  send_case(ann, [3, 2], "Small", round: 2)
+  send_case(bo, [1, 1], "Small", round: 3)
+  send_case(bo, [4, 2], "Large", round: 4)
   for number in 1..=3 { hal.send(Server.rounds.close(number)) }
   bo
 }

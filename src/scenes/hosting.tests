@@ -5,10 +5,11 @@ import ../../share/rulebook { Condition, Rule }
 import ../../share/samples { tiny_plan }
 import ../../share/templates { Template }
 import ../account { joined }
-import ../drafts { drafted }
+import ../drafts
 import ../main { play }
 import ../people { new_host }
 import ../rounds
+import ../steps { drafted }
 import ./reading { rows, stats }
 
 test "a host starts a draft from a template, reads it, and deletes it" with scenarios, test_tabs {

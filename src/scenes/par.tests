@@ -4,11 +4,11 @@ import ../../share/plan { Plan }
 import ../../share/samples { letters_plan }
 import ../../share/templates { Template }
 import ../account { joined, signed_in }
-import ../cases
 import ../main { play }
 import ../people { new_host }
 import ../report { tied_round }
-import ../rounds { opened }
+import ../rounds
+import ../steps { opened, send_case }
 import ./reading { rows, stats }
 
 test "par is a headline, and its suite is a table and on the map" with scenarios, test_tabs {
@@ -64,7 +64,7 @@ test "par depends on the bugs, yet a player can't tell two rounds apart" with sc
       == ["Par | 1 | case catches every bug", "Par | 2 | cases catch every bug"]
 
     player = if each(false, true) { signed_in("admin") } else { joined("Ann") }
-    for number in numbers { _ = player.send(Server.cases.send(number, [15], "Pass")) }
+    for number in numbers { send_case(player, [15], "Pass", round: number) }
     wait(each(0h, 121h))
     screens = numbers.map(number => {
       expect player.send(Server.report.of_round(number)) fails e and e.kind is :forbidden
@@ -112,7 +112,7 @@ test "a suite and the standings fit the screen, even on a phone" with scenarios,
   play(() => {
     hal = new_host("Hal")
     _ = opened(hal, Template.car_hire.plan())
-    _ = joined("Ann").send(Server.cases.send(1, [30, 2, 3], "Discount"))
+    send_case(joined("Ann"), [30, 2, 3], "Discount")
     (part, table) = each(("par", ".suite"), ("standings", ".standings"))
     tab = hal.open_tab("/rounds/1?show={part}")
     for width in [390, 1280] {

@@ -2,13 +2,14 @@ import test_tabs { BrowserTab, css }
 import server/scenarios { wait }
 import ../../share/templates { Template }
 import ../account { joined }
-import ../cases { tiny_round, try_case }
+import ../cases { tiny_round }
 import ../main { play }
 import ../people { new_host }
-import ../rounds { opened }
+import ../rounds
+import ../steps { opened, send_case }
 import ./reading { rows, stats }
 
-fn send_case(tab: BrowserTab, weight: Int, zone: Int, answer: Str) {
+fn send_by_form(tab: BrowserTab, weight: Int, zone: Int, answer: Str) {
   tab.type("Weight", "{weight}")
   tab.type("Zone", "{zone}")
   tab.click(css(".choices label", text: answer))
@@ -20,14 +21,14 @@ fn verdict(tab: BrowserTab) -> Text { tab.texts(css(".verdict")).join("") }
 test "a tester spends a day's cases, and reads what each exposed" with scenarios, test_tabs {
   play(() => {
     (_, tab) = (tiny_round(), joined("Ann").open_tab("/rounds/1"))
-    try_case(joined("Bo"), 3, 1, "Small")
+    send_case(joined("Bo"), [3, 1], "Small")
     expect tab.is_visible("You haven't sent a case yet.")
 
-    send_case(tab, 9, 1, "Large")
+    send_by_form(tab, 9, 1, "Large")
     expect verdict(tab) == "Caught! It exposed 2 copies, and you have 2 new bugs."
-    send_case(tab, 4, 3, "Large")
+    send_by_form(tab, 4, 3, "Large")
     expect verdict(tab) == "Wrong answer, so it caught nothing. By rule 2, it's “Far”."
-    send_case(tab, 4, 1, "Large")
+    send_by_form(tab, 4, 1, "Large")
     expect verdict(tab) == "Caught! It exposed 3 copies, and you have 1 new bug."
 
     expect tab.is_disabled("No cases left today")
@@ -50,10 +51,10 @@ test "a tester spends a day's cases, and reads what each exposed" with scenarios
 test "the screens date each case, and count a bug once all week" with scenarios, test_tabs {
   play(() => {
     (hal, ann) = (tiny_round(), joined("Ann"))
-    try_case(ann, 9, 1, "Large")
+    send_case(ann, [9, 1], "Large")
     wait(96h)
     tab = ann.open_tab("/rounds/1")
-    send_case(tab, 4, 1, "Large")
+    send_by_form(tab, 4, 1, "Large")
     expect verdict(tab) == "Caught! It exposed 3 copies, and you have 1 new bug."
     expect stats(tab)[0] == "Bugs you've caught | 3 of 6 | "
     expect rows(tab, ".my-cases")
@@ -71,10 +72,10 @@ test "the screens date each case, and count a bug once all week" with scenarios,
 test "a tester is told when a right answer finds nothing new" with scenarios, test_tabs {
   play(() => {
     (_, tab) = (tiny_round(), joined("Ann").open_tab("/rounds/1"))
-    send_case(tab, 1, 1, "Small")
+    send_by_form(tab, 1, 1, "Small")
     expect verdict(tab) == "Right answer, but every copy gives it too."
-    send_case(tab, 3, 1, "Small")
-    send_case(tab, 3, 2, "Small")
+    send_by_form(tab, 3, 1, "Small")
+    send_by_form(tab, 3, 2, "Small")
     expect verdict(tab) == "It exposed 1 copy, which you'd already caught."
   })
 }
@@ -82,12 +83,12 @@ test "a tester is told when a right answer finds nothing new" with scenarios, te
 test "a slip in the form is explained, and costs nothing" with scenarios, test_tabs {
   play(() => {
     (_, tab) = (tiny_round(), joined("Ann").open_tab("/rounds/1"))
-    send_case(tab, 1, 1, "Small")
+    send_by_form(tab, 1, 1, "Small")
     tab.click("Send this case")
     expect tab.is_visible("Choose the answer that you expect.")
-    send_case(tab, 1, 1, "Small")
+    send_by_form(tab, 1, 1, "Small")
     expect tab.is_visible("You've already tried that, so it hasn't cost you a case.")
-    send_case(tab, 10, 1, "Large")
+    send_by_form(tab, 10, 1, "Large")
     expect tab.is_visible("Choose Weight from 1 to 9, and Zone from 1 to 3.")
     expect stats(tab)[1].starts_with("Cases left today | 2 |")
   })
@@ -97,7 +98,7 @@ test "a case costs one and gets its verdict, whatever the network does" with sce
   play(() => {
     (_, tab) = (tiny_round(), joined("Ann").open_tab("/rounds/1"))
     tab.set_network(each(:lost_request(1), :lost_reply(1), :repeat(5s)))
-    send_case(tab, 4, 2, "Large")
+    send_by_form(tab, 4, 2, "Large")
     wait(45s)
     expect verdict(tab) == "Caught! It exposed 4 copies, and you have 4 new bugs."
     expect rows(tab, ".my-cases").size == 1
@@ -109,8 +110,8 @@ test "a case is refused if another device has just spent the last one" with scen
     (_, ann) = (tiny_round(), joined("Ann"))
     tab = ann.open_tab("/rounds/1")
     tab.set_network(:late_request(2s))
-    send_case(tab, 4, 2, "Large")
-    for zone in 1..=3 { try_case(ann, 1, zone, "Small") }
+    send_by_form(tab, 4, 2, "Large")
+    for zone in 1..=3 { send_case(ann, [1, zone], "Small") }
     wait(10s)
     expect tab.is_visible("You've used all of today's cases.")
   })
@@ -121,7 +122,7 @@ test "a screen that's left open gets the next day's cases, and sees the round en
   play(() => {
     (_, ann) = (tiny_round(), joined("Ann"))
     wait(144h - 1m)
-    for zone in 1..=3 { try_case(ann, 1, zone, "Small") }
+    for zone in 1..=3 { send_case(ann, [1, zone], "Small") }
     tab = ann.open_tab("/rounds/1")
     expect tab.is_disabled("No cases left today")
     wait(70s)
@@ -149,7 +150,7 @@ test "a case is pinned at its own square" with scenarios, test_tabs {
   set_time_limit(2m)
   play(() => {
     (_, ann) = (tiny_round(), joined("Ann"))
-    try_case(ann, 7, 2, "Large")
+    send_case(ann, [7, 2], "Large")
     style = ann.open_tab("/rounds/1").attribute(css(".pin-spot"), "style") else ""
     expect style.contains("grid-area: 2 / 7")
   })
@@ -158,7 +159,7 @@ test "a case is pinned at its own square" with scenarios, test_tabs {
 test "the map's slider sets a third input, and shows that value's pins" with scenarios, test_tabs {
   play(() => {
     (_, ann) = (opened(new_host("Hal"), Template.car_hire.plan()), joined("Ann"))
-    _ = ann.send(Server.cases.send(1, [40, 1, 3], "Discount"))
+    send_case(ann, [40, 1, 3], "Discount")
     tab = ann.open_tab("/rounds/1")
     tab.type("Age", "30")
     tab.type("Penalty points", "5")

@@ -3,10 +3,11 @@ import test_tabs { BrowserTab, css }
 import server/scenarios { wait }
 import ../../share/templates { Template }
 import ../account { joined, signed_in }
-import ../cases { tiny_round, try_case }
+import ../cases { tiny_round }
 import ../main { play }
 import ../report { played_round }
-import ../rounds { opened }
+import ../rounds
+import ../steps { opened, send_case }
 import ./reading { figures, rows, stats }
 
 fn bos_results() -> BrowserTab {
@@ -112,8 +113,8 @@ test "the caught bugs are listed rarest first, with their points" with scenarios
 test "a catch on a map isn't covered by a wrong answer at its square" with scenarios, test_tabs {
   play(() => {
     (hal, ann, bo) = (tiny_round(), joined("Ann"), joined("Bo"))
-    try_case(ann, 3, 1, "Small")
-    try_case(bo, 3, 1, "Large")
+    send_case(ann, [3, 1], "Small")
+    send_case(bo, [3, 1], "Large")
     tab = hal.open_tab("/rounds/1")
     tab.click("Rule 1 has Weight “up to 2” instead of “up to 3”")
     expect tab.count(css(".catch .squares .pin.hit")) == 1
@@ -129,7 +130,7 @@ test "a square has one pin, for whoever did best there" with scenarios, test_tab
     for name in ["Ann", "Bo"] {
       tester = joined(name)
       answers = each("Small", "Large", "Large Far", "Far Small")
-      for answer in answers.words() { try_case(tester, 3, 1, answer) }
+      for answer in answers.words() { send_case(tester, [3, 1], answer) }
       if answers.ends_with("Small") { right.push(name) } else { wrong.push(name) }
     }
 

@@ -5,10 +5,10 @@ import ../../share/plan { Plan }
 import ../../share/rulebook { Condition, Input, Rule, Rulebook }
 import ../../share/templates { Template }
 import ../account { joined }
-import ../cases
 import ../main { play }
 import ../people { new_host }
-import ../rounds { opened }
+import ../rounds
+import ../steps { opened, send_case }
 import ./reading { rows }
 
 // Returns the rows that a search finds.
@@ -22,9 +22,9 @@ test "the search finds a case by its input or its bugs" with scenarios, test_tab
   play(() => {
     hal = new_host("Hal")
     _ = opened(hal, Template.blank.plan())
-    _ = joined("Ann").send(Server.cases.send(1, [9], "Fail"))
-    _ = joined("Bo").send(Server.cases.send(1, [12], "Pass"))
-    _ = new_host("Hue").send(Server.cases.send(1, [5], "Fail"))
+    send_case(joined("Ann"), [9], "Fail")
+    send_case(joined("Bo"), [12], "Pass")
+    send_case(new_host("Hue"), [5], "Fail")
     hal.send(Server.rounds.close(1))
 
     tab = hal.open_tab("/rounds/1?show=cases")
@@ -61,11 +61,11 @@ test "a search finds just the rows that show each of its words" with scenarios, 
   play(() => {
     (hal, ann, bo) = (new_host("Hal"), joined("Ann"), joined("Bo"))
     _ = opened(hal, stores_plan())
-    _ = ann.send(Server.cases.send(1, [-15, 2035, 57], "Keep cold"))
-    _ = bo.send(Server.cases.send(1, [-14, 2040, 58], "Sell"))
-    _ = bo.send(Server.cases.send(1, [-10, 2030, 55], "Keep cold"))
+    send_case(ann, [-15, 2035, 57], "Keep cold")
+    send_case(bo, [-14, 2040, 58], "Sell")
+    send_case(bo, [-10, 2030, 55], "Keep cold")
     scenarios.wait(144h)
-    _ = ann.send(Server.cases.send(1, [-20, 2034, 56], "Sell"))
+    send_case(ann, [-20, 2034, 56], "Sell")
 
     tab = hal.open_tab("/rounds/1?show=cases")
     everything = rows(tab, ".all-cases")

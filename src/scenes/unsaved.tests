@@ -4,9 +4,9 @@ import server/scenarios { TestClient }
 import ../../share/samples { tiny_plan }
 import ../../share/templates { Template }
 import ../account { sign_in_by_form, signed_in }
-import ../drafts { drafted }
 import ../main { play }
 import ../people { new_host }
+import ../steps { drafted }
 import ./editor { Change, make }
 
 const warning = "You have unsaved changes. The round would open without them."

@@ -2,11 +2,11 @@ import test_tabs { BrowserTab, css }
 import server/scenarios { TestClient, wait }
 import ../../share/samples { letters_plan }
 import ../account { joined, signed_in }
-import ../cases { try_case }
 import ../main { play }
 import ../people { new_host }
 import ../report { tied_round }
-import ../rounds { opened }
+import ../rounds
+import ../steps { opened, send_case }
 import ../voiding
 import ./reading { figures, rows }
 
@@ -15,13 +15,13 @@ fn letters_round() -> (TestClient, TestClient, TestClient) {
   (hal, ann, bo) = (new_host("Hal"), joined("Ann"), joined("Bo"))
   _ = opened(hal, letters_plan())
   for (weight, zone, answer) in [(5, 1, "$9"), (2, 1, "$4"), (4, 4, "$7"), (3, 5, "$9")] {
-    try_case(ann, weight, zone, answer)
+    send_case(ann, [weight, zone], answer)
   }
 
   for (weight, zone, answer) in [
     (1, 1, "$4"), (3, 5, "$7"), (3, 1, "$7"), (3, 2, "$7"), (2, 1, "$4"), (2, 2, "$4"),
   ] {
-    try_case(bo, weight, zone, answer)
+    send_case(bo, [weight, zone], answer)
   }
 
   hal.send(Server.rounds.close(1))

@@ -6,7 +6,7 @@ import ../share/plan { Plan }
 import ../share/samples { tiny_plan }
 import ../share/templates { Template }
 import ./account { joined, mailed_code, signed_in }
-import ./cases { tiny_round }
+import ./cases
 import ./drafts { SavedDraft }
 import ./handover
 import ./main { play }
@@ -14,6 +14,7 @@ import ./people { id_of, invited, new_host }
 import ./rounds
 import ./report
 import ./reset
+import ./setups { Cast, tiny_round }
 import ./steps { drafted, opened, send_case }
 import ./voiding
 
@@ -56,7 +57,8 @@ test "only an admin can tell what a tester's email address is" with scenarios {
 test "a host can't tell the email address of someone who could take over" with scenarios {
   set_time_limit(5m)
   two_worlds.run(play, worlds => {
-    (admin, hal) = (signed_in("admin"), tiny_round())
+    (admin, hal) = (signed_in("admin"), new_host("Hal"))
+    _ = opened(hal, tiny_plan())
     _ = worlds.secretly_either(
       owner: admin,
       outsiders: [copy hal],
@@ -102,7 +104,7 @@ test "only its author can tell what's in a draft" with scenarios {
 test "until a round closes, nobody but its host can tell what a tester sent" with scenarios {
   set_time_limit(5m)
   two_worlds.run(play, worlds => {
-    (_, ann, bo, admin) = (tiny_round(), joined("Ann"), joined("Bo"), signed_in("admin"))
+    Cast { ann, bo, admin, .. } = tiny_round()
     _ = worlds.secretly_either(
       owner: ann,
       outsiders: [copy bo, copy admin, anonymous()],
@@ -160,7 +162,8 @@ test "a case is still secret on day 5 and day 9, beside a closed round" with sce
 }
 
 fn keep_case_until(edit worlds: two_worlds.Worlds, day: Int) {
-  (hal, ann, admin) = (tiny_round(), joined("Ann"), admin_with_examples())
+  (hal, ann, admin) = (new_host("Hal"), joined("Ann"), admin_with_examples())
+  _ = opened(hal, tiny_plan())
   send_case(ann, [3, 1], "Small")
   wait(48h)
   _ = worlds.secretly_either(

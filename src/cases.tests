@@ -9,14 +9,8 @@ import ./account { joined }
 import ./main { play }
 import ./people { new_host }
 import ./planting
+import ./setups { Cast, tiny_round }
 import ./steps { opened, send_case }
-
-// Opens round 1 on the tiny rulebook, and returns its host.
-pub fn tiny_round() -> TestClient {
-  hal = new_host("Hal")
-  expect opened(hal, tiny_plan()) == 1
-  hal
-}
 
 // How many copies a case exposed, and how many of those were new.
 fn counts(verdict: Verdict) -> (Int, Int) { (verdict.exposed, verdict.fresh) }
@@ -25,7 +19,7 @@ fn progress(tester: TestClient) -> Progress { tester.send(Server.cases.mine(1)) 
 
 test "a tester learns how many copies each case exposed, and catches each once" with scenarios {
   play(() => {
-    (_, ann, bo) = (tiny_round(), joined("Ann"), joined("Bo"))
+    Cast { ann, bo, .. } = tiny_round()
     expect counts(send_case(ann, [9, 1], "Large")) == (2, 2)  // C and F
     expect counts(send_case(ann, [4, 2], "Large")) == (4, 2)  // B, C, D and F
     expect counts(send_case(bo, [4, 2], "Large")) == (4, 4)
@@ -35,7 +29,7 @@ test "a tester learns how many copies each case exposed, and catches each once" 
 
 test "a wrong answer catches nothing and costs a case, but can be corrected" with scenarios {
   play(() => {
-    (_, ann) = (tiny_round(), joined("Ann"))
+    ann = tiny_round().ann
     expect counts(send_case(ann, [4, 2], "Small")) == (0, 0)
     expect progress(ann).caught == 0 and progress(ann).cases_left == 2
     expect send_case(ann, [4, 2], "Small") fails e and e.message.starts_with("You've already tried")
@@ -45,7 +39,7 @@ test "a wrong answer catches nothing and costs a case, but can be corrected" wit
 
 test "a case that makes no sense is refused, and costs nothing" with scenarios {
   play(() => {
-    (_, ann) = (tiny_round(), joined("Ann"))
+    ann = tiny_round().ann
     send_case(ann, [1, 1], "Small")
     not_allowed: List<Values> = [[0, 1], [10, 1], [1, 4], [1], [], [1, 1, 1], [Int.max_value(), 1]]
     for values in not_allowed {
@@ -62,7 +56,7 @@ test "a case that makes no sense is refused, and costs nothing" with scenarios {
 
 test "each day brings three cases, and unused ones don't carry over" with scenarios {
   play(() => {
-    (_, ann) = (tiny_round(), joined("Ann"))
+    ann = tiny_round().ann
     for weight in 1..=3 { send_case(ann, [weight, 1], "Small") }
     wait(23h + 58m)
     expect send_case(ann, [4, 1], "Large") fails e
@@ -77,7 +71,7 @@ test "each day brings three cases, and unused ones don't carry over" with scenar
 
 test "a bug that was caught on an earlier day isn't new again" with scenarios {
   play(() => {
-    (_, ann) = (tiny_round(), joined("Ann"))
+    ann = tiny_round().ann
     expect counts(send_case(ann, [9, 1], "Large")) == (2, 2)  // C and F
     wait(24h)
     expect counts(send_case(ann, [3, 1], "Small")) == (1, 1)  // A
@@ -89,7 +83,7 @@ test "a bug that was caught on an earlier day isn't new again" with scenarios {
 
 test "a repeat of an earlier day's case is refused, and costs nothing" with scenarios {
   play(() => {
-    (_, ann) = (tiny_round(), joined("Ann"))
+    ann = tiny_round().ann
     send_case(ann, [1, 1], "Small")
     send_case(ann, [4, 2], "Far")
     wait(each(24h, 144h))
@@ -116,9 +110,9 @@ test "no case is taken after the last day" with scenarios {
 
 test "a host plays in other hosts' rounds, but not their own" with scenarios {
   play(() => {
-    hal = tiny_round()
+    Cast { hal, hue, .. } = tiny_round()
     expect send_case(hal, [4, 2], "Large") fails e and e.message.starts_with("You're hosting")
-    expect counts(send_case(new_host("Ivy"), [4, 2], "Large")) == (4, 4)
+    expect counts(send_case(hue, [4, 2], "Large")) == (4, 4)
     expect send_case(anonymous(), [4, 2], "Large") fails e and e.kind is :signed_out
   })
 }
@@ -126,7 +120,8 @@ test "a host plays in other hosts' rounds, but not their own" with scenarios {
 test "two testers each send six cases at once, and three of each are taken" with scenarios {
   set_time_limit(2m)
   play(() => {
-    (_, testers) = (tiny_round(), [joined("Ann"), joined("Bo")])
+    cast = tiny_round()
+    testers = [cast.ann, cast.bo]
 
     // With a gap, later cases arrive while earlier ones are being saved. Each gets its own orders.
     gap = 1ms * each(0..12)
@@ -147,7 +142,8 @@ test "two testers each send six cases at once, and three of each are taken" with
 test "a case costs one, even if the server crashes and it's sent again" with scenarios {
   set_time_limit(2m)
   play(() => {
-    (_, ann) = (tiny_round(), joined("Ann"))
+    // With the whole cast's accounts, `simulate` finds fewer faults to try here.
+    (_, ann) = (opened(new_host("Hal"), tiny_plan()), joined("Ann"))
     same_call = ann.with_header("idempotency-key", "first-case")
     _ = simulate(() => same_call.post_call(Server.cases.send(1, [4, 2], "Large")))
     expect counts(send_case(same_call, [4, 2], "Large")) == (4, 4)
@@ -157,7 +153,7 @@ test "a case costs one, even if the server crashes and it's sent again" with sce
 
 test "the faults and the cases outlast a restart" with scenarios {
   play(() => {
-    (_, ann) = (tiny_round(), joined("Ann"))
+    ann = tiny_round().ann
     send_case(ann, [9, 1], "Large")
     kill()
     start([])

@@ -1,71 +1,15 @@
 import server/scenarios { TestClient, anonymous, kill, start, wait }
 import ../share/templates { Template }
-import ./account { joined, signed_in }
 import ./cases
 import ./main { play }
-import ./people { id_of, invited, new_host }
+import ./people { new_host }
 import ./report
 import ./rounds
-import ./steps { opened, send_case }
-
-pub data Cast {
-  hal: TestClient,
-  hue: TestClient,
-  ida: TestClient,
-  ann: TestClient,
-  bo: TestClient,
-  admin: TestClient,
-}
-
-// Hal, Hue and Ida are hosts. Hal opens round 1 on "From scratch", and on its first day Ann catches
-// all three bugs and Bo catches two.
-pub fn hals_round() -> Cast {
-  hals_round_by(hal => { _ = opened(hal, Template.blank.plan()) })
-}
-
-pub fn hals_round_by(open: fn(TestClient)) -> Cast {
-  cast = Cast {
-    hal: new_host("Hal"),
-    ida: new_host("Ida"),
-    hue: new_host("Hue"),
-    ann: joined("Ann"),
-    bo: joined("Bo"),
-    admin: signed_in("admin"),
-  }
-
-  open(cast.hal)
-  for (tester, score, expected) in [
-    (cast.ann, 9, "Fail"),
-    (cast.ann, 10, "Pass"),
-    (cast.bo, 15, "Pass"),
-    (cast.bo, 9, "Fail"),
-  ] {
-    send_case(tester, [score], expected)
-  }
-
-  cast
-}
-
-pub fn Cast.id(self, name: Str) -> Text { id_of(@admin, name) }
-
-pub fn Cast.hand(self, host: TestClient, to: Str) {
-  host.send(Server.handover.hand_over(1, @id(to)))
-}
+import ./setups { hals_round }
+import ./steps { hosts, opened, send_case, standings }
 
 fn listed_for(host: TestClient) -> List<Text> {
   host.send(Server.handover.candidates(1)).map(it => copy it.name)
-}
-
-// The host of round 1, and who opened it if that was someone else.
-pub fn hosts(reader: TestClient) -> (Text, Text?) {
-  shown = reader.send(Server.rounds.one(1))
-  (shown.host, shown.opened_by)
-}
-
-// Each has a name, and then a place, points and cases needed.
-pub fn standings(reader: TestClient) -> List<Text> {
-  reader.send(Server.report.of_round(1)).standings
-    .map(it => "{it.name} {it.place} {it.points} {it.cases_needed}")
 }
 
 test "the new host gets all that the old one had, even after a restart" with scenarios {
@@ -131,8 +75,8 @@ test "a round can be handed on, and back to whoever opened it" with scenarios {
 
 test "a round only goes to another host or admin who can sign in" with scenarios {
   play(() => {
-    (cast, (_, jo_id), _) = (hals_round(), invited("Jo", :host), joined("Cy"))
-    cast.admin.send(Server.people.set_disabled(jo_id, true))
+    (cast, _) = (hals_round(), new_host("Jo"))
+    cast.admin.send(Server.people.set_disabled(cast.id("Jo"), true))
     cast.admin.send(Server.people.invite("Kit", "kit@example.com", :host))
     expect listed_for(cast.hal) == ["Admin", "Hue", "Ida"]
     expect not cast.hal.post_call(Server.handover.candidates(1)).contains("example.com")

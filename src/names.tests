@@ -1,7 +1,7 @@
 // No two accounts get names that read the same.
-import calls { Edit }
+import calls
 import test_tabs { open_tab }
-import server/scenarios { TestClient, anonymous, checkpoint, start }
+import server/scenarios { checkpoint, start }
 import ./account { joined, mailed_code, signed_in, try_joining }
 import ./main { play }
 import ./people { id_of }

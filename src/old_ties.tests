@@ -7,7 +7,6 @@ import server/saved_state
 import server/scenarios { wait }
 import server/verbs { Verbs }
 import ../share/templates { Template }
-import ./handover { hals_round_by, hosts, standings }
 import ./history
 import ./main { scene_settings }
 import ./people
@@ -15,8 +14,9 @@ import ./planting
 import ./round { Round }
 import ./rounds
 import ./routes
+import ./setups { hals_round_by }
 import ./state { database }
-import ./steps { send_case }
+import ./steps { hosts, send_case, standings }
 
 fn main() {
   with saved_state.Store = database.open(state.store_options) {

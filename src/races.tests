@@ -7,12 +7,13 @@ import ../share/plan { Plan }
 import ../share/samples { tiny_plan }
 import ./account { ask_to_join, joined, signed_in }
 import ./cases
-import ./handover { hals_round, hosts }
+import ./handover
 import ./main { play }
 import ./people
 import ./report
 import ./rounds
-import ./steps { drafted, opened }
+import ./setups { hals_round }
+import ./steps { drafted, hosts, opened }
 import ./voiding
 
 // Returns the host and the tester of round 1, which allows one case a day.

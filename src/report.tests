@@ -1,51 +1,15 @@
 // Faults 1 to 6 are A to F in share/samples.tests.
 import server/scenarios { TestClient, anonymous, wait }
-import ../share/templates { Template }
-import ./account { joined, signed_in }
-import ./cases { tiny_round }
 import ./main { play }
-import ./people { new_host }
 import ./rounds
-import ./steps { opened, send_case }
-
-// Plays round 1, leaves it open, and returns Hal, its host, and then Ann and Bo. Ann has B and D
-// alone and shares C and F with Bo, for 70 points to his 30. Cy has none, and A and E survive.
-pub fn played_round() -> (TestClient, TestClient, TestClient) {
-  (hal, bo, ann, cy) = (tiny_round(), joined("Bo"), joined("Ann"), joined("Cy"))
-  send_case(ann, [4, 2], "Large")
-  send_case(ann, [5, 1], "Large")
-  send_case(bo, [9, 1], "Large")
-  send_case(cy, [9, 3], "Large")  // This would have caught C and E, with the right answer.
-  (hal, ann, bo)
-}
-
-// Plays round 1 on "From scratch", leaves it open, and returns Hal, its host, and then Ann and Cy.
-// Those two and Bo catch all three bugs, but Cy needs a third case to do it.
-pub fn tied_round() -> (TestClient, TestClient, TestClient) {
-  (hal, ann, cy) = (new_host("Hal"), joined("Ann"), joined("Cy"))
-  (bo, di, eve, flo) = (joined("Bo"), joined("Di"), joined("Eve"), joined("Flo"))
-  _ = opened(hal, Template.blank.plan())
-  send_case(ann, [9], "Fail")
-  send_case(ann, [10], "Pass")
-  send_case(bo, [10], "Pass")
-  send_case(bo, [9], "Fail")
-  send_case(cy, [9], "Pass")
-  send_case(cy, [9], "Fail")
-  send_case(di, [9], "Fail")
-  send_case(eve, [15], "Pass")
-  send_case(flo, [15], "Pass")
-  send_case(flo, [16], "Pass")
-  wait(24h)
-  send_case(ann, [15], "Pass")
-  send_case(cy, [10], "Pass")
-  (hal, ann, cy)
-}
+import ./setups { Cast, played_round, tiny_round }
+import ./steps { send_case }
 
 fn report_for(reader: TestClient) -> Report { reader.send(Server.report.of_round(1)) }
 
 test "closing a round shows everyone its scores, faults and cases" with scenarios {
   play(() => {
-    (hal, _, bo) = played_round()
+    Cast { hal, bo, .. } = played_round()
     hal.send(Server.rounds.close(1))
     shown = report_for(bo)
     expect shown.standings.map(it => "{it.place} {it.name} {it.caught} {it.points}")
@@ -61,7 +25,7 @@ test "closing a round shows everyone its scores, faults and cases" with scenario
 
 test "a catch scores on any day of the week, and the report dates each case" with scenarios {
   play(() => {
-    (hal, ann, bo) = (tiny_round(), joined("Ann"), joined("Bo"))
+    Cast { hal, ann, bo, .. } = tiny_round()
     send_case(ann, [9, 1], "Large")  // C and F
     wait(48h)
     send_case(ann, [3, 1], "Small")  // A
@@ -79,11 +43,10 @@ test "a catch scores on any day of the week, and the report dates each case" wit
 
 test "only its host gets the report of a round that's open, or has only ended" with scenarios {
   play(() => {
-    (hal, ann, _) = played_round()
-    others = [ann, new_host("Ivy"), signed_in("admin")]
+    Cast { hal, hue, ann, admin, .. } = played_round()
     wait(each(0h, 169h))
     expect report_for(hal).faults.size == 6
-    for other in others {
+    for other in [ann, hue, admin] {
       expect report_for(other) fails e and e.message.contains("stay secret")
     }
   })
@@ -91,11 +54,11 @@ test "only its host gets the report of a round that's open, or has only ended" w
 
 test "only its host closes a round, or an admin once its days are up" with scenarios {
   play(() => {
-    (_, ann, ivy, admin) = (tiny_round(), joined("Ann"), new_host("Ivy"), signed_in("admin"))
+    Cast { hue, ann, admin, .. } = tiny_round()
     closing = Server.rounds.close(1)
     expect admin.send(closing) fails e and e.kind is :forbidden
     wait(168h)
-    for other in [ann, ivy] { expect other.send(closing) fails e and e.kind is :forbidden }
+    for other in [ann, hue] { expect other.send(closing) fails e and e.kind is :forbidden }
     admin.send(closing)
     expect report_for(admin).standings.is_empty()
   })
@@ -103,7 +66,7 @@ test "only its host closes a round, or an admin once its days are up" with scena
 
 test "a closed round takes no cases, and isn't closed again" with scenarios {
   play(() => {
-    (hal, ann, _) = played_round()
+    Cast { hal, ann, .. } = played_round()
     hal.send(Server.rounds.close(1))
     expect send_case(ann, [3, 1], "Small") fails e and e.message.contains("has been closed")
     expect hal.send(Server.rounds.close(1)) fails e and e.message == "This round is already closed."

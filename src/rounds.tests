@@ -1,4 +1,4 @@
-import server/scenarios { TestClient, anonymous }
+import server/scenarios { anonymous }
 import ../share/samples { tiny_plan }
 import ../share/templates { Template }
 import ./account { joined, signed_in }

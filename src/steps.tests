@@ -1,4 +1,4 @@
-// The things that one person does in a scene, by the calls that the page would make. To get
+// What one person does or asks in a scene, by the calls that the page would make. To get
 // someone, use `joined` or `signed_in` from account.tests, or `new_host` from people.tests.
 import calls { Edit, Seen }
 import server/scenarios { TestClient }
@@ -10,6 +10,7 @@ import ./account { UserName }
 import ./cases
 import ./drafts { SavedDraft }
 import ./feedback { Verdict }
+import ./report
 import ./rounds
 
 pub fn rename(person: TestClient, name: UserName) {
@@ -40,4 +41,16 @@ pub fn send_case(
   round: Int = 1,
 ) -> ignorable Verdict {
   tester.send(Server.cases.send(round, values, expected))
+}
+
+// The host of round 1, and who opened it if that was someone else.
+pub fn hosts(reader: TestClient) -> (Text, Text?) {
+  shown = reader.send(Server.rounds.one(1))
+  (shown.host, shown.opened_by)
+}
+
+// Round 1's standings. Each has a name, and then a place, points and cases needed.
+pub fn standings(reader: TestClient) -> List<Text> {
+  reader.send(Server.report.of_round(1)).standings
+    .map(it => "{it.name} {it.place} {it.points} {it.cases_needed}")
 }

@@ -1,25 +1,12 @@
 import server/scenarios { TestClient, anonymous, kill, start, wait }
 import ../share/templates { Template }
-import ./account { joined, signed_in }
+import ./account { signed_in }
 import ./history
 import ./main { play }
-import ./people { new_host }
 import ./report
 import ./rounds
-import ./steps { opened, send_case }
-
-// Ann wins round 1 with 30 points to Bo's 15, and Bo wins round 2 alone with 30. Returns Hal, who
-// hosted both, and Bo.
-pub fn two_small_rounds() -> (TestClient, TestClient) {
-  (hal, ann, bo) = (new_host("Hal"), joined("Ann"), joined("Bo"))
-  for _ in 1..=2 { _ = opened(hal, Template.blank.plan()) }
-  send_case(ann, [9], "Fail")
-  send_case(bo, [10], "Pass")
-  send_case(bo, [9], "Fail", round: 2)
-  send_case(bo, [10], "Pass", round: 2)
-  for number in 1..=2 { hal.send(Server.rounds.close(number)) }
-  (hal, bo)
-}
+import ./setups { Cast, two_small_rounds }
+import ./steps { opened }
 
 // Each has a place and a name, and then points, rounds, wins and bugs.
 fn leaders(reader: TestClient) -> List<Text> {
@@ -29,7 +16,7 @@ fn leaders(reader: TestClient) -> List<Text> {
 
 test "a void round adds nothing to the leaderboard until it's restored" with scenarios {
   play(() => {
-    ((_, bo), admin) = (two_small_rounds(), signed_in("admin"))
+    Cast { bo, admin, .. } = two_small_rounds()
     results = bo.send(Server.report.of_round(2))
     expect leaders(bo) == ["1 Bo 45 2 1 4", "2 Ann 30 1 1 2"]
 
@@ -50,8 +37,8 @@ test "a void round adds nothing to the leaderboard until it's restored" with sce
 
 test "only an admin voids or restores a round, and not even its host can" with scenarios {
   play(() => {
-    (hal, bo) = two_small_rounds()
-    signed_in("admin").send(Server.voiding.void(2, "Rigged"))
+    Cast { hal, bo, admin, .. } = two_small_rounds()
+    admin.send(Server.voiding.void(2, "Rigged"))
     for call in [Server.voiding.void(1, "I lost"), Server.voiding.restore(2)] {
       for other in [hal, bo] { expect other.send(call) fails e and e.kind is :forbidden }
       expect anonymous().send(call) fails e and e.kind is :signed_out
@@ -81,7 +68,7 @@ test "a round is voided once it's closed, and only restored while it's void" wit
 
 test "a reason has up to 200 characters, and isn't blank" with scenarios {
   play(() => {
-    (_, admin) = (two_small_rounds(), signed_in("admin"))
+    admin = two_small_rounds().admin
     reasons: List<Text> = ["", "  ", "\u{a0}\u{200b}", "é".repeat(201), "é".repeat(200)]
     statuses = reasons.map(reason => {
       admin.post("/_calls/voiding/void", "\{\"number\":1,\"reason\":\"{reason}\"}").status()

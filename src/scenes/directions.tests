@@ -4,10 +4,10 @@ import unicode
 import server/scenarios
 import ../../share/templates { Template }
 import ../account { joined, signed_in }
-import ../handover { Cast, hals_round }
 import ../main { play }
 import ../people { new_host }
 import ../rounds
+import ../setups { Cast, hals_round }
 import ../steps { opened, rename, send_case }
 import ../voiding
 

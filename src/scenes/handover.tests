@@ -2,11 +2,11 @@
 import test_tabs { BrowserTab, css }
 import server/scenarios { wait }
 import ../../share/templates { Template }
-import ../account { joined, signed_in }
-import ../handover { hals_round, hosts }
+import ../account { signed_in }
 import ../main { play }
-import ../people { invited }
-import ../steps { opened, send_case }
+import ../people { new_host }
+import ../setups { hals_round }
+import ../steps { hosts, opened, send_case }
 import ./reading { figures, stats }
 
 fn hand_to(tab: BrowserTab, name: Str) {
@@ -100,8 +100,8 @@ test "a round that comes back to whoever opened it is theirs as before" with sce
 test "the list has only the names of those who can take over, and nobody is chosen at first"
     with scenarios, test_tabs {
   play(() => {
-    (cast, (_, jo_id), _) = (hals_round(), invited("Jo", :host), joined("Cy"))
-    cast.admin.send(Server.people.set_disabled(jo_id, true))
+    (cast, _) = (hals_round(), new_host("Jo"))
+    cast.admin.send(Server.people.set_disabled(cast.id("Jo"), true))
     cast.admin.send(Server.people.invite("Kit", "kit@example.com", :host))
     hal = cast.hal.open_tab("/rounds/1")
     hal.click("Hand over")

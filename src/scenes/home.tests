@@ -5,15 +5,15 @@ import ../../share/samples { tiny_plan }
 import ../account { joined }
 import ../main { play }
 import ../people { new_host }
-import ../report { played_round }
 import ../rounds
+import ../setups { Cast, played_round }
 import ../steps { opened, send_case }
 import ./reading { figures, rows }
 
 // After `played_round`, Ann and Bo tie round 2 with 10 points each, and Bo scores nothing alone in
 // round 3. Round 4 is still open, and he has caught four bugs in it. Returns Bo.
 fn played_season() -> TestClient {
-  (hal, ann, bo) = played_round()
+  Cast { hal, ann, bo, .. } = played_round()
   for number in 2..=4 {
     _ = opened(hal, Plan { ..tiny_plan(), title: "Week {number}" })
   }

@@ -6,8 +6,9 @@ import ../../share/templates { Template }
 import ../account { joined, signed_in }
 import ../main { play }
 import ../people { new_host }
-import ../report { tied_round }
+import ../report
 import ../rounds
+import ../setups { Cast, tied_round }
 import ../steps { opened, send_case }
 import ./reading { rows, stats }
 
@@ -33,7 +34,7 @@ test "par is a headline, and its suite is a table and on the map" with scenarios
 
 test "until the close, only the host is shown par" with scenarios, test_tabs {
   play(() => {
-    (hal, ann, _) = tied_round()
+    Cast { hal, ann, .. } = tied_round()
     (host, tester) = (hal.open_tab("/rounds/1?show=par"), ann.open_tab("/rounds/1?show=par"))
     expect stats(host)[2] == "Par | 2 | cases catch every bug"
     expect rows(host, ".suite") == ["1 | 9 | Fail | #1, #3", "2 | 10 | Pass | #2"]

@@ -2,10 +2,11 @@ import test_tabs { BrowserTab, css }
 import server/scenarios { wait }
 import ../../share/templates { Template }
 import ../account { joined }
-import ../cases { tiny_round }
+import ../cases
 import ../main { play }
 import ../people { new_host }
 import ../rounds
+import ../setups { Cast, tiny_round }
 import ../steps { opened, send_case }
 import ./reading { rows, stats }
 
@@ -20,8 +21,9 @@ fn verdict(tab: BrowserTab) -> Text { tab.texts(css(".verdict")).join("") }
 
 test "a tester spends a day's cases, and reads what each exposed" with scenarios, test_tabs {
   play(() => {
-    (_, tab) = (tiny_round(), joined("Ann").open_tab("/rounds/1"))
-    send_case(joined("Bo"), [3, 1], "Small")
+    cast = tiny_round()
+    tab = cast.ann.open_tab("/rounds/1")
+    send_case(cast.bo, [3, 1], "Small")
     expect tab.is_visible("You haven't sent a case yet.")
 
     send_by_form(tab, 9, 1, "Large")
@@ -50,7 +52,7 @@ test "a tester spends a day's cases, and reads what each exposed" with scenarios
 
 test "the screens date each case, and count a bug once all week" with scenarios, test_tabs {
   play(() => {
-    (hal, ann) = (tiny_round(), joined("Ann"))
+    Cast { hal, ann, .. } = tiny_round()
     send_case(ann, [9, 1], "Large")
     wait(96h)
     tab = ann.open_tab("/rounds/1")
@@ -71,7 +73,7 @@ test "the screens date each case, and count a bug once all week" with scenarios,
 
 test "a tester is told when a right answer finds nothing new" with scenarios, test_tabs {
   play(() => {
-    (_, tab) = (tiny_round(), joined("Ann").open_tab("/rounds/1"))
+    tab = tiny_round().ann.open_tab("/rounds/1")
     send_by_form(tab, 1, 1, "Small")
     expect verdict(tab) == "Right answer, but every copy gives it too."
     send_by_form(tab, 3, 1, "Small")
@@ -82,7 +84,7 @@ test "a tester is told when a right answer finds nothing new" with scenarios, te
 
 test "a slip in the form is explained, and costs nothing" with scenarios, test_tabs {
   play(() => {
-    (_, tab) = (tiny_round(), joined("Ann").open_tab("/rounds/1"))
+    tab = tiny_round().ann.open_tab("/rounds/1")
     send_by_form(tab, 1, 1, "Small")
     tab.click("Send this case")
     expect tab.is_visible("Choose the answer that you expect.")
@@ -96,7 +98,7 @@ test "a slip in the form is explained, and costs nothing" with scenarios, test_t
 
 test "a case costs one and gets its verdict, whatever the network does" with scenarios, test_tabs {
   play(() => {
-    (_, tab) = (tiny_round(), joined("Ann").open_tab("/rounds/1"))
+    tab = tiny_round().ann.open_tab("/rounds/1")
     tab.set_network(each(:lost_request(1), :lost_reply(1), :repeat(5s)))
     send_by_form(tab, 4, 2, "Large")
     wait(45s)
@@ -107,7 +109,7 @@ test "a case costs one and gets its verdict, whatever the network does" with sce
 
 test "a case is refused if another device has just spent the last one" with scenarios, test_tabs {
   play(() => {
-    (_, ann) = (tiny_round(), joined("Ann"))
+    ann = tiny_round().ann
     tab = ann.open_tab("/rounds/1")
     tab.set_network(:late_request(2s))
     send_by_form(tab, 4, 2, "Large")
@@ -120,7 +122,7 @@ test "a case is refused if another device has just spent the last one" with scen
 test "a screen that's left open gets the next day's cases, and sees the round end"
     with scenarios, test_tabs {
   play(() => {
-    (_, ann) = (tiny_round(), joined("Ann"))
+    ann = tiny_round().ann
     wait(144h - 1m)
     for zone in 1..=3 { send_case(ann, [1, zone], "Small") }
     tab = ann.open_tab("/rounds/1")
@@ -140,7 +142,7 @@ test "a screen that's left open gets the next day's cases, and sees the round en
 test "a click on the map fills in that square's inputs" with scenarios, test_tabs {
   set_time_limit(2m)
   play(() => {
-    (_, tab) = (tiny_round(), joined("Ann").open_tab("/rounds/1"))
+    tab = tiny_round().ann.open_tab("/rounds/1")
     tab.click(css(".target"))  // This clicks its middle.
     expect tab.value("Weight") == "5" and tab.value("Zone") == "2"
   })
@@ -149,7 +151,7 @@ test "a click on the map fills in that square's inputs" with scenarios, test_tab
 test "a case is pinned at its own square" with scenarios, test_tabs {
   set_time_limit(2m)
   play(() => {
-    (_, ann) = (tiny_round(), joined("Ann"))
+    ann = tiny_round().ann
     send_case(ann, [7, 2], "Large")
     style = ann.open_tab("/rounds/1").attribute(css(".pin-spot"), "style") else ""
     expect style.contains("grid-area: 2 / 7")

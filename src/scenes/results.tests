@@ -3,22 +3,21 @@ import test_tabs { BrowserTab, css }
 import server/scenarios { wait }
 import ../../share/templates { Template }
 import ../account { joined, signed_in }
-import ../cases { tiny_round }
 import ../main { play }
-import ../report { played_round }
 import ../rounds
+import ../setups { Cast, played_round, tiny_round }
 import ../steps { opened, send_case }
 import ./reading { figures, rows, stats }
 
 fn bos_results() -> BrowserTab {
-  (hal, _, bo) = played_round()
+  Cast { hal, bo, .. } = played_round()
   hal.send(Server.rounds.close(1))
   bo.open_tab("/rounds/1?show=bugs")
 }
 
 test "a tester's screen turns to the results when the host closes" with scenarios, test_tabs {
   play(() => {
-    (hal, _, bo) = played_round()
+    Cast { hal, bo, .. } = played_round()
     (host, tester) = (hal.open_tab("/rounds/1"), bo.open_tab("/rounds/1"))
     expect stats(host) == [
       "In the lead | Ann | with 70 points",
@@ -64,7 +63,7 @@ test "each survivor is explained, and marked on a map" with scenarios, test_tabs
 
 test "the first three survivors are in full, and the others unfold" with scenarios, test_tabs {
   play(() => {
-    tab = tiny_round().open_tab("/rounds/1")
+    tab = tiny_round().hal.open_tab("/rounds/1")
     expect tab.texts(css(".survivor .badge")) == ["Bug 1", "Bug 2", "Bug 3"]
     expect tab.texts(css(".summary > span, .summary > b")) == ["Bug 4", "Bug 5", "Bug 6"]
     expect tab.count(css(".map")) == 3
@@ -81,7 +80,7 @@ test "the first three survivors are in full, and the others unfold" with scenari
 test "a label moves out from under a bug's hatching" with scenarios, test_tabs {
   set_time_limit(2m)
   play(() => {
-    tab = tiny_round().open_tab("/rounds/1")
+    tab = tiny_round().hal.open_tab("/rounds/1")
     tab.resize(1280, 2000)
 
     // The bug covers the lower half of "Large".
@@ -112,9 +111,9 @@ test "the caught bugs are listed rarest first, with their points" with scenarios
 
 test "a catch on a map isn't covered by a wrong answer at its square" with scenarios, test_tabs {
   play(() => {
-    (hal, ann, bo) = (tiny_round(), joined("Ann"), joined("Bo"))
-    send_case(ann, [3, 1], "Small")
-    send_case(bo, [3, 1], "Large")
+    Cast { hal, ann, bo, .. } = tiny_round()
+    send_case(bo, [3, 1], "Small")
+    send_case(ann, [3, 1], "Large")  // She joined after him, so her case is listed later.
     tab = hal.open_tab("/rounds/1")
     tab.click("Rule 1 has Weight “up to 2” instead of “up to 3”")
     expect tab.count(css(".catch .squares .pin.hit")) == 1
@@ -125,10 +124,9 @@ test "a catch on a map isn't covered by a wrong answer at its square" with scena
 test "a square has one pin, for whoever did best there" with scenarios, test_tabs {
   set_time_limit(2m)
   play(() => {
-    hal = tiny_round()
+    Cast { hal, ann, bo, .. } = tiny_round()
     var right = List<Text>(), wrong = List<Text>()
-    for name in ["Ann", "Bo"] {
-      tester = joined(name)
+    for (name, tester) in [("Ann", ann), ("Bo", bo)] {
       answers = each("Small", "Large", "Large Far", "Far Small")
       for answer in answers.words() { send_case(tester, [3, 1], answer) }
       if answers.ends_with("Small") { right.push(name) } else { wrong.push(name) }
@@ -162,10 +160,10 @@ test "the standings and everyone's cases are listed" with scenarios, test_tabs {
 
 test "an admin closes a forgotten round that nobody played" with scenarios, test_tabs {
   play(() => {
-    _ = tiny_round()
+    cast = tiny_round()
     wait(200h)
-    expect not joined("Ann").open_tab("/rounds/1").is_visible("Close the round")
-    tab = signed_in("admin").open_tab("/rounds/1")
+    expect not cast.ann.open_tab("/rounds/1").is_visible("Close the round")
+    tab = cast.admin.open_tab("/rounds/1")
     tab.click("Close the round")
     tab.click("Close it")
     expect stats(tab)[0] == "Won by | Nobody | " and tab.count(css(".badge.danger")) == 6

@@ -1,5 +1,5 @@
 // The search in a round's "Cases".
-import test_tabs { BrowserTab, css }
+import test_tabs { BrowserTab }
 import server/scenarios
 import ../../share/plan { Plan }
 import ../../share/rulebook { Condition, Input, Rule, Rulebook }

@@ -2,14 +2,15 @@
 import test_tabs { css }
 import server/scenarios { kill, start }
 import ../main { play }
-import ../report { tied_round }
 import ../rounds
+import ../setups { Cast, tied_round }
 import ./reading { figures, rows, stats }
 
 test "fewer cases win a tie, for the host before the close and for everyone after it"
     with scenarios, test_tabs {
   play(() => {
-    ((hal, _, cy), is_closed) = (tied_round(), each(false, true))
+    Cast { hal, cy, .. } = tied_round()
+    is_closed = each(false, true)
     if is_closed { hal.send(Server.rounds.close(1)) }
     tab = (if is_closed { cy } else { hal }).open_tab("/rounds/1?show=standings")
     expect stats(tab)[0].ends_with(" | Ann and Bo | with 65 points")
@@ -28,7 +29,7 @@ test "fewer cases win a tie, for the host before the close and for everyone afte
 test "wins follow the standings, but the leaderboard's places go by points"
     with scenarios, test_tabs {
   play(() => {
-    (hal, _, cy) = tied_round()
+    Cast { hal, cy, .. } = tied_round()
     hal.send(Server.rounds.close(1))
     kill()
     start([])
@@ -44,8 +45,7 @@ test "wins follow the standings, but the leaderboard's places go by points"
 
 test "a round tells its testers how ties are settled while they play" with scenarios, test_tabs {
   play(() => {
-    (_, ann, _) = tied_round()
-    tab = ann.open_tab("/rounds/1")
+    tab = tied_round().ann.open_tab("/rounds/1")
     expect tab.is_visible("New case")
     expect tab.has_text(css(".ties"), "On equal points, whoever needed fewer cases comes first.")
   })

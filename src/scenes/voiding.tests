@@ -1,17 +1,16 @@
 // `two_small_rounds` says who scored what.
 import test_tabs { css }
 import server/scenarios { wait }
-import ../account { signed_in }
-import ../cases { tiny_round }
 import ../main { play }
-import ../voiding { two_small_rounds }
+import ../setups { Cast, tiny_round, two_small_rounds }
+import ../voiding
 import ./reading { figures, rows, stats }
 
 test "an admin voids a round and restores it, and a tester's screens follow"
     with scenarios, test_tabs {
   play(() => {
-    (_, bo) = two_small_rounds()
-    (office, tab) = (signed_in("admin").open_tab("/rounds/2"), bo.open_tab("/rounds/2"))
+    Cast { bo, admin, .. } = two_small_rounds()
+    (office, tab) = (admin.open_tab("/rounds/2"), bo.open_tab("/rounds/2"))
     office.click("Void the round")
     office.type("Reason", " ")
     office.click("Void it")
@@ -45,8 +44,8 @@ test "an admin voids a round and restores it, and a tester's screens follow"
 
 test "a round's host isn't offered voiding or restoring" with scenarios, test_tabs {
   play(() => {
-    (hal, _) = two_small_rounds()
-    signed_in("admin").send(Server.voiding.void(2, "Rigged"))
+    Cast { hal, admin, .. } = two_small_rounds()
+    admin.send(Server.voiding.void(2, "Rigged"))
     tab = hal.open_tab("/rounds/{each(1, 2)}")
     expect tab.is_visible("Standings")
     expect not tab.is_visible("Void the round") and not tab.is_visible("Restore the round")
@@ -55,9 +54,9 @@ test "a round's host isn't offered voiding or restoring" with scenarios, test_ta
 
 test "an admin isn't offered voiding until a round is closed" with scenarios, test_tabs {
   play(() => {
-    _ = tiny_round()
+    admin = tiny_round().admin
     wait(200h)
-    tab = signed_in("admin").open_tab("/rounds/1")
+    tab = admin.open_tab("/rounds/1")
     expect tab.is_visible("Close the round") and not tab.is_visible("Void the round")
   })
 }

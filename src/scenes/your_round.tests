@@ -1,38 +1,16 @@
 import test_tabs { BrowserTab, css }
-import server/scenarios { TestClient, wait }
-import ../../share/samples { letters_plan }
-import ../account { joined, signed_in }
+import server/scenarios { wait }
 import ../main { play }
-import ../people { new_host }
-import ../report { tied_round }
 import ../rounds
-import ../steps { opened, send_case }
+import ../setups { Cast, letters_round, tied_round }
 import ../voiding
 import ./reading { figures, rows }
-
-// Plays and closes round 1 on "Letters", and returns Hal, its host, and then Ann and Bo.
-fn letters_round() -> (TestClient, TestClient, TestClient) {
-  (hal, ann, bo) = (new_host("Hal"), joined("Ann"), joined("Bo"))
-  _ = opened(hal, letters_plan())
-  for (weight, zone, answer) in [(5, 1, "$9"), (2, 1, "$4"), (4, 4, "$7"), (3, 5, "$9")] {
-    send_case(ann, [weight, zone], answer)
-  }
-
-  for (weight, zone, answer) in [
-    (1, 1, "$4"), (3, 5, "$7"), (3, 1, "$7"), (3, 2, "$7"), (2, 1, "$4"), (2, 2, "$4"),
-  ] {
-    send_case(bo, [weight, zone], answer)
-  }
-
-  hal.send(Server.rounds.close(1))
-  (hal, ann, bo)
-}
 
 fn chosen_tab(tab: BrowserTab) -> Text { tab.texts(css("[role=tab][aria-selected=true]")).join("") }
 
 test "a tester who caught every bug can be under par" with scenarios, test_tabs {
   play(() => {
-    tab = letters_round().1.open_tab("/rounds/1")
+    tab = letters_round().ann.open_tab("/rounds/1")
     expect rows(tab, ".remarks") == [
       "1 | 1 | 5 | 1 | $9 | New bugs #3, #5",
       "2 | 1 | 2 | 1 | $4 | New bug #1",
@@ -48,8 +26,8 @@ test "a tester who caught every bug can be under par" with scenarios, test_tabs 
 test "a tester reads a remark on each case, and how to catch the rest, even in a void round"
     with scenarios, test_tabs {
   play(() => {
-    (_, _, bo) = letters_round()
-    if each(false, true) { signed_in("admin").send(Server.voiding.void(1, "A trial")) }
+    Cast { bo, admin, .. } = letters_round()
+    if each(false, true) { admin.send(Server.voiding.void(1, "A trial")) }
     tab = bo.open_tab("/rounds/1")
     expect rows(tab, ".remarks") == [
       "1 | 1 | 1 | 1 | $4 | Exposed nothing",
@@ -70,7 +48,7 @@ test "a tester reads a remark on each case, and how to catch the rest, even in a
 test "the close turns a tester's screen to their round, at par or over it"
     with scenarios, test_tabs {
   play(() => {
-    (hal, ann, cy) = tied_round()
+    Cast { hal, ann, cy, .. } = tied_round()
     (anns, cys) = (ann.open_tab("/rounds/1"), cy.open_tab("/rounds/1"))
     expect not anns.is_visible("Your round")
     hal.send(Server.rounds.close(1))
@@ -87,7 +65,7 @@ test "the close turns a tester's screen to their round, at par or over it"
 
 test "a link's tab comes before Your round, and lasts through a reload" with scenarios, test_tabs {
   play(() => {
-    tab = letters_round().2.open_tab("/rounds/1?show=standings")
+    tab = letters_round().bo.open_tab("/rounds/1?show=standings")
     expect chosen_tab(tab) == "Standings"
     tab.click("Bugs")
     tab.reload()
@@ -99,8 +77,8 @@ test "a link's tab comes before Your round, and lasts through a reload" with sce
 
 test "whoever didn't play has no Your round, even from a link to it" with scenarios, test_tabs {
   play(() => {
-    (hal, _, _) = letters_round()
-    reader = if each(false, true) { hal } else { joined("Cy") }
+    Cast { hal, cy, .. } = letters_round()
+    reader = if each(false, true) { hal } else { cy }
     tab = reader.open_tab(each("/rounds/1", "/rounds/1?show=your_round"))
     expect tab.texts(css("[role=tab]")) == ["Bugs", "Standings", "Par", "Cases", "Rulebook"]
     expect chosen_tab(tab) == "Bugs" and tab.is_visible("Every bug was caught.")

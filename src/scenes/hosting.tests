@@ -9,7 +9,7 @@ import ../drafts
 import ../main { play }
 import ../people { new_host }
 import ../rounds
-import ../steps { drafted }
+import ./drafting { viewing_draft }
 import ./reading { rows, stats }
 
 test "a host starts a draft from a template, reads it, and deletes it" with scenarios, test_tabs {
@@ -39,7 +39,7 @@ test "a host starts a draft from a template, reads it, and deletes it" with scen
 test "a host opens one round, even if the reply is lost" with scenarios, test_tabs {
   play(() => {
     hal = new_host("Hal")
-    tab = hal.open_tab("/drafts/{drafted(hal, Plan { ..tiny_plan(), fault_count: 4 }).id}")
+    tab = viewing_draft(hal, Plan { ..tiny_plan(), fault_count: 4 })
     expect stats(tab) == [
       "Bugs to plant | 4 | drawn from 6 possible",
       "Days | 7 | from when you open it",
@@ -57,8 +57,7 @@ test "a host opens one round, even if the reply is lost" with scenarios, test_ta
 
 test "a draft's problems are listed, and keep it from opening" with scenarios, test_tabs {
   play(() => {
-    hal = new_host("Hal")
-    tab = hal.open_tab("/drafts/{drafted(hal, Plan { ..tiny_plan(), fault_count: 7 }).id}")
+    tab = viewing_draft(new_host("Hal"), Plan { ..tiny_plan(), fault_count: 7 })
     expect tab.has_text(css(".problems li"), "only has room for 6 different bugs")
     expect tab.is_disabled("Open the round")
   })
@@ -105,8 +104,7 @@ test "a draft is called easy if a tester gets a whole suite's cases, and still o
     (cases_per_day, days, is_easy) = each((2, 5, true), (3, 3, true), (2, 4, false))
     var plan = Plan { ..Template.parcels.plan(), cases_per_day, days }
     plan.rulebook.rules.truncate(4)
-    hal = new_host("Hal")
-    tab = hal.open_tab("/drafts/{drafted(hal, plan).id}")
+    tab = viewing_draft(new_host("Hal"), plan)
     expect tab.is_visible("9 cases can catch every possible bug")
     expect is_called_easy(tab) == is_easy
     tab.click("Open the round")
@@ -120,8 +118,7 @@ test "a draft whose rule can never apply has no suite, and isn't called easy"
   play(() => {
     var plan = Template.blank.plan()
     plan.rulebook.rules.push(Rule { id: 2, conditions: [Condition { low: 15 }], answer: "Merit" })
-    hal = new_host("Hal")
-    tab = hal.open_tab("/drafts/{drafted(hal, plan).id}")
+    tab = viewing_draft(new_host("Hal"), plan)
     expect tab.has_text(css(".problems li"), "Rule 2 never applies")
     expect not tab.screen().contains("every possible bug") and not is_called_easy(tab)
   })
@@ -129,8 +126,8 @@ test "a draft whose rule can never apply has no suite, and isn't called easy"
 
 test "a draft that plants every bug has a warning, and still opens" with scenarios, test_tabs {
   play(() => {
-    (hal, fault_count) = (new_host("Hal"), each(2, 3, 4))
-    tab = hal.open_tab("/drafts/{drafted(hal, Plan { ..Template.blank.plan(), fault_count }).id}")
+    fault_count = each(2, 3, 4)
+    tab = viewing_draft(new_host("Hal"), Plan { ..Template.blank.plan(), fault_count })
     expect tab.screen().contains("testers can work them all out from the rulebook")
       == (fault_count == 3)
     if fault_count == 4 {
@@ -155,8 +152,7 @@ test "a tester isn't offered hosting, and is told why at its address" with scena
 test "a draft's map shows where each answer is given" with scenarios, test_tabs {
   set_time_limit(2m)
   play(() => {
-    hal = new_host("Hal")
-    tab = hal.open_tab("/drafts/{drafted(hal, tiny_plan()).id}")
+    tab = viewing_draft(new_host("Hal"), tiny_plan())
     expect tab.texts(css(".patch")) == ["Small", "Large", "Far"]
     large = css(".patch", text: "Large")
     expect tab.attribute(large, "data-tip") == "Weight 4 to 9, Zone 1 to 2: Large"

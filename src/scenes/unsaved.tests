@@ -7,7 +7,7 @@ import ../account { sign_in_by_form, signed_in }
 import ../main { play }
 import ../people { new_host }
 import ../steps { drafted }
-import ./editor { Change, make }
+import ./drafting { Change, draft_address, make, viewing_draft }
 
 const warning = "You have unsaved changes. The round would open without them."
 
@@ -25,7 +25,7 @@ fn warns(tab: BrowserTab) -> Bool {
 fn at_parcel_post() -> BrowserTab {
   hal = new_host("Hal")
   _ = drafted(hal, Template.cinema.plan())
-  hal.open_tab("/drafts/{drafted(hal, Template.parcels.plan()).id}")
+  viewing_draft(hal, Template.parcels.plan())
 }
 
 fn retitle_and_go_back(tab: BrowserTab) {
@@ -104,7 +104,7 @@ test "the warning also goes if the editor could only list the changes" with scen
 test "the warning stays while another tab's editor has changes" with scenarios, test_tabs {
   play(() => {
     hal = new_host("Hal")
-    address = "/drafts/{drafted(hal, tiny_plan()).id}/edit"
+    address = "{draft_address(hal, tiny_plan())}/edit"
     (first, second) = (hal.open_tab(address), hal.open_tab(address))
     first.type("Title", "Week 2")
     scenarios.wait(5s)
@@ -151,17 +151,17 @@ test "a draft warns just while this device has a change to it that isn't saved"
   set_time_limit(2m)
   play(() => {
     hal = new_host("Hal")
-    (edited, other) = (drafted(hal, tiny_plan()).id, drafted(hal, tiny_plan()).id)
-    (phone, editor) = (signed_in("Hal"), hal.open_tab("/drafts/{edited}"))
+    (edited, other) = (draft_address(hal, tiny_plan()), draft_address(hal, tiny_plan()))
+    (phone, editor) = (signed_in("Hal"), hal.open_tab(edited))
     editor.click("Edit")
     change = Change.all.get(each(0..=Change.all.size))
     if change is some(made) { make(editor, made) }
 
     exit = Exit.all[each(0..Exit.all.size)]
-    tab = leave(hal, editor, exit, "/drafts/{edited}")
+    tab = leave(hal, editor, exit, edited)
     expect warns(tab) == (change is not none and exit is not :save | :cancel)
-    expect not warns(phone.open_tab("/drafts/{edited}", browser: "phone"))
-    tab.visit("/drafts/{other}")
+    expect not warns(phone.open_tab(edited, browser: "phone"))
+    tab.visit(other)
     expect not warns(tab)
   })
 }

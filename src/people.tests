@@ -1,6 +1,6 @@
-import test_tabs { open_tab }
+import test_tabs { css, open_tab }
 import server/scenarios { TestClient, anonymous, checkpoint }
-import ./account { email_of, mailed_code, signed_in }
+import ./account { email_of, joined, mailed_code, sign_in_by_form, signed_in }
 import ./drafts
 import ./main { play }
 import ./people
@@ -40,6 +40,31 @@ test "an admin invites someone as a host, demotes them, and disables them"
     expect ann.send(Server.drafts.create(:blank)) fails e and e.kind is :forbidden
     office.click("Disable ann@example.com")
     expect ann.send(Server.account.me()) fails e and e.kind is :signed_out
+  })
+}
+
+test "someone who is disabled is told so, and signs in once they're enabled"
+    with scenarios, test_tabs {
+  play(() => {
+    (_, office) = (joined("Ann"), signed_in("admin").open_tab("/people"))
+    office.click("Disable ann@example.com")
+    tab = open_tab("/", browser: "visitor")
+    sign_in_by_form(tab, "Ann", "a-password")
+    expect tab.is_visible("That account has been disabled.")
+    office.click("Enable ann@example.com")
+    sign_in_by_form(tab, "Ann", "a-password")
+    expect tab.is_visible("Sign out")
+  })
+}
+
+test "only someone who hasn't accepted their invitation can be deleted" with scenarios, test_tabs {
+  play(() => {
+    (_, _, admin) = (joined("Ann"), invited("Bo"), signed_in("admin"))
+    admin.send(Server.people.invite("Di", "di@example.com", :tester))
+    office = admin.open_tab("/people")
+    expect office.count(css("li button", text: "Delete")) == 1
+    office.click("Delete di@example.com")
+    expect office.count(css(".list li")) == 3 and not office.screen().contains("di@example.com")
   })
 }
 

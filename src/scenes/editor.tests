@@ -58,6 +58,20 @@ test "removing an input removes its own conditions" with scenarios, test_tabs {
   })
 }
 
+test "the editor keeps a rulebook to 1 to 3 inputs, and 12 rules" with scenarios, test_tabs {
+  play(() => {
+    tab = editing_draft(new_host("Hal"), Template.blank.plan())
+    expect tab.is_disabled("Remove input 1")
+    tab.click("Add an input")
+    expect tab.is_enabled("Remove input 1")
+    tab.click("Add an input")
+    expect tab.is_visible("Input 3") and not tab.is_visible("Add an input")
+
+    for _ in 2..=12 { tab.click("Add a rule") }
+    expect tab.count(css(".rule-row")) == 12 and tab.is_disabled("Add a rule")
+  })
+}
+
 test "a host puts the rules in another order" with scenarios, test_tabs {
   set_time_limit(2m)
   play(() => {

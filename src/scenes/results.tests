@@ -4,6 +4,7 @@ import server/scenarios { wait }
 import ../../share/templates { Template }
 import ../account { joined, signed_in }
 import ../main { play }
+import ../people { new_host }
 import ../rounds
 import ../setups { Cast, played_round, tiny_round }
 import ../steps { opened, send_case }
@@ -181,5 +182,37 @@ test "the results say if a round was closed before its days were up" with scenar
     tab = joined("Ann").open_tab("/rounds/1")
     expect tab.texts(css(".alert")).join("")
       == if open_for == 30h { "Closed early, on day 2 of 5" } else { "" }
+  })
+}
+
+test "the question before closing points out the days that are left, but not the last one"
+    with scenarios, test_tabs {
+  play(() => {
+    (hal, (open_for, day)) = (new_host("Hal"), each((80h, 4), (100h, 5)))
+    _ = opened(hal, Template.blank.plan())
+    wait(open_for)
+    tab = hal.open_tab("/rounds/1")
+    tab.click("Close the round")
+    expect tab.has_text(css("dialog"), "It's only day {day} of 5.") == (day == 4)
+    tab.click("Close it")
+    expect tab.is_visible("Closed early, on day {day} of 5")
+  })
+}
+
+test "a host's round says what only they can see, until they close it" with scenarios, test_tabs {
+  play(() => {
+    notice = "Only you can see the bugs, par, the cases and the scores until you close the round."
+    hal = new_host("Hal")
+    tab = hal.open_tab("/rounds/{opened(hal, Template.blank.plan())}")
+    expect tab.is_visible(notice) and tab.texts(css("h2"))[0] == "Still at large"
+    for part in ["Standings", "Cases"] {
+      tab.click(part)
+      expect tab.is_visible("Nobody has sent a case.")
+    }
+
+    tab.click("Bugs")
+    tab.click("Close the round")
+    tab.click("Close it")
+    expect not tab.is_visible(notice) and tab.texts(css("h2"))[0] == "The ones that got away"
   })
 }

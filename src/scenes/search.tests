@@ -1,5 +1,5 @@
-// The search in a round's "Cases".
-import test_tabs { BrowserTab }
+// The search and the filter in a round's "Cases".
+import test_tabs { BrowserTab, role }
 import server/scenarios
 import ../../share/plan { Plan }
 import ../../share/rulebook { Condition, Input, Rule, Rulebook }
@@ -8,6 +8,7 @@ import ../account { joined }
 import ../main { play }
 import ../people { new_host }
 import ../rounds
+import ../setups { new_cast }
 import ../steps { opened, send_case }
 import ./reading { rows }
 
@@ -18,16 +19,20 @@ fn search(tab: BrowserTab, words: Str) -> List<Text> {
   if tab.screen().contains("No results") { [] } else { rows(tab, ".all-cases") }
 }
 
+// Hal is at "Cases" in a closed round, where Ann, Bo and Hue each sent one.
+fn three_cases() -> BrowserTab {
+  cast = new_cast()
+  _ = opened(cast.hal, Template.blank.plan())
+  send_case(cast.ann, [9], "Fail")
+  send_case(cast.bo, [12], "Pass")
+  send_case(cast.hue, [5], "Fail")
+  cast.hal.send(Server.rounds.close(1))
+  cast.hal.open_tab("/rounds/1?show=cases")
+}
+
 test "the search finds a case by its input or its bugs" with scenarios, test_tabs {
   play(() => {
-    hal = new_host("Hal")
-    _ = opened(hal, Template.blank.plan())
-    send_case(joined("Ann"), [9], "Fail")
-    send_case(joined("Bo"), [12], "Pass")
-    send_case(new_host("Hue"), [5], "Fail")
-    hal.send(Server.rounds.close(1))
-
-    tab = hal.open_tab("/rounds/1?show=cases")
+    tab = three_cases()
     ann: Text = "Ann | 1 | 9 | Fail | #1, #3"
     bo: Text = "Bo | 1 | 12 | Pass | None"
     hue: Text = "Hue | 1 | 5 | Fail | #3"
@@ -37,6 +42,20 @@ test "the search finds a case by its input or its bugs" with scenarios, test_tab
     expect search(tab, "#1") == [ann]
     expect search(tab, "hue #3") == [hue]
     expect search(tab, "17") == []
+  })
+}
+
+test "the filter offers each tester, and the search keeps to the one chosen"
+    with scenarios, test_tabs {
+  play(() => {
+    tab = three_cases()
+    tab.click("Filter by Tester")
+    expect ["Ann", "Bo", "Cy", "Hal", "Hue"].filter(name => tab.count(role(:checkbox, name)) == 1)
+      == ["Ann", "Bo", "Hue"]
+    tab.click(role(:checkbox, "Hue"))
+    expect rows(tab, ".all-cases") == ["Hue | 1 | 5 | Fail | #3"]
+    expect search(tab, "#3") == ["Hue | 1 | 5 | Fail | #3"]
+    expect search(tab, "#1") == []
   })
 }
 

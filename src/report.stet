@@ -58,9 +58,8 @@ pub data ShownCase {
 // `exposed` only has the numbers of the faults that its suite is for.
 pub data SuiteCase { key number: Int, values: Values, answer: Text, exposed: List<Int> }
 
-// The page shows these in tables.
+// The page shows these in a table.
 pub Standing is fields.Fields
-pub SuiteCase is fields.Fields
 
 export query of_round(user: User, db: State, number: Int) -> Report {
   claim succeeds

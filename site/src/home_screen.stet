@@ -9,6 +9,7 @@ import ./how_to_play { HowToPlay }
 import ./layout { Shell }
 import ./playing { BugTally }
 import ./round_screen { StageBadge }
+import ./tables { PagedTable }
 import ./wording
 
 view HomeScreen() at "/" in Shell {
@@ -86,7 +87,7 @@ view PastRounds(past: List<PastRound>) {
   ]
   live table = data_table.table(past, round => "{round.number}", @columns)
 
-  <data_table.Table table={@table} label="Earlier rounds" class="past-rounds">
+  <PagedTable table={@table} label="Earlier rounds" class="past-rounds">
     view cell(round, field) {
       match field {
         "title" => <a class="row-link" href="/rounds/{round.number}">{round.title}</a>
@@ -97,6 +98,5 @@ view PastRounds(past: List<PastRound>) {
         else => "{@table.cell_text(round, field)}"
       }
     }
-  </data_table.Table>
-  if @table.page_count > 1 { <data_table.Footer table={@table}/> }
+  </PagedTable>
 }

@@ -3,6 +3,7 @@ import extra/data_table
 import ../../src/history
 import ./layout { Shell }
 import ./result_tables { Tester }
+import ./tables { PagedTable }
 
 view LeaderboardScreen() at "/leaderboard" in Shell {
   live leaders = await Server.history.leaderboard()
@@ -23,7 +24,7 @@ view LeaderboardScreen() at "/leaderboard" in Shell {
       <p>"A round's points are added here when it closes, unless an admin voids it."</p>
     </hgroup>
   </header>
-  <data_table.Table
+  <PagedTable
     table={@table}
     label="Leaderboard"
     class="leaders compact"
@@ -37,6 +38,5 @@ view LeaderboardScreen() at "/leaderboard" in Shell {
         {@table.cell_text(leader, field)}
       }
     }
-  </data_table.Table>
-  if @table.page_count > 1 { <data_table.Footer table={@table}/> }
+  </PagedTable>
 }

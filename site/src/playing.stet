@@ -4,8 +4,8 @@ import widgets/relative_time { RelativeTime }
 import ../../src/cases { Progress }
 import ../../src/rounds { Summary }
 import ./case_form { CaseForm }
+import ./case_tables { VerdictsTable }
 import ./layout { Stat }
-import ./my_cases { MyCases }
 import ./rulebook_table { RulebookTable }
 import ./wording
 
@@ -48,7 +48,7 @@ pub view Playing(round: Summary, progress: Progress) {
   </div>
   <section>
     <h2>"Your cases"</h2>
-    <MyCases rulebook={round.plan.rulebook} verdicts={progress.verdicts}/>
+    <VerdictsTable rulebook={round.plan.rulebook} verdicts={progress.verdicts}/>
   </section>
 }
 

@@ -2,11 +2,12 @@
 import widgets/tabs
 import ../../src/report { Report }
 import ../../src/rounds { Summary }
+import ./case_tables { CasesTable }
 import ./fault_cards { FaultCards }
 import ./layout { Stat }
 import ./maps { AnswerMap }
 import ./playing { BugTally }
-import ./result_tables { CasesTable, StandingsTable }
+import ./result_tables { StandingsTable }
 import ./rulebook_table { RulebookTable }
 import ./suite_view { SuiteView }
 import ./wording

@@ -2,10 +2,11 @@
 import fields
 import extra/data_table
 import ../../share/rulebook { Condition, Rulebook }
+import ./tables { InputCells, input_columns }
 import ./wording
 
 // `number` is "Else" for the last line, whose conditions are all "any".
-data Line { number: Text, conditions: List<Text>, answer: Text }
+data Line { number: Text, inputs: InputCells, answer: Text }
 
 Line is fields.Fields
 
@@ -17,12 +18,11 @@ pub view RulebookTable(rulebook: Rulebook) {
 
   <data_table.Table table={@table} label="Rulebook" class="rulebook compact" cards={false}>
     view cell(line, field) {
-      if field == "answer" {
-        <AnswerChip rulebook={rulebook} answer={line.answer}/>
-      } else if line.conditions.get(field.to_int() else -1) is some(text) {
-        <span class.muted={text == "any"}>{text}</span>
-      } else {
-        <span class="muted">{line.number}</span>
+      text = @table.cell_text(line, field)
+      match field {
+        "number" => <span class="muted">{text}</span>
+        "answer" => <AnswerChip rulebook={rulebook} answer={text}/>
+        else => <span class.muted={text == "any"}>{text}</span>
       }
     }
   </data_table.Table>
@@ -31,22 +31,15 @@ pub view RulebookTable(rulebook: Rulebook) {
   </p>
 }
 
-// A column for each input, whose field is that input's position.
-pub fn input_columns(rulebook: Rulebook) -> List<data_table.Column> {
-  List.filled_by(rulebook.inputs.size, at => {
-    data_table.column("{at}", rulebook.inputs[at].name, has_data: false)
-  })
-}
-
 fn lines(rulebook: Rulebook) -> List<Line> {
   var found = List<Line>()
   for at, rule in rulebook.rules {
-    conditions = rule.conditions.map(wording.condition_text)
-    found.push(Line { number: "{at + 1}", conditions, answer: rule.answer })
+    inputs = InputCells.of(rule.conditions.map(wording.condition_text))
+    found.push(Line { number: "{at + 1}", inputs, answer: rule.answer })
   }
 
-  anything = rulebook.inputs.map(_ => wording.condition_text(Condition {}))
-  found.push(Line { number: "Else", conditions: anything, answer: rulebook.otherwise })
+  anything = InputCells.of(rulebook.inputs.map(_ => wording.condition_text(Condition {})))
+  found.push(Line { number: "Else", inputs: anything, answer: rulebook.otherwise })
   found
 }
 

@@ -1,11 +1,13 @@
 // A short suite, as a table and on the map.
+import fields
 import locale
 import extra/data_table
 import ../../share/rulebook { Rulebook }
 import ../../src/report { SuiteCase }
 import ./maps { ColoredMap, Spot }
 import ./plane { Plane, Square }
-import ./rulebook_table { AnswerChip, input_columns }
+import ./rulebook_table { AnswerChip }
+import ./tables { InputCells, PagedTable, input_columns }
 import ./wording
 
 pub view SuiteView(rulebook: Rulebook, suite: List<SuiteCase>, label: Str) {
@@ -15,29 +17,33 @@ pub view SuiteView(rulebook: Rulebook, suite: List<SuiteCase>, label: Str) {
   </div>
 }
 
+data Line { number: Int, inputs: InputCells, answer: Text, bugs: Text }
+
+Line is fields.Fields
+
+fn line_of(case: SuiteCase) -> Line {
+  SuiteCase { number, values, answer, exposed } = case
+  Line { number, inputs: InputCells.of_values(values), answer, bugs: wording.bug_numbers(exposed) }
+}
+
 view SuiteTable(rulebook: Rulebook, suite: List<SuiteCase>, label: Str) {
   live columns = [data_table.column("number", "Case", sortable: false)]
     + input_columns(rulebook)
     + [
       data_table.column("answer", "Answer", sortable: false),
-      data_table.column("bugs", "Bugs exposed", has_data: false),
+      data_table.column("bugs", "Bugs exposed", sortable: false),
     ]
-  live table = data_table.table(suite, case => "{case.number}", @columns)
+  live table = data_table.table(suite.map(line_of), line => "{line.number}", @columns)
 
-  <data_table.Table table={@table} label={label} class="suite compact" cards={false}>
-    view cell(case, field) {
-      if field == "answer" {
-        <AnswerChip rulebook={rulebook} answer={case.answer}/>
-      } else if field == "bugs" {
-        {wording.bug_numbers(case.exposed)}
-      } else if case.values.get(field.to_int() else -1) is some(value) {
-        "{value}"
-      } else {
-        <span class="muted">"{case.number}"</span>
+  <PagedTable table={@table} label={label} class="suite compact" cards={false}>
+    view cell(line, field) {
+      match field {
+        "number" => <span class="muted">"{line.number}"</span>
+        "answer" => <AnswerChip rulebook={rulebook} answer={line.answer}/>
+        else => "{@table.cell_text(line, field)}"
       }
     }
-  </data_table.Table>
-  if @table.page_count > 1 { <data_table.Footer table={@table}/> }
+  </PagedTable>
 }
 
 view SuiteMap(rulebook: Rulebook, suite: [SuiteCase], label: Str) {

@@ -7,7 +7,7 @@ import ./fault_cards { FaultCards }
 import ./layout { Stat }
 import ./maps { AnswerMap }
 import ./playing { BugTally }
-import ./result_tables { StandingsTable }
+import ./rankings { StandingsTable }
 import ./rulebook_table { RulebookTable }
 import ./suite_view { SuiteView }
 import ./wording

@@ -18,11 +18,13 @@ pub view RulebookTable(rulebook: Rulebook) {
 
   <data_table.Table table={@table} label="Rulebook" class="rulebook compact" cards={false}>
     view cell(line, field) {
-      text = @table.cell_text(line, field)
       match field {
-        "number" => <span class="muted">{text}</span>
-        "answer" => <AnswerChip rulebook={rulebook} answer={text}/>
-        else => <span class.muted={text == "any"}>{text}</span>
+        "number" => <span class="muted">{line.number}</span>
+        "answer" => <AnswerChip rulebook={rulebook} answer={line.answer}/>
+        else => {
+          condition = @table.cell_text(line, field)
+          <span class.muted={condition == "any"}>{condition}</span>
+        }
       }
     }
   </data_table.Table>

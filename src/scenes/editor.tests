@@ -105,6 +105,20 @@ test "a range that's too long gets a warning in place of the map" with scenarios
   })
 }
 
+test "the map's slider stays where it was put, as far as its input's range allows"
+    with scenarios, test_tabs {
+  play(() => {
+    tab = editing_draft(new_host("Hal"), Template.car_hire.plan())
+    tab.type("Car class on the map", "4")
+    tab.type("Rule 1: Answer", "No")
+    expect tab.value("Car class on the map") == "4" and tab.texts(css(".patch")).has("No")
+    for (highest, held) in [("3", "3"), ("5", "4")] {
+      tab.type("Highest of input 3", highest)
+      expect tab.value("Car class on the map") == held
+    }
+  })
+}
+
 test "a third input's range can be upside down while it's being typed" with scenarios, test_tabs {
   play(() => {
     tab = editing_draft(new_host("Hal"), tiny_plan())

@@ -1,6 +1,7 @@
 // `played_round` says who caught what.
 import test_tabs { BrowserTab, css }
 import server/scenarios { wait }
+import ../../share/plan { Plan }
 import ../../share/templates { Template }
 import ../account { joined, signed_in }
 import ../main { play }
@@ -75,6 +76,19 @@ test "the first three survivors are in full, and the others unfold" with scenari
       "It shows on 6 of the 27 possible inputs, within Weight 4 to 9, Zone 3.",
       "At Weight 4, Zone 3, the rulebook answers “Far” by rule 2, but this copy answers “Large” by the last line.",
     ]
+  })
+}
+
+test "with three inputs, a bug's map starts where the bug first shows" with scenarios, test_tabs {
+  play(() => {
+    var plan = Plan { ..Template.car_hire.plan(), fault_count: 6 }
+    plan.rulebook.rules = [plan.rulebook.rules[1]]
+    hal = new_host("Hal")
+    tab = hal.open_tab("/rounds/{opened(hal, plan)}")
+    (slider, hatching) = (".survivor:first-of-type .held input", ".survivor .squares .faulty")
+    expect tab.value(css(slider)) == "3" and tab.count(css(hatching)) == 3
+    tab.type(css(slider), "2")
+    expect tab.value(css(slider)) == "2" and tab.count(css(hatching)) == 2
   })
 }
 

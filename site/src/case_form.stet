@@ -23,7 +23,12 @@ pub view CaseForm(number: Int, rulebook: Rulebook, progress: Progress) {
 
   <form class="card" aria-label="New case" novalidate on.submit={await send()}>
     <h2>"New case"</h2>
-    <PickerMap rulebook={rulebook} verdicts={progress.verdicts} typed={edit @typed}/>
+    <PickerMap
+      rulebook={rulebook}
+      verdicts={progress.verdicts}
+      values={@values}
+      typed={edit @typed}
+    />
     <div class="side-by-side">
       for i, input in rulebook.inputs key i {
         <Field

@@ -2,8 +2,7 @@
 import ../../share/rulebook { Rulebook, Values }
 import ../../src/report { Report, ShownCase, ShownFault }
 import ./explanation { Attempt }
-import ./maps { Area, ColoredMap, Pin, PinKey, extent_text }
-import ./plane { Plane }
+import ./maps { Area, ColoredMap, Pin, PinKey, extent_text, sliding_plane }
 import ./wording
 
 const survivors_in_full = 3
@@ -91,30 +90,24 @@ view Explained(rulebook: Rulebook, shown: ShownFault, cases: [ShownCase], childr
 
 // Shows where the copy goes wrong, over the right answers and under everyone's cases.
 view FaultMap(rulebook: Rulebook, shown: ShownFault, cases: [ShownCase]) {
-  var flat = Plane.through(rulebook, shown.fault.witness)
+  live slider = sliding_plane(rulebook, start: shown.fault.witness)
   live best_tries = best_at_each_square(cases, shown.number)
-  live faulty = @flat.patches(values => if shown.fault.shows_at(rulebook, values) {
+  live faulty = @slider.plane.patches(values => if shown.fault.shows_at(rulebook, values) {
     some(Text(shown.fault.altered.answer(values)))
   } else {
     none
   })
 
-  <ColoredMap
-    rulebook={rulebook}
-    flat={@flat}
-    label="Map of bug {shown.number}"
-    marked={@faulty}
-    on.hold={@flat = @flat.holding(value)}
-  >
+  <ColoredMap rulebook={rulebook} slider={@slider} label="Map of bug {shown.number}" marked={@faulty}>
     for i, patch in @faulty key i {
       <Area
         class="faulty"
         patch={patch}
-        data-tip="{extent_text(rulebook, @flat, patch)}: this copy says {patch.label}"
+        data-tip="{extent_text(rulebook, @slider.plane, patch)}: this copy says {patch.label}"
       />
     }
     for values, best in @best_tries {
-      square = @flat.square_of(values) else continue
+      square = @slider.plane.square_of(values) else continue
       testers = wording.roll_call(best.testers.sorted())
       place = wording.values_text(rulebook, values)
       <Pin

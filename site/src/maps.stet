@@ -1,35 +1,39 @@
 // Maps of a rulebook's inputs, on which each combination is a square.
-import ../../share/rulebook { Rulebook }
+import ../../share/rulebook { Rulebook, Values }
 import ./plane { Patch, Plane, Square, ticks }
 import ./rulebook_table { AnswerChip, color_of }
 import ./wording
 
+// The plane that a map shows, which its slider moves. At first it's the one that `start` lies in.
+pub helper sliding_plane(rulebook: Rulebook, start: Values = []) {
+  live starting_plane = Plane.through(rulebook, start)
+
+  // Only the value is kept, since the rulebook changes while a draft is edited.
+  var held_value = @starting_plane.held_value
+  pub live plane = @starting_plane.holding(@held_value)
+
+  pub fn hold(value: Int) { @held_value = value }
+}
+
 // Shows where each answer is given. The rulebook has to be small.
 pub view AnswerMap(rulebook: Rulebook) {
-  var held_value = Plane.through(rulebook, []).held_value
-  live flat = Plane.through(rulebook, []).holding(@held_value)
+  live slider = sliding_plane(rulebook)
 
-  <ColoredMap
-    rulebook={rulebook}
-    flat={@flat}
-    label="Map of the answers"
-    on.hold={@held_value = value}
-  />
+  <ColoredMap rulebook={rulebook} slider={@slider} label="Map of the answers"/>
 }
 
 // A map in the answers' colors, and its key. Its children are drawn over those colors, and the
 // labels keep clear of the `marked` patches where they can.
 pub view ColoredMap(
   rulebook: Rulebook,
-  flat: Plane,
+  slider: sliding_plane,
   label: Str,
-  on.hold: Int,
   marked: [Patch] = [],
   children: view() = view() {},
 ) {
   <div class="colored-map">
-    <MapFrame flat={flat} label={label} on.hold={on.hold(value)}>
-      <AnswerPatches rulebook={rulebook} flat={flat} marked={marked}/>
+    <MapFrame plane={slider.plane} label={label} on.hold={slider.hold(value)}>
+      <AnswerPatches rulebook={rulebook} plane={slider.plane} marked={marked}/>
       children()
     </MapFrame>
     <div class="answer-key" role="group" aria-label="Key to the colors">
@@ -38,18 +42,18 @@ pub view ColoredMap(
   </div>
 }
 
-view AnswerPatches(rulebook: Rulebook, flat: Plane, marked: [Patch]) {
-  for i, patch in flat.patches(values => some(Text(rulebook.answer(values)))) key i {
+view AnswerPatches(rulebook: Rulebook, plane: Plane, marked: [Patch]) {
+  for i, patch in plane.patches(values => some(Text(rulebook.answer(values)))) key i {
     color = color_of(rulebook, patch.label)
     <Area
       class="patch"
       patch={patch}
       style.--hue="{color.hue}"
       style.--depth="{color.depth}"
-      data-tip="{extent_text(rulebook, flat, patch)}: {patch.label}"
+      data-tip="{extent_text(rulebook, plane, patch)}: {patch.label}"
     >
-      if has_room(flat, patch) {
-        clear = patch.parts_clear_of(marked).filter(part => has_room(flat, part))
+      if has_room(plane, patch) {
+        clear = patch.parts_clear_of(marked).filter(part => has_room(plane, part))
         place = clear.max_by(part => part.width * part.height) else patch
         <span
           class="patch-label"
@@ -64,32 +68,33 @@ view AnswerPatches(rulebook: Rulebook, flat: Plane, marked: [Patch]) {
 }
 
 // A map is at least some 45 characters wide and 20 lines high.
-fn has_room(flat: Plane, patch: Patch) -> Bool {
-  patch.width * 45 >= flat.columns() * patch.label.char_count() and patch.height * 20 >= flat.rows()
+fn has_room(plane: Plane, patch: Patch) -> Bool {
+  patch.width * 45 >= plane.columns() * patch.label.char_count()
+    and patch.height * 20 >= plane.rows()
 }
 
-pub fn extent_text(rulebook: Rulebook, flat: Plane, patch: Patch) -> Text {
-  wording.ranges_text(rulebook, flat.values_at(patch.corner), flat.values_at(patch.far_corner()))
+pub fn extent_text(rulebook: Rulebook, plane: Plane, patch: Patch) -> Text {
+  wording.ranges_text(rulebook, plane.values_at(patch.corner), plane.values_at(patch.far_corner()))
 }
 
 // The axes and the grid. Its children are Areas and Spots, and `on.hold` asks for another value of
 // the third input.
-pub view MapFrame(flat: Plane, label: Str, on.hold: Int, children: view()) {
-  <figure class="map" style.--columns="{flat.columns()}" style.--rows="{flat.rows()}">
-    if flat.held() is some(held) {
+pub view MapFrame(plane: Plane, label: Str, on.hold: Int, children: view()) {
+  <figure class="map" style.--columns="{plane.columns()}" style.--rows="{plane.rows()}">
+    if plane.held() is some(held) {
       <label class="held">
-        <span>"{held.name} " <b>"{flat.held_value}"</b></span>
+        <span>"{held.name} " <b>"{plane.held_value}"</b></span>
         <input
           type="range"
           aria-label="{held.name} on the map"
           min="{held.low}"
           max="{held.high}"
-          value={flat.held_value}
+          value={plane.held_value}
           on.input={on.hold(value)}
         />
       </label>
     }
-    if flat.down() is some(down) {
+    if plane.down() is some(down) {
       <span class="down-name">{down.name}</span>
       <div class="down-ticks" aria-hidden="true">
         for tick in ticks(down) {
@@ -99,11 +104,11 @@ pub view MapFrame(flat: Plane, label: Str, on.hold: Int, children: view()) {
     }
     <div class="squares" role="img" aria-label={label}>children()</div>
     <div class="across-ticks" aria-hidden="true">
-      for tick in ticks(flat.across()) {
-        <span style.grid-column="{tick - flat.across().low + 1}">"{tick}"</span>
+      for tick in ticks(plane.across()) {
+        <span style.grid-column="{tick - plane.across().low + 1}">"{tick}"</span>
       }
     </div>
-    <span class="across-name">{flat.across().name}</span>
+    <span class="across-name">{plane.across().name}</span>
   </figure>
 }
 

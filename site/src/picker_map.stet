@@ -2,45 +2,48 @@
 // It has no colors for the answers, since working those out is part of the game.
 import ../../share/rulebook { Rulebook, Values }
 import ../../src/feedback { Verdict }
-import ./maps { Area, MapFrame, Pin, PinKey, Spot }
-import ./plane { Patch, Plane, Square }
+import ./maps { Area, MapFrame, Pin, PinKey, Spot, sliding_plane }
+import ./plane { Patch, Square }
 import ./wording
 
-// `typed` has what's in each input's field.
-pub view PickerMap(rulebook: Rulebook, verdicts: [Verdict], edit typed: List<Int?>) {
-  // The map follows the held input's field, and stays put while that has no allowed value.
-  var last_flat = Plane.through(rulebook, [])
-  live flat = @last_flat.following(@typed)
+// `typed` has what's in each input's field, and `values` has those that are filled in.
+pub view PickerMap(
+  rulebook: Rulebook,
+  verdicts: [Verdict],
+  values: Values,
+  edit typed: List<Int?>,
+) {
+  live slider = sliding_plane(rulebook)
+  live plane = @slider.plane.following(@typed)
+  live chosen_square = if rulebook.allows(values) { @plane.square_of(values) } else { none }
 
-  task remember_flat {
-    restart on @flat
+  // The map follows the held input's field. This keeps it there once that has no allowed value.
+  task stay_put {
+    restart on @plane
 
-    @last_flat = @flat
+    @slider.hold(@plane.held_value)
   }
 
-  live values: Values = @typed.filter_map(value => value)
-  live chosen_square = if rulebook.allows(@values) { @flat.square_of(@values) } else { none }
-
-  fn hold(value: Int) {
-    if @flat.held_at() is some(at) { @typed[at] = value }
+  fn type_held(value: Int) {
+    if @plane.held_at is some(at) { @typed[at] = value }
   }
 
-  fn pick(square: Square) { @typed = @flat.values_at(square).map(value => some(value)) }
+  fn pick(square: Square) { @typed = @plane.values_at(square).map(value => some(value)) }
 
-  <MapFrame flat={@flat} label="Map of your cases" on.hold={hold(value)}>
+  <MapFrame plane={@plane} label="Map of your cases" on.hold={type_held(value)}>
     <Area
       class="target"
       patch={Patch {
         corner: Square { column: 0, row: 0 },
-        width: @flat.columns(),
-        height: @flat.rows(),
+        width: @plane.columns(),
+        height: @plane.rows(),
         label: "",
       }}
-      on.click={pick(@flat.square_at(event.x / event.width, event.y / event.height))}
+      on.click={pick(@plane.square_at(event.x / event.width, event.y / event.height))}
     >
       if @chosen_square is some(square) { <Spot class="chosen" square={square}/> }
       for verdict in verdicts {
-        square = @flat.square_of(verdict.values) else continue
+        square = @plane.square_of(verdict.values) else continue
         <Pin
           square={square}
           is_right={verdict.expected == verdict.right_answer}

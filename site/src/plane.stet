@@ -2,8 +2,14 @@
 // next runs down, and a third is held at one value.
 import ../../share/rulebook { Input, Rulebook, Values }
 
-// `order` has the inputs' positions: across, down and held, for as many as there are.
-pub data Plane { inputs: List<Input>, order: List<Int>, held_value: Int }
+// The fields that end in `_at` are positions in `inputs`, and are none if there aren't that many.
+pub data Plane {
+  inputs: List<Input>,
+  across_at: Int,
+  down_at: Int?,
+  held_at: Int?,
+  held_value: Int,
+}
 
 // Columns and rows count from 0.
 pub data Square { column: Int, row: Int }
@@ -15,8 +21,9 @@ pub data Patch { corner: Square, width: Int = 1, height: Int = 1, label: Text }
 pub fn Plane.through(rulebook: Rulebook, values: [Int]) -> Plane {
   inputs = rulebook.inputs
   order = List.filled_by(inputs.size, at => Int(at)).sorted_by(at => -inputs[at].value_count())
-  held_value = if order.get(2) is some(at) { values.get(at) else inputs[at].low } else { 0 }
-  Plane { inputs, order, held_value }
+  (across_at, down_at, held_at) = (order[0], order.get(1), order.get(2))
+  held_value = if held_at is some(at) { values.get(at) else inputs[at].low } else { 0 }
+  Plane { inputs, across_at, down_at, held_at, held_value }
 }
 
 pub fn Plane.holding(self, value: Int) -> Plane {
@@ -26,31 +33,30 @@ pub fn Plane.holding(self, value: Int) -> Plane {
 
 // Moves to the held input's value, if that's been given and is allowed.
 pub fn Plane.following(self, given: [Int?]) -> Plane {
-  at = @held_at() else return self
+  at = @held_at else return self
   value = given[at] else return self
   if @inputs[at].allows(value) { @holding(value) } else { self }
 }
 
-pub fn Plane.across(self) -> Input { @inputs[@order[0]] }
-pub fn Plane.down(self) -> Input? { @inputs[try @order.get(1)] }
-pub fn Plane.held(self) -> Input? { @inputs[try @held_at()] }
-pub fn Plane.held_at(self) -> Int? { @order.get(2) }
+pub fn Plane.across(self) -> Input { @inputs[@across_at] }
+pub fn Plane.down(self) -> Input? { @inputs[try @down_at] }
+pub fn Plane.held(self) -> Input? { @inputs[try @held_at] }
 pub fn Plane.columns(self) -> Int { @across().value_count() }
 pub fn Plane.rows(self) -> Int { @down()?.value_count() else 1 }
 
 pub fn Plane.values_at(self, square: Square) -> Values {
   var values = @inputs.map(input => Int(input.low))
-  values[@order[0]] += square.column
-  if @order.get(1) is some(at) { values[at] += square.row }
-  if @order.get(2) is some(at) { values[at] = @held_value }
+  values[@across_at] += square.column
+  if @down_at is some(at) { values[at] += square.row }
+  if @held_at is some(at) { values[at] = @held_value }
   values
 }
 
 // Returns none if the values aren't in this plane.
 pub fn Plane.square_of(self, values: [Int]) -> Square? {
-  if @order.get(2) is some(at) and values[at] != @held_value { return none }
-  row = if @order.get(1) is some(at) { values[at] - @inputs[at].low } else { 0 }
-  Square { column: values[@order[0]] - @across().low, row }
+  if @held_at is some(at) and values[at] != @held_value { return none }
+  row = if @down_at is some(at) { values[at] - @inputs[at].low } else { 0 }
+  Square { column: values[@across_at] - @across().low, row }
 }
 
 // The square at these fractions of the plane's width and height.

@@ -4,39 +4,39 @@ import ../../share/templates { Template }
 test "the input with the most values runs across" {
   var book = tiny_rulebook()
   book.inputs[1].high = 20
-  flat = Plane.through(book, [])
-  expect flat.across().name == "Zone" and (flat.columns(), flat.rows()) == (20, 9)
-  expect flat.values_at(Square { column: 5, row: 2 }) == [3, 6]
-  expect flat.square_of([3, 6]) == Square { column: 5, row: 2 }
+  plane = Plane.through(book, [])
+  expect plane.across().name == "Zone" and (plane.columns(), plane.rows()) == (20, 9)
+  expect plane.values_at(Square { column: 5, row: 2 }) == [3, 6]
+  expect plane.square_of([3, 6]) == Square { column: 5, row: 2 }
 }
 
 test "a point is in the square that it falls on, even at the far edge" {
-  flat = Plane.through(tiny_rulebook(), [])
-  expect flat.square_at(0.1, 0.34) == Square { column: 0, row: 1 }
-  expect flat.square_at(1.0, 1.0) == Square { column: 8, row: 2 }
+  plane = Plane.through(tiny_rulebook(), [])
+  expect plane.square_at(0.1, 0.34) == Square { column: 0, row: 1 }
+  expect plane.square_at(1.0, 1.0) == Square { column: 8, row: 2 }
 }
 
 test "a third input is held at one value" {
-  flat = Plane.through(Template.car_hire.plan().rulebook, [30, 5, 3])
-  expect flat.square_of([30, 5, 3]) == Square { column: 12, row: 5 }
-  expect flat.square_of([30, 5, 2]) is none
-  expect flat.holding(99).values_at(Square { column: 0, row: 0 }) == [18, 0, 4]
+  plane = Plane.through(Template.car_hire.plan().rulebook, [30, 5, 3])
+  expect plane.square_of([30, 5, 3]) == Square { column: 12, row: 5 }
+  expect plane.square_of([30, 5, 2]) is none
+  expect plane.holding(99).values_at(Square { column: 0, row: 0 }) == [18, 0, 4]
 }
 
 test "the patches cover each square once, with its own label" {
   book = each(Template.parcels, Template.cinema, Template.car_hire, Template.blank).plan().rulebook
-  flat = Plane.through(book, [])
+  plane = Plane.through(book, [])
   var covered = Set<(Int, Int)>()
-  for patch in flat.patches(values => some(Text(book.answer(values)))) {
+  for patch in plane.patches(values => some(Text(book.answer(values)))) {
     for row in patch.corner.row..=patch.far_corner().row {
       for column in patch.corner.column..=patch.far_corner().column {
         expect covered.add((column, row))
-        expect book.answer(flat.values_at(Square { column, row })) == patch.label
+        expect book.answer(plane.values_at(Square { column, row })) == patch.label
       }
     }
   }
 
-  expect covered.size == flat.columns() * flat.rows()
+  expect covered.size == plane.columns() * plane.rows()
 }
 
 fn block(column: Int, row: Int, width: Int, height: Int) -> Patch {

@@ -4,8 +4,8 @@ import locale
 import extra/data_table
 import ../../share/rulebook { Rulebook }
 import ../../src/report { SuiteCase }
-import ./maps { ColoredMap, Spot }
-import ./plane { Plane, Square }
+import ./maps { ColoredMap, Spot, sliding_plane }
+import ./plane { Square }
 import ./rulebook_table { AnswerChip }
 import ./tables { InputCells, PagedTable, input_columns }
 import ./wording
@@ -47,13 +47,13 @@ view SuiteTable(rulebook: Rulebook, suite: List<SuiteCase>, label: Str) {
 }
 
 view SuiteMap(rulebook: Rulebook, suite: [SuiteCase], label: Str) {
-  var flat = Plane.through(rulebook, suite.first()?.values else [])
-  live squares = suite.filter_map(case => @flat.square_of(case.values))
-  live elsewhere = suite.filter(case => @flat.square_of(case.values) is none)
+  live slider = sliding_plane(rulebook, start: suite.first()?.values else [])
+  live squares = suite.filter_map(case => @slider.plane.square_of(case.values))
+  live elsewhere = suite.filter(case => @slider.plane.square_of(case.values) is none)
 
-  <ColoredMap rulebook={rulebook} flat={@flat} label={label} on.hold={@flat = @flat.holding(value)}>
+  <ColoredMap rulebook={rulebook} slider={@slider} label={label}>
     for case in suite {
-      square = @flat.square_of(case.values) else continue
+      square = @slider.plane.square_of(case.values) else continue
       <Spot class="suite-spot" square={square}>
         <span
           class="suite-pin"
@@ -66,7 +66,7 @@ view SuiteMap(rulebook: Rulebook, suite: [SuiteCase], label: Str) {
       </Spot>
     }
   </ColoredMap>
-  if not @elsewhere.is_empty() and @flat.held() is some(held) {
+  if not @elsewhere.is_empty() and @slider.plane.held() is some(held) {
     numbers = locale.list(@elsewhere.map(case => Text("{case.number}")))
     <p class="muted elsewhere">
       "Slide {held.name} to see {if @elsewhere.size == 1 { "case" } else { "cases" }} {numbers}."

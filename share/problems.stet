@@ -49,7 +49,7 @@ fn spelling_problems(rulebook: Rulebook) -> List<Text> {
 fn repeats(texts: [Text]) -> List<Text> {
   var seen = Set<Text>(), repeated = List<Text>()
   for text in texts {
-    if not seen.add(spelling.key(text)) { repeated.push(spelling.as_read(text)) }
+    if not seen.add(spelling.key(text)) { repeated.push(spelling.comparable(text)) }
   }
 
   repeated

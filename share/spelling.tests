@@ -17,6 +17,6 @@ test "every character counts as nothing, as a space or as itself" {
       written
     }
 
-    expect (code.hex(4), as_read(written)) == (code.hex(4), expected)
+    expect (code.hex(4), comparable(written)) == (code.hex(4), expected)
   }
 }

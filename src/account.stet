@@ -3,6 +3,7 @@ import calls { Edit }
 import error
 import server/backend { Password, Session, User }
 import ../share/joining { Joining, ask_for_invitation }
+import ../share/name_display
 import ../share/spelling
 import ./access
 import ./account_mail
@@ -12,7 +13,14 @@ import ./state { database, State }
 pub type UserName = state.UserName
 
 // Someone's name as others see it. Get it from here, since `db.names` has it as it was typed.
-pub fn name_of(db: State, user_id: Str) -> Text { spelling.as_shown(db.names.get(user_id) else "") }
+pub fn name_of(db: State, user_id: Str) -> Text {
+  name_display.without_controls(db.names.get(user_id) else "")
+}
+
+// The same for claims. It's kept apart from `name_of`, so that a slip there breaks them.
+pub spec fn shown_name(db: State, user_id: Str) -> Text {
+  name_display.without_controls(db.names.row(user_id) else "")
+}
 
 fn own_name(db: State, user: User) -> UserName {
   db.names.get(user.id) else panic("every account is given a name")
@@ -20,15 +28,18 @@ fn own_name(db: State, user: User) -> UserName {
 
 // An account can always keep its name as it is, even if an older release let another share it.
 pub fn set_name(edit db: State, user_id: Str, name: UserName) {
-  current = db.names.get(user_id)
-  if current == name { return }
-
-  own = if current is some(was) and spelling.key(was) == spelling.key(name) { 1 } else { 0 }
-  if db.count_named(name) > own {
+  if db.names.get(user_id) == name { return }
+  if is_like_anothers(db, user_id, name) {
     fail error.with_field(error.bad_request("That name is taken."), "name")
   }
 
   db.names.put(user_id, name)
+}
+
+// Someone who is respelling their own name is among those counted, and isn't in their own way.
+fn is_like_anothers(db: State, user_id: Str, name: Str) -> Bool {
+  is_respelling = db.names.get(user_id) is some(own) and spelling.key(own) == spelling.key(name)
+  if is_respelling { db.count_named(name) > 1 } else { db.count_named(name) > 0 }
 }
 
 pub data Me { name: UserName, may_host: Bool, is_admin: Bool }

@@ -2,8 +2,6 @@
 import calls
 import server/backend { Tx, User }
 import server/members { Member }
-import server/store
-import ../share/spelling
 import ./access
 import ./account
 import ./roles { Role }
@@ -27,13 +25,13 @@ pub fn candidates_among(everyone: [Member], db: State, user: User, number: Int) 
       result.has(listed) == any member in everyone {
         is_fit(db, user, number, member)
           and listed.id == member.id
-          and listed.name == spelling.as_shown(db.names.row(member.id) else "")
+          and listed.name == account.shown_name(db, member.id)
       }
     }
   }
 
   claim if succeeds {
-    identical(result[..], by_name(db.names, fit_ids(everyone, db, user, number)))
+    identical(result[..], by_name(db, fit_ids(everyone, db, user, number)))
   }
 
   _ = access.round_to_hand_over(db, user, number)
@@ -84,12 +82,8 @@ pub spec fn fit_ids(everyone: [Member], db: State, user: User, number: Int) -> [
   everyone.filter(member => is_fit(db, user, number, member)).map(member => copy member.id)
 }
 
-spec fn by_name(
-  names: store.Table<Text, state.UserName, store.InMemory, state.NameIndexes>,
-  ids: [Text],
-) -> [Candidate] {
-  opaque
-  ids.map(id => Candidate { id, name: spelling.as_shown(names.row(id) else "") }).sorted()
+spec fn by_name(db: State, ids: [Text]) -> [Candidate] {
+  ids.map(id => Candidate { id, name: account.shown_name(db, id) }).sorted()
 }
 
 spec fn is_fit(db: State, user: User, number: Int, member: Member) -> Bool {

@@ -4,7 +4,6 @@ import fields
 import server/backend { User }
 import ../share/fault { Case, Fault }
 import ../share/rulebook { Rulebook, Values }
-import ../share/spelling
 import ./access
 import ./account
 import ./debrief { RemarkedCase }
@@ -276,7 +275,7 @@ spec fn tester_needs(contest: Contest, id: Str, count: Int) -> Bool {
 spec fn are_listed(db: State, tester_id: Str, cases: [Case], rows: [ShownCase]) -> Bool {
   every case in cases {
     any row in rows {
-      row.tester == spelling.as_shown(db.names.row(tester_id) else "")
+      row.tester == account.shown_name(db, tester_id)
         and row.day == case.day
         and row.values == case.values
         and row.expected == case.expected

@@ -2,9 +2,7 @@
 import calls { Seen }
 import server/backend { After, Now, Tx, User }
 import server/private_rows { Private }
-import server/store
 import ../share/plan { Plan }
-import ../share/spelling
 import ./access
 import ./account
 import ./drafts { SavedDraft }
@@ -48,7 +46,7 @@ export query current(user: User, db: State, now: Now) -> List<Summary> {
 }
 
 fn summarize(db: State, user: User, now: Moment, number: Int, round: Round) -> Summary {
-  claim identical(result.testers[..], sorted_names(db.names, db.saved_tester_ids(number)))
+  claim identical(result.testers[..], sorted_names(db, db.saved_tester_ids(number)))
 
   Summary {
     number,
@@ -76,12 +74,8 @@ fn summarize(db: State, user: User, now: Moment, number: Int, round: Round) -> S
   }
 }
 
-spec fn sorted_names(
-  names: store.Table<Text, state.UserName, store.InMemory, state.NameIndexes>,
-  ids: [Text],
-) -> [Text] {
-  opaque
-  ids.map(id => spelling.as_shown(names.row(id) else "")).sorted()
+spec fn sorted_names(db: State, ids: [Text]) -> [Text] {
+  ids.map(id => account.shown_name(db, id)).sorted()
 }
 
 // Turns a draft into a round, and returns its number. A transaction can't draw a random number, so

@@ -1,4 +1,5 @@
 // A round's faults. The first survivors are explained in full, and the rest when they're unfolded.
+import ../../share/name_display
 import ../../share/rulebook { Rulebook, Values }
 import ../../src/report { Report, ShownCase, ShownFault }
 import ./explanation { Attempt }
@@ -98,7 +99,12 @@ view FaultMap(rulebook: Rulebook, shown: ShownFault, cases: [ShownCase]) {
     none
   })
 
-  <ColoredMap rulebook={rulebook} slider={@slider} label="Map of bug {shown.number}" marked={@faulty}>
+  <ColoredMap
+    rulebook={rulebook}
+    slider={@slider}
+    label="Map of bug {shown.number}"
+    marked={@faulty}
+  >
     for i, patch in @faulty key i {
       <Area
         class="faulty"
@@ -114,7 +120,7 @@ view FaultMap(rulebook: Rulebook, shown: ShownFault, cases: [ShownCase]) {
         square={square}
         is_right={best.is_right}
         is_hit={best.is_hit}
-        tip="{wording.set_apart(testers, place)}: {place}"
+        tip="{name_display.set_apart(testers, place)}: {place}"
       />
     }
   </ColoredMap>

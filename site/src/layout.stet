@@ -6,7 +6,7 @@ import router
 import widgets/dialog
 import widgets/toasts
 import widgets/tooltips
-import ../../share/spelling
+import ../../share/name_display
 import ../../src/account
 import ./sign_in { SignInAgain }
 
@@ -28,7 +28,7 @@ pub view VisitorLayout(children: view()) in Layout { <main class="flow narrow">c
 // Goes around the screens that need an account.
 pub view Shell(children: view()) in Layout {
   live me = await Server.account.me()
-  live my_name = spelling.as_shown(@me.name)
+  live my_name = name_display.without_controls(@me.name)
 
   task live { await Server.follow_changes() }
 

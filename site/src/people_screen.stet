@@ -1,10 +1,10 @@
 // The admins' list of accounts. For anyone else the query is refused, and they get the error page.
 import ../../share/joining { Joining }
+import ../../share/name_display
 import ../../src/account
 import ../../src/people { Person }
 import ../../src/roles { Role }
 import ./layout { Field, Shell }
-import ./wording
 
 view PeopleScreen() at "/people" in Shell {
   live everyone = await Server.people.list()
@@ -61,7 +61,7 @@ view JoiningChoice(chosen: Joining) {
 view PersonRow(person: Person) {
   <li tabindex="-1">
     <div>
-      "{wording.set_apart(person.name, person.email)} ({person.email})"
+      "{name_display.set_apart(person.name, person.email)} ({person.email})"
       <small>
         {person.role.name}
         if person.is_invited { ", invited" }

@@ -1,5 +1,6 @@
 // A rulebook's parts, and other figures, in words.
 import locale
+import ../../share/name_display
 import ../../share/points { points_per_catch, points_per_miss }
 import ../../share/rulebook { Condition, Rulebook }
 import ../../src/scoring { Ties }
@@ -56,25 +57,12 @@ pub fn roll_call(names: [Text]) -> Text {
 
 pub fn name_list(names: [Text]) -> Text {
   locale.list(List.filled_by(names.size, at => {
-    if names.get(at + 1) is some(next) { set_apart(names[at], next) } else { copy names[at] }
+    if names.get(at + 1) is some(next) {
+      name_display.set_apart(names[at], next)
+    } else {
+      copy names[at]
+    }
   }))
-}
-
-// A browser would draw any digits or right-to-left letters that follow a right-to-left name as part
-// of it. So unless what's `next` begins with a Latin letter, this ends the name with an unseen
-// mark.
-pub fn set_apart(name: Str, next: Str) -> Text {
-  is_safe =
-    next.bytes.first() is some('a'..='z' | 'A'..='Z') or not name.chars.any(is_right_to_left)
-  if is_safe { name } else { "{name}{left_to_right_mark}" }
-}
-
-const left_to_right_mark = "\u{200e}"
-
-// These are the right-to-left mark, and the ranges that Unicode keeps for such scripts.
-fn is_right_to_left(character: Char) -> Bool {
-  Int(character) is 0x200f | 0x590..=0x8ff | 0xfb1d..=0xfdff | 0xfe70..=0xfefe | 0x10800..=0x10fff
-    | 0x1e800..=0x1efff
 }
 
 pub fn ordinal(place: Int) -> Text {

@@ -86,70 +86,99 @@ pub State is saved_state.Stored {
     // A new table won't compile until it's listed here, so that it isn't left without rules.
     State { names: _, drafts: _, rounds: _, faults: _, entries: _, voidings: _, joining: _ } = after
 
+    // ## Accounts
+
     tx.guard_rule("only an admin can set someone else's name", only_own_name(before, after, tx))
 
-    kept_names = tx.keeps_rule("a new name is like no other", new_names_differ(before, after))
-    proved require kept_names
+    kept_new_names_differ =
+      tx.keeps_rule("a new name is like no other", new_names_differ(before, after))
+    proved require kept_new_names_differ
 
-    kept_joining =
+    kept_joining_set_by_admin =
       tx.keeps_rule("only an admin changes who may join", joining_set_by_admin(before, after, tx))
-    proved require kept_joining
+    proved require kept_joining_set_by_admin
 
     tx.guard_rule("nobody joins a site that's by invitation", joins_while_open(before, after, tx))
 
-    kept_drafts = tx.keeps_rule("only its author edits a draft", only_own_drafts(before, after, tx))
-    proved require kept_drafts
+    // ## Drafts
 
-    kept_opening = tx.keeps_rule("only a host opens a round", opened_by_host(before, after, tx))
-    proved require kept_opening
+    kept_only_own_drafts =
+      tx.keeps_rule("only its author edits a draft", only_own_drafts(before, after, tx))
+    proved require kept_only_own_drafts
 
-    kept_rounds =
-      tx.keeps_rule("a round only closes or changes hands", rounds_are_fixed(before, after))
-    proved require kept_rounds
+    // ## Opening and closing a round
 
-    kept_closing = tx.keeps_rule("a round is closed by its host", closed_by_host(before, after, tx))
-    proved require kept_closing
+    kept_opened_by_host =
+      tx.keeps_rule("only a host opens a round", opened_by_host(before, after, tx))
+    proved require kept_opened_by_host
 
-    kept_handing =
+    kept_only_closes_or_changes_hands = tx.keeps_rule(
+      "a round only closes or changes hands",
+      only_closes_or_changes_hands(before, after),
+    )
+    proved require kept_only_closes_or_changes_hands
+
+    kept_closed_by_host_or_admin = tx.keeps_rule(
+      "a round is closed by its host, or by an admin once its days are up",
+      closed_by_host_or_admin(before, after, tx),
+    )
+    proved require kept_closed_by_host_or_admin
+
+    // ## Handing a round over
+
+    kept_handed_over_by_host =
       tx.keeps_rule("only its host hands a round over", handed_over_by_host(before, after, tx))
-    proved require kept_handing
+    proved require kept_handed_over_by_host
 
-    kept_hosts = tx.keeps_rule("a round remembers its hosts", hosts_are_remembered(before, after))
-    proved require kept_hosts
+    kept_hosts_are_remembered =
+      tx.keeps_rule("a round remembers its hosts", hosts_are_remembered(before, after))
+    proved require kept_hosts_are_remembered
 
-    kept_faults = tx.keeps_rule("a round's faults never change", faults_are_fixed(before, after))
-    proved require kept_faults
+    kept_testers_do_not_take_over =
+      tx.keeps_rule("nobody takes over a round they play", testers_do_not_take_over(before, after))
+    proved require kept_testers_do_not_take_over
 
-    kept_real = tx.keeps_rule("every copy differs on some input", faults_are_real(before, after))
-    proved require kept_real
+    // ## Voiding a round
+
+    kept_voided_by_admin =
+      tx.keeps_rule("only an admin voids or restores a round", voided_by_admin(before, after, tx))
+    proved require kept_voided_by_admin
+
+    kept_void_once_closed =
+      tx.keeps_rule("only a closed round is voided", void_once_closed(before, after))
+    proved require kept_void_once_closed
+
+    // ## Faults
+
+    kept_faults_are_fixed =
+      tx.keeps_rule("a round's faults never change", faults_are_fixed(before, after))
+    proved require kept_faults_are_fixed
+
+    kept_faults_are_real =
+      tx.keeps_rule("every copy differs on some input", faults_are_real(before, after))
+    proved require kept_faults_are_real
 
     tx.guard_rule(
       "a round has as many faults as its plan says",
       faults_are_all_there(before, after),
     )
 
-    kept_cases =
+    // ## Cases
+
+    kept_cases_are_added =
       tx.keeps_rule("testers only add their own cases", cases_are_added(before, after, tx))
-    proved require kept_cases
+    proved require kept_cases_are_added
 
-    kept_host_out = tx.keeps_rule("nobody plays their own round", hosts_sit_out(before, after))
-    proved require kept_host_out
+    kept_hosts_sit_out = tx.keeps_rule("nobody plays their own round", hosts_sit_out(before, after))
+    proved require kept_hosts_sit_out
 
-    kept_tester_out =
-      tx.keeps_rule("nobody takes over a round they play", testers_do_not_take_over(before, after))
-    proved require kept_tester_out
+    kept_within_limit =
+      tx.keeps_rule("cases keep to the day's limit", within_limit(before, after, tx))
+    proved require kept_within_limit
 
-    kept_limit = tx.keeps_rule("cases keep to the day's limit", within_limit(before, after, tx))
-    proved require kept_limit
+    // ## Only proved
 
-    kept_voiding =
-      tx.keeps_rule("only an admin voids or restores a round", voided_by_admin(before, after, tx))
-    proved require kept_voiding
-
-    kept_void = tx.keeps_rule("only a closed round is voided", void_once_closed(before, after))
-    proved require kept_void
-
-    // These are only proved, since checking them would do the scoring and the planting again.
+    // Checking these would do the scoring and the planting again.
     if not tx.skips_proof {
       proved require scores_are_earned(before, after)
       proved require faults_are_different_slips(before, after)

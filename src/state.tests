@@ -68,6 +68,8 @@ fn is_allowed(
   tx.broken_rule is none
 }
 
+// ## Accounts
+
 test "only an admin can set someone else's name" {
   expect is_allowed("ann", db => db.names.put("ann", "Ann"))
   expect not is_allowed("bo", each(Role.tester, Role.host), db => db.names.put("ann", "Ann"))
@@ -95,6 +97,8 @@ test "by invitation only, it takes an admin to add an account" {
   expect is_allowed("di", joining: :by_invitation, db => db.names.put("di", "Diana"))
 }
 
+// ## Drafts
+
 test "only its author can change a draft" {
   key: (Text, Text) = ("hal", "1")
   plan = Template.cinema.plan()
@@ -103,6 +107,8 @@ test "only its author can change a draft" {
   expect not is_allowed("bo", :admin, db => db.drafts.put(key, Private(each("hal", "bo"), plan)))
   expect not is_allowed("bo", :admin, db => db.drafts.remove(key))
 }
+
+// ## Opening and closing a round
 
 test "only a host opens a round, in their own name" {
   expect is_allowed("ivy", :host, db => force_round(edit db, 2, "ivy", one_fault()))
@@ -128,26 +134,10 @@ test "an open round's plan and faults never change" {
   )
 }
 
-test "every faulty copy differs on some allowed input" {
-  unaltered = Fault { ..one_fault(), altered: tiny_rulebook() }
-  expect not is_allowed("hal", :host, db => force_round(edit db, 2, "hal", unaltered))
-
-  // This one only differs at a weight of 0, which isn't allowed.
-  var out_of_reach = Fault { rule: 0, input: 0, altered: tiny_rulebook(), witness: [0, 1] }
-  out_of_reach.altered.rules[0].conditions[0].low = 1
-  expect not is_allowed("hal", :host, db => force_round(edit db, 2, "hal", out_of_reach))
-}
-
-test "a round is opened with as many faults as its plan says" {
-  expect not is_allowed("hal", :host, db => {
-    force_round(edit db, 2, "hal", one_fault())
-    db.faults.put(2, Private("hal", plant(tiny_rulebook(), each(0, 2), 1)))
-  })
-
-  expect not is_allowed("hal", :host, db => {
-    force_round(edit db, 2, "hal", one_fault())
-    db.faults.remove(2)
-  })
+test "a closed round isn't scored again or reopened" {
+  score = Score { tester_id: "bo", caught: 1, points: 10 }
+  expect not is_allowed("hal", :admin, db => force_close(edit db, 9, [score]))
+  expect not is_allowed("hal", :admin, db => force_round(edit db, 9, "hal", one_fault()))
 }
 
 test "a round is closed by its host, or by an admin once its days are up" {
@@ -156,6 +146,8 @@ test "a round is closed by its host, or by an admin once its days are up" {
   expect not is_allowed("ivy", :admin, day: 7, db => force_close(edit db, 1, []))
   expect not is_allowed("ivy", :host, day: 8, db => force_close(edit db, 1, []))
 }
+
+// ## Handing a round over
 
 test "only its current host hands a round over, and only before it closes" {
   day = each(1, 8)
@@ -188,11 +180,7 @@ test "a round isn't handed to someone who has played in it" {
   expect not is_allowed("hal", :host, db => force_hosts(edit db, 1, ["hal"], "bo"))
 }
 
-test "a closed round isn't scored again or reopened" {
-  score = Score { tester_id: "bo", caught: 1, points: 10 }
-  expect not is_allowed("hal", :admin, db => force_close(edit db, 9, [score]))
-  expect not is_allowed("hal", :admin, db => force_round(edit db, 9, "hal", one_fault()))
-}
+// ## Voiding a round
 
 test "only an admin voids a round, in their own name, or restores one" {
   expect is_allowed("ivy", :admin, db => force_void(edit db, 9, "ivy"))
@@ -210,6 +198,32 @@ test "only a closed round is voided" {
     db => force_void(edit db, each(1, 5), "ivy"),
   )
 }
+
+// ## Faults
+
+test "every faulty copy differs on some allowed input" {
+  unaltered = Fault { ..one_fault(), altered: tiny_rulebook() }
+  expect not is_allowed("hal", :host, db => force_round(edit db, 2, "hal", unaltered))
+
+  // This one only differs at a weight of 0, which isn't allowed.
+  var out_of_reach = Fault { rule: 0, input: 0, altered: tiny_rulebook(), witness: [0, 1] }
+  out_of_reach.altered.rules[0].conditions[0].low = 1
+  expect not is_allowed("hal", :host, db => force_round(edit db, 2, "hal", out_of_reach))
+}
+
+test "a round is opened with as many faults as its plan says" {
+  expect not is_allowed("hal", :host, db => {
+    force_round(edit db, 2, "hal", one_fault())
+    db.faults.put(2, Private("hal", plant(tiny_rulebook(), each(0, 2), 1)))
+  })
+
+  expect not is_allowed("hal", :host, db => {
+    force_round(edit db, 2, "hal", one_fault())
+    db.faults.remove(2)
+  })
+}
+
+// ## Cases
 
 test "testers only add their own cases, and never change or remove one" {
   expect is_allowed("ann", db => force_cases(edit db, 1, "ann", [1]))

@@ -1,5 +1,8 @@
-// The tests behind `State.rules`. Each compares the saved data before and after a change.
+// The conditions that `State.rules` enforces, in its order. Each compares the saved data before and
+// after a change.
 part of state
+
+// ## Accounts
 
 fn only_own_name(before: State, after: State, tx: Tx) -> Bool {
   tx.role >= Role.admin.rank()
@@ -21,13 +24,15 @@ fn joins_while_open(before: State, after: State, tx: Tx) -> Bool {
     or after.names.all_changes(before.names, (_, old_name, _) => old_name is not none)
 }
 
+// ## Drafts
+
 fn only_own_drafts(before: State, after: State, tx: Tx) -> Bool {
   after.drafts.all_changes(before.drafts, (key, _, draft) => {
     key.0 == tx.user_id and (draft is none or draft?.owner == tx.user_id)
   })
 }
 
-// ## Rounds
+// ## Opening and closing a round
 
 fn opened_by_host(before: State, after: State, tx: Tx) -> Bool {
   after.rounds.all_changes(before.rounds, (_, old_round, new_round) => {
@@ -37,7 +42,7 @@ fn opened_by_host(before: State, after: State, tx: Tx) -> Bool {
   })
 }
 
-fn rounds_are_fixed(before: State, after: State) -> Bool {
+fn only_closes_or_changes_hands(before: State, after: State) -> Bool {
   after.rounds.all_changes(before.rounds, (_, old_round, new_round) => {
     was = old_round else return true
     now = new_round else return false
@@ -45,6 +50,17 @@ fn rounds_are_fixed(before: State, after: State) -> Bool {
       or was == Round { ..now, host_id: was.host_id, former_host_ids: was.former_host_ids }
   })
 }
+
+// An admin has to wait until its days are up. This looks at every change to a round, and the other
+// rules leave closing as the only one that an admin can make.
+fn closed_by_host_or_admin(before: State, after: State, tx: Tx) -> Bool {
+  after.rounds.all_old_rows(before.rounds, round => {
+    round.host_id == tx.user_id
+      or (tx.role >= Role.admin.rank() and round.stage_at(tx.now) == :ended)
+  })
+}
+
+// ## Handing a round over
 
 // Unlike closing, this is never for an admin to do.
 fn handed_over_by_host(before: State, after: State, tx: Tx) -> Bool {
@@ -64,25 +80,14 @@ fn hosts_are_remembered(before: State, after: State) -> Bool {
   })
 }
 
-// An admin may close it too, once its days are up.
-fn closed_by_host(before: State, after: State, tx: Tx) -> Bool {
-  after.rounds.all_old_rows(before.rounds, round => {
-    round.host_id == tx.user_id
-      or (tx.role >= Role.admin.rank() and round.stage_at(tx.now) == :ended)
+fn testers_do_not_take_over(before: State, after: State) -> Bool {
+  after.rounds.all_changes(before.rounds, (number, old_round, new_round) => {
+    (some(was), some(now)) = (old_round, new_round) else return true
+    now.host_id == was.host_id or not after.entries.has((number, now.host_id))
   })
 }
 
-// A round is closed with the scores that its saved cases earn against its saved faults.
-spec fn scores_are_earned(before: State, after: State) -> Bool {
-  every number: Int {
-    if before.rounds.row(number)?.closing is none
-        and after.rounds.row(number)?.closing is some(closing) {
-      any contest: Contest {
-        after.has_contest(number, contest) and contest.are_fair(closing.scores)
-      }
-    }
-  }
-}
+// ## Voiding a round
 
 // The notice has to name the admin who made the change.
 fn voided_by_admin(before: State, after: State, tx: Tx) -> Bool {
@@ -119,16 +124,6 @@ fn faults_are_all_there(before: State, after: State) -> Bool {
   })
 }
 
-spec fn faults_are_different_slips(before: State, after: State) -> Bool {
-  every number: Int {
-    if before.rounds.row(number) is none and after.rounds.row(number) is some(round) {
-      faults = after.saved_faults(number)
-      planting.are_all_different(round.plan.rulebook, faults)
-        and every fault in faults { planting.has_one_slip(round.plan.rulebook, fault) }
-    }
-  }
-}
-
 // ## Cases
 
 // A change adds one case to the end of the user's own, and leaves the earlier ones as they were.
@@ -151,13 +146,6 @@ fn hosts_sit_out(before: State, after: State) -> Bool {
   })
 }
 
-fn testers_do_not_take_over(before: State, after: State) -> Bool {
-  after.rounds.all_changes(before.rounds, (number, old_round, new_round) => {
-    (some(was), some(now)) = (old_round, new_round) else return true
-    now.host_id == was.host_id or not after.entries.has((number, now.host_id))
-  })
-}
-
 // The round is open, the newest case is dated today, and today doesn't have too many.
 fn within_limit(before: State, after: State, tx: Tx) -> Bool {
   after.entries.all_changes(before.entries, (key, _, row) => {
@@ -169,6 +157,32 @@ fn within_limit(before: State, after: State, tx: Tx) -> Bool {
       and cases.count(case => case.day == round.day_at(tx.now)) <= round.plan.cases_per_day
   })
 }
+
+// ## Only proved
+
+// A round is closed with the scores that its saved cases earn against its saved faults.
+spec fn scores_are_earned(before: State, after: State) -> Bool {
+  every number: Int {
+    if before.rounds.row(number)?.closing is none
+        and after.rounds.row(number)?.closing is some(closing) {
+      any contest: Contest {
+        after.has_contest(number, contest) and contest.are_fair(closing.scores)
+      }
+    }
+  }
+}
+
+spec fn faults_are_different_slips(before: State, after: State) -> Bool {
+  every number: Int {
+    if before.rounds.row(number) is none and after.rounds.row(number) is some(round) {
+      faults = after.saved_faults(number)
+      planting.are_all_different(round.plan.rulebook, faults)
+        and every fault in faults { planting.has_one_slip(round.plan.rulebook, fault) }
+    }
+  }
+}
+
+// ## Reading a private row
 
 // Claims may use this. Of the code that runs, main.stet lets only `State.rules` reach it.
 fn inside<T>(stored: Private<T>) -> read T {

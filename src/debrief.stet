@@ -1,7 +1,12 @@
-// What each of a tester's cases did for them, once the faults are no secret.
+// What each of a tester's cases did for them, and what would have caught the rest, once the faults
+// are no secret.
 import ../share/fault { Case, Fault }
 import ../share/rulebook { Rulebook, Values }
 import ./scoring { Contest }
+import ./suite { NumberedFault, SuiteCase }
+
+// `rest` is the short suite for the faults that the tester missed.
+pub data Debrief { cases: List<RemarkedCase>, rest: List<SuiteCase> }
 
 // `would_expose` is how many faults the right answer would have caught, new or not.
 pub type Remark =
@@ -12,8 +17,32 @@ pub type Remark =
 
 pub data RemarkedCase { key number: Int, day: Int, values: Values, expected: Text, remark: Remark }
 
+// `faults` are the contest's, in its order. Returns none for someone who didn't play.
+pub fn for_tester(contest: Contest, faults: [NumberedFault], tester_id: Str) -> Debrief? {
+  proved require faults.size == contest.faults.size
+  proved require every at, it in faults { it.fault == contest.faults[at] }
+  claim (result is not none) == any entry in contest.entries { entry.tester_id == tester_id }
+  claim if result is some(mine) {
+    any entry in contest.entries {
+      entry.tester_id == tester_id and mine.is_true_of(contest.rulebook, faults, entry.cases)
+    }
+  }
+
+  entry = try contest.entries.first_where(it => it.tester_id == tester_id)
+  missed = faults.filter(it => not scoring.is_caught(contest.rulebook, it.fault, entry.cases))
+  mine = Debrief {
+    cases: remarked(contest, entry.cases),
+    rest: suite.for_faults(contest.rulebook, missed),
+  }
+
+  prove identical(missed[..], missed_by(contest.rulebook, faults, entry.cases))
+  prove identical(faults.map(it => it.fault)[..], contest.faults[..])
+  prove mine.is_true_of(contest.rulebook, faults, entry.cases)
+  mine
+}
+
 // Faults are numbered from 1, in the contest's order.
-pub fn remarked(contest: Contest, cases: [Case]) -> List<RemarkedCase> {
+fn remarked(contest: Contest, cases: [Case]) -> List<RemarkedCase> {
   claim are_true(result, contest.rulebook, contest.faults, cases)
 
   List.filled_by(cases.size, at => {
@@ -41,14 +70,23 @@ fn remark_on(contest: Contest, earlier: [Case], case: Case) -> Remark {
   if numbers.is_empty() { :nothing_new } else { :new_faults(numbers) }
 }
 
-// ## What's proved of the remarks
+// ## What's proved of a debrief
 
-pub spec fn are_true(
-  told: [RemarkedCase],
+pub spec fn Debrief.is_true_of(
+  self,
   rulebook: Rulebook,
-  faults: [Fault],
-  cases: [Case],
+  faults: [NumberedFault],
+  sent: [Case],
 ) -> Bool {
+  suite.is_for(rulebook, missed_by(rulebook, faults, sent), @rest)
+    and are_true(@cases, rulebook, faults.map(it => it.fault), sent)
+}
+
+spec fn missed_by(rulebook: Rulebook, faults: [NumberedFault], sent: [Case]) -> [NumberedFault] {
+  faults.filter(it => not any case in sent { case.catches(rulebook, it.fault) })
+}
+
+spec fn are_true(told: [RemarkedCase], rulebook: Rulebook, faults: [Fault], cases: [Case]) -> Bool {
   told.size == cases.size and every at, case in cases {
     told[at].number == at + 1
       and Case { values: told[at].values, expected: told[at].expected, day: told[at].day } == case

@@ -3,13 +3,13 @@
 import fields
 import server/backend { User }
 import ../share/fault { Case, Fault }
-import ../share/rulebook { Rulebook, Values }
+import ../share/rulebook { Values }
 import ./access
 import ./account
-import ./debrief { RemarkedCase }
+import ./debrief { Debrief }
 import ./scoring { Contest, Score }
 import ./state { State }
-import ./suite
+import ./suite { NumberedFault, SuiteCase }
 
 // Par is the size of `par_suite`. `mine` is none unless the reader played.
 pub data Report {
@@ -19,9 +19,6 @@ pub data Report {
   par_suite: List<SuiteCase>,
   mine: Debrief?,
 }
-
-// `rest` is the short suite for the faults that the tester missed.
-pub data Debrief { cases: List<RemarkedCase>, rest: List<SuiteCase> }
 
 pub data Standing {
   key id: Text,
@@ -54,25 +51,40 @@ pub data ShownCase {
   exposed: List<Int>,
 }
 
-// `exposed` only has the numbers of the faults that its suite is for.
-pub data SuiteCase { key number: Int, values: Values, answer: Text, exposed: List<Int> }
-
 // The page shows these in a table.
 pub Standing is fields.Fields
 
 export query of_round(user: User, db: State, number: Int) -> Report {
+  // Everyone gets it once the round is closed, and only its host gets it sooner.
   claim succeeds
     == (db.rounds.row(number) is some(asked)
       and (asked.closing is not none or asked.host_id == user.id))
 
-  // It has all the round's faults, and those with no catchers are just the ones that survived.
   spec planted = db.saved_faults(number)
+
+  // The standings rank a closed round's saved scores, and always have the true cases needed.
+  claim if succeeds and db.rounds.row(number)?.closing is some(closing) {
+    are_ranked(closing.scores, result.standings)
+  }
+
+  claim if succeeds and db.rounds.row(number) is some(asked) {
+    every row in result.standings {
+      scoring.needs(asked.plan.rulebook, planted, db.saved_cases(number, row.id), row.cases_needed)
+    }
+  }
+
+  // The faults are all there, and are numbered from 1.
   claim if succeeds {
     result.faults.size == planted.size and every fault in planted {
       any shown in result.faults { shown.fault == fault }
     }
   }
 
+  claim if succeeds {
+    every at, shown in result.faults { shown.number == at + 1 }
+  }
+
+  // Those with no catchers are just the ones that survived.
   claim if succeeds and db.rounds.row(number) is some(asked) {
     every shown in result.faults {
       shown.catchers.is_empty() == every id: Text {
@@ -83,47 +95,41 @@ export query of_round(user: User, db: State, number: Int) -> Report {
     }
   }
 
-  claim if succeeds and db.rounds.row(number)?.closing is some(closing) {
-    are_ranked(closing.scores, result.standings)
-  }
-
+  // Every tester's cases are listed, under their name.
   claim if succeeds {
     every id: Text { are_listed(db, id, db.saved_cases(number, id), result.cases) }
   }
 
-  // Par's suite is for all the faults, and a tester's is for those that none of their cases catch.
+  // Par's suite is for all the faults.
   claim if succeeds and db.rounds.row(number) is some(asked) {
-    is_suite_for(asked.plan.rulebook, result.faults, result.par_suite)
+    suite.is_for(asked.plan.rulebook, as_numbered(result.faults), result.par_suite)
   }
 
+  // The reader gets a debrief just if they played, and it's true of their own cases.
   claim if succeeds {
     (result.mine is not none) == (db.entries.row((number, user.id)) is not none)
   }
 
   claim if succeeds and db.rounds.row(number) is some(asked) and result.mine is some(mine) {
-    mine.is_true_of(asked.plan.rulebook, result.faults, db.saved_cases(number, user.id))
-  }
-
-  claim if succeeds {
-    every at, shown in result.faults { shown.number == at + 1 }
-  }
-
-  claim if succeeds and db.rounds.row(number) is some(asked) {
-    every row in result.standings {
-      scoring.needs(asked.plan.rulebook, planted, db.saved_cases(number, row.id), row.cases_needed)
-    }
+    mine.is_true_of(
+      asked.plan.rulebook,
+      as_numbered(result.faults),
+      db.saved_cases(number, user.id),
+    )
   }
 
   var contest = access.whole_contest(db, user, number)
   contest.faults.sort_by(reading_order)
   scores = access.find_round(db, number).closing?.scores else contest.scores()
   faults = shown_faults(db, user, contest)
+  numbered = faults.map(shown => NumberedFault { number: shown.number, fault: shown.fault })
+  prove identical(numbered[..], as_numbered(faults))
   Report {
     standings: standings(db, user, contest, scores),
     faults,
     cases: shown_cases(db, contest),
-    par_suite: suite_for(contest.rulebook, faults),
-    mine: debrief_for(user, contest, faults),
+    par_suite: suite.for_faults(contest.rulebook, numbered),
+    mine: debrief.for_tester(contest, numbered, user.id),
   }
 }
 
@@ -215,43 +221,6 @@ fn numbers_caught_by(contest: Contest, case: Case) -> List<Int> {
   numbers
 }
 
-fn debrief_for(user: User, contest: Contest, faults: [ShownFault]) -> Debrief? {
-  proved require faults.size == contest.faults.size
-  proved require every at, shown in faults { shown.fault == contest.faults[at] }
-  claim (result is not none) == any entry in contest.entries { entry.tester_id == user.id }
-  claim if result is some(mine) {
-    any entry in contest.entries {
-      entry.tester_id == user.id and mine.is_true_of(contest.rulebook, faults, entry.cases)
-    }
-  }
-
-  entry = try contest.entries.first_where(it => it.tester_id == user.id)
-  missed = faults.filter(shown => not scoring.is_caught(contest.rulebook, shown.fault, entry.cases))
-  mine = Debrief {
-    cases: debrief.remarked(contest, entry.cases),
-    rest: suite_for(contest.rulebook, missed),
-  }
-
-  prove identical(missed[..], missed_by(contest.rulebook, faults, entry.cases))
-  prove identical(faults.map(shown => shown.fault)[..], contest.faults[..])
-  prove mine.is_true_of(contest.rulebook, faults, entry.cases)
-  mine
-}
-
-fn suite_for(rulebook: Rulebook, faults: [ShownFault]) -> List<SuiteCase> {
-  claim is_suite_for(rulebook, faults, result)
-
-  inputs = suite.short_suite(rulebook, faults.map(shown => copy shown.fault))
-  List.filled_by(inputs.size, at => SuiteCase {
-    number: at + 1,
-    values: inputs[at],
-    answer: rulebook.answer(inputs[at]),
-    exposed: faults
-      .filter(shown => shown.fault.shows_at(rulebook, inputs[at]))
-      .map(shown => shown.number),
-  })
-}
-
 // ## What's proved of a report
 
 spec fn are_ranked(scores: [Score], rows: [Standing]) -> Bool {
@@ -283,34 +252,6 @@ spec fn are_listed(db: State, tester_id: Str, cases: [Case], rows: [ShownCase]) 
   }
 }
 
-// Every saved fault is real, by `State.rules`.
-spec fn is_suite_for(rulebook: Rulebook, faults: [ShownFault], cases: [SuiteCase]) -> Bool {
-  (every case in cases {
-    rulebook.allows(case.values)
-      and case.answer == rulebook.answer(case.values)
-      and case.exposed == faults.filter(shown => case.catches(shown)).map(shown => shown.number)
-  })
-    and (every shown in faults {
-      if shown.fault.is_real(rulebook) {
-        any case in cases { case.catches(shown) }
-      }
-    })
-    and every at in 0..cases.size {
-      any shown in faults {
-        every other in 0..cases.size { cases[other].catches(shown) == (other == at) }
-      }
-    }
-}
-
-spec fn SuiteCase.catches(self, shown: ShownFault) -> Bool {
-  shown.fault.altered.answer(@values) != @answer
-}
-
-spec fn Debrief.is_true_of(self, rulebook: Rulebook, faults: [ShownFault], sent: [Case]) -> Bool {
-  is_suite_for(rulebook, missed_by(rulebook, faults, sent), @rest)
-    and debrief.are_true(@cases, rulebook, faults.map(shown => shown.fault), sent)
-}
-
-spec fn missed_by(rulebook: Rulebook, faults: [ShownFault], sent: [Case]) -> [ShownFault] {
-  faults.filter(shown => not any case in sent { case.catches(rulebook, shown.fault) })
+spec fn as_numbered(faults: [ShownFault]) -> [NumberedFault] {
+  faults.map(shown => NumberedFault { number: shown.number, fault: shown.fault })
 }

@@ -10,6 +10,7 @@ import ../share/plan { Plan }
 import ../share/samples { tiny_plan }
 import ./account { joined, signed_in }
 import ./cases
+import ./debrief { Debrief }
 import ./handover
 import ./history
 import ./main { play }
@@ -346,7 +347,7 @@ fn Season.compare_report(self, number: Int, person: Person) {
   }
 }
 
-fn compare_debrief(round: ModelRound, person: Person, told: report.Debrief?) {
+fn compare_debrief(round: ModelRound, person: Person, told: Debrief?) {
   expect (told is not none) == round.testers().has(person)
   mine = told else return
   missed = [1, 2, 3, 4, 5, 6].filter(fault => not round.caught(person).has(fault))

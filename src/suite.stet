@@ -2,6 +2,25 @@
 import ../share/fault { Fault }
 import ../share/rulebook { Rulebook, Values }
 
+// A fault, and the number that the results know it by.
+pub data NumberedFault { number: Int, fault: Fault }
+
+// `exposed` only has the numbers of the faults that its suite is for.
+pub data SuiteCase { key number: Int, values: Values, answer: Text, exposed: List<Int> }
+
+// The short suite for these faults, as the results show it.
+pub fn for_faults(rulebook: Rulebook, faults: [NumberedFault]) -> List<SuiteCase> {
+  claim is_for(rulebook, faults, result)
+
+  inputs = short_suite(rulebook, faults.map(it => copy it.fault))
+  List.filled_by(inputs.size, at => SuiteCase {
+    number: at + 1,
+    values: inputs[at],
+    answer: rulebook.answer(inputs[at]),
+    exposed: faults.filter(it => it.fault.shows_at(rulebook, inputs[at])).map(it => it.number),
+  })
+}
+
 // `exposed` has the positions of the faults that show at these inputs.
 data Probe { values: Values, exposed: List<Size> }
 
@@ -88,6 +107,30 @@ fn without_spares(probes: [Probe]) -> List<Probe> {
 }
 
 fn exposes(probes: [Probe], fault: Size) -> Bool { probes.any(probe => probe.exposed.has(fault)) }
+
+// ## What's proved of a suite
+
+// Each case is allowed, is right and says what it exposes. Between them they catch every fault
+// that's real, as all the saved ones are by `State.rules`, and each is the only one to catch some.
+pub spec fn is_for(rulebook: Rulebook, faults: [NumberedFault], cases: [SuiteCase]) -> Bool {
+  (every case in cases {
+    rulebook.allows(case.values)
+      and case.answer == rulebook.answer(case.values)
+      and case.exposed == faults.filter(it => case.catches(it.fault)).map(it => it.number)
+  })
+    and (every it in faults {
+      if it.fault.is_real(rulebook) {
+        any case in cases { case.catches(it.fault) }
+      }
+    })
+    and every at in 0..cases.size {
+      any it in faults {
+        every other in 0..cases.size { cases[other].catches(it.fault) == (other == at) }
+      }
+    }
+}
+
+spec fn SuiteCase.catches(self, fault: Fault) -> Bool { fault.altered.answer(@values) != @answer }
 
 // ## What's proved of the two steps
 

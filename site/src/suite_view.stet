@@ -3,7 +3,7 @@ import fields
 import locale
 import extra/data_table
 import ../../share/rulebook { Rulebook }
-import ../../src/report { SuiteCase }
+import ../../src/suite { SuiteCase }
 import ./maps { ColoredMap, Spot, sliding_plane }
 import ./plane { Square }
 import ./rulebook_table { AnswerChip }

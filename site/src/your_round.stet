@@ -1,6 +1,6 @@
 // A closed round, for one of its testers: what each of their cases did, and what they missed.
 import ../../share/rulebook { Rulebook }
-import ../../src/report { Debrief }
+import ../../src/debrief { Debrief }
 import ./case_tables { RemarksTable }
 import ./suite_view { SuiteView }
 

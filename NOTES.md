@@ -40,14 +40,14 @@ The screens call a faulty copy's fault a *bug*. The code calls it a *fault*, as 
 
 ### Playing
 - There's no timetable, and several rounds can be open at once.
-- A fault moves one boundary by 1, or drops one rule's whole condition on one input.
+- A dropped condition is all that one rule asks of one input, so both of its limits go.
 - A round's days are counted from the moment that it opens, so they're the same in every time zone. Unused cases don't carry over.
 - A wrong case uses up one of the day's, and its tester is told the right answer.
-- A case is refused, and costs nothing, if its inputs aren't allowed, its answer isn't in the rulebook, or its tester has already sent it or got those inputs right, on any day.
+- A case that's refused costs nothing. It's a repeat if its tester has already sent it or got those inputs right, on any day.
 - The slider on a tester's map follows its input's field whenever that holds an allowed value, and moving it sets the field. While the field is empty or not allowed, the map stays where it was, and a click fills the field in from it.
 
 ### Handing over
-- A host can hand their round over even once its days are up, and it takes effect at once. They choose by name among the other hosts and admins who aren't disabled, have accepted their invitation and haven't played in it. Anyone else is refused, with the reason.
+- A host can hand their round over even once its days are up, and it takes effect at once. They choose by name among all those who could take it, and no email address is shown. Anyone else is refused, with the reason.
 - A round names its current host. If someone else opened it, its own screen adds "opened by" and that person's current name, also after the close.
 - Until the close, someone who has handed a round over sees its rulebook, and is told why they can't play. It can be handed back to them.
 - Someone who stops being a host loses the use of their drafts, but follows, closes and hands over the rounds that are theirs.
@@ -62,7 +62,7 @@ The screens call a faulty copy's fault a *bug*. The code calls it a *fault*, as 
 - A closed round, void or not, opens on "Your round" for anyone who played, unless the link names another tab. Anyone else gets "Bugs", even from a link to "Your round".
 - "Your round" lists a tester's cases as they were sent, each with its new bugs, "Nothing new", "Exposed nothing" or "Wrong answer". A wrong answer's remark counts all the bugs that the right one would have exposed, even those that its tester already had. Then comes the short suite for the faults that they missed, or if there are none, how their cases needed compare with par.
 - A *short suite* for some faults keeps taking the allowed inputs that expose most of those still left, and on a tie the lowest first input, then second, then third. It then goes from first to last, and drops each case that the others still there make needless. Each case shows only the numbers of the faults that the suite is for.
-- A round's *par* is the size of the short suite for its faults. The results have it as a headline, and the suite as a table and on the map.
+- Par goes by the short suite for all the round's faults. The results have it as a headline, and that suite as a table and on the map.
 - The first three survivors are explained in full, and the others are folded, as caught bugs are.
 - A square on a bug's map has one pin, for the testers who did best there.
 - Each colored map has a key to its answers, and up to seven answers have colors that are easy to tell apart. A bug's hatching never covers an answer's label.

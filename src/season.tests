@@ -1,7 +1,7 @@
 // Plays generated seasons on the server and on a plain model, and compares all that each person is
 // told. Rounds overlap, last for days, and are closed early, late or never. Some change hands,
-// and some are voided. The model is written from NOTES.md and share/samples.tests, and calls none
-// of the app's code.
+// and some are voided. The model is written from README.md, NOTES.md and share/samples.tests, and
+// calls none of the app's code.
 import random
 import sim
 import time

@@ -2,6 +2,7 @@
 import contextlib, json, os, re, subprocess, time, urllib.request, uuid
 
 PASSWORD = "a-password-for-this-script"
+SETTINGS = dict(ADMIN_EMAIL="admin@example.com", ADMIN_PASSWORD=PASSWORD, SMTP="log")
 
 
 class Client:
@@ -54,12 +55,12 @@ def hand_over(host, number, name):
 
 
 @contextlib.contextmanager
-def serving(folder):
+def serving(folder, settings=SETTINGS):
     """Runs the server in this folder, and gives the path of its log."""
-    settings = dict(os.environ, ADMIN_EMAIL="admin@example.com", ADMIN_PASSWORD=PASSWORD, SMTP="log")
+    environment = dict(os.environ, **settings)
     with open(f"{folder}/log", "w") as output:
         server = subprocess.Popen(
-            [os.environ["PROGRAM"]], cwd=folder, env=settings, stdout=output, stderr=output
+            [os.environ["PROGRAM"]], cwd=folder, env=environment, stdout=output, stderr=output
         )
         try:
             wait_for(output.name, r"ready \d+")

@@ -6,7 +6,7 @@ import ../../src/debrief { Remark, RemarkedCase }
 import ../../src/feedback { Verdict }
 import ../../src/report { ShownCase }
 import ./rulebook_table { AnswerChip }
-import ./tables { InputCells, PagedTable, input_columns }
+import ./tables { PagedTable, input_columns, value_cells }
 import ./wording
 
 const wrong_mark = "(wrong)"
@@ -26,7 +26,9 @@ view Expected(rulebook: Rulebook, answer: Str, is_right: Bool) {
 data OwnLine<T> {
   number: Int,
   day: Int,
-  inputs: InputCells,
+  input_1: Text,
+  input_2: Text,
+  input_3: Text,
   expected: Text,
   is_right: Bool,
   outcome: T,
@@ -82,8 +84,18 @@ Counts is fields.Fields
 
 fn verdict_line(verdict: Verdict) -> OwnLine<Counts> {
   Verdict { number, day, values, expected, right_answer, exposed, fresh } = verdict
-  (inputs, is_right) = (InputCells.of_values(values), expected == right_answer)
-  OwnLine { number, day, inputs, expected, is_right, outcome: Counts { exposed, fresh } }
+  (input_1, input_2, input_3) = value_cells(values)
+  is_right = expected == right_answer
+  OwnLine {
+    number,
+    day,
+    input_1,
+    input_2,
+    input_3,
+    expected,
+    is_right,
+    outcome: Counts { exposed, fresh },
+  }
 }
 
 // Once it's closed, they're in the order that they were sent.
@@ -98,8 +110,18 @@ pub view RemarksTable(rulebook: Rulebook, cases: [RemarkedCase]) {
 
 fn remark_line(case: RemarkedCase) -> OwnLine<Text> {
   RemarkedCase { number, day, values, expected, remark } = case
-  (inputs, is_right) = (InputCells.of_values(values), remark is not :wrong_answer(_, _))
-  OwnLine { number, day, inputs, expected, is_right, outcome: remark_text(remark) }
+  (input_1, input_2, input_3) = value_cells(values)
+  is_right = remark is not :wrong_answer(_, _)
+  OwnLine {
+    number,
+    day,
+    input_1,
+    input_2,
+    input_3,
+    expected,
+    is_right,
+    outcome: remark_text(remark),
+  }
 }
 
 fn remark_text(remark: Remark) -> Text {
@@ -121,7 +143,9 @@ data SearchedLine {
   id: Text,
   tester: Text,
   day: Int,
-  inputs: InputCells,
+  input_1: Text,
+  input_2: Text,
+  input_3: Text,
   expected: Text,
   is_right: Bool,
   mark: Text,
@@ -134,11 +158,14 @@ const no_bugs = "None"
 
 fn searched_line(case: ShownCase) -> SearchedLine {
   ShownCase { id, tester, day, values, expected, is_right, exposed } = case
+  (input_1, input_2, input_3) = value_cells(values)
   SearchedLine {
     id,
     tester,
     day,
-    inputs: InputCells.of_values(values),
+    input_1,
+    input_2,
+    input_3,
     expected,
     is_right,
     mark: if is_right { "" } else { wrong_mark },

@@ -2,11 +2,11 @@
 import fields
 import extra/data_table
 import ../../share/rulebook { Condition, Rulebook }
-import ./tables { InputCells, input_columns }
+import ./tables { input_cells, input_columns }
 import ./wording
 
 // `number` is "Else" for the last line, whose conditions are all "any".
-data Line { number: Text, inputs: InputCells, answer: Text }
+data Line { number: Text, input_1: Text, input_2: Text, input_3: Text, answer: Text }
 
 Line is fields.Fields
 
@@ -36,13 +36,16 @@ pub view RulebookTable(rulebook: Rulebook) {
 fn lines(rulebook: Rulebook) -> List<Line> {
   var found = List<Line>()
   for at, rule in rulebook.rules {
-    inputs = InputCells.of(rule.conditions.map(wording.condition_text))
-    found.push(Line { number: "{at + 1}", inputs, answer: rule.answer })
+    found.push(line_of("{at + 1}", rule.conditions, rule.answer))
   }
 
-  anything = InputCells.of(rulebook.inputs.map(_ => wording.condition_text(Condition {})))
-  found.push(Line { number: "Else", inputs: anything, answer: rulebook.otherwise })
+  found.push(line_of("Else", rulebook.inputs.map(_ => Condition {}), rulebook.otherwise))
   found
+}
+
+fn line_of(number: Str, conditions: [Condition], answer: Str) -> Line {
+  (input_1, input_2, input_3) = input_cells(conditions.map(wording.condition_text))
+  Line { number, input_1, input_2, input_3, answer }
 }
 
 // Each of a rulebook's answers has the same color wherever it's shown.

@@ -7,7 +7,7 @@ import ../../src/suite { SuiteCase }
 import ./maps { ColoredMap, Spot, sliding_plane }
 import ./plane { Square }
 import ./rulebook_table { AnswerChip }
-import ./tables { InputCells, PagedTable, input_columns }
+import ./tables { PagedTable, input_columns, value_cells }
 import ./wording
 
 pub view SuiteView(rulebook: Rulebook, suite: List<SuiteCase>, label: Str) {
@@ -17,13 +17,14 @@ pub view SuiteView(rulebook: Rulebook, suite: List<SuiteCase>, label: Str) {
   </div>
 }
 
-data Line { number: Int, inputs: InputCells, answer: Text, bugs: Text }
+data Line { number: Int, input_1: Text, input_2: Text, input_3: Text, answer: Text, bugs: Text }
 
 Line is fields.Fields
 
 fn line_of(case: SuiteCase) -> Line {
   SuiteCase { number, values, answer, exposed } = case
-  Line { number, inputs: InputCells.of_values(values), answer, bugs: wording.bug_numbers(exposed) }
+  (input_1, input_2, input_3) = value_cells(values)
+  Line { number, input_1, input_2, input_3, answer, bugs: wording.bug_numbers(exposed) }
 }
 
 view SuiteTable(rulebook: Rulebook, suite: List<SuiteCase>, label: Str) {

@@ -16,25 +16,20 @@ pub view PagedTable<T: fields.Fields + Owned + Copy>(
   if table.page_count > 1 { <data_table.Footer table={table}/> }
 }
 
-// What a row shows under each of a rulebook's inputs. A column can't name a list's item, so there's
-// a field for each input that a rulebook may have.
-pub data InputCells { first: Text, second: Text, third: Text }
-
-pub InputCells is fields.Fields
-
-pub fn InputCells.of(texts: [Text]) -> InputCells {
-  InputCells { first: texts[0], second: texts.get(1) else "", third: texts.get(2) else "" }
-}
-
-// The values are text, since a table would write the number 2035 as 2,035.
-pub fn InputCells.of_values(values: [Int]) -> InputCells {
-  InputCells.of(values.map(value => Text("{value}")))
-}
-
-// A column for each input, for rows that have their InputCells in a field called `inputs`.
+// A column for each of a rulebook's inputs. A column can't name a list's item, so each row has the
+// fields `input_1` to `input_3`. In a record of their own, they'd be slower to sort and search.
 pub fn input_columns(rulebook: Rulebook) -> List<Column> {
-  names = ["inputs.first", "inputs.second", "inputs.third"]
   List.filled_by(rulebook.inputs.size, at => {
-    data_table.column(names[at], rulebook.inputs[at].name, sortable: false)
+    data_table.column("input_{at + 1}", rulebook.inputs[at].name, sortable: false)
   })
+}
+
+// What goes in those three fields. They're blank for the inputs that a rulebook doesn't have.
+pub fn input_cells(texts: [Text]) -> (Text, Text, Text) {
+  (texts[0], texts.get(1) else "", texts.get(2) else "")
+}
+
+// The same for a case's values. They become text, since a table would write 2035 as 2,035.
+pub fn value_cells(values: [Int]) -> (Text, Text, Text) {
+  input_cells(values.map(value => Text("{value}")))
 }
